@@ -1,0 +1,36 @@
+// Objects, which have a size, some fields that hold references, and a tag.
+part of stuck
+
+// Makes an object whose fields are empty. `bytes` is the size that it stands for, and takes no real
+// memory. `tag` is a number of your own, such as an index into a table of payloads.
+pub fn Runtime.new_object(
+  edit self,
+  task: Task,
+  into: Slot,
+  bytes: u32,
+  fields: Size = 0,
+  tag: u32 = 0,
+) fails Refusal {
+  object = @create(task, into, :object, fields, bytes)
+  @arena.words[object + arena.tag_word] = tag
+}
+
+// Copies an object's field into a slot.
+pub fn Runtime.load(edit self, task: Task, object: Slot, field: Int, into: Slot) fails Refusal {
+  frame = @running(task).frame
+  source = @field(frame, object, field)
+  target = @place(frame, into)
+  @arena.words[target] = @arena.words[source]
+}
+
+// Copies a slot into an object's field.
+pub fn Runtime.store(edit self, task: Task, object: Slot, field: Int, from: Slot) fails Refusal {
+  frame = @running(task).frame
+  target = @field(frame, object, field)
+  @arena.words[target] = @reference(frame, from)
+}
+
+fn Runtime.field(self, frame: Address, object: Slot, field: Int) -> Address {
+  cell = @cell(frame, object, :object) else fail Refusal.not_an_object(object)
+  @arena.place(cell, field) else fail Refusal.no_such_field(field)
+}
