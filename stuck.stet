@@ -9,8 +9,9 @@ pub module
 
 import ./core/arena { Address, Arena, Kind, null }
 import ./core/task_table { Row, TaskTable }
+import ./core/waiters { Wait, WaiterId, Waiters, nobody }
 
-part objects
+part objects, waiting, locks
 
 pub type Task = task_table.Task
 pub type State = task_table.State
@@ -27,6 +28,9 @@ pub type Refusal =
   | no_such_slot(Slot)
   | no_such_field(Int)
   | not_an_object(Slot)
+  | not_a_lock(Slot)
+  | not_locked
+  | unknown_site
   | heap_full
 
 Refusal is Shown {
@@ -36,12 +40,22 @@ Refusal is Shown {
       :no_such_slot(slot) => "the task has no slot {slot}"
       :no_such_field(field) => "the object has no field {field}"
       :not_an_object(slot) => "slot {slot} doesn't refer to an object"
+      :not_a_lock(slot) => "slot {slot} doesn't refer to a lock"
+      :not_locked => "the lock isn't locked"
+      :unknown_site => "the site is from another runtime"
       :heap_full => "no room: the heap holds 2^32 words, and one cell 2^30 references"
     }
   }
 }
 
-pub type Runtime { arena: Arena = Arena {}, table: TaskTable = TaskTable() }
+// Use a Task or a Site only with the Runtime that it came from, or a later copy of that one.
+pub type Runtime {
+  arena: Arena = Arena {},
+  table: TaskTable = TaskTable(),
+  waiters: Waiters = Waiters(),
+  wakeups: Deque<Wakeup> = Deque(),  // One for each woken task.
+  sites: Map<Text, Site> = Map(),    // In the order of their indexes.
+}
 
 pub fn Runtime.new() -> Runtime { Runtime {} }
 

@@ -1,6 +1,7 @@
 // What's known about each task, apart from its slots, which are a cell in the arena. Cells move, so
 // a Task names a row of this table.
 import ./arena { Address, null }
+import ./waiters { WaiterId, nobody }
 
 // Names a task. Rows are reused but numbers aren't, so an old Task never finds a newer one.
 pub type Task { row: Row, pub readonly number: Int }
@@ -16,7 +17,13 @@ pub type State =
   | blocked  // It waits for a channel or a lock.
   | gone     // It has finished, or was reclaimed.
 
-pub data Record { number: Int, frame: Address, state: State }
+pub data Record {
+  number: Int,
+  frame: Address,
+  state: State,
+  site: u32 = 0,                    // Where it began waiting, while it's blocked.
+  first_waiter: WaiterId = nobody,  // What it waits for, while it's blocked.
+}
 
 const vacant_record = Record { number: 0, frame: null, state: :gone }
 
