@@ -11,7 +11,7 @@ import ./core/arena { Address, Arena, Kind, null }
 import ./core/task_table { Row, TaskTable }
 import ./core/waiters { Wait, WaiterId, Waiters, nobody }
 
-part objects, waiting, locks
+part objects, waiting, locks, channels
 
 pub type Task = task_table.Task
 pub type State = task_table.State
@@ -29,7 +29,9 @@ pub type Refusal =
   | no_such_field(Int)
   | not_an_object(Slot)
   | not_a_lock(Slot)
+  | not_a_channel(Slot)
   | not_locked
+  | already_closed
   | unknown_site
   | heap_full
 
@@ -41,7 +43,9 @@ Refusal is Shown {
       :no_such_field(field) => "the object has no field {field}"
       :not_an_object(slot) => "slot {slot} doesn't refer to an object"
       :not_a_lock(slot) => "slot {slot} doesn't refer to a lock"
+      :not_a_channel(slot) => "slot {slot} doesn't refer to a channel"
       :not_locked => "the lock isn't locked"
+      :already_closed => "the channel is already closed"
       :unknown_site => "the site is from another runtime"
       :heap_full => "no room: the heap holds 2^32 words, and one cell 2^30 references"
     }
