@@ -11,7 +11,7 @@ import ./core/arena { Address, Arena, Kind, null }
 import ./core/task_table { Row, TaskTable }
 import ./core/waiters { Wait, WaiterId, Waiters, nobody }
 
-part objects, waiting, locks, channels
+part objects, waiting, locks, channels, timers
 
 pub type Task = task_table.Task
 pub type State = task_table.State
@@ -33,6 +33,7 @@ pub type Refusal =
   | not_locked
   | already_closed
   | unknown_site
+  | negative_delay
   | heap_full
 
 Refusal is Shown {
@@ -47,6 +48,7 @@ Refusal is Shown {
       :not_locked => "the lock isn't locked"
       :already_closed => "the channel is already closed"
       :unknown_site => "the site is from another runtime"
+      :negative_delay => "a delay can't be negative"
       :heap_full => "no room: the heap holds 2^32 words, and one cell 2^30 references"
     }
   }
@@ -59,6 +61,9 @@ pub type Runtime {
   waiters: Waiters = Waiters(),
   wakeups: Deque<Wakeup> = Deque(),  // One for each woken task.
   sites: Map<Text, Site> = Map(),    // In the order of their indexes.
+  pub readonly now: Duration = 0s,   // Simulated time, which only `advance` moves.
+  timers: Heap<Timer> = Heap(),
+  timers_set: Size = 0,
 }
 
 pub fn Runtime.new() -> Runtime { Runtime {} }

@@ -1,0 +1,46 @@
+// Timers, on a simulated clock.
+part of stuck
+
+type Action = wake(Row) | close(Address)
+
+// Timers that are due together fire in the order that they were set.
+type Timer { due: Duration, order: Size, action: Action }
+
+fn fires_before(a: Timer, b: Timer) -> Bool { (a.due, a.order) < (b.due, b.order) }
+
+// Puts a task to sleep. It's woken by the first `advance` that brings the clock to the end of the
+// delay, even if the delay is 0.
+pub fn Runtime.sleep(edit self, task: Task, delay: Duration) fails Refusal {
+  row = @running(task).row
+  @set_timer(delay, :wake(row))
+  @table.rows[row].state = :asleep
+}
+
+// Sets a timer that closes a channel, unless something else has by then. For a timeout, add a case
+// that receives from that channel to a select.
+pub fn Runtime.close_after(edit self, task: Task, channel: Slot, delay: Duration) fails Refusal {
+  @set_timer(delay, :close(@channel_in(@running(task).frame, channel)))
+}
+
+fn Runtime.set_timer(edit self, delay: Duration, action: Action) {
+  if delay < 0s { fail Refusal.negative_delay }
+  @timers.push(Timer { due: @now + delay, order: @timers_set, action }, fires_before)
+  @timers_set += 1
+}
+
+// Returns how far to advance the clock for the next timer to fire, or none if none is pending.
+pub fn Runtime.until_next_timer(self) -> Duration? { @timers.peek().map(timer => timer.due - @now) }
+
+// Moves the clock forward, and fires the timers that come due.
+pub fn Runtime.advance(edit self, delay: Duration) fails Refusal {
+  if delay < 0s { fail Refusal.negative_delay }
+
+  @now += delay
+  while @timers.peek() is some(timer) and timer.due <= @now {
+    @timers.pop(fires_before)
+    match timer.action {
+      :wake(row) => @wake(row, :done(0))
+      :close(channel) => @close_cell(channel)
+    }
+  }
+}
