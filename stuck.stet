@@ -9,9 +9,10 @@ pub module
 
 import ./core/arena { Address, Arena, Kind, null }
 import ./core/task_table { Row, TaskTable }
+import ./core/tracer { Tracer }
 import ./core/waiters { Wait, WaiterId, Waiters, nobody }
 
-part objects, waiting, locks, channels, timers
+part objects, waiting, locks, channels, timers, collector
 
 pub type Task = task_table.Task
 pub type State = task_table.State
