@@ -2,21 +2,18 @@
 // the task waits for.
 part of stuck
 
-// The stuck tasks that began waiting at one site, in no particular order.
-pub data Group { site: Text, tasks: List<Task> }
-
-pub data Report { groups: List<Group> }
-
-pub fn Report.stuck_tasks(self) -> Int { @groups.sum(group => group.tasks.size) }
-
 // Finds the tasks that nothing can ever wake.
 pub fn Runtime.collect(self) -> Report {
   var tracer = Tracer(@arena)
-  @mark_live(edit tracer)
-  Report { groups: @group_stuck(tracer) }
+  live_bytes = @mark_live(edit tracer)
+  stuck = @stuck_by_site(tracer)
+  frames = stuck.map(found => found.rows.map(row => @table.rows[row].frame))
+  held = retention.measure(@arena, edit tracer, frames)
+  @report(stuck, held, live_bytes)
 }
 
-fn Runtime.mark_live(self, edit tracer: Tracer) {
+// Marks all that live code can reach or wake, and returns its size.
+fn Runtime.mark_live(self, edit tracer: Tracer) -> Int {
   for record in @table.rows {
     // A task that's asleep is what its pending timer holds.
     if record.state is :running | :woken | :asleep { tracer.reach(record.frame) }
@@ -28,7 +25,9 @@ fn Runtime.mark_live(self, edit tracer: Tracer) {
 
   // A wait queue is followed like any other reference, when its cell is scanned. That's what saves
   // going over the blocked tasks again and again until no more of them come to life.
+  var bytes = 0
   while tracer.next(@arena) is some(cell) {
+    bytes += @arena.bytes_of(cell)
     for reference in @arena.references(cell) { tracer.reach(reference) }
     match @arena.kind(cell) {
       :channel => {
@@ -39,26 +38,39 @@ fn Runtime.mark_live(self, edit tracer: Tracer) {
       :object | :task => {}
     }
   }
+
+  bytes
 }
 
 fn Runtime.reach_waiters(self, edit tracer: Tracer, queue: Address) {
   @waiters.each_in(@arena, queue, wait => { tracer.reach(@table.rows[wait.row].frame) })
 }
 
+data StuckAt { site: Text, rows: List<Row> }
+
 // Groups the blocked tasks that marking didn't reach, in the order that their sites were named.
-fn Runtime.group_stuck(self, tracer: Tracer) -> List<Group> {
-  var by_site = List.filled(@sites.size, List<Task>())
+fn Runtime.stuck_by_site(self, tracer: Tracer) -> List<StuckAt> {
+  var by_site = List.filled(@sites.size, List<Row>())
   for row, record in @table.rows {
     if record.state is :blocked and not tracer.marks.has(record.frame) {
-      by_site[record.site].push(@table.task_at(u32(row)))
+      by_site[record.site].push(u32(row))
     }
   }
 
-  var groups = List<Group>()
-  for name, site in @sites {
-    tasks = by_site[site.index].take()
-    if not tasks.is_empty() { groups.push(Group { site: name, tasks }) }
-  }
+  @sites.filter_map((name, site) => {
+    rows = by_site[site.index].take()
+    if rows.is_empty() { none } else { StuckAt { site: name, rows } }
+  })
+}
 
-  groups
+fn Runtime.report(self, stuck: [StuckAt], held: retention.Retention, live_bytes: Int) -> Report {
+  var groups = List.filled_by(stuck.size, index => Group {
+    site: stuck[index].site,
+    tasks: stuck[index].rows.map(row => @table.task_at(row)),
+    bytes: held.by_group[index],
+  })
+
+  groups.sort_by_int(group => -group.bytes)  // This is a radix sort, so it's linear too.
+  garbage_bytes = @arena.bytes - live_bytes - held.by_group.sum() - held.shared
+  Report { groups, shared_bytes: held.shared, live_bytes, garbage_bytes }
 }

@@ -8,11 +8,12 @@
 pub module
 
 import ./core/arena { Address, Arena, Kind, null }
+import ./core/retention
 import ./core/task_table { Row, TaskTable }
 import ./core/tracer { Tracer }
 import ./core/waiters { Wait, WaiterId, Waiters, nobody }
 
-part objects, waiting, locks, channels, timers, collector
+part objects, waiting, locks, channels, timers, collector, report
 
 pub type Task = task_table.Task
 pub type State = task_table.State

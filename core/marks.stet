@@ -20,3 +20,10 @@ pub fn Marks.add(edit self, address: Address) -> ignorable Bool {
   @blocks[address >> 6] |= bit(address)
   true
 }
+
+// Returns true if there was a mark to remove.
+pub fn Marks.remove(edit self, address: Address) -> Bool {
+  if not @has(address) { return false }
+  @blocks[address >> 6] &= ~bit(address)
+  true
+}

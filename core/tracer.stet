@@ -7,8 +7,8 @@ const prefetch_distance = 12
 
 pub type Tracer {
   pub readonly marks: Marks,
-  found: List<Address>,  // The cells that have been reached, in order.
-  scanned: Size,         // How many of those `next` has returned.
+  pub readonly found: List<Address>,  // The cells that have been reached, in order.
+  scanned: Size,                      // How many of those `next` has returned.
 }
 
 pub fn Tracer.new(heap: Arena) -> Tracer {
@@ -30,4 +30,12 @@ pub fn Tracer.next(edit self, heap: Arena) -> Address? {
   if @found.get(@scanned + prefetch_distance) is some(later) { heap.words.prefetch(later) }
   @scanned += 1
   cell
+}
+
+// Empties the queue once all of it has been scanned, and keeps the marks.
+pub fn Tracer.clear_found(edit self) {
+  require @scanned == @found.size
+
+  @found.clear()
+  @scanned = 0
 }
