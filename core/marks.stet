@@ -27,3 +27,51 @@ pub fn Marks.remove(edit self, address: Address) -> Bool {
   @blocks[address >> 6] &= ~bit(address)
   true
 }
+
+// The bits of an address's block that come before its own.
+fn bits_before(address: Address) -> u64 { bit(address) - 1 }
+
+// Marks the words from `first` to `last`, inclusive.
+pub fn Marks.add_range(edit self, first: Address, last: Address) {
+  var bits = ~bits_before(first)
+  for block in (first >> 6)..(last >> 6) {
+    @blocks[block] |= bits
+    bits = u64.max_value()
+  }
+
+  @blocks[last >> 6] |= bits & (bits_before(last) | bit(last))
+}
+
+// Returns the first marked address that's at least `from`.
+pub fn Marks.first_from(self, from: Address) -> Address? {
+  var block = Int(from >> 6)
+  var bits = (try @blocks.get(block)) & ~bits_before(from)
+  while bits == 0 {
+    block += 1
+    bits = try @blocks.get(block)
+  }
+
+  u32(block * 64 + bits.trailing_zeros())
+}
+
+// Where each marked word will be once the unmarked ones are squeezed out. That's the number of
+// marks before it, so no cell needs room for a forwarding address.
+pub type Moves { blocks: List<CountedBlock>, pub readonly word_count: u32 }
+
+type CountedBlock { bits: u64, marks_before: u32 }
+
+pub fn Marks.moves(self) -> Moves {
+  var blocks = List<CountedBlock>(), word_count = u32(0)
+  blocks.reserve(@blocks.size)
+  for bits in @blocks {
+    blocks.push(CountedBlock { bits, marks_before: word_count })
+    word_count += u32(bits.count_ones())
+  }
+
+  Moves { blocks, word_count }
+}
+
+pub fn Moves.new_address(self, address: Address) -> Address {
+  CountedBlock { bits, marks_before } = @blocks[address >> 6]
+  marks_before + u32((bits & bits_before(address)).count_ones())
+}

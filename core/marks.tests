@@ -1,0 +1,24 @@
+type Word = Address where it < 256
+type Step = add(Word) | remove(Word) | add_range(Word, Word)
+
+test "marks agree with a list of Bools" (steps: List<Step>) {
+  var marks = Marks(256), model = List.filled(256, false)
+  for step in steps {
+    match step {
+      :add(word) => expect marks.add(word) != replace(edit model[word], true)
+      :remove(word) => expect marks.remove(word) == replace(edit model[word], false)
+      :add_range(a, b) => {
+        marks.add_range(min(a, b), max(a, b))
+        model[min(a, b)..max(a, b) + 1].fill(true)
+      }
+    }
+  }
+
+  moves = marks.moves()
+  expect moves.word_count == model.count(is_set => is_set) and marks.first_from(256) is none
+  for word in 0..256 {
+    expect marks.has(u32(word)) == model[word]
+    expect marks.first_from(u32(word)) == model[word..].find(true).map(gap => word + gap)
+    expect moves.new_address(u32(word)) == model[..word].count(is_set => is_set)
+  }
+}
