@@ -2,14 +2,34 @@
 // the task waits for.
 part of stuck
 
-// Finds the tasks that nothing can ever wake.
-pub fn Runtime.collect(self) -> Report {
+// What a collection does with the stuck tasks that it reports. Those that it keeps can be looked at
+// with `peek`, and are reported again next time.
+pub type Policy = keep_stuck | reclaim_stuck
+
+// Reports the tasks that nothing can ever wake, and frees garbage. It takes time in proportion to
+// the heap. A task that's reclaimed takes no last steps, so a lock that it took stays locked.
+pub fn Runtime.collect(edit self, policy: Policy) -> Report {
   var tracer = Tracer(@arena)
   live_bytes = @mark_live(edit tracer)
-  stuck = @stuck_by_site(tracer)
+  live = copy tracer.marks
+
+  stuck = @stuck_by_site(live)
   frames = stuck.map(found => found.rows.map(row => @table.rows[row].frame))
   held = retention.measure(@arena, edit tracer, frames)
-  @report(stuck, held, live_bytes)
+  report = @report(stuck, held, live_bytes)
+
+  match policy {
+    :keep_stuck => @keep_only(tracer.marks)
+    :reclaim_stuck => {
+      for found in stuck {
+        for row in found.rows { @reclaim(row) }
+      }
+
+      @keep_only(live)
+    }
+  }
+
+  report
 }
 
 // Marks all that live code can reach or wake, and returns its size.
@@ -49,10 +69,10 @@ fn Runtime.reach_waiters(self, edit tracer: Tracer, queue: Address) {
 data StuckAt { site: Text, rows: List<Row> }
 
 // Groups the blocked tasks that marking didn't reach, in the order that their sites were named.
-fn Runtime.stuck_by_site(self, tracer: Tracer) -> List<StuckAt> {
+fn Runtime.stuck_by_site(self, live: Marks) -> List<StuckAt> {
   var by_site = List.filled(@sites.size, List<Row>())
   for row, record in @table.rows {
-    if record.state is :blocked and not tracer.marks.has(record.frame) {
+    if record.state is :blocked and not live.has(record.frame) {
       by_site[record.site].push(u32(row))
     }
   }
@@ -73,4 +93,22 @@ fn Runtime.report(self, stuck: [StuckAt], held: retention.Retention, live_bytes:
   groups.sort_by_int(group => -group.bytes)  // This is a radix sort, so it's linear too.
   garbage_bytes = @arena.bytes - live_bytes - held.by_group.sum() - held.shared
   Report { groups, shared_bytes: held.shared, live_bytes, garbage_bytes }
+}
+
+// No live task can notice this, since every queue that a stuck task is in belongs to a cell that
+// marking didn't reach.
+fn Runtime.reclaim(edit self, row: Row) {
+  @waiters.withdraw(edit @arena, @table.rows[row].first_waiter)
+  @table.remove(row)
+}
+
+// Frees the unmarked cells, and updates every address that's kept outside the arena.
+fn Runtime.keep_only(edit self, kept: Marks) {
+  moves = kept.moves()
+  if moves.word_count == @arena.words.size { return }
+
+  compaction.slide(edit @arena, kept, moves)
+  for edit record in @table.rows { record.frame = moves.new_address(record.frame) }
+  @waiters.relocate(moves)
+  @relocate_timers(moves)
 }

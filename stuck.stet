@@ -8,6 +8,8 @@
 pub module
 
 import ./core/arena { Address, Arena, Kind, null }
+import ./core/compaction
+import ./core/marks { Marks, Moves }
 import ./core/retention
 import ./core/task_table { Row, TaskTable }
 import ./core/tracer { Tracer }

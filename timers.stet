@@ -44,3 +44,13 @@ pub fn Runtime.advance(edit self, delay: Duration) fails Refusal {
     }
   }
 }
+
+// Follows a compaction.
+fn Runtime.relocate_timers(edit self, moves: Moves) {
+  var timers = replace(edit @timers, Heap()).into_list()
+  for edit timer in timers {
+    if timer.action is :close(channel) { timer.action = :close(moves.new_address(channel)) }
+  }
+
+  @timers = Heap.of(timers, fires_before)
+}

@@ -24,11 +24,13 @@ pub fn Tracer.reach(edit self, cell: Address) -> ignorable Bool {
   true
 }
 
-// Returns a cell that has been reached, for the caller to follow what it refers to.
+// Returns a cell that has been reached, for the caller to follow what it refers to. The rest of
+// its words are marked now, since compaction counts them.
 pub fn Tracer.next(edit self, heap: Arena) -> Address? {
   cell = try @found.get(@scanned)
   if @found.get(@scanned + prefetch_distance) is some(later) { heap.words.prefetch(later) }
   @scanned += 1
+  @marks.add_range(cell, heap.end(cell) - 1)
   cell
 }
 

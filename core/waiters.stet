@@ -4,6 +4,7 @@
 // holds its first. A task in a select has a waiter for each case, and those are chained as
 // siblings, so that it can leave all its queues without searching them.
 import ./arena { Address, Arena, null }
+import ./marks { Moves }
 import ./task_table { Row }
 
 pub type WaiterId = u32
@@ -90,5 +91,13 @@ pub fn Waiters.withdraw(edit self, edit heap: Arena, head: WaiterId) {
     @pool[id] = vacant_waiter(@first_vacant)
     @first_vacant = id
     id = sibling
+  }
+}
+
+// Follows a compaction. A vacant waiter's addresses are null, which never moves.
+pub fn Waiters.relocate(edit self, moves: Moves) {
+  for edit waiter in @pool {
+    waiter.wait.queue = moves.new_address(waiter.wait.queue)
+    waiter.wait.place = moves.new_address(waiter.wait.place)
   }
 }

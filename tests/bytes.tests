@@ -17,7 +17,7 @@ test "what two tasks of one group share is counted once, for that group" {
   for _ in 0..2 { strand(edit runtime, main, [0], at: "a") }
   runtime.finish(main)
 
-  report = runtime.collect()
+  report = runtime.collect(:keep_stuck)
   expect bytes_by_site(report) == [("a", 1002)] and report.shared_bytes == 0
 }
 
@@ -27,7 +27,7 @@ test "what live code can reach isn't blamed on a stuck task" {
   runtime.new_object(main, into: 0, bytes: 1000)
   for site in ["a", "b"] { strand(edit runtime, main, [0], at: site) }
 
-  report = runtime.collect()
+  report = runtime.collect(:keep_stuck)
   expect report.stuck_bytes() == 2 and report.live_bytes == 1010
 }
 
@@ -44,7 +44,7 @@ test "what several groups share is counted once, along with all that it leads to
   for slot, site in ["head", "middle", "tail"] { strand(edit runtime, main, [slot], at: site) }
   runtime.finish(main)
 
-  report = runtime.collect()
+  report = runtime.collect(:keep_stuck)
   expect bytes_by_site(report)[0] == ("head", 11)
   expect report.shared_bytes == 1100 and report.stuck_bytes() == 1113
   expect report.garbage_bytes == 20_000 and report.live_bytes == 0
@@ -60,7 +60,7 @@ test "tasks that wait on one channel from two sites share the channel, and not e
   }
 
   runtime.finish(main)
-  expect "{runtime.collect()}" == """
+  expect "{runtime.collect(:keep_stuck)}" == """
     2 tasks stuck with 3,096 bytes (0 live, 0 garbage)
       large: 1 task, 2,000 bytes
       small: 1 task, 1,000 bytes

@@ -1,7 +1,7 @@
 import stuck { Runtime, Task }
 
 fn stuck_tasks(edit runtime: Runtime) -> List<Task> {
-  runtime.collect().groups.flat_map(group => group.tasks).sorted_by(task => task.number)
+  runtime.collect(:keep_stuck).groups.flat_map(group => group.tasks).sorted_by(task => task.number)
 }
 
 // Spawns a task with these of its parent's slots, which waits to receive from the first of them.
@@ -124,7 +124,7 @@ test "stuck tasks are grouped by where their last wait began" {
   last = spawn_receiver(edit runtime, main, [0], at: "a")
   runtime.finish(main)
 
-  report = runtime.collect()
+  report = runtime.collect(:keep_stuck)
   expect report.groups.map(group => (group.site, group.tasks))
     == [("a", [mover, last]), ("b", [other])]
   expect report.stuck_tasks() == 3

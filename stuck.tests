@@ -1,0 +1,27 @@
+// These look at real memory, which a user of the package can't see.
+
+test "a steady leak that's reclaimed needs no more real memory" {
+  var runtime = Runtime()
+  site = runtime.site("leak")
+  main = runtime.start(slots: 1)
+  for _ in 0..100 {
+    runtime.new_channel(main, into: 0)
+    expect runtime.receive(runtime.spawn(main, [0]), site, 0) == :blocked
+    runtime.clear(main, 0)
+    expect runtime.collect(:reclaim_stuck).stuck_tasks() == 1
+  }
+
+  expect runtime.arena.words.size == 4 and runtime.table.rows.size == 2
+}
+
+test "a full heap refuses new cells until a collection makes room" {
+  var runtime = Runtime { arena: Arena { max_words: 10 } }
+  main = runtime.start(slots: 1)
+  for tag in [u32(1), 2] { runtime.new_object(main, into: 0, bytes: 8, tag: tag) }
+  expect runtime.new_lock(main, into: 0) fails :heap_full
+  expect runtime.spawn(main, [0]) fails :heap_full
+  expect runtime.peek(main, 0) == :object(2) and runtime.table.rows.size == 1
+
+  expect runtime.collect(:keep_stuck).garbage_bytes == 8
+  expect runtime.spawn(main, [0]).number == 2
+}
