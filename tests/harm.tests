@@ -1,0 +1,83 @@
+// These don't know how marking works. They ask whether anyone was harmed by it.
+import random
+import stuck { Runtime, Task }
+import ./programs { Program, slot_count }
+
+const step_count = 300
+
+test "a program goes the same way with collections as without" (seed: u32) {
+  var rng = random.new(seed), collected = Program {}, untouched = Program {}
+  for _ in 0..step_count {
+    step = collected.random_step(edit rng)
+    answer = collected.run(step)
+    if step is :collect(_) { continue }
+
+    // A reclaimed task's own calls are refused either way, but the reason differs.
+    expected = untouched.run(step)
+    is_reclaimed =
+      expected == :refused(:not_running(:blocked)) and answer == :refused(:not_running(:gone))
+    expect answer == expected or is_reclaimed
+    expect collected.runtime.until_next_timer() == untouched.runtime.until_next_timer()
+    if step is :call(index, _) and collected.runtime.state(collected.tasks[index]) != :gone {
+      for slot in 0..slot_count {
+        expect collected.runtime.peek(collected.tasks[index], slot)
+          == untouched.runtime.peek(untouched.tasks[index], slot)
+      }
+    }
+  }
+}
+
+test "live code can't wake a reported task, however hard it tries" (seed: u32) {
+  var rng = random.new(seed), program = Program {}, objects = u32(0)
+  for number in 1..=step_count {
+    match program.random_step(edit rng) {
+      :collect(_) => {}
+      :call(task, :new_object(into, _)) => {
+        objects += 1  // Tags have to be unique, to tell which objects have been searched.
+        _ = program.run(:call(task, :new_object(into, objects)))
+      }
+      step => _ = program.run(step)
+    }
+
+    if number % 50 != 0 { continue }
+    var inspected = copy program.runtime, attacked = copy program.runtime
+    report = inspected.collect(:keep_stuck)
+    wake_everything(edit attacked, program.tasks)
+    for group in report.groups {
+      for task in group.tasks { expect attacked.state(task) == :blocked }
+    }
+  }
+}
+
+// Fires every timer, and has every task that can run close every channel and unlock every lock that
+// it can find. Each task that this wakes joins in.
+fn wake_everything(edit runtime: Runtime, tasks: [Task]) {
+  var ready = tasks.filter(task => runtime.state(task) == :running), searched = Set<u32>()
+  runtime.advance(1h)
+  loop {
+    task = ready.pop() else (runtime.resume() else return).task
+    for slot in 0..slot_count { attack(edit runtime, task, slot, edit searched) }
+  }
+}
+
+fn attack(edit runtime: Runtime, owner: Task, slot: Int, edit searched: Set<u32>) {
+  helper = runtime.spawn(owner, [slot], extra_slots: 1)
+  match runtime.peek(helper, 0) {
+    :empty => {}
+    :object(tag) => if searched.add(tag) {
+      for field in 0..2 {
+        runtime.load(helper, object: 0, field, into: 1)
+        attack(edit runtime, helper, 1, edit searched)
+      }
+    }
+    :channel => {
+      runtime.close(helper, 0) catch :already_closed {}
+      while runtime.try_select(helper, [:receive(0, 1)]) == :done(0) {
+        attack(edit runtime, helper, 1, edit searched)
+      }
+    }
+    :lock => loop {
+      runtime.unlock(helper, 0) catch :not_locked { break }
+    }
+  }
+}

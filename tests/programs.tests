@@ -1,0 +1,138 @@
+// Random programs, for the tests that compare the package with something else. Stet's generated
+// lists are too short and too seldom valid to build up chains of blocked tasks, so steps are drawn
+// here, with an eye on what the task's slots hold.
+import random { Rng }
+import stuck { Case, Outcome, Policy, Refusal, Runtime, Slot, Task, Value }
+
+pub const slot_count = 3
+pub const site_names: List<Text> = ["a", "b", "c"]
+
+// Each kind of cell has its own size, except for objects, whose tag is their size too.
+pub const task_bytes: u32 = 1_000_000
+pub const channel_bytes: u32 = 10_000
+pub const lock_bytes: u32 = 1000
+
+// One call by a task. The Int of a call that may wait picks a site.
+pub type Call =
+  | spawn(List<Slot>)
+  | finish
+  | clear(Slot)
+  | assign(Slot, Slot)
+  | new_object(Slot, u32)
+  | load(Slot, Int, Slot)
+  | store(Slot, Int, Slot)
+  | new_lock(Slot)
+  | lock(Int, Slot)
+  | unlock(Slot)
+  | new_channel(Slot, Size)
+  | select(Int, List<Case>)
+  | try_select(List<Case>)
+  | close(Slot)
+  | close_after(Slot, Duration)
+  | sleep(Duration)
+
+// Tasks go by their position in the order that they started.
+pub type Step = start | call(Size, Call) | resume | advance(Duration) | collect(Policy)
+
+pub type Answer = nothing | outcome(Outcome) | resumed(Size, Outcome) | refused(Refusal)
+
+pub data Program { runtime: Runtime = Runtime(), tasks: List<Task> = [] }
+
+pub fn Program.run(edit self, step: Step) -> Answer {
+  match step {
+    :start => @tasks.push(@runtime.start(slot_count, task_bytes))
+    :call(task, call) => return @call(@tasks[task], call) catch refusal { :refused(refusal) }
+    :resume => if @runtime.resume() is some(wakeup) {
+      return :resumed(wakeup.task.number - 1, wakeup.outcome)
+    }
+    :advance(delay) => @runtime.advance(delay)
+    :collect(policy) => _ = @runtime.collect(policy)
+  }
+
+  :nothing
+}
+
+fn Program.call(edit self, task: Task, call: Call) -> Answer {
+  sites = site_names.map(name => @runtime.site(name))
+  edit runtime = @runtime
+  match call {
+    :spawn(slots) => @tasks.push(runtime.spawn(task, slots, slot_count - slots.size, task_bytes))
+    :finish => runtime.finish(task)
+    :clear(slot) => runtime.clear(task, slot)
+    :assign(into, from) => runtime.assign(task, into, from)
+    :new_object(into, tag) => runtime.new_object(task, into, bytes: tag, fields: 2, tag)
+    :load(object, field, into) => runtime.load(task, object, field, into)
+    :store(object, field, from) => runtime.store(task, object, field, from)
+    :new_lock(into) => runtime.new_lock(task, into, lock_bytes)
+    :lock(site, lock) => return :outcome(runtime.lock(task, sites[site], lock))
+    :unlock(lock) => runtime.unlock(task, lock)
+    :new_channel(into, capacity) => runtime.new_channel(task, into, capacity, channel_bytes)
+    :select(site, cases) => return :outcome(runtime.select(task, sites[site], cases))
+    :try_select(cases) => if runtime.try_select(task, cases) is some(outcome) {
+      return :outcome(outcome)
+    }
+    :close(channel) => runtime.close(task, channel)
+    :close_after(channel, delay) => runtime.close_after(task, channel, delay)
+    :sleep(delay) => runtime.sleep(task, delay)
+  }
+
+  :nothing
+}
+
+// Most steps are allowed, and a few are mistakes that have to be refused.
+pub fn Program.random_step(self, edit rng: Rng) -> Step {
+  match rng.below(20) {
+    0..=2 => return :resume
+    3 => return :advance(rng.below(3) * 1s)
+    4 => return :collect(if rng.chance(0.3) { :reclaim_stuck } else { :keep_stuck })
+    else => {}
+  }
+
+  running = @tasks.filter(task => @runtime.state(task) == :running)
+  task = rng.choice(running) else return :start
+  values = List.filled_by(slot_count, slot => @runtime.peek(task, slot))
+  caller = if rng.chance(0.02) { rng.below(@tasks.size) } else { task.number - 1 }
+  :call(caller, random_call(edit rng, values))
+}
+
+fn random_call(edit rng: Rng, values: [Value]) -> Call {
+  slot = pick_slot(edit rng, values, _ => true)
+  other = pick_slot(edit rng, values, _ => true)
+  object = pick_slot(edit rng, values, value => value is :object(_))
+  channel = pick_slot(edit rng, values, value => value is :channel)
+  lock = pick_slot(edit rng, values, value => value is :lock)
+  field = if rng.chance(0.03) { 2 } else { rng.below(2) }
+  site = rng.below(site_names.size)
+  delay = rng.between(-1, 9) * 1s
+  case_count = if rng.chance(0.03) { 0 } else { 1 + rng.below(3) }
+  cases = List.filled_by(case_count, _ => random_case(edit rng, values))
+
+  match rng.below(40) {
+    0..=6 => :spawn(rng.sample([0, 1, slot], 2 + rng.below(2)))
+    7 => :finish
+    8 => :clear(slot)
+    9 => :assign(slot, other)
+    10..=12 => :new_object(slot, u32(rng.below(100)))
+    13..=14 => :load(object, field, slot)
+    15..=17 => :store(object, field, slot)
+    18 => :new_lock(slot)
+    19..=21 => :lock(site, lock)
+    22 => :unlock(lock)
+    23..=26 => :new_channel(slot, rng.below(2) * rng.below(4))
+    27..=34 => :select(site, cases)
+    35..=36 => :try_select(cases)
+    37 => if rng.chance(0.5) { :close(channel) } else { :close_after(channel, delay) }
+    else => :sleep(delay)
+  }
+}
+
+fn random_case(edit rng: Rng, values: [Value]) -> Case {
+  channel = pick_slot(edit rng, values, value => value is :channel)
+  message: Slot? = if rng.chance(0.2) { none } else { pick_slot(edit rng, values, _ => true) }
+  if rng.chance(0.5) { :send(channel, message) } else { :receive(channel, message) }
+}
+
+fn pick_slot(edit rng: Rng, values: [Value], suits: fn(Value) -> Bool) -> Slot {
+  if rng.chance(0.02) { return slot_count }
+  rng.choice([0, 1, 2].filter(slot => suits(values[slot]))) else rng.below(slot_count)
+}
