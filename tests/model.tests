@@ -1,0 +1,367 @@
+// A slow and obvious runtime, written from SPEC.md. It never moves or forgets anything: even a
+// reclaimed task stays in its queues, so the package would disagree with it if one could be woken.
+import random
+import stuck { Case, Outcome, Policy, Refusal, Report, Slot, State, Value }
+import ./programs { Answer, Call, Program, Step, site_names, slot_count }
+
+type Kind = task | object(u32) | channel(Size) | lock
+
+// `references` are a task's slots, an object's fields or a channel's messages. `is_set` means
+// closed or locked.
+data Cell {
+  kind: Kind,
+  bytes: Int,
+  references: List<Int?>,
+  is_set: Bool = false,
+  is_freed: Bool = false,
+}
+
+data ModelTask { cell: Int, state: State = :running, site: Int = 0 }
+
+// A wait for a lock isn't a send, and has no slot.
+data Wait { task: Size, case: Size, cell: Int, is_send: Bool, slot: Slot? }
+
+type Alarm = wake(Size) | close(Int)
+
+data Model {
+  cells: List<Cell> = [],
+  tasks: List<ModelTask> = [],
+  waits: List<Wait> = [],
+  woken: List<Answer> = [],
+  timers: List<(Duration, Alarm)> = [],
+  now: Duration = 0s,
+}
+
+data Findings { groups: List<(Text, List<Int>, Int)>, shared: Int, live: Int, garbage: Int }
+
+test "the package agrees with the model, call by call and report by report" (seed: u32) {
+  var rng = random.new(seed), program = Program {}, model = Model {}
+  for _ in 0..250 {
+    step = program.random_step(edit rng)
+    if step is :collect(policy) {
+      expect findings_of(program.runtime.collect(policy)) == model.collect(policy)
+    } else {
+      expect program.run(step) == model.run(step)
+    }
+
+    expect program.runtime.bytes() == model.bytes_where(_ => true)
+    for index, task in program.tasks {
+      expect program.runtime.state(task) == model.tasks[index].state
+      if model.tasks[index].state == :gone { continue }
+      for slot in 0..slot_count {
+        expect program.runtime.peek(task, slot) == model.peek(index, slot)
+      }
+    }
+  }
+}
+
+fn findings_of(report: Report) -> Findings {
+  groups = report.groups.map(group => {
+    (group.site, group.tasks.map(task => task.number - 1).sorted(), group.bytes)
+  })
+
+  Findings {
+    groups,
+    shared: report.shared_bytes,
+    live: report.live_bytes,
+    garbage: report.garbage_bytes,
+  }
+}
+
+fn Model.collect(edit self, policy: Policy) -> Findings {
+  live = @live_cells()
+  stuck = List.filled_by(@tasks.size, task => task).filter(task => {
+    @tasks[task].state == :blocked and not live.has(@tasks[task].cell)
+  })
+
+  by_site = List.filled_by(site_names.size, site => stuck.filter(task => @tasks[task].site == site))
+  held = by_site.map(group => @reachable(group.map(task => @tasks[task].cell)).difference(live))
+  holders = List.filled_by(@cells.size, cell => held.count(cells => cells.has(cell)))
+  groups = List.filled_by(site_names.size, site => {
+    (
+      site_names[site],
+      by_site[site],
+      @bytes_where(cell => held[site].has(cell) and holders[cell] == 1),
+    )
+  })
+
+  findings = Findings {
+    groups: groups.filter(group => group.1.size > 0).sorted_by(group => -group.2),
+    shared: @bytes_where(cell => holders[cell] > 1),
+    live: @bytes_where(cell => live.has(cell)),
+    garbage: @bytes_where(cell => not live.has(cell) and holders[cell] == 0),
+  }
+
+  for index, edit cell in @cells {
+    if not live.has(index) and (holders[index] == 0 or policy == :reclaim_stuck) {
+      cell.is_freed = true
+    }
+  }
+
+  if policy == :reclaim_stuck {
+    for task in stuck { @tasks[task].state = :gone }
+  }
+
+  findings
+}
+
+// Starts over each time that another blocked task turns out to be live.
+fn Model.live_cells(self) -> Set<Int> {
+  var roots = @tasks.filter(task => task.state is :running | :woken).map(task => task.cell)
+  for (_, alarm) in @timers {
+    roots.push(match alarm {
+      :wake(task) => @tasks[task].cell
+      :close(channel) => channel
+    })
+  }
+
+  loop {
+    live = @reachable(roots)
+    revived = @waits.filter(wait => live.has(wait.cell) and not live.has(@tasks[wait.task].cell))
+    if revived.is_empty() { return live }
+    for wait in revived { roots.push(@tasks[wait.task].cell) }
+  }
+}
+
+fn Model.reachable(self, roots: [Int]) -> Set<Int> {
+  var seen = Set<Int>(), pending = copy roots
+  while pending.pop() is some(cell) {
+    if seen.add(cell) {
+      pending.extend(@cells[cell].references.filter_map(target => target))
+    }
+  }
+
+  seen
+}
+
+fn Model.bytes_where(self, counts: fn(Int) -> Bool) -> Int {
+  var total = 0
+  for index, cell in @cells {
+    if not cell.is_freed and counts(index) { total += cell.bytes }
+  }
+
+  total
+}
+
+fn Model.run(edit self, step: Step) -> Answer {
+  match step {
+    :start => @start([])
+    :call(task, call) => return @call(task, call) catch refusal { :refused(refusal) }
+    :resume => if @woken.first() is some(:resumed(task, _)) {
+      @tasks[task].state = :running
+      return @woken.remove(0)
+    }
+    :advance(delay) => {
+      @now += delay
+      for (_, alarm) in @timers.filter(timer => timer.0 <= @now).sorted_by(timer => timer.0) {
+        match alarm {
+          :wake(task) => @wake(task, :done(0))
+          :close(channel) => @close(channel)
+        }
+      }
+
+      @timers.retain(timer => timer.0 > @now)
+    }
+    :collect(policy) => _ = @collect(policy)
+  }
+
+  :nothing
+}
+
+fn Model.call(edit self, task: Size, call: Call) -> Answer {
+  if @tasks[task].state != :running { fail Refusal.not_running(@tasks[task].state) }
+
+  match call {
+    :spawn(slots) => @start(slots.map(slot => @get(task, slot)))
+    :finish => @tasks[task].state = :gone
+    :clear(slot) => @set(task, slot, none)
+    :assign(into, from) => {
+      _ = @get(task, into)
+      @set(task, into, @get(task, from))
+    }
+    :new_object(into, tag) => @create(task, into, :object(tag), tag, [none, none])
+    :load(object, field, into) =>
+      @set(task, into, @cells[@object(task, object, field)].references[field])
+    :store(object, field, from) => {
+      cell = @object(task, object, field)
+      @cells[cell].references[field] = @get(task, from)
+    }
+    :new_lock(into) => @create(task, into, :lock, programs.lock_bytes, [])
+    :lock(site, slot) => {
+      cell = @lock(task, slot)
+      if not replace(edit @cells[cell].is_set, true) { return :outcome(:done(0)) }
+      return @block(task, site, [Wait { task, case: 0, cell, is_send: false, slot: none }])
+    }
+    :unlock(slot) => {
+      cell = @lock(task, slot)
+      if not @cells[cell].is_set { fail Refusal.not_locked }
+      if @oldest(cell, false) is some(wait) {
+        @wake(wait.task, :done(0))
+      } else {
+        @cells[cell].is_set = false
+      }
+    }
+    :new_channel(into, capacity) =>
+      @create(task, into, :channel(capacity), programs.channel_bytes, [])
+    :select(site, cases) => {
+      waits = @waits_for(task, cases)
+      return if @first_ready(waits) is some(outcome) {
+        :outcome(outcome)
+      } else {
+        @block(task, site, waits)
+      }
+    }
+    :try_select(cases) => if @first_ready(@waits_for(task, cases)) is some(outcome) {
+      return :outcome(outcome)
+    }
+    :close(slot) => {
+      cell = @channel(task, slot)
+      if @cells[cell].is_set { fail Refusal.already_closed }
+      @close(cell)
+    }
+    :close_after(slot, delay) => @set_timer(delay, :close(@channel(task, slot)))
+    :sleep(delay) => {
+      @set_timer(delay, :wake(task))
+      @tasks[task].state = :asleep
+    }
+  }
+
+  :nothing
+}
+
+fn Model.first_ready(edit self, waits: [Wait]) -> Outcome? {
+  for wait in waits {
+    Cell { kind, references: messages, is_set: is_closed, .. } = @cells[wait.cell]
+    partner = @oldest(wait.cell, not wait.is_send)
+    if is_closed and (wait.is_send or messages.is_empty()) {
+      if not wait.is_send { @put(wait, none) }
+      return :closed(wait.case)
+    }
+
+    is_stalled = if wait.is_send { kind == :channel(messages.size) } else { messages.is_empty() }
+    if is_stalled and partner is none { continue }
+
+    // Every message goes through the buffer, even if it leaves again at once.
+    both: List<Wait> = if partner is some(other) { [wait, other] } else { [wait] }
+    for sender in both.filter(side => side.is_send) {
+      message = if sender.slot is some(slot) { @get(sender.task, slot) } else { none }
+      @cells[wait.cell].references.push(message)
+    }
+
+    for receiver in both.filter(side => not side.is_send) {
+      message = @cells[wait.cell].references.remove(0)
+      @put(receiver, message)
+    }
+
+    if partner is some(other) { @wake(other.task, :done(other.case)) }
+    return :done(wait.case)
+  }
+
+  none
+}
+
+fn Model.close(edit self, cell: Int) {
+  @cells[cell].is_set = true
+  while (@oldest(cell, false) else @oldest(cell, true)) is some(wait) {
+    if not wait.is_send { @put(wait, none) }
+    @wake(wait.task, :closed(wait.case))
+  }
+}
+
+fn Model.waits_for(self, task: Size, cases: [Case]) -> List<Wait> {
+  List.filled_by(cases.size, case => {
+    wait = match cases[case] {
+      :send(channel, slot) => Wait {
+        task,
+        case,
+        cell: @channel(task, channel),
+        is_send: true,
+        slot,
+      }
+      :receive(channel, slot) => Wait {
+        task,
+        case,
+        cell: @channel(task, channel),
+        is_send: false,
+        slot,
+      }
+    }
+
+    if wait.slot is some(slot) { _ = @get(task, slot) }
+    wait
+  })
+}
+
+fn Model.oldest(self, cell: Int, is_send: Bool) -> Wait? {
+  @waits.first_where(wait => wait.cell == cell and wait.is_send == is_send)
+}
+
+fn Model.block(edit self, task: Size, site: Int, waits: [Wait]) -> Answer {
+  @tasks[task] = ModelTask { ..@tasks[task], state: :blocked, site }
+  @waits.extend(waits)
+  :outcome(:blocked)
+}
+
+fn Model.wake(edit self, task: Size, outcome: Outcome) {
+  @tasks[task].state = :woken
+  @waits.retain(wait => wait.task != task)
+  @woken.push(:resumed(task, outcome))
+}
+
+fn Model.set_timer(edit self, delay: Duration, alarm: Alarm) {
+  if delay < 0s { fail Refusal.negative_delay }
+  @timers.push((@now + delay, alarm))
+}
+
+fn Model.start(edit self, take references: List<Int?>) {
+  references.grow_to(slot_count, none)
+  @tasks.push(ModelTask { cell: @cells.size })
+  @cells.push(Cell { kind: :task, bytes: programs.task_bytes, references })
+}
+
+fn Model.create(edit self, task: Size, into: Slot, kind: Kind, bytes: Int, references: [Int?]) {
+  @set(task, into, @cells.size)
+  @cells.push(Cell { kind, bytes, references })
+}
+
+fn Model.get(self, task: Size, slot: Slot) -> Int? {
+  if not 0 <= slot < slot_count { fail Refusal.no_such_slot(slot) }
+  @cells[@tasks[task].cell].references[slot]
+}
+
+fn Model.set(edit self, task: Size, slot: Slot, target: Int?) {
+  _ = @get(task, slot)
+  @cells[@tasks[task].cell].references[slot] = target
+}
+
+fn Model.put(edit self, receiver: Wait, message: Int?) {
+  if receiver.slot is some(slot) {
+    @cells[@tasks[receiver.task].cell].references[slot] = message
+  }
+}
+
+fn Model.peek(self, task: Size, slot: Slot) -> Value {
+  cell = @get(task, slot) else return :empty
+  match @cells[cell].kind {
+    :object(tag) => :object(tag)
+    :channel(_) => :channel
+    :lock => :lock
+    :task => panic("no slot refers to a task")
+  }
+}
+
+fn Model.object(self, task: Size, slot: Slot, field: Int) -> Int {
+  if @peek(task, slot) is not :object(_) { fail Refusal.not_an_object(slot) }
+  if not 0 <= field < 2 { fail Refusal.no_such_field(field) }
+  @get(task, slot) else panic("it's an object")
+}
+
+fn Model.channel(self, task: Size, slot: Slot) -> Int {
+  if @peek(task, slot) != :channel { fail Refusal.not_a_channel(slot) }
+  @get(task, slot) else panic("it's a channel")
+}
+
+fn Model.lock(self, task: Size, slot: Slot) -> Int {
+  if @peek(task, slot) != :lock { fail Refusal.not_a_lock(slot) }
+  @get(task, slot) else panic("it's a lock")
+}
