@@ -1,0 +1,142 @@
+// Collects large heaps of awkward shapes, checks each report and prints how long it took. A
+// collector that went over the blocked tasks repeatedly, or traced each group by itself, would need
+// hours for these. The argument is how many tasks or objects each heap has.
+import random
+import stuck { Case, Policy, Report, Runtime }
+
+fn check(holds: Bool, what: Str) {
+  if not holds { panic("wrong: {what}") }
+}
+
+fn timed_collect(edit runtime: Runtime, policy: Policy, title: Str) -> Report {
+  start = Clock.monotonic()
+  report = runtime.collect(policy)
+  Console.print("{title}: {(Clock.monotonic() - start).ms()} ms")
+  report
+}
+
+// Each task has a channel and an object of its own, and every other one is forgotten.
+fn leaking_server(count: Size) {
+  var runtime = Runtime()
+  site = runtime.site("fetch")
+  main = runtime.start(slots: 3, bytes: 0)
+  runtime.new_object(main, into: 2, bytes: 0, fields: count)
+  for index in 0..count {
+    runtime.new_channel(main, into: 0, bytes: 1)
+    runtime.new_object(main, into: 1, bytes: 10)
+    _ = runtime.send(runtime.spawn(main, [0, 1], bytes: 100), site, 0, from: 1)
+    if index % 2 == 1 { runtime.store(main, object: 2, field: index, from: 0) }
+  }
+
+  for slot in 0..2 { runtime.clear(main, slot) }
+  report = timed_collect(edit runtime, :reclaim_stuck, "half of the tasks stuck")
+  check(report.stuck_tasks() == count.ceil_div(2), "the forgotten tasks are reported")
+  check(report.stuck_bytes() == 111 * count.ceil_div(2), "their bytes are counted")
+  check(runtime.bytes() == 111 * (count / 2), "their bytes are freed")
+}
+
+// Only the task that started after it can wake each task.
+fn chain(count: Size) {
+  var runtime = Runtime()
+  site = runtime.site("link")
+  main = runtime.start(slots: 2)
+  for _ in 0..count {
+    runtime.assign(main, into: 1, from: 0)
+    runtime.new_channel(main, into: 0)
+    _ = runtime.receive(runtime.spawn(main, [0, 1]), site, 0)
+  }
+
+  live = timed_collect(edit runtime, :reclaim_stuck, "a chain of tasks, all live")
+  check(live.stuck_tasks() == 0, "a live chain isn't reported")
+  runtime.finish(main)
+  cut = timed_collect(edit runtime, :reclaim_stuck, "a chain of tasks, all stuck")
+  check(cut.stuck_tasks() == count and runtime.bytes() == 0, "a cut chain is reclaimed")
+}
+
+// Each task is stuck at a site of its own, and holds one more link of the same list.
+fn shared_list(count: Size) {
+  var runtime = Runtime()
+  main = runtime.start(slots: 2)
+  for index in 0..count {
+    runtime.assign(main, into: 1, from: 0)
+    runtime.new_object(main, into: 0, bytes: 1, fields: 1)
+    runtime.store(main, object: 0, field: 0, from: 1)
+    _ = runtime.select(runtime.spawn(main, [0], bytes: u32(index)), runtime.site("{index}"), [])
+  }
+
+  runtime.finish(main)
+  report = timed_collect(edit runtime, :keep_stuck, "a site for each task, sharing a list")
+  check(report.groups.size == count and report.shared_bytes == count - 1, "links count once")
+  check(report.groups[0].site == "{count - 1}", "the largest group is first")
+}
+
+// One task waits on every channel, and many wait on the last, which is the only one that main
+// keeps.
+fn wide_select(count: Size) {
+  var runtime = Runtime()
+  site = runtime.site("select")
+  main = runtime.start(slots: count)
+  slots = List.filled_by(count, slot => slot)
+  for slot in slots { runtime.new_channel(main, into: slot) }
+  _ = runtime.select(runtime.spawn(main, slots), site, slots.map(slot => Case.receive(slot, none)))
+  for _ in slots {
+    _ = runtime.receive(runtime.spawn(main, [count - 1]), site, 0)
+  }
+
+  for slot in slots[..count - 1] { runtime.clear(main, slot) }
+
+  report = timed_collect(edit runtime, :reclaim_stuck, "a wide select and a long queue")
+  check(report.stuck_tasks() == 0, "one reached channel is enough")
+  runtime.close(main, count - 1)
+  check(runtime.resume()?.outcome == :closed(count - 1), "the select still wakes")
+}
+
+// Each object refers to two others, anywhere in the heap.
+fn random_graph(count: Size) {
+  var runtime = Runtime(), rng = random.new(1)
+  main = runtime.start(slots: count, bytes: 0)
+  for slot in 0..count { runtime.new_object(main, into: slot, bytes: 1, fields: 2) }
+  for object in 0..count {
+    for field in 0..2 { runtime.store(main, object, field, from: rng.below(count)) }
+  }
+
+  _ = runtime.spawn(main, [0], bytes: 0)
+  runtime.finish(main)
+  first = timed_collect(edit runtime, :keep_stuck, "a random graph of objects")
+  second = runtime.collect(:keep_stuck)
+  check(second.live_bytes == first.live_bytes and second.garbage_bytes == 0, "moving keeps links")
+}
+
+// Not a collection: each message blocks a task, wakes it and resumes it.
+fn messages(count: Size) {
+  var runtime = Runtime()
+  site = runtime.site("pipe")
+  main = runtime.start(slots: 2)
+  runtime.new_channel(main, into: 0)
+  worker = runtime.spawn(main, [0, 1])
+
+  start = Clock.monotonic()
+  for _ in 0..count {
+    _ = runtime.receive(worker, site, 0, into: 1)
+    _ = runtime.send(main, site, 0, from: 1)
+    check(runtime.resume()?.task == worker, "the receiver wakes")
+  }
+
+  Console.print("messages between two tasks: {(Clock.monotonic() - start).ms()} ms")
+}
+
+fn main() -> u8 {
+  count = if Env.args() is [argument] { argument.to_int() else 0 } else { 1_000_000 }
+  if not 2 <= count < 1 << 30 {
+    Log.line("usage: scale [COUNT], where COUNT is at least 2")
+    return 2
+  }
+
+  leaking_server(count)
+  chain(count)
+  shared_list(count)
+  wide_select(count)
+  random_graph(count)
+  messages(count)
+  0
+}
