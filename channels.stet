@@ -33,6 +33,7 @@ pub fn Runtime.receive(
 // Does the first case that's ready, or waits until one is. With no cases, it waits forever.
 pub fn Runtime.select(edit self, task: Task, site: Site, cases: [Case]) -> Outcome fails Refusal {
   Caller { row, frame } = @running_at(task, site)
+  @check_cases(frame, cases)
   if @do_first_ready(frame, cases) is some(outcome) { return outcome }
 
   var head = nobody
@@ -48,7 +49,9 @@ pub fn Runtime.select(edit self, task: Task, site: Site, cases: [Case]) -> Outco
 
 // Does the first case that's ready, or returns none at once, like a select with a default.
 pub fn Runtime.try_select(edit self, task: Task, cases: [Case]) -> Outcome? fails Refusal {
-  @do_first_ready(@running(task).frame, cases)
+  frame = @running(task).frame
+  @check_cases(frame, cases)
+  @do_first_ready(frame, cases)
 }
 
 // Closes a channel, and wakes each task that waits on it. Buffered messages can still be received.
@@ -70,25 +73,36 @@ fn Runtime.close_cell(edit self, channel: Address) {
   }
 }
 
-// A case whose slots have been checked. A signal's place is null, and null is what's read there.
+fn Case.slots(self) -> (Slot, Slot?) {
+  match self {
+    :send(channel, message) | :receive(channel, message) => (channel, message)
+  }
+}
+
+// A bad case is refused even if an earlier one is ready, so that it doesn't depend on timing.
+fn Runtime.check_cases(self, frame: Address, cases: [Case]) {
+  for case in cases {
+    (channel, message) = case.slots()
+    _ = @channel_in(frame, channel)
+    if message is some(slot) { _ = @place(frame, slot) }
+  }
+}
+
+// A case, with addresses in place of slots. A signal's place is null, and null is what's read
+// there.
 data Transfer { channel: Address, place: Address, is_send: Bool }
 
+// The case has to have passed `check_cases`.
 fn Runtime.transfer(self, frame: Address, case: Case) -> Transfer {
-  (channel, message) = match case {
-    :send(channel_slot, slot) | :receive(channel_slot, slot) => (channel_slot, slot)
-  }
-
+  (channel, message) = case.slots()
   Transfer {
-    channel: @channel_in(frame, channel),
-    place: if message is some(slot) { @place(frame, slot) } else { null },
+    channel: @arena.references(frame)[channel],
+    place: if message is some(slot) { @arena.first_reference(frame) + u32(slot) } else { null },
     is_send: case is :send(_, _),
   }
 }
 
 fn Runtime.do_first_ready(edit self, frame: Address, cases: [Case]) -> Outcome? {
-  // A bad case is refused even if an earlier one is ready, so that it doesn't depend on timing.
-  for case in cases { _ = @transfer(frame, case) }
-
   for index, case in cases {
     Transfer { channel, place, is_send } = @transfer(frame, case)
     if is_send {

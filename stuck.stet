@@ -69,6 +69,10 @@ pub type Runtime {
   timers: Heap<Timer> = Heap(),
   timers_set: Size = 0,
 }
+  // A call that's refused changes nothing.
+  claim every pub method {
+    if fails { identical(self, old self) }
+  }
 
 pub fn Runtime.new() -> Runtime { Runtime {} }
 
@@ -99,7 +103,7 @@ pub fn Runtime.spawn(
 
   frame = @allocate(:task, slots, bytes)
   for index, slot in arguments {
-    @arena.references(frame)[index] = @reference(parent_frame, slot)
+    @arena.references(frame)[index] = @arena.references(parent_frame)[slot]
   }
 
   @table.add(frame)
