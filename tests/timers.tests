@@ -44,3 +44,12 @@ test "time doesn't run backward" {
   expect runtime.sleep(main, -1ms) fails :negative_delay
   expect runtime.now == 0s and runtime.state(main) == :running
 }
+
+test "a sleep that's as good as forever is still a pending timer" {
+  var runtime = Runtime()
+  main = runtime.start(slots: 0)
+  runtime.advance(1h)
+  runtime.sleep(main, Duration.from_ms(Int.max_value()))
+  runtime.advance(1_000_000h)
+  expect runtime.collect(:reclaim_stuck).groups == [] and runtime.state(main) == :asleep
+}
