@@ -13,3 +13,15 @@
 5. No byte is counted twice, and bytes that live code can reach are never blamed on a stuck task.
 6. A collection takes time in proportion to the heap, whatever its shape.
 7. A call that's refused changes nothing.
+
+## Other rules
+- Queues are first come, first served, and a select does its first case that's ready. Nothing is random, so a caller who wants Go's fairness shuffles the cases.
+- A send on a closed channel ends with `closed`, and closing a channel twice is refused. Neither ends the task.
+- A select with no cases waits forever, and is reported. A wait on an empty slot is refused.
+- A lock stays locked when the task that took it finishes or is reclaimed.
+- A timer can't be canceled. Until it fires, it keeps its channel and what's buffered there alive, even if the channel is already closed.
+- Timers that are due together fire in the order that they were set.
+- The clock and deadlines stop at the largest Duration, which is about 36,000 years.
+- A stuck task that's kept is reported again by each collection.
+- Groups are listed by their bytes, largest first, and then in the order that their sites were named.
+- Unless the caller gives a size, a task is 2,048 bytes, a channel 96 and a lock 8. A size is at most 2^32 - 1 bytes.
