@@ -1,12 +1,13 @@
 // These don't know how marking works. They ask whether anyone was harmed by it.
 import random
 import stuck { Runtime, Task }
-import ./programs { Program, slot_count }
+import ./programs { Program, slot_counts }
 
 const step_count = 300
 
 test "a program goes the same way with collections as without" (seed: u32) {
-  var rng = random.new(seed), collected = Program {}, untouched = Program {}
+  slot_count = each(slot_counts)
+  var rng = random.new(seed), collected = Program { slot_count }, untouched = Program { slot_count }
   for _ in 0..step_count {
     step = collected.random_step(edit rng)
     answer = collected.run(step)
@@ -28,13 +29,13 @@ test "a program goes the same way with collections as without" (seed: u32) {
 }
 
 test "live code can't wake a reported task, however hard it tries" (seed: u32) {
-  var rng = random.new(seed), program = Program {}, objects = u32(0)
+  var rng = random.new(seed), program = Program { slot_count: each(slot_counts) }, objects = u32(0)
   for number in 1..=step_count {
     match program.random_step(edit rng) {
       :collect(_) => {}
-      :call(task, :new_object(into, _)) => {
+      :call(task, :new_object(into, _, _)) => {
         objects += 1  // Tags have to be unique, to tell which objects have been searched.
-        _ = program.run(:call(task, :new_object(into, objects)))
+        _ = program.run(:call(task, :new_object(into, 2, objects)))
       }
       step => _ = program.run(step)
     }
@@ -42,7 +43,7 @@ test "live code can't wake a reported task, however hard it tries" (seed: u32) {
     if number % 50 != 0 { continue }
     var inspected = copy program.runtime, attacked = copy program.runtime
     report = inspected.collect(:keep_stuck)
-    wake_everything(edit attacked, program.tasks)
+    wake_everything(edit attacked, program.tasks, program.slot_count)
     for group in report.groups {
       for task in group.tasks { expect attacked.state(task) == :blocked }
     }
@@ -51,7 +52,7 @@ test "live code can't wake a reported task, however hard it tries" (seed: u32) {
 
 // Fires every timer, and has every task that can run close every channel and unlock every lock that
 // it can find. Each task that this wakes joins in.
-fn wake_everything(edit runtime: Runtime, tasks: [Task]) {
+fn wake_everything(edit runtime: Runtime, tasks: [Task], slot_count: Size) {
   var ready = tasks.filter(task => runtime.state(task) == :running), searched = Set<u32>()
   runtime.advance(1h)
   loop {

@@ -2,7 +2,7 @@
 // reclaimed task stays in its queues, so the package would disagree with it if one could be woken.
 import random
 import stuck { Case, Outcome, Policy, Refusal, Report, Slot, State, Value }
-import ./programs { Answer, Call, Program, Step, site_names, slot_count }
+import ./programs { Answer, Call, Program, Step, site_names, slot_counts }
 
 type Kind = task | object(u32) | channel(Size) | lock
 
@@ -24,6 +24,7 @@ data Wait { task: Size, case: Size, cell: Int, is_send: Bool, slot: Slot? }
 type Alarm = wake(Size) | close(Int)
 
 data Model {
+  slot_count: Size,
   cells: List<Cell> = [],
   tasks: List<ModelTask> = [],
   waits: List<Wait> = [],
@@ -35,7 +36,8 @@ data Model {
 data Findings { groups: List<(Text, List<Int>, Int)>, shared: Int, live: Int, garbage: Int }
 
 test "the package agrees with the model, call by call and report by report" (seed: u32) {
-  var rng = random.new(seed), program = Program {}, model = Model {}
+  slot_count = each(slot_counts)
+  var rng = random.new(seed), program = Program { slot_count }, model = Model { slot_count }
   for _ in 0..250 {
     step = program.random_step(edit rng)
     if step is :collect(policy) {
@@ -179,14 +181,15 @@ fn Model.call(edit self, task: Size, call: Call) -> Answer {
       _ = @get(task, into)
       @set(task, into, @get(task, from))
     }
-    :new_object(into, tag) => @create(task, into, :object(tag), tag, [none, none])
+    :new_object(into, fields, tag) =>
+      @create(task, into, :object(tag), tag, List<Int?>.filled(fields, none))
     :load(object, field, into) =>
       @set(task, into, @cells[@object(task, object, field)].references[field])
     :store(object, field, from) => {
       cell = @object(task, object, field)
       @cells[cell].references[field] = @get(task, from)
     }
-    :new_lock(into) => @create(task, into, :lock, programs.lock_bytes, [])
+    :new_lock(into, bytes) => @create(task, into, :lock, bytes, [])
     :lock(site, slot) => {
       cell = @lock(task, slot)
       if not replace(edit @cells[cell].is_set, true) { return :outcome(:done(0)) }
@@ -201,8 +204,7 @@ fn Model.call(edit self, task: Size, call: Call) -> Answer {
         @cells[cell].is_set = false
       }
     }
-    :new_channel(into, capacity) =>
-      @create(task, into, :channel(capacity), programs.channel_bytes, [])
+    :new_channel(into, capacity, bytes) => @create(task, into, :channel(capacity), bytes, [])
     :select(site, cases) => {
       waits = @waits_for(task, cases)
       return if @first_ready(waits) is some(outcome) {
@@ -314,7 +316,7 @@ fn Model.set_timer(edit self, delay: Duration, alarm: Alarm) {
 }
 
 fn Model.start(edit self, take references: List<Int?>) {
-  references.grow_to(slot_count, none)
+  references.grow_to(@slot_count, none)
   @tasks.push(ModelTask { cell: @cells.size })
   @cells.push(Cell { kind: :task, bytes: programs.task_bytes, references })
 }
@@ -325,7 +327,7 @@ fn Model.create(edit self, task: Size, into: Slot, kind: Kind, bytes: Int, refer
 }
 
 fn Model.get(self, task: Size, slot: Slot) -> Int? {
-  if not 0 <= slot < slot_count { fail Refusal.no_such_slot(slot) }
+  if not 0 <= slot < @slot_count { fail Refusal.no_such_slot(slot) }
   @cells[@tasks[task].cell].references[slot]
 }
 
@@ -352,8 +354,9 @@ fn Model.peek(self, task: Size, slot: Slot) -> Value {
 
 fn Model.object(self, task: Size, slot: Slot, field: Int) -> Int {
   if @peek(task, slot) is not :object(_) { fail Refusal.not_an_object(slot) }
-  if not 0 <= field < 2 { fail Refusal.no_such_field(field) }
-  @get(task, slot) else panic("it's an object")
+  cell = @get(task, slot) else panic("it's an object")
+  if not 0 <= field < @cells[cell].references.size { fail Refusal.no_such_field(field) }
+  cell
 }
 
 fn Model.channel(self, task: Size, slot: Slot) -> Int {

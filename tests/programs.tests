@@ -4,27 +4,24 @@
 import random { Rng }
 import stuck { Case, Outcome, Policy, Refusal, Runtime, Slot, Task, Value }
 
-pub const slot_count = 3
 pub const site_names: List<Text> = ["a", "b", "c"]
 
-// Each kind of cell has its own size, except for objects, whose tag is their size too.
 pub const task_bytes: u32 = 1_000_000
-pub const channel_bytes: u32 = 10_000
-pub const lock_bytes: u32 = 1000
 
-// One call by a task. The Int of a call that may wait picks a site.
+// One call by a task. The Int of a call that may wait picks a site, and a u32 is a size in bytes.
+// An object's size is its tag too.
 pub type Call =
   | spawn(List<Slot>)
   | finish
   | clear(Slot)
   | assign(Slot, Slot)
-  | new_object(Slot, u32)
+  | new_object(Slot, Size, u32)
   | load(Slot, Int, Slot)
   | store(Slot, Int, Slot)
-  | new_lock(Slot)
+  | new_lock(Slot, u32)
   | lock(Int, Slot)
   | unlock(Slot)
-  | new_channel(Slot, Size)
+  | new_channel(Slot, Size, u32)
   | select(Int, List<Case>)
   | try_select(List<Case>)
   | close(Slot)
@@ -36,11 +33,14 @@ pub type Step = start | call(Size, Call) | resume | advance(Duration) | collect(
 
 pub type Answer = nothing | outcome(Outcome) | resumed(Size, Outcome) | refused(Refusal)
 
-pub data Program { runtime: Runtime = Runtime(), tasks: List<Task> = [] }
+// Every task of a program has the same number of slots. With few, tasks meet more often.
+pub data Program { slot_count: Size = 3, runtime: Runtime = Runtime(), tasks: List<Task> = [] }
+
+pub const slot_counts: List<Size> = [3, 9]
 
 pub fn Program.run(edit self, step: Step) -> Answer {
   match step {
-    :start => @tasks.push(@runtime.start(slot_count, task_bytes))
+    :start => @tasks.push(@runtime.start(@slot_count, task_bytes))
     :call(task, call) => return @call(@tasks[task], call) catch refusal { :refused(refusal) }
     :resume => if @runtime.resume() is some(wakeup) {
       return :resumed(wakeup.task.number - 1, wakeup.outcome)
@@ -56,17 +56,17 @@ fn Program.call(edit self, task: Task, call: Call) -> Answer {
   sites = site_names.map(name => @runtime.site(name))
   edit runtime = @runtime
   match call {
-    :spawn(slots) => @tasks.push(runtime.spawn(task, slots, slot_count - slots.size, task_bytes))
+    :spawn(slots) => @tasks.push(runtime.spawn(task, slots, @slot_count - slots.size, task_bytes))
     :finish => runtime.finish(task)
     :clear(slot) => runtime.clear(task, slot)
     :assign(into, from) => runtime.assign(task, into, from)
-    :new_object(into, tag) => runtime.new_object(task, into, bytes: tag, fields: 2, tag)
+    :new_object(into, fields, tag) => runtime.new_object(task, into, bytes: tag, fields, tag)
     :load(object, field, into) => runtime.load(task, object, field, into)
     :store(object, field, from) => runtime.store(task, object, field, from)
-    :new_lock(into) => runtime.new_lock(task, into, lock_bytes)
+    :new_lock(into, bytes) => runtime.new_lock(task, into, bytes)
     :lock(site, lock) => return :outcome(runtime.lock(task, sites[site], lock))
     :unlock(lock) => runtime.unlock(task, lock)
-    :new_channel(into, capacity) => runtime.new_channel(task, into, capacity, channel_bytes)
+    :new_channel(into, capacity, bytes) => runtime.new_channel(task, into, capacity, bytes)
     :select(site, cases) => return :outcome(runtime.select(task, sites[site], cases))
     :try_select(cases) => if runtime.try_select(task, cases) is some(outcome) {
       return :outcome(outcome)
@@ -90,7 +90,7 @@ pub fn Program.random_step(self, edit rng: Rng) -> Step {
 
   running = @tasks.filter(task => @runtime.state(task) == :running)
   task = rng.choice(running) else return :start
-  values = List.filled_by(slot_count, slot => @runtime.peek(task, slot))
+  values = List.filled_by(@slot_count, slot => @runtime.peek(task, slot))
   caller = if rng.chance(0.02) { rng.below(@tasks.size) } else { task.number - 1 }
   :call(caller, random_call(edit rng, values))
 }
@@ -101,29 +101,45 @@ fn random_call(edit rng: Rng, values: [Value]) -> Call {
   object = pick_slot(edit rng, values, value => value is :object(_))
   channel = pick_slot(edit rng, values, value => value is :channel)
   lock = pick_slot(edit rng, values, value => value is :lock)
-  field = if rng.chance(0.03) { 2 } else { rng.below(2) }
+  field = if rng.chance(0.06) { rng.choice([-1, 2, many - 1, many]) else 0 } else { rng.below(2) }
   site = rng.below(site_names.size)
   delay = rng.between(-1, 9) * 1s
+  arguments = List.filled_by(values.size - 1, index => index) + [slot]
   case_count = if rng.chance(0.03) { 0 } else { 1 + rng.below(3) }
   cases = List.filled_by(case_count, _ => random_case(edit rng, values))
 
   match rng.below(40) {
-    0..=6 => :spawn(rng.sample([0, 1, slot], 2 + rng.below(2)))
+    0..=6 => :spawn(rng.sample(arguments, values.size - rng.below(2)))
     7 => :finish
     8 => :clear(slot)
     9 => :assign(slot, other)
-    10..=12 => :new_object(slot, u32(rng.below(100)))
+    10..=12 => :new_object(slot, mostly(edit rng, 2), random_bytes(edit rng, rng.below(100)))
     13..=14 => :load(object, field, slot)
     15..=17 => :store(object, field, slot)
-    18 => :new_lock(slot)
+    18 => :new_lock(slot, random_bytes(edit rng, 1000))
     19..=21 => :lock(site, lock)
     22 => :unlock(lock)
-    23..=26 => :new_channel(slot, rng.below(2) * rng.below(4))
+    23..=26 => {
+      capacity = mostly(edit rng, rng.below(2) * rng.below(4))
+      :new_channel(slot, capacity, random_bytes(edit rng, 10_000))
+    }
     27..=34 => :select(site, cases)
     35..=36 => :try_select(cases)
     37 => if rng.chance(0.5) { :close(channel) } else { :close_after(channel, delay) }
     else => :sleep(delay)
   }
+}
+
+// How many fields a large object has, and how many messages a large channel buffers.
+const many = 200
+
+fn mostly(edit rng: Rng, usual: Size) -> Size {
+  if rng.chance(0.1) { many } else { usual }
+}
+
+// Now and then, this is a power of two or just below one.
+fn random_bytes(edit rng: Rng, usual: Int) -> u32 {
+  u32(if rng.chance(0.1) { (1 << rng.below(32)) - rng.below(2) } else { usual })
 }
 
 fn random_case(edit rng: Rng, values: [Value]) -> Case {
@@ -133,6 +149,7 @@ fn random_case(edit rng: Rng, values: [Value]) -> Case {
 }
 
 fn pick_slot(edit rng: Rng, values: [Value], suits: fn(Value) -> Bool) -> Slot {
-  if rng.chance(0.02) { return slot_count }
-  rng.choice([0, 1, 2].filter(slot => suits(values[slot]))) else rng.below(slot_count)
+  if rng.chance(0.02) { return rng.choice([-1, values.size]) else 0 }
+  slots = List.filled_by(values.size, slot => slot)
+  rng.choice(slots.filter(slot => suits(values[slot]))) else rng.below(values.size)
 }
