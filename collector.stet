@@ -39,9 +39,7 @@ fn Runtime.mark_live(self, edit tracer: Tracer) -> Int {
     if record.state is :running | :woken | :asleep { tracer.reach(record.frame) }
   }
 
-  for timer in @timers.unordered() {
-    if timer.action is :close(channel) { tracer.reach(channel) }
-  }
+  @timers.each_channel(channel => { tracer.reach(channel) })
 
   // A wait queue is followed like any other reference, when its cell is scanned. That's what saves
   // going over the blocked tasks again and again until no more of them come to life.
@@ -110,5 +108,5 @@ fn Runtime.keep_only(edit self, kept: Marks) {
   compaction.slide(edit @arena, kept, moves)
   for edit record in @table.rows { record.frame = moves.new_address(record.frame) }
   @waiters.relocate(moves)
-  @relocate_timers(moves)
+  @timers.relocate(moves)
 }

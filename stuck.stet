@@ -8,8 +8,9 @@
 pub module
 
 import ./core/arena { Address, Arena, Kind, null }
+import ./core/calendar { Action, Calendar }
 import ./core/compaction
-import ./core/marks { Marks, Moves }
+import ./core/marks { Marks }
 import ./core/retention
 import ./core/task_table { Row, TaskTable }
 import ./core/tracer { Tracer }
@@ -66,8 +67,7 @@ pub type Runtime {
   wakeups: Deque<Wakeup> = Deque(),  // One for each woken task.
   sites: Map<Text, Site> = Map(),    // In the order of their indexes.
   pub readonly now: Duration = 0s,   // Simulated time, which only `advance` moves.
-  timers: Heap<Timer> = Heap(),
-  timers_set: Size = 0,
+  timers: Calendar = Calendar(),
 }
   // A call that's refused changes nothing.
   claim every pub method {

@@ -1,13 +1,6 @@
 // Timers, on a simulated clock.
 part of stuck
 
-type Action = wake(Row) | close(Address)
-
-// Timers that are due together fire in the order that they were set.
-type Timer { due: Duration, order: Size, action: Action }
-
-fn fires_before(a: Timer, b: Timer) -> Bool { (a.due, a.order) < (b.due, b.order) }
-
 // Puts a task to sleep. It's woken by the first `advance` that brings the clock to the end of the
 // delay, even if the delay is 0.
 pub fn Runtime.sleep(edit self, task: Task, delay: Duration) fails Refusal {
@@ -24,33 +17,21 @@ pub fn Runtime.close_after(edit self, task: Task, channel: Slot, delay: Duration
 
 fn Runtime.set_timer(edit self, delay: Duration, action: Action) {
   if delay < 0s { fail Refusal.negative_delay }
-  @timers.push(Timer { due: @now + delay, order: @timers_set, action }, fires_before)
-  @timers_set += 1
+  @timers.set(@now, @now + delay, action)
 }
 
 // Returns how far to advance the clock for the next timer to fire, or none if none is pending.
-pub fn Runtime.until_next_timer(self) -> Duration? { @timers.peek().map(timer => timer.due - @now) }
+pub fn Runtime.until_next_timer(self) -> Duration? { @timers.next_due().map(due => due - @now) }
 
 // Moves the clock forward, and fires the timers that come due.
 pub fn Runtime.advance(edit self, delay: Duration) fails Refusal {
   if delay < 0s { fail Refusal.negative_delay }
 
   @now += delay
-  while @timers.peek() is some(timer) and timer.due <= @now {
-    @timers.pop(fires_before)
-    match timer.action {
+  while @timers.pop_due(@now) is some(action) {
+    match action {
       :wake(row) => @wake(row, :done(0))
       :close(channel) => @close_cell(channel)
     }
   }
-}
-
-// Follows a compaction.
-fn Runtime.relocate_timers(edit self, moves: Moves) {
-  var timers = replace(edit @timers, Heap()).into_list()
-  for edit timer in timers {
-    if timer.action is :close(channel) { timer.action = :close(moves.new_address(channel)) }
-  }
-
-  @timers = Heap.of(timers, fires_before)
 }

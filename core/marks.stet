@@ -54,6 +54,17 @@ pub fn Marks.first_from(self, from: Address) -> Address? {
   u32(block * 64 + bits.trailing_zeros())
 }
 
+// Visits the marked addresses, in order.
+pub inline fn Marks.each(self, visit: fn(Address)) {
+  for block, marked in @blocks {
+    var bits = marked
+    while bits != 0 {
+      visit(u32(block * 64 + bits.trailing_zeros()))
+      bits &= bits - 1
+    }
+  }
+}
+
 // Where each marked word will be once the unmarked ones are squeezed out. That's the number of
 // marks before it, so no cell needs room for a forwarding address.
 pub type Moves { blocks: List<CountedBlock>, pub readonly word_count: u32 }

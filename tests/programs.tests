@@ -83,7 +83,7 @@ fn Program.call(edit self, task: Task, call: Call) -> Answer {
 pub fn Program.random_step(self, edit rng: Rng) -> Step {
   match rng.below(20) {
     0..=2 => return :resume
-    3 => return :advance(rng.below(3) * 1s)
+    3 => return :advance(rng.below(3) * time_unit(edit rng))
     4 => return :collect(if rng.chance(0.3) { :reclaim_stuck } else { :keep_stuck })
     else => {}
   }
@@ -103,7 +103,7 @@ fn random_call(edit rng: Rng, values: [Value]) -> Call {
   lock = pick_slot(edit rng, values, value => value is :lock)
   field = if rng.chance(0.06) { rng.choice([-1, 2, many - 1, many]) else 0 } else { rng.below(2) }
   site = rng.below(site_names.size)
-  delay = rng.between(-1, 9) * 1s
+  delay = rng.between(-1, 9) * time_unit(edit rng)
   arguments = List.filled_by(values.size - 1, index => index) + [slot]
   case_count = if rng.chance(0.03) { 0 } else { 1 + rng.below(3) }
   cases = List.filled_by(case_count, _ => random_case(edit rng, values))
@@ -128,6 +128,10 @@ fn random_call(edit rng: Rng, values: [Value]) -> Call {
     37 => if rng.chance(0.5) { :close(channel) } else { :close_after(channel, delay) }
     else => :sleep(delay)
   }
+}
+
+fn time_unit(edit rng: Rng) -> Duration {
+  if rng.chance(0.5) { 1s } else { 500us }
 }
 
 // How many fields a large object has, and how many messages a large channel buffers.

@@ -1,0 +1,217 @@
+// The pending timers. They fire by their deadlines, and then in the order that they were set.
+//
+// Time is cut into ticks of about a millisecond, and a ring has a bucket for each tick to come.
+// Setting a timer appends it to its bucket, which is only sorted when its turn comes. A timer
+// that's due within the present tick, or beyond the ring, goes into a binary heap.
+import hint
+import ./arena { Address }
+import ./marks { Marks, Moves }
+import ./task_table { Row }
+
+pub type Action = wake(Row) | close(Address)
+
+// Times are in microseconds.
+const tick_bits = 10
+const tick_mask = (1 << tick_bits) - 1
+const end_of_time = Int.max_value()
+
+// The ring grows to reach a deadline only if there are enough timers to pay for its buckets.
+const min_ring_size = 64
+const max_ring_size = 1 << 16
+const buckets_per_timer = 4
+
+// A timer in the ring: how far into its tick it's due, a bit that's set for `close`, and a target.
+type Entry = u64
+
+const offset_shift = 33
+const close_bit = u64(1) << 32
+
+fn entry_for(due: Int, action: Action) -> Entry {
+  (u64(due & tick_mask) << offset_shift) | match action {
+    :wake(row) => u64(row)
+    :close(channel) => close_bit | u64(channel)
+  }
+}
+
+fn offset_of(entry: Entry) -> Int { Int(entry >> offset_shift) }
+
+fn action_of(entry: Entry) -> Action {
+  if (entry & close_bit) == 0 { :wake(u32.wrap(entry)) } else { :close(u32.wrap(entry)) }
+}
+
+type Bucket { entries: List<Entry> = [], first_due: Int = end_of_time }
+
+// A timer in the heap. If it's due at the same time as one in the ring, it was set first, unless it
+// was set in the very tick that they're due.
+type Stray { due: Int, order: Size, action: Action, follows_ring: Bool }
+
+fn fires_before(a: Stray, b: Stray) -> Bool { (a.due, a.order) < (b.due, b.order) }
+
+pub type Calendar {
+  ring: List<Bucket> = [],      // Its size is 0 or a power of two.
+  filled: Marks = Marks(0),     // Which buckets have entries.
+  opened: List<Entry> = [],     // The sorted entries of the bucket whose turn it is.
+  fired: Size = 0,              // How many of those have fired.
+  scratch: List<Entry> = [],    // Room to sort in.
+  ring_due: Int = end_of_time,  // The first deadline in `opened` and `ring`.
+  strays: Heap<Stray> = Heap(),
+  stray_due: Int = end_of_time,  // The first deadline in `strays`.
+  strays_set: Size = 0,
+  pending: Size = 0,
+}
+
+pub fn Calendar.new() -> Calendar { Calendar {} }
+
+// Returns when the next timer is due, or none if none is pending.
+pub fn Calendar.next_due(self) -> Duration? {
+  if @pending == 0 { none } else { min(@ring_due, @stray_due) * 1us }
+}
+
+// Every timer that was due before `now` has to have fired.
+pub inline fn Calendar.set(edit self, now: Duration, due: Duration, action: Action) {
+  ticks_ahead = (due.micros() >> tick_bits) - (now.micros() >> tick_bits)
+  @pending += 1
+  if 0 < ticks_ahead < @ring.size or @grow_ring(ticks_ahead) {
+    @set_in_ring(due.micros(), action)
+  } else {
+    @set_stray(due.micros(), action, follows_ring: ticks_ahead == 0)
+  }
+}
+
+fn Calendar.bucket_for(self, due: Int) -> u32 { u32((due >> tick_bits) & (@ring.size - 1)) }
+
+inline fn Calendar.set_in_ring(edit self, due: Int, action: Action) {
+  index = @bucket_for(due)
+  edit bucket = @ring[index]
+  if bucket.entries.is_empty() { @filled.add(index) }
+  bucket.entries.push(entry_for(due, action))
+  bucket.first_due = min(bucket.first_due, due)
+  @ring_due = min(@ring_due, due)
+}
+
+fn Calendar.set_stray(edit self, due: Int, action: Action, follows_ring: Bool) {
+  hint.no_inline()
+  @strays.push(Stray { due, order: @strays_set, action, follows_ring }, fires_before)
+  @strays_set += 1
+  @stray_due = min(@stray_due, due)
+}
+
+// Returns false if a timer that's this far ahead belongs in the heap.
+fn Calendar.grow_ring(edit self, ticks_ahead: Int) -> Bool {
+  hint.no_inline()
+  if not 0 < ticks_ahead < max_ring_size { return false }
+  size = max(min_ring_size, 1 << ticks_ahead.bit_width())
+  if size > max(min_ring_size, @pending * buckets_per_timer) { return false }
+
+  buckets = replace(edit @ring, List.filled(size, Bucket {}))
+  @filled = Marks(size)
+  for bucket in take buckets {
+    if bucket.entries.is_empty() { continue }
+    index = @bucket_for(bucket.first_due)
+    @filled.add(index)
+    @ring[index] = bucket
+  }
+
+  true
+}
+
+// Removes the first timer, if it's due by `now`.
+pub inline fn Calendar.pop_due(edit self, now: Duration) -> Action? {
+  if @stray_due <= now.micros() and @is_stray_first() { return @pop_stray() }
+  if @ring_due > now.micros() { return none }
+
+  if @fired == @opened.size { @open_bucket() }
+  entry = @opened[@fired]
+  @fired += 1
+  @pending -= 1
+  @ring_due = if @opened.get(@fired) is some(next) {
+    (@ring_due & ~tick_mask) + offset_of(next)
+  } else {
+    @first_due_in_ring()
+  }
+
+  action_of(entry)
+}
+
+fn Calendar.is_stray_first(self) -> Bool {
+  @stray_due < @ring_due or (@stray_due == @ring_due and @strays.peek()?.follows_ring == false)
+}
+
+fn Calendar.pop_stray(edit self) -> Action {
+  hint.no_inline()
+  stray = @strays.pop(fires_before) else panic("a stray timer is due")
+  @stray_due = @strays.peek()?.due else end_of_time
+  @pending -= 1
+  stray.action
+}
+
+fn Calendar.open_bucket(edit self) {
+  hint.no_inline()
+  index = @bucket_for(@ring_due)
+  _ = @filled.remove(index)
+  @opened = replace(edit @ring[index], Bucket {}).entries
+  @fired = 0
+  sort_by_offset(edit @opened, edit @scratch)
+}
+
+// Searches once around the ring, from the bucket that was opened last.
+fn Calendar.first_due_in_ring(self) -> Int {
+  if @pending == @strays.size { return end_of_time }
+  index = @filled.first_from(@bucket_for(@ring_due)) else @filled.first_from(0)
+  @ring[index else panic("the ring has a timer")].first_due
+}
+
+const digit_bits = tick_bits / 2
+
+// A stable sort, by the two halves of each offset in turn.
+fn sort_by_offset(edit entries: List<Entry>, edit scratch: List<Entry>) {
+  if entries.is_sorted_by(offset_of) { return }
+  scratch.grow_to(entries.size, 0)
+  sort_by_digit(entries, edit scratch[..entries.size], offset_shift)
+  sort_by_digit(scratch[..entries.size], edit entries, offset_shift + digit_bits)
+}
+
+inline fn sort_by_digit(from: [Entry], edit to: [Entry], shift: Int) {
+  var starts = [0; 1 << digit_bits], total = 0
+  for entry in from { starts[(entry >> shift) & ((1 << digit_bits) - 1)] += 1 }
+  for edit start in starts { total += replace(edit start, total) }
+  for entry in from {
+    edit start = starts[(entry >> shift) & ((1 << digit_bits) - 1)]
+    to[start] = entry
+    start += 1
+  }
+}
+
+// Visits each channel that a timer will close.
+pub inline fn Calendar.each_channel(self, visit: fn(Address)) {
+  for stray in @strays.unordered() {
+    if stray.action is :close(channel) { visit(channel) }
+  }
+
+  each_channel_in(@opened[@fired..], visit)
+  @filled.each(index => each_channel_in(@ring[index].entries, visit))
+}
+
+inline fn each_channel_in(entries: [Entry], visit: fn(Address)) {
+  for entry in entries {
+    if action_of(entry) is :close(channel) { visit(channel) }
+  }
+}
+
+// Follows a compaction.
+pub fn Calendar.relocate(edit self, moves: Moves) {
+  var strays = replace(edit @strays, Heap()).into_list()
+  for edit stray in strays {
+    if stray.action is :close(channel) { stray.action = :close(moves.new_address(channel)) }
+  }
+
+  @strays = Heap.of(strays, fires_before)
+  relocate_entries(edit @opened[@fired..], moves)
+  @filled.each(index => relocate_entries(edit @ring[index].entries, moves))
+}
+
+fn relocate_entries(edit entries: [Entry], moves: Moves) {
+  for edit entry in entries {
+    if action_of(entry) is :close(channel) { entry -= u64(channel - moves.new_address(channel)) }
+  }
+}
