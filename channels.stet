@@ -32,31 +32,38 @@ pub fn Runtime.receive(
 
 // Does the first case that's ready, or waits until one is. With no cases, it waits forever.
 pub fn Runtime.select(edit self, task: Task, site: Site, cases: [Case]) -> Outcome fails Refusal {
-  Caller { row, frame } = @running_at(task, site)
-  @check_cases(frame, cases)
-  if @do_first_ready(frame, cases) is some(outcome) { return outcome }
+  row = @running_at(task, site)
+  @check_cases(row, cases)
+  if @do_first_ready(row, cases) is some(outcome) { return outcome }
 
-  var head = nobody
   for index, case in cases {
-    Transfer { channel, place, is_send } = @transfer(frame, case)
-    queue = channel + if is_send { arena.senders_word } else { arena.receivers_word }
-    head = @waiters.enqueue(edit @arena, Wait { row, queue, place, case: u32(index) }, head)
+    (channel, message) = case.slots()
+    queue = if case is :send(_, _) { arena.senders_word } else { arena.receivers_word }
+    wait = Wait {
+      row,
+      slot: u32(channel),
+      queue: u8(queue),
+      message: message.map(slot => u32(slot)),
+      case: u32(index),
+    }
+
+    @waiters.enqueue(edit @arena, @table, wait)
   }
 
-  @block(row, site, head)
+  @block(row, site)
   :blocked
 }
 
 // Does the first case that's ready, or returns none at once, like a select with a default.
 pub fn Runtime.try_select(edit self, task: Task, cases: [Case]) -> Outcome? fails Refusal {
-  frame = @running(task).frame
-  @check_cases(frame, cases)
-  @do_first_ready(frame, cases)
+  row = @running(task)
+  @check_cases(row, cases)
+  @do_first_ready(row, cases)
 }
 
 // Closes a channel, and wakes each task that waits on it. Buffered messages can still be received.
 pub fn Runtime.close(edit self, task: Task, channel: Slot) fails Refusal {
-  cell = @channel_in(@running(task).frame, channel)
+  cell = @channel_in(@running(task), channel)
   if @is_closed(cell) { fail Refusal.already_closed }
   @close_cell(cell)
 }
@@ -64,8 +71,8 @@ pub fn Runtime.close(edit self, task: Task, channel: Slot) fails Refusal {
 fn Runtime.close_cell(edit self, channel: Address) {
   @arena.words[channel + arena.closed_word] = 1
   while @waiters.oldest(@arena, channel + arena.receivers_word) is some(receiver) {
-    @deliver(receiver.place, null)
     @wake(receiver.row, :closed(receiver.case))
+    @deliver(receiver.row, receiver.message, null)
   }
 
   while @waiters.oldest(@arena, channel + arena.senders_word) is some(sender) {
@@ -80,39 +87,27 @@ fn Case.slots(self) -> (Slot, Slot?) {
 }
 
 // A bad case is refused even if an earlier one is ready, so that it doesn't depend on timing.
-fn Runtime.check_cases(self, frame: Address, cases: [Case]) {
+fn Runtime.check_cases(self, row: Row, cases: [Case]) {
   for case in cases {
     (channel, message) = case.slots()
-    _ = @channel_in(frame, channel)
-    if message is some(slot) { _ = @place(frame, slot) }
+    _ = @channel_in(row, channel)
+    if message is some(slot) { @check_slot(row, slot) }
   }
 }
 
-// A case, with addresses in place of slots. A signal's place is null, and null is what's read
-// there.
-data Transfer { channel: Address, place: Address, is_send: Bool }
-
-// The case has to have passed `check_cases`.
-fn Runtime.transfer(self, frame: Address, case: Case) -> Transfer {
-  (channel, message) = case.slots()
-  Transfer {
-    channel: @arena.references(frame)[channel],
-    place: if message is some(slot) { @arena.first_reference(frame) + u32(slot) } else { null },
-    is_send: case is :send(_, _),
-  }
-}
-
-fn Runtime.do_first_ready(edit self, frame: Address, cases: [Case]) -> Outcome? {
+// The cases have to have passed `check_cases`.
+fn Runtime.do_first_ready(edit self, row: Row, cases: [Case]) -> Outcome? {
   for index, case in cases {
-    Transfer { channel, place, is_send } = @transfer(frame, case)
-    if is_send {
+    (slot, message) = case.slots()
+    channel = @table.slot(row, slot)
+    if case is :send(_, _) {
       if @is_closed(channel) { return :closed(index) }
-      if @offer(channel, @arena.words[place]) { return :done(index) }
-    } else if @next_message(channel) is some(message) {
-      @deliver(place, message)
+      if @offer(channel, @message_in(row, message)) { return :done(index) }
+    } else if @next_message(channel) is some(received) {
+      @deliver(row, message, received)
       return :done(index)
     } else if @is_closed(channel) {
-      @deliver(place, null)
+      @deliver(row, message, null)
       return :closed(index)
     }
   }
@@ -123,8 +118,9 @@ fn Runtime.do_first_ready(edit self, frame: Address, cases: [Case]) -> Outcome? 
 // Gives a message to a waiting receiver or to the buffer. Returns false if neither can take it.
 fn Runtime.offer(edit self, channel: Address, message: Address) -> Bool {
   if @waiters.oldest(@arena, channel + arena.receivers_word) is some(receiver) {
-    @deliver(receiver.place, message)
+    // It leaves its queues first, since the message may replace one of the channels that it names.
     @wake(receiver.row, :done(receiver.case))
+    @deliver(receiver.row, receiver.message, message)
     return true
   }
 
@@ -137,7 +133,7 @@ fn Runtime.offer(edit self, channel: Address, message: Address) -> Bool {
 fn Runtime.next_message(edit self, channel: Address) -> Address? {
   oldest = @pop_buffered(channel)
   sender = @waiters.oldest(@arena, channel + arena.senders_word) else return oldest
-  sent = @arena.words[sender.place]
+  sent = @message_in(sender.row, sender.message)
   @wake(sender.row, :done(sender.case))
   if oldest is none { return sent }
 
@@ -164,8 +160,13 @@ fn Runtime.pop_buffered(edit self, channel: Address) -> Address? {
   replace(edit @arena.references(channel)[oldest], null)
 }
 
-fn Runtime.deliver(edit self, place: Address, message: Address) {
-  if place != null { @arena.words[place] = message }
+// A signal has no slot, and arrives as null.
+fn Runtime.message_in(self, row: Row, from: Slot?) -> Address {
+  if from is some(slot) { @table.slot(row, slot) } else { null }
+}
+
+fn Runtime.deliver(edit self, row: Row, into: Slot?, message: Address) {
+  if into is some(slot) { @table.slot(row, slot) = message }
 }
 
 fn Runtime.buffered(self, channel: Address) -> u32 { @arena.words[channel + arena.buffered_word] }
@@ -174,6 +175,6 @@ fn Runtime.is_closed(self, channel: Address) -> Bool {
   @arena.words[channel + arena.closed_word] != 0
 }
 
-fn Runtime.channel_in(self, frame: Address, slot: Slot) -> Address {
-  @cell(frame, slot, :channel) else fail Refusal.not_a_channel(slot)
+fn Runtime.channel_in(self, row: Row, slot: Slot) -> Address {
+  @cell(row, slot, :channel) else fail Refusal.not_a_channel(slot)
 }

@@ -9,22 +9,22 @@ pub type Policy = keep_stuck | reclaim_stuck
 // Reports the tasks that nothing can ever wake, and frees garbage. It takes time in proportion to
 // the heap. A task that's reclaimed takes no last steps, so a lock that it took stays locked.
 pub fn Runtime.collect(edit self, policy: Policy) -> Report {
-  var tracer = Tracer(@arena)
-  live_bytes = @mark_live(edit tracer)
+  var unreached = @table.occupied(), tracer = Tracer(@arena)
+  live_bytes = @mark_live(edit tracer, edit unreached)
   live = copy tracer.marks
 
-  stuck = @stuck_by_site(live)
-  frames = stuck.map(found => found.rows.map(row => @table.rows[row].frame))
-  held = retention.measure(@arena, edit tracer, frames)
-  report = @report(stuck, held, live_bytes)
+  stuck = @stuck_by_site(unreached, live)
+  held = retention.measure(@arena, edit tracer, stuck.roots)
+  report = @report(stuck.groups, held, live_bytes)
 
   match policy {
-    :keep_stuck => @keep_only(tracer.marks)
+    :keep_stuck => {
+      @total_bytes = live_bytes + report.stuck_bytes()
+      @keep_only(tracer.marks)
+    }
     :reclaim_stuck => {
-      for found in stuck {
-        for row in found.rows { @reclaim(row) }
-      }
-
+      unreached.each(row => @reclaim(row))
+      @total_bytes = live_bytes
       @keep_only(live)
     }
   }
@@ -32,81 +32,97 @@ pub fn Runtime.collect(edit self, policy: Policy) -> Report {
   report
 }
 
-// Marks all that live code can reach or wake, and returns its size.
-fn Runtime.mark_live(self, edit tracer: Tracer) -> Int {
-  for record in @table.rows {
+// Marks all that live code can reach or wake, and returns its size. `unreached` begins as every
+// task's row, and ends as those of the stuck ones.
+fn Runtime.mark_live(self, edit tracer: Tracer, edit unreached: Marks) -> Int {
+  var bytes = 0
+  (copy unreached).each(row => {
     // A task that's asleep is what its pending timer holds.
-    if record.state is :running | :woken | :asleep { tracer.reach(record.frame) }
-  }
+    if not @table.rows[row].has_state(:blocked) {
+      bytes += @reach_task(edit tracer, edit unreached, row)
+    }
+  })
 
   @timers.each_channel(channel => { tracer.reach(channel) })
 
   // A wait queue is followed like any other reference, when its cell is scanned. That's what saves
   // going over the blocked tasks again and again until no more of them come to life.
-  var bytes = 0
   while tracer.next(@arena) is some(cell) {
     bytes += @arena.bytes_of(cell)
     for reference in @arena.references(cell) { tracer.reach(reference) }
-    match @arena.kind(cell) {
-      :channel => {
-        @reach_waiters(edit tracer, cell + arena.receivers_word)
-        @reach_waiters(edit tracer, cell + arena.senders_word)
-      }
-      :lock => @reach_waiters(edit tracer, cell + arena.lockers_word)
-      :object | :task => {}
+    queues: [u32] = match @arena.kind(cell) {
+      :channel => [arena.receivers_word, arena.senders_word]
+      :lock => [arena.lockers_word]
+      :object => []
+    }
+
+    for queue in queues {
+      @waiters.each_in(@arena, cell + queue, wait => {
+        bytes += @reach_task(edit tracer, edit unreached, wait.row)
+      })
     }
   }
 
   bytes
 }
 
-fn Runtime.reach_waiters(self, edit tracer: Tracer, queue: Address) {
-  @waiters.each_in(@arena, queue, wait => { tracer.reach(@table.rows[wait.row].frame) })
+// Returns the task's size, or 0 if it had been reached already.
+inline fn Runtime.reach_task(self, edit tracer: Tracer, edit unreached: Marks, row: Row) -> Int {
+  if not unreached.remove(row) { return 0 }
+  @table.each_reference(row, cell => { tracer.reach(cell) })
+  @table.rows[row].bytes
 }
 
-data StuckAt { site: Text, rows: List<Row> }
+// The groups, each with only its tasks' own bytes, and what their slots refer to that isn't live.
+data Stuck { groups: List<Group>, roots: List<List<Address>> }
 
-// Groups the blocked tasks that marking didn't reach, in the order that their sites were named.
-fn Runtime.stuck_by_site(self, live: Marks) -> List<StuckAt> {
-  var by_site = List.filled(@sites.size, List<Row>())
-  for row, record in @table.rows {
-    if record.state is :blocked and not live.has(record.frame) {
-      by_site[record.site].push(u32(row))
-    }
+// The groups are in the order that their sites were named.
+fn Runtime.stuck_by_site(self, rows: Marks, live: Marks) -> Stuck {
+  var groups = List.filled(@sites.size, Group { site: "", tasks: [], bytes: 0 })
+  var roots = List.filled(@sites.size, List<Address>())
+  rows.each(row => {
+    site = @table.rows[row].site
+    groups[site].tasks.push(@table.task_at(row))
+    groups[site].bytes += @table.rows[row].bytes
+    @table.each_reference(row, cell => {
+      if not live.has(cell) { roots[site].push(cell) }
+    })
+  })
+
+  for name, site in @sites {
+    if not groups[site.index].tasks.is_empty() { groups[site.index].site = name }
   }
 
-  @sites.filter_map((name, site) => {
-    rows = by_site[site.index].take()
-    if rows.is_empty() { none } else { StuckAt { site: name, rows } }
-  })
+  Stuck { groups, roots }
 }
 
-fn Runtime.report(self, stuck: [StuckAt], held: retention.Retention, live_bytes: Int) -> Report {
-  var groups = List.filled_by(stuck.size, index => Group {
-    site: stuck[index].site,
-    tasks: stuck[index].rows.map(row => @table.task_at(row)),
-    bytes: held.by_group[index],
-  })
-
+fn Runtime.report(
+  self,
+  take groups: List<Group>,
+  held: retention.Retention,
+  live_bytes: Int,
+) -> Report {
+  for index, edit group in groups { group.bytes += held.by_group[index] }
+  groups.retain(group => not group.tasks.is_empty())
   groups.sort_by_int(group => -group.bytes)  // This is a radix sort, so it's linear too.
-  garbage_bytes = @arena.bytes - live_bytes - held.by_group.sum() - held.shared
+  garbage_bytes = @total_bytes - live_bytes - groups.sum(group => group.bytes) - held.shared
   Report { groups, shared_bytes: held.shared, live_bytes, garbage_bytes }
 }
 
 // No live task can notice this, since every queue that a stuck task is in belongs to a cell that
 // marking didn't reach.
 fn Runtime.reclaim(edit self, row: Row) {
-  @waiters.withdraw(edit @arena, @table.rows[row].first_waiter)
-  @table.remove(row)
+  @waiters.withdraw(edit @arena, @table, row)
+  @table.reclaim(row)
 }
 
 // Frees the unmarked cells, and updates every address that's kept outside the arena.
 fn Runtime.keep_only(edit self, kept: Marks) {
+  @table.trim()
   moves = kept.moves()
   if moves.word_count == @arena.words.size { return }
 
   compaction.slide(edit @arena, kept, moves)
-  for edit record in @table.rows { record.frame = moves.new_address(record.frame) }
-  @waiters.relocate(moves)
+  @table.relocate(moves)
   @timers.relocate(moves)
 }

@@ -7,21 +7,26 @@ pub fn Runtime.new_lock(edit self, task: Task, into: Slot, bytes: u32 = 8) fails
 
 // Takes a lock, or waits for it. A task that takes the same lock twice waits for itself.
 pub fn Runtime.lock(edit self, task: Task, site: Site, lock: Slot) -> Outcome fails Refusal {
-  Caller { row, frame } = @running_at(task, site)
-  cell = @lock_in(frame, lock)
+  row = @running_at(task, site)
+  cell = @lock_in(row, lock)
   if @arena.words[cell + arena.locked_word] == 0 {
     @arena.words[cell + arena.locked_word] = 1
     return :done(0)
   }
 
-  waiter = @waiters.enqueue(edit @arena, Wait { row, queue: cell + arena.lockers_word }, nobody)
-  @block(row, site, waiter)
+  @waiters.enqueue(edit @arena, @table, Wait {
+    row,
+    slot: u32(lock),
+    queue: u8(arena.lockers_word),
+  })
+
+  @block(row, site)
   :blocked
 }
 
 // Hands a lock to the task that has waited for it the longest, or else leaves it free.
 pub fn Runtime.unlock(edit self, task: Task, lock: Slot) fails Refusal {
-  cell = @lock_in(@running(task).frame, lock)
+  cell = @lock_in(@running(task), lock)
   if @arena.words[cell + arena.locked_word] == 0 { fail Refusal.not_locked }
 
   if @waiters.oldest(@arena, cell + arena.lockers_word) is some(next) {
@@ -31,6 +36,6 @@ pub fn Runtime.unlock(edit self, task: Task, lock: Slot) fails Refusal {
   }
 }
 
-fn Runtime.lock_in(self, frame: Address, slot: Slot) -> Address {
-  @cell(frame, slot, :lock) else fail Refusal.not_a_lock(slot)
+fn Runtime.lock_in(self, row: Row, slot: Slot) -> Address {
+  @cell(row, slot, :lock) else fail Refusal.not_a_lock(slot)
 }

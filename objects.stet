@@ -17,20 +17,20 @@ pub fn Runtime.new_object(
 
 // Copies an object's field into a slot.
 pub fn Runtime.load(edit self, task: Task, object: Slot, field: Int, into: Slot) fails Refusal {
-  frame = @running(task).frame
-  source = @field(frame, object, field)
-  target = @place(frame, into)
-  @arena.words[target] = @arena.words[source]
+  row = @running(task)
+  source = @field(row, object, field)
+  @check_slot(row, into)
+  @table.slot(row, into) = @arena.words[source]
 }
 
 // Copies a slot into an object's field.
 pub fn Runtime.store(edit self, task: Task, object: Slot, field: Int, from: Slot) fails Refusal {
-  frame = @running(task).frame
-  target = @field(frame, object, field)
-  @arena.words[target] = @reference(frame, from)
+  row = @running(task)
+  target = @field(row, object, field)
+  @arena.words[target] = @reference(row, from)
 }
 
-fn Runtime.field(self, frame: Address, object: Slot, field: Int) -> Address {
-  cell = @cell(frame, object, :object) else fail Refusal.not_an_object(object)
+fn Runtime.field(self, row: Row, object: Slot, field: Int) -> Address {
+  cell = @cell(row, object, :object) else fail Refusal.not_an_object(object)
   @arena.place(cell, field) else fail Refusal.no_such_field(field)
 }

@@ -14,7 +14,7 @@ import ./core/marks { Marks }
 import ./core/retention
 import ./core/task_table { Row, TaskTable }
 import ./core/tracer { Tracer }
-import ./core/waiters { Wait, WaiterId, Waiters, nobody }
+import ./core/waiters { Wait, Waiters }
 
 part objects, waiting, locks, channels, timers, collector, report
 
@@ -68,6 +68,7 @@ pub type Runtime {
   sites: Map<Text, Site> = Map(),    // In the order of their indexes.
   pub readonly now: Duration = 0s,   // Simulated time, which only `advance` moves.
   timers: Calendar = Calendar(),
+  total_bytes: Int = 0,
 }
   // A call that's refused changes nothing.
   claim every pub method {
@@ -77,7 +78,7 @@ pub type Runtime {
 pub fn Runtime.new() -> Runtime { Runtime {} }
 
 // The simulated size of everything in the heap, including garbage that hasn't been collected.
-pub fn Runtime.bytes(self) -> Int { @arena.bytes }
+pub fn Runtime.bytes(self) -> Int { @total_bytes }
 
 // Go's smallest stack.
 const default_stack_bytes: u32 = 2048
@@ -85,95 +86,90 @@ const default_stack_bytes: u32 = 2048
 // Starts a task that refers to nothing, such as main.
 pub fn Runtime.start(edit self, slots: Size, bytes: u32 = default_stack_bytes) -> Task
     fails Refusal {
-  @table.add(@allocate(:task, slots, bytes))
+  @add_task(slots, bytes)
 }
 
 // Starts a task whose first slots are copies of these slots of its parent. It has `extra_slots`
 // empty ones after them.
-pub fn Runtime.spawn(
+pub inline fn Runtime.spawn(
   edit self,
   parent: Task,
   arguments: [Slot],
   extra_slots: Size = 0,
   bytes: u32 = default_stack_bytes,
 ) -> Task fails Refusal {
-  parent_frame = @running(parent).frame
-  for slot in arguments { _ = @place(parent_frame, slot) }
-  slots = Size.of(arguments.size + extra_slots) else fail Refusal.heap_full
+  parent_row = @running(parent)
+  for slot in arguments { @check_slot(parent_row, slot) }
 
-  frame = @allocate(:task, slots, bytes)
-  for index, slot in arguments {
-    @arena.references(frame)[index] = @arena.references(parent_frame)[slot]
-  }
+  task = @add_task(arguments.size + extra_slots, bytes)
+  row = @table.find(task) else panic("it was just added")
+  for index, slot in arguments { @table.slot(row, index) = @table.slot(parent_row, slot) }
+  task
+}
 
-  @table.add(frame)
+inline fn Runtime.add_task(edit self, slots: Int, bytes: u32) -> Task {
+  if not @table.has_room(slots) { fail Refusal.heap_full }
+  @total_bytes += bytes
+  @table.add(slots, bytes)
 }
 
 // Ends a task. What only it referred to becomes garbage.
-pub fn Runtime.finish(edit self, task: Task) fails Refusal { @table.remove(@running(task).row) }
+pub inline fn Runtime.finish(edit self, task: Task) fails Refusal { @table.finish(@running(task)) }
 
 pub fn Runtime.state(self, task: Task) -> State {
   row = @table.find(task) else return :gone
-  @table.rows[row].state
+  @table.rows[row].state()
 }
 
 // Says what a slot refers to. This also works on a task that's waiting, to see what it holds.
-pub fn Runtime.peek(self, task: Task, slot: Slot) -> Value fails Refusal {
+pub inline fn Runtime.peek(self, task: Task, slot: Slot) -> Value fails Refusal {
   row = @table.find(task) else fail Refusal.not_running(:gone)
-  cell = @reference(@table.rows[row].frame, slot)
+  cell = @reference(row, slot)
   if cell == null { return :empty }
 
   match @arena.kind(cell) {
     :object => :object(@arena.words[cell + arena.tag_word])
     :channel => :channel
     :lock => :lock
-    :task => panic("nothing refers to a task's cell")
   }
 }
 
 // Makes one slot refer to what another does.
-pub fn Runtime.assign(edit self, task: Task, into: Slot, from: Slot) fails Refusal {
-  frame = @running(task).frame
-  place = @place(frame, into)
-  @arena.words[place] = @reference(frame, from)
+pub inline fn Runtime.assign(edit self, task: Task, into: Slot, from: Slot) fails Refusal {
+  row = @running(task)
+  @check_slot(row, into)
+  @table.slot(row, into) = @reference(row, from)
 }
 
 // Empties a slot, as when a variable goes out of scope.
-pub fn Runtime.clear(edit self, task: Task, slot: Slot) fails Refusal {
-  place = @place(@running(task).frame, slot)
-  @arena.words[place] = null
+pub inline fn Runtime.clear(edit self, task: Task, slot: Slot) fails Refusal {
+  row = @running(task)
+  @check_slot(row, slot)
+  @table.slot(row, slot) = null
 }
 
-// The task in whose name a call is made.
-data Caller { row: Row, frame: Address }
-
-fn Runtime.running(self, task: Task) -> Caller {
-  row = @table.find(task) else fail Refusal.not_running(:gone)
-  record = @table.rows[row]
-  if record.state != :running { fail Refusal.not_running(record.state) }
-  Caller { row, frame: record.frame }
+// Returns the row of the task in whose name a call is made.
+inline fn Runtime.running(self, task: Task) -> Row {
+  @table.find_running(task) else fail Refusal.not_running(@state(task))
 }
 
-fn Runtime.place(self, frame: Address, slot: Slot) -> Address {
-  @arena.place(frame, slot) else fail Refusal.no_such_slot(slot)
+inline fn Runtime.check_slot(self, row: Row, slot: Slot) {
+  if not @table.has_slot(row, slot) { fail Refusal.no_such_slot(slot) }
 }
 
-fn Runtime.reference(self, frame: Address, slot: Slot) -> Address {
-  @arena.words[@place(frame, slot)]
+inline fn Runtime.reference(self, row: Row, slot: Slot) -> Address {
+  @check_slot(row, slot)
+  @table.slot(row, slot)
 }
 
 // Returns the cell that a slot refers to, or none if it doesn't refer to one of this kind.
-fn Runtime.cell(self, frame: Address, slot: Slot, kind: Kind) -> Address? {
-  cell = @reference(frame, slot)
+inline fn Runtime.cell(self, row: Row, slot: Slot, kind: Kind) -> Address? {
+  cell = @reference(row, slot)
   if cell != null and @arena.kind(cell) == kind { cell } else { none }
 }
 
-fn Runtime.allocate(edit self, kind: Kind, references: Size, bytes: u32) -> Address {
-  @arena.allocate(kind, references, bytes) else fail Refusal.heap_full
-}
-
 // Makes a cell, and puts it in one of a task's slots.
-fn Runtime.create(
+inline fn Runtime.create(
   edit self,
   task: Task,
   into: Slot,
@@ -181,8 +177,10 @@ fn Runtime.create(
   references: Size,
   bytes: u32,
 ) -> ignorable Address {
-  place = @place(@running(task).frame, into)
-  cell = @allocate(kind, references, bytes)
-  @arena.words[place] = cell
+  row = @running(task)
+  @check_slot(row, into)
+  cell = @arena.allocate(kind, references, bytes) else fail Refusal.heap_full
+  @total_bytes += bytes
+  @table.slot(row, into) = cell
   cell
 }

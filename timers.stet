@@ -4,15 +4,15 @@ part of stuck
 // Puts a task to sleep. It's woken by the first `advance` that brings the clock to the end of the
 // delay, even if the delay is 0.
 pub fn Runtime.sleep(edit self, task: Task, delay: Duration) fails Refusal {
-  row = @running(task).row
+  row = @running(task)
   @set_timer(delay, :wake(row))
-  @table.rows[row].state = :asleep
+  @table.rows[row].set_state(:asleep)
 }
 
 // Sets a timer that closes a channel, unless something else has by then. For a timeout, add a case
 // that receives from that channel to a select.
 pub fn Runtime.close_after(edit self, task: Task, channel: Slot, delay: Duration) fails Refusal {
-  @set_timer(delay, :close(@channel_in(@running(task).frame, channel)))
+  @set_timer(delay, :close(@channel_in(@running(task), channel)))
 }
 
 fn Runtime.set_timer(edit self, delay: Duration, action: Action) {

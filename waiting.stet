@@ -24,26 +24,24 @@ pub fn Runtime.site(edit self, name: Str) -> Site {
 pub fn Runtime.resume(edit self) -> Wakeup? {
   wakeup = try @wakeups.pop_front()
   row = @table.find(wakeup.task) else panic("a woken task is a root, and can't finish")
-  @table.rows[row].state = :running
+  @table.rows[row].set_state(:running)
   wakeup
 }
 
-fn Runtime.running_at(self, task: Task, site: Site) -> Caller {
-  caller = @running(task)
+fn Runtime.running_at(self, task: Task, site: Site) -> Row {
+  row = @running(task)
   if site.index >= @sites.size { fail Refusal.unknown_site }
-  caller
+  row
 }
 
-fn Runtime.block(edit self, row: Row, site: Site, first_waiter: WaiterId) {
+fn Runtime.block(edit self, row: Row, site: Site) {
   edit record = @table.rows[row]
-  record.state = :blocked
+  record.set_state(:blocked)
   record.site = site.index
-  record.first_waiter = first_waiter
 }
 
 fn Runtime.wake(edit self, row: Row, outcome: Outcome) {
-  edit record = @table.rows[row]
-  record.state = :woken
-  @waiters.withdraw(edit @arena, replace(edit record.first_waiter, nobody))
+  if @table.rows[row].has_state(:blocked) { @waiters.withdraw(edit @arena, @table, row) }
+  @table.rows[row].set_state(:woken)
   @wakeups.push_back(Wakeup { task: @table.task_at(row), outcome })
 }

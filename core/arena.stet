@@ -1,4 +1,4 @@
-// The memory that tasks, channels, locks and objects share: one list of 32-bit words, with cells
+// The memory that channels, locks and objects share: one list of 32-bit words, with cells
 // laid end to end. A cell is made of
 //
 //     header   its kind in the low two bits, and how many references it has in the rest
@@ -17,15 +17,13 @@ pub const null: Address = 0
 // `prefix` is how many words come before the references.
 pub table Kind | prefix: u32 {
   object       | 3
-  task         | 2
   channel      | 7
   lock         | 4
 }
 
 const bytes_word: u32 = 1
 
-// An object's state. Its references are its fields. A task has no state here, and its references
-// are its slots.
+// An object's state. Its references are its fields.
 pub const tag_word: u32 = 2
 
 // A channel's state. Its references are its buffer, which is a ring.
@@ -39,7 +37,9 @@ pub const closed_word: u32 = 6
 pub const lockers_word: u32 = 2
 pub const locked_word: u32 = 3
 
-type ReferenceCount = u32 where it < 1 << 30
+pub const max_references = (1 << 30) - 1
+
+type ReferenceCount = u32 where it <= max_references
 
 fn header(kind: Kind, reference_count: ReferenceCount) -> u32 {
   claim kind_in(result) == kind and reference_count_in(result) == reference_count
@@ -53,7 +53,6 @@ fn reference_count_in(header_word: u32) -> ReferenceCount { header_word >> 2 }
 
 pub type Arena {
   pub words: List<u32> = [null],
-  pub bytes: Int = 0,                    // The simulated size of all the cells, including garbage.
   pub max_words: u32 = u32.max_value(),  // Tests lower this, since it takes 16 GiB to reach.
 }
 
@@ -67,7 +66,6 @@ pub fn Arena.allocate(edit self, kind: Kind, reference_count: Size, bytes: u32) 
   @words.grow_by(size, 0)
   @words[cell] = header(kind, count)
   @words[cell + bytes_word] = bytes
-  @bytes += bytes
   cell
 }
 

@@ -10,7 +10,6 @@ test "cells lie end to end, and each remembers how it was made" (cells: List<(Ki
   }
 
   expect cell == arena.words.size
-  expect arena.bytes == cells.sum(made => Int(made.2))
 }
 
 test "a place is always inside its own cell" {
@@ -23,7 +22,7 @@ test "a place is always inside its own cell" {
 test "a cell that doesn't fit is refused, and takes nothing" {
   var arena = Arena { max_words: 10 }
   expect arena.allocate(:object, 7, 100) is none
-  expect arena.words.size == 1 and arena.bytes == 0
+  expect arena.words.size == 1
   expect arena.allocate(:object, 6, 100) == 1
 }
 

@@ -6,11 +6,10 @@ import ./marks { Marks, Moves }
 // Keeps only the marked cells. All of their words have to be marked, and so does all that they
 // refer to.
 pub fn slide(edit heap: Arena, kept: Marks, moves: Moves) {
-  var from: Address = 1, to: Address = 1, bytes = 0
+  var from: Address = 1, to: Address = 1
   while kept.first_from(from) is some(cell) {
     first_reference = heap.first_reference(cell)
     from = heap.end(cell)
-    bytes += heap.bytes_of(cell)
 
     gap = cell - to
     for word in cell..first_reference { heap.words[word - gap] = heap.words[word] }
@@ -22,5 +21,4 @@ pub fn slide(edit heap: Arena, kept: Marks, moves: Moves) {
   }
 
   heap.words.truncate(to)
-  heap.bytes = bytes
 }

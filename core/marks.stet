@@ -54,6 +54,29 @@ pub fn Marks.first_from(self, from: Address) -> Address? {
   u32(block * 64 + bits.trailing_zeros())
 }
 
+// Returns the first address that's at least `from` and isn't marked, even if it's past the end.
+pub fn Marks.first_gap_from(self, from: Address) -> Int {
+  var block = Int(from >> 6)
+  var gaps = ~(@blocks.get(block) else 0) & ~bits_before(from)
+  while gaps == 0 {
+    block += 1
+    gaps = ~(@blocks.get(block) else 0)
+  }
+
+  block * 64 + gaps.trailing_zeros()
+}
+
+// Returns the address just past the last mark.
+pub fn Marks.end(self) -> Int {
+  block = @blocks.find_last_where(bits => bits != 0) else return 0
+  block * 64 + @blocks[block].bit_width()
+}
+
+pub fn Marks.grow_to(edit self, word_count: Size) { @blocks.grow_to(word_count.ceil_div(64), 0) }
+
+// There has to be no mark past the new end.
+pub fn Marks.truncate(edit self, word_count: Int) { @blocks.truncate(word_count.ceil_div(64)) }
+
 // Visits the marked addresses, in order.
 pub inline fn Marks.each(self, visit: fn(Address)) {
   for block, marked in @blocks {

@@ -16,7 +16,12 @@ test "marks agree with a list of Bools" (steps: List<Step>) {
 
   moves = marks.moves()
   expect moves.word_count == model.count(is_set => is_set) and marks.first_from(256) is none
+  var visited = List<Int>()
+  marks.each(word => visited.push(word))
+  expect visited == List.filled_by(256, word => word).filter(word => model[word])
+  expect marks.end() == (visited.last() else -1) + 1
   for word in 0..256 {
+    expect marks.first_gap_from(u32(word)) == word + (model[word..].find(false) else (256 - word))
     expect marks.has(u32(word)) == model[word]
     expect marks.first_from(u32(word)) == model[word..].find(true).map(gap => word + gap)
     expect moves.new_address(u32(word)) == model[..word].count(is_set => is_set)

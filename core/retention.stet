@@ -20,7 +20,10 @@ pub fn measure(heap: Arena, edit tracer: Tracer, groups: [List<Address>]) -> Ret
   var contested = List<Address>(), claims = List<(Size, Size)>()
   for roots in groups {
     start = tracer.found.size
-    for root in roots { tracer.reach(root) }
+    for root in roots {
+      if not tracer.reach(root) and unshared.remove(root) { contested.push(root) }
+    }
+
     while tracer.next(heap) is some(cell) {
       for reference in heap.references(cell) {
         if not tracer.reach(reference) and unshared.remove(reference) { contested.push(reference) }

@@ -23,13 +23,12 @@ test "it agrees with tracing each group by itself" (seed: u32) {
     }
   }
 
-  // The first cell is live. Nothing refers to a group's roots, as nothing refers to a task.
+  // The first cell is live.
   live = reachable(heap, [cells[0]])
-  groups = List.filled_by(rng.below(6), _ => List.filled_by(1 + rng.below(2), _ => {
-    task = heap.allocate(:task, 1, 0) else panic("it's small")
-    heap.references(task)[0] = cells[rng.below(cell_count)]
-    task
-  }))
+  groups = List.filled_by(
+    rng.below(6),
+    _ => List.filled_by(1 + rng.below(2), _ => cells[rng.below(cell_count)]),
+  )
 
   var tracer = Tracer(heap)
   for cell in live { tracer.reach(cell) }

@@ -1,7 +1,8 @@
-// What's known about each task, apart from its slots, which are a cell in the arena. Cells move, so
-// a Task names a row of this table.
-import ./arena { Address, null }
-import ./waiters { WaiterId, nobody }
+// The tasks, with their slots. Nothing refers to a task, so a row can be reused as soon as its task
+// finishes, while it's still in the processor's cache.
+import hint
+import ./arena { Address, max_references, null }
+import ./marks { Marks, Moves }
 
 // Names a task. Rows are reused but numbers aren't, so an old Task never finds a newer one.
 pub type Task { row: Row, pub readonly number: Int }
@@ -17,43 +18,173 @@ pub type State =
   | blocked  // It waits for a channel or a lock.
   | gone     // It has finished, or was reclaimed.
 
-pub data Record {
-  number: Int,
-  frame: Address,
-  state: State,
-  site: u32 = 0,                    // Where it began waiting, while it's blocked.
-  first_waiter: WaiterId = nobody,  // What it waits for, while it's blocked.
+// How many slots a record has room for. A task with more is wide, and has the rest in a list.
+pub const near_slots = 6
+
+// A header is a task's number, its count of slots and its state. A wide task counts as having just
+// one slot more than fits.
+const number_shift = 8
+const slots_shift = 4
+const slots_bits = u64(0x70)
+const state_bits = u64(0x07)
+
+fn state_code(state: State) -> u64 { u64(Int(state)) }
+
+pub type Record {
+  header: u64,
+  pub bytes: u32,
+  pub site: u32 = 0,                 // Where it began waiting, while it's blocked.
+  pub slots: [Address; near_slots],  // Any that it doesn't have are null.
 }
 
-const vacant_record = Record { number: 0, frame: null, state: :gone }
+pub inline fn Record.state(self) -> State { State.all[@header & state_bits] }
 
-pub type TaskTable { pub rows: List<Record> = [], vacant: List<Row> = [], started: Size = 0 }
+pub inline fn Record.has_state(self, state: State) -> Bool {
+  (@header & state_bits) == state_code(state)
+}
 
-pub fn TaskTable.new() -> TaskTable { TaskTable {} }
+pub inline fn Record.set_state(edit self, state: State) {
+  @header = (@header & ~state_bits) | state_code(state)
+}
 
-// Adds a running task, whose slots are in the cell at `frame`.
-pub fn TaskTable.add(edit self, frame: Address) -> Task {
-  row = @vacant.pop() else @add_row()
+inline fn Record.number(self) -> Int { Int(@header >> number_shift) }
+
+inline fn Record.slot_count(self) -> Int { Int((@header & slots_bits) >> slots_shift) }
+
+inline fn Record.is_wide(self) -> Bool { (@header & slots_bits) == slots_bits }
+
+pub type TaskTable {
+  pub rows: List<Record> = [],
+  far_slots: List<List<Address>> = [],  // By row, as far as the last wide task.
+  far_count: Size = 0,                  // How many slots are in those lists.
+  vacant: List<Row> = [],               // The rows to use next, from the last.
+  taken: Marks = Marks(0),              // The rows that have a task or are in `vacant`.
+  first_untaken: Row = 0,               // No row before this one is missing from `taken`.
+  started: Size = 0,
+  max_words: u32,  // Tests lower this, since it takes 16 GiB to reach.
+}
+
+pub fn TaskTable.new(max_words: u32 = u32.max_value()) -> TaskTable { TaskTable { max_words } }
+
+// Says whether a task with this many slots can be added. A row counts as two words.
+pub inline fn TaskTable.has_room(self, slot_count: Int) -> Bool {
+  if slot_count <= near_slots and not @vacant.is_empty() { return true }
+  rows =
+    @rows.size + Int(@vacant.is_empty() and @taken.first_gap_from(@first_untaken) >= @rows.size)
+  slot_count <= max_references
+    and 2 * rows + @far_count + max(0, slot_count - near_slots) <= @max_words
+}
+
+// Adds a running task, whose slots are empty. There has to be room for it.
+pub inline fn TaskTable.add(edit self, slot_count: Size, bytes: u32) -> Task {
+  row = @vacant.pop() else @take_row()
   @started += 1
-  @rows[row] = Record { number: @started, frame, state: :running }
-  @task_at(row)
+  header = (u64(@started) << number_shift) | (u64(min(slot_count, near_slots + 1)) << slots_shift)
+  @rows[row] = Record { header, bytes, slots: [null; near_slots] }
+  if slot_count > near_slots { @widen(row, slot_count - near_slots) }
+  Task { row, number: @started }
 }
 
-fn TaskTable.add_row(edit self) -> Row {
-  @rows.push(vacant_record)
-  u32(@rows.size - 1)  // Each task has a cell, so the arena fills before this overflows.
+// Takes the lowest free row, so that tasks gather at the start of the table and its end can be cut.
+fn TaskTable.take_row(edit self) -> Row {
+  hint.no_inline()
+  row = u32(@taken.first_gap_from(@first_untaken))
+  if row == @rows.size {
+    @rows.push(Record { header: state_code(:gone), bytes: 0, slots: [null; near_slots] })
+    @taken.grow_to(@rows.size)
+  }
+
+  @taken.add(row)
+  @first_untaken = row + 1
+  row
 }
 
-pub fn TaskTable.remove(edit self, row: Row) {
-  @rows[row] = vacant_record
+fn TaskTable.widen(edit self, row: Row, count: Int) {
+  hint.no_inline()
+  @far_slots.grow_to(Int(row) + 1, [])
+  @far_slots[row] = List.filled(count, null)
+  @far_count += count
+}
+
+pub inline fn TaskTable.finish(edit self, row: Row) {
+  @empty(row)
   @vacant.push(row)
 }
 
-pub fn TaskTable.task_at(self, row: Row) -> Task { Task { row, number: @rows[row].number } }
+// Removes a task during a collection, which has to end with `trim`.
+pub inline fn TaskTable.reclaim(edit self, row: Row) {
+  @empty(row)
+  _ = @taken.remove(row)
+}
+
+inline fn TaskTable.empty(edit self, row: Row) {
+  if @rows[row].is_wide() { @narrow(row) }
+  @rows[row].header = state_code(:gone)
+}
+
+fn TaskTable.narrow(edit self, row: Row) {
+  hint.no_inline()
+  @far_count -= @far_slots[row].take().size
+}
+
+// Returns the rows that have a task. A collection begins with this.
+pub fn TaskTable.occupied(edit self) -> Marks {
+  for row in @vacant { _ = @taken.remove(row) }
+  @vacant.clear()
+  @first_untaken = 0
+  @taken
+}
+
+// Drops the free rows at the end of the table.
+pub fn TaskTable.trim(edit self) {
+  size = @taken.end()
+  @rows.truncate(size)
+  @far_slots.truncate(size)
+  @taken.truncate(size)
+}
+
+pub inline fn TaskTable.task_at(self, row: Row) -> Task {
+  Task { row, number: @rows[row].number() }
+}
 
 // Returns none if the task is gone.
-pub fn TaskTable.find(self, task: Task) -> Row? {
+pub inline fn TaskTable.find(self, task: Task) -> Row? {
   claim if result is some(row) { @task_at(row) == task }
 
-  if @rows.get(task.row)?.number == task.number { task.row } else { none }
+  if (try @rows.get(task.row)).number() == task.number { task.row } else { none }
+}
+
+// Returns none unless the task is running.
+pub inline fn TaskTable.find_running(self, task: Task) -> Row? {
+  header = (try @rows.get(task.row)).header
+  if (header & ~slots_bits) == u64.wrap(task.number) <<% number_shift { task.row } else { none }
+}
+
+pub inline fn TaskTable.has_slot(self, row: Row, slot: Int) -> Bool {
+  if 0 <= slot < near_slots { return slot < @rows[row].slot_count() }
+  @rows[row].is_wide() and near_slots <= slot < near_slots + @far_slots[row].size
+}
+
+// The task has to have this slot.
+pub inline fn TaskTable.slot(self, row: Row, slot: Int) -> edit Address {
+  if slot < near_slots { @rows[row].slots[slot] } else { @far_slots[row][slot - near_slots] }
+}
+
+// Visits what each of a task's slots refers to, and perhaps some more nulls.
+pub inline fn TaskTable.each_reference(self, row: Row, visit: fn(Address)) {
+  record = @rows[row]
+  for reference in record.slots[..min(record.slot_count(), near_slots)] { visit(reference) }
+  if record.is_wide() {
+    for reference in @far_slots[row] { visit(reference) }
+  }
+}
+
+// Follows a compaction.
+pub fn TaskTable.relocate(edit self, moves: Moves) {
+  @taken.each(row => {
+    for edit reference in @rows[row].slots { reference = moves.new_address(reference) }
+    if @rows[row].is_wide() {
+      for edit reference in @far_slots[row] { reference = moves.new_address(reference) }
+    }
+  })
 }

@@ -3,19 +3,20 @@
 // A queue is a circular, doubly linked list of waiters, and one word of the channel or the lock
 // holds its first. A task in a select has a waiter for each case, and those are chained as
 // siblings, so that it can leave all its queues without searching them.
-import ./arena { Address, Arena, null }
-import ./marks { Moves }
-import ./task_table { Row }
+import ./arena { Address, Arena }
+import ./task_table { Row, TaskTable }
 
 pub type WaiterId = u32
 
 pub const nobody: WaiterId = 0
 
-// One thing that a task waits to do.
+// One thing that a task waits to do. It names slots, which can't change while the task waits, so a
+// compaction has nothing to update here.
 pub data Wait {
   row: Row,
-  queue: Address,         // The word that holds the queue's first waiter.
-  place: Address = null,  // The slot that's sent or received into, if there is one.
+  slot: u32,             // It refers to the channel or the lock.
+  queue: u8,             // Which word of that cell holds the queue's first waiter.
+  message: u32? = none,  // The slot that's sent or received into.
   case: u32 = 0,
 }
 
@@ -23,30 +24,39 @@ pub data Wait {
 type Waiter { wait: Wait, previous: WaiterId, next: WaiterId, sibling: WaiterId }
 
 fn vacant_waiter(sibling: WaiterId) -> Waiter {
-  Waiter { wait: Wait { row: 0, queue: null }, previous: nobody, next: nobody, sibling }
+  Waiter { wait: Wait { row: 0, slot: 0, queue: 0 }, previous: nobody, next: nobody, sibling }
 }
 
-pub type Waiters { pool: List<Waiter>, first_vacant: WaiterId }
+pub type Waiters {
+  pool: List<Waiter>,
+  first_vacant: WaiterId,
+  chains: List<WaiterId> = [],  // The head of each task's chain of siblings, by row.
+}
+
+fn queue_of(table: TaskTable, wait: Wait) -> Address {
+  table.slot(wait.row, wait.slot) + wait.queue
+}
 
 pub fn Waiters.new() -> Waiters {
   Waiters { pool: [vacant_waiter(nobody)], first_vacant: nobody }
 }
 
-// Adds a waiter at the back of its queue, and at the head of a chain of siblings.
-pub fn Waiters.enqueue(edit self, edit heap: Arena, wait: Wait, sibling: WaiterId) -> WaiterId {
+// Adds a waiter at the back of its queue, and at the head of its task's chain of siblings.
+pub fn Waiters.enqueue(edit self, edit heap: Arena, table: TaskTable, wait: Wait) {
   id = @take_vacant()
-  first = heap.words[wait.queue]
+  @chains.grow_to(Int(wait.row) + 1, nobody)
+  sibling = replace(edit @chains[wait.row], id)
+  queue = queue_of(table, wait)
+  first = heap.words[queue]
   if first == nobody {
     @pool[id] = Waiter { wait, previous: id, next: id, sibling }
-    heap.words[wait.queue] = id
+    heap.words[queue] = id
   } else {
     last = @pool[first].previous
     @pool[id] = Waiter { wait, previous: last, next: first, sibling }
     @pool[last].next = id
     @pool[first].previous = id
   }
-
-  id
 }
 
 fn Waiters.take_vacant(edit self) -> WaiterId {
@@ -77,27 +87,20 @@ pub fn Waiters.each_in(self, heap: Arena, queue: Address, visit: fn(Wait)) {
   }
 }
 
-// Takes a chain of siblings out of their queues.
-pub fn Waiters.withdraw(edit self, edit heap: Arena, head: WaiterId) {
-  var id = head
+// Takes a task's waiters out of their queues.
+pub fn Waiters.withdraw(edit self, edit heap: Arena, table: TaskTable, row: Row) {
+  var id = if row < @chains.size { replace(edit @chains[row], nobody) } else { nobody }
   while id != nobody {
     Waiter { wait, previous, next, sibling } = @pool[id]
+    queue = queue_of(table, wait)
     @pool[previous].next = next
     @pool[next].previous = previous
-    if heap.words[wait.queue] == id {
-      heap.words[wait.queue] = if next == id { nobody } else { next }
+    if heap.words[queue] == id {
+      heap.words[queue] = if next == id { nobody } else { next }
     }
 
     @pool[id] = vacant_waiter(@first_vacant)
     @first_vacant = id
     id = sibling
-  }
-}
-
-// Follows a compaction. A vacant waiter's addresses are null, which never moves.
-pub fn Waiters.relocate(edit self, moves: Moves) {
-  for edit waiter in @pool {
-    waiter.wait.queue = moves.new_address(waiter.wait.queue)
-    waiter.wait.place = moves.new_address(waiter.wait.place)
   }
 }

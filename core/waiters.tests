@@ -2,23 +2,23 @@ type Queue = Address where 1 <= it <= 3
 type Step = wait(List<Queue>) | withdraw(u8)
 
 test "queues agree with a plain list of waits" (steps: List<Step>) {
-  var heap = Arena { words: [null, nobody, nobody, nobody] }, waiters = Waiters()
-  var model = List<Wait>(), chains = List<(Row, WaiterId)>(), most_waits = 0
-  for number, step in steps {
+  var heap = Arena { words: [arena.null, nobody, nobody, nobody] }, waiters = Waiters()
+  var table = TaskTable(), model = List<Wait>(), rows = List<Row>(), most_waits = 0
+  for step in steps {
     match step {
       :wait(queues) => {
-        var head = nobody
+        row = table.find(table.add(queues.size, 0)) else panic("it was just added")
         for case, queue in queues {
-          wait = Wait { row: u32(number), queue, case: u32(case) }
-          head = waiters.enqueue(edit heap, wait, head)
+          wait = Wait { row, slot: u32(case), queue: u8(queue), case: u32(case) }
+          waiters.enqueue(edit heap, table, wait)
           model.push(wait)
         }
 
-        chains.push((u32(number), head))
+        rows.push(row)
       }
-      :withdraw(pick) => if not chains.is_empty() {
-        (row, head) = chains.remove(Int(pick) % chains.size)
-        waiters.withdraw(edit heap, head)
+      :withdraw(pick) => if not rows.is_empty() {
+        row = rows.remove(Int(pick) % rows.size)
+        waiters.withdraw(edit heap, table, row)
         model.retain(wait => wait.row != row)
       }
     }

@@ -1,0 +1,40 @@
+type Step = add(u8) | finish(u8) | reclaim(u8)
+
+test "a task keeps its own slots until it's removed, however rows are reused" (steps: List<Step>) {
+  var table = TaskTable(), present = List<(Task, Size)>(), removed = List<Task>()
+  for step in steps {
+    match step {
+      :add(pick) => {
+        count = Int(pick % 10)
+        task = table.add(count, 0)
+        for slot in 0..count {
+          expect replace(edit table.slot(task.row, slot), u32(task.number)) == null
+        }
+
+        present.push((task, count))
+      }
+      :finish(pick) | :reclaim(pick) => if not present.is_empty() {
+        (task, _) = present.remove(Int(pick) % present.size)
+        removed.push(task)
+        if step is :finish(_) {
+          table.finish(task.row)
+        } else {
+          expect table.occupied().has(task.row)
+          table.reclaim(task.row)
+          table.trim()
+          expect table.rows.size == (present.map(other => Int(other.0.row) + 1).max() else 0)
+        }
+      }
+    }
+
+    for task in removed {
+      expect table.find(task) is none and table.find_running(task) is none
+    }
+
+    for (task, count) in present {
+      expect table.find_running(task) == task.row
+      for slot in -1..11 { expect table.has_slot(task.row, slot) == (0 <= slot < count) }
+      for slot in 0..count { expect table.slot(task.row, slot) == task.number }
+    }
+  }
+}
