@@ -38,11 +38,10 @@ pub fn Runtime.select(edit self, task: Task, site: Site, cases: [Case]) -> Outco
 
   for index, case in cases {
     (channel, message) = case.slots()
-    queue = if case is :send(_, _) { arena.senders_word } else { arena.receivers_word }
     wait = Wait {
       row,
       slot: u32(channel),
-      queue: u8(queue),
+      is_send: case is :send(_, _),
       message: message.map(slot => u32(slot)),
       case: u32(index),
     }
@@ -69,13 +68,13 @@ pub fn Runtime.close(edit self, task: Task, channel: Slot) fails Refusal {
 }
 
 fn Runtime.close_cell(edit self, channel: Address) {
-  @arena.words[channel + arena.closed_word] = 1
-  while @waiters.oldest(@arena, channel + arena.receivers_word) is some(receiver) {
+  @arena.set_flag(channel, arena.shut_flag)
+  while @waiters.oldest(@arena, channel, is_send: false) is some(receiver) {
     @wake(receiver.row, :closed(receiver.case))
     @deliver(receiver.row, receiver.message, null)
   }
 
-  while @waiters.oldest(@arena, channel + arena.senders_word) is some(sender) {
+  while @waiters.oldest(@arena, channel, is_send: true) is some(sender) {
     @wake(sender.row, :closed(sender.case))
   }
 }
@@ -117,47 +116,26 @@ fn Runtime.do_first_ready(edit self, row: Row, cases: [Case]) -> Outcome? {
 
 // Gives a message to a waiting receiver or to the buffer. Returns false if neither can take it.
 fn Runtime.offer(edit self, channel: Address, message: Address) -> Bool {
-  if @waiters.oldest(@arena, channel + arena.receivers_word) is some(receiver) {
+  if @waiters.oldest(@arena, channel, is_send: false) is some(receiver) {
     // It leaves its queues first, since the message may replace one of the channels that it names.
     @wake(receiver.row, :done(receiver.case))
     @deliver(receiver.row, receiver.message, message)
     return true
   }
 
-  if @buffered(channel) == @arena.reference_count(channel) { return false }
-  @push_buffered(channel, message)
-  true
+  not @arena.is_bare(channel) and @arena.push_buffered(channel, message)
 }
 
 // Takes the oldest message, and lets the first waiting sender go on.
 fn Runtime.next_message(edit self, channel: Address) -> Address? {
-  oldest = @pop_buffered(channel)
-  sender = @waiters.oldest(@arena, channel + arena.senders_word) else return oldest
+  oldest = if @arena.is_bare(channel) { none } else { @arena.pop_buffered(channel) }
+  sender = @waiters.oldest(@arena, channel, is_send: true) else return oldest
   sent = @message_in(sender.row, sender.message)
   @wake(sender.row, :done(sender.case))
   if oldest is none { return sent }
 
-  @push_buffered(channel, sent)
+  @arena.push_buffered(channel, sent)
   oldest
-}
-
-fn Runtime.push_buffered(edit self, channel: Address, message: Address) {
-  capacity = @arena.reference_count(channel)
-  end = @arena.words[channel + arena.oldest_word] + @buffered(channel)
-  @arena.references(channel)[if end < capacity { end } else { end - capacity }] = message
-  @arena.words[channel + arena.buffered_word] += 1
-}
-
-fn Runtime.pop_buffered(edit self, channel: Address) -> Address? {
-  if @buffered(channel) == 0 { return none }
-
-  oldest = @arena.words[channel + arena.oldest_word]
-  is_last = oldest + 1 == @arena.reference_count(channel)
-  @arena.words[channel + arena.oldest_word] = if is_last { 0 } else { oldest + 1 }
-  @arena.words[channel + arena.buffered_word] -= 1
-
-  // The collector reads the whole ring, so a message that was left there would stay alive.
-  replace(edit @arena.references(channel)[oldest], null)
 }
 
 // A signal has no slot, and arrives as null.
@@ -169,11 +147,7 @@ fn Runtime.deliver(edit self, row: Row, into: Slot?, message: Address) {
   if into is some(slot) { @table.slot(row, slot) = message }
 }
 
-fn Runtime.buffered(self, channel: Address) -> u32 { @arena.words[channel + arena.buffered_word] }
-
-fn Runtime.is_closed(self, channel: Address) -> Bool {
-  @arena.words[channel + arena.closed_word] != 0
-}
+fn Runtime.is_closed(self, channel: Address) -> Bool { @arena.has_flag(channel, arena.shut_flag) }
 
 fn Runtime.channel_in(self, row: Row, slot: Slot) -> Address {
   @cell(row, slot, :channel) else fail Refusal.not_a_channel(slot)

@@ -11,16 +11,16 @@ pub type Policy = keep_stuck | reclaim_stuck
 pub fn Runtime.collect(edit self, policy: Policy) -> Report {
   var unreached = @table.occupied(), tracer = Tracer(@arena)
   live_bytes = @mark_live(edit tracer, edit unreached)
-  live = copy tracer.marks
+  live = copy tracer.kept
 
-  stuck = @stuck_by_site(unreached, live)
+  stuck = @stuck_by_site(unreached, live.marks)
   held = retention.measure(@arena, edit tracer, stuck.roots)
   report = @report(stuck.groups, held, live_bytes)
 
   match policy {
     :keep_stuck => {
       @total_bytes = live_bytes + report.stuck_bytes()
-      @keep_only(tracer.marks)
+      @keep_only(tracer.kept)
     }
     :reclaim_stuck => {
       unreached.each(row => @reclaim(row))
@@ -50,17 +50,9 @@ fn Runtime.mark_live(self, edit tracer: Tracer, edit unreached: Marks) -> Int {
   while tracer.next(@arena) is some(cell) {
     bytes += @arena.bytes_of(cell)
     for reference in @arena.references(cell) { tracer.reach(reference) }
-    queues: [u32] = match @arena.kind(cell) {
-      :channel => [arena.receivers_word, arena.senders_word]
-      :lock => [arena.lockers_word]
-      :object => []
-    }
-
-    for queue in queues {
-      @waiters.each_in(@arena, cell + queue, wait => {
-        bytes += @reach_task(edit tracer, edit unreached, wait.row)
-      })
-    }
+    @waiters.each_in(@arena, cell, wait => {
+      bytes += @reach_task(edit tracer, edit unreached, wait.row)
+    })
   }
 
   bytes
@@ -117,12 +109,9 @@ fn Runtime.reclaim(edit self, row: Row) {
 }
 
 // Frees the unmarked cells, and updates every address that's kept outside the arena.
-fn Runtime.keep_only(edit self, kept: Marks) {
+fn Runtime.keep_only(edit self, take kept: Kept) {
   @table.trim()
-  moves = kept.moves()
-  if moves.word_count == @arena.words.size { return }
-
-  compaction.slide(edit @arena, kept, moves)
+  moves = compaction.slide(edit @arena, kept) else return
   @table.relocate(moves)
   @timers.relocate(moves)
 }

@@ -9,17 +9,12 @@ pub fn Runtime.new_lock(edit self, task: Task, into: Slot, bytes: u32 = 8) fails
 pub fn Runtime.lock(edit self, task: Task, site: Site, lock: Slot) -> Outcome fails Refusal {
   row = @running_at(task, site)
   cell = @lock_in(row, lock)
-  if @arena.words[cell + arena.locked_word] == 0 {
-    @arena.words[cell + arena.locked_word] = 1
+  if not @arena.has_flag(cell, arena.shut_flag) {
+    @arena.set_flag(cell, arena.shut_flag)
     return :done(0)
   }
 
-  @waiters.enqueue(edit @arena, @table, Wait {
-    row,
-    slot: u32(lock),
-    queue: u8(arena.lockers_word),
-  })
-
+  @waiters.enqueue(edit @arena, @table, Wait { row, slot: u32(lock) })
   @block(row, site)
   :blocked
 }
@@ -27,12 +22,12 @@ pub fn Runtime.lock(edit self, task: Task, site: Site, lock: Slot) -> Outcome fa
 // Hands a lock to the task that has waited for it the longest, or else leaves it free.
 pub fn Runtime.unlock(edit self, task: Task, lock: Slot) fails Refusal {
   cell = @lock_in(@running(task), lock)
-  if @arena.words[cell + arena.locked_word] == 0 { fail Refusal.not_locked }
+  if not @arena.has_flag(cell, arena.shut_flag) { fail Refusal.not_locked }
 
-  if @waiters.oldest(@arena, cell + arena.lockers_word) is some(next) {
+  if @waiters.oldest(@arena, cell, is_send: false) is some(next) {
     @wake(next.row, :done(0))
   } else {
-    @arena.words[cell + arena.locked_word] = 0
+    @arena.clear_flag(cell, arena.shut_flag)
   }
 }
 

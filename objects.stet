@@ -12,7 +12,7 @@ pub fn Runtime.new_object(
   tag: u32 = 0,
 ) fails Refusal {
   object = @create(task, into, :object, fields, bytes)
-  @arena.words[object + arena.tag_word] = tag
+  @arena.tag(object) = tag
 }
 
 // Copies an object's field into a slot.

@@ -9,7 +9,7 @@ pub module
 
 import ./core/arena { Address, Arena, Kind, null }
 import ./core/calendar { Action, Calendar }
-import ./core/compaction
+import ./core/compaction { Kept }
 import ./core/marks { Marks }
 import ./core/retention
 import ./core/task_table { Row, TaskTable }
@@ -125,13 +125,8 @@ pub fn Runtime.state(self, task: Task) -> State {
 pub inline fn Runtime.peek(self, task: Task, slot: Slot) -> Value fails Refusal {
   row = @table.find(task) else fail Refusal.not_running(:gone)
   cell = @reference(row, slot)
-  if cell == null { return :empty }
-
-  match @arena.kind(cell) {
-    :object => :object(@arena.words[cell + arena.tag_word])
-    :channel => :channel
-    :lock => :lock
-  }
+  if @arena.has_kind(cell, :object) { return :object(@arena.tag(cell)) }
+  if @arena.has_kind(cell, :channel) { :channel } else if cell == null { :empty } else { :lock }
 }
 
 // Makes one slot refer to what another does.
@@ -165,7 +160,7 @@ inline fn Runtime.reference(self, row: Row, slot: Slot) -> Address {
 // Returns the cell that a slot refers to, or none if it doesn't refer to one of this kind.
 inline fn Runtime.cell(self, row: Row, slot: Slot, kind: Kind) -> Address? {
   cell = @reference(row, slot)
-  if cell != null and @arena.kind(cell) == kind { cell } else { none }
+  if @arena.has_kind(cell, kind) { cell } else { none }
 }
 
 // Makes a cell, and puts it in one of a task's slots.

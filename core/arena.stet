@@ -1,90 +1,161 @@
-// The memory that channels, locks and objects share: one list of 32-bit words, with cells
-// laid end to end. A cell is made of
+// The memory that channels, locks and objects share: one list of 32-bit words, with cells laid end
+// to end. A cell is made of
 //
-//     header   its kind in the low two bits, and how many references it has in the rest
-//     bytes    the size that it stands for in the simulated program
-//     state    a few words whose meaning depends on its kind
-//     references
+//     count, bytes   only in a long cell, which is one whose header has no room for them
+//     header         its kind, its flags, how many references it has, and its simulated size
+//     tag or queue   an object's tag, or the first of those that wait for a channel or a lock
+//     references     an object's fields, or a channel's buffer, which is a ring
+//     oldest, size   only after a buffer: where its messages start, and how many there are
 //
-// Every kind keeps its references last, so the collector reads them all in the same way.
+// So a lock, an unbuffered channel or an object with no fields is usually a bare cell of two words.
+import hint
 
 // The position of a word. A cell goes by the address of its header.
 pub type Address = u32
 
-// The reference to no cell. The word at this address belongs to no cell and always holds null.
+// The reference to no cell. There's a bare cell of no kind at this address, so that marking and
+// tests of kind need no special case for it.
 pub const null: Address = 0
 
-// `prefix` is how many words come before the references.
-pub table Kind | prefix: u32 {
-  object       | 3
-  channel      | 7
-  lock         | 4
-}
+pub type Kind = object | channel | lock
 
-const bytes_word: u32 = 1
-
-// An object's state. Its references are its fields.
-pub const tag_word: u32 = 2
-
-// A channel's state. Its references are its buffer, which is a ring.
-pub const receivers_word: u32 = 2
-pub const senders_word: u32 = 3
-pub const oldest_word: u32 = 4
-pub const buffered_word: u32 = 5
-pub const closed_word: u32 = 6
-
-// A lock's state. It has no references.
-pub const lockers_word: u32 = 2
-pub const locked_word: u32 = 3
-
+pub const bare_size: u32 = 2
 pub const max_references = (1 << 30) - 1
 
-type ReferenceCount = u32 where it <= max_references
+const kind_bits: u32 = 3
 
-fn header(kind: Kind, reference_count: ReferenceCount) -> u32 {
-  claim kind_in(result) == kind and reference_count_in(result) == reference_count
+// A channel is closed, or a lock is locked.
+pub const shut_flag: u32 = 1 << 2
 
-  (reference_count << 2) | u32(Int(kind))
+// Who's in the queue. Those that wait for a lock count as receivers.
+pub const receivers_flag: u32 = 1 << 3
+pub const senders_flag: u32 = 1 << 4
+
+const count_shift = 6
+const long_count: u32 = 31  // This count says that the cell is long.
+const bytes_shift = 11
+const max_short_bytes: u32 = (1 << 21) - 1
+
+fn header(kind: Kind, count: u32, bytes: u32) -> u32 {
+  require count <= long_count, bytes <= max_short_bytes
+  claim (result & kind_bits) == Int(kind)
+    and count_in(result) == count
+    and result >> bytes_shift == bytes
+
+  (bytes << bytes_shift) | (count << count_shift) | u32(Int(kind))
 }
 
-fn kind_in(header_word: u32) -> Kind { Kind.all[header_word & 3] }
-
-fn reference_count_in(header_word: u32) -> ReferenceCount { header_word >> 2 }
+fn count_in(header_word: u32) -> u32 { (header_word >> count_shift) & long_count }
 
 pub type Arena {
-  pub words: List<u32> = [null],
+  pub words: List<u32> = [kind_bits, 0],
   pub max_words: u32 = u32.max_value(),  // Tests lower this, since it takes 16 GiB to reach.
 }
 
-// Adds a cell whose state is zero and whose references are null. Returns none if it doesn't fit.
-pub fn Arena.allocate(edit self, kind: Kind, reference_count: Size, bytes: u32) -> Address? {
-  count = try ReferenceCount.of(reference_count)
-  size = Int(kind.prefix) + count
-  if @words.size + size > @max_words { return none }
-
-  cell = u32(@words.size)
-  @words.grow_by(size, 0)
-  @words[cell] = header(kind, count)
-  @words[cell + bytes_word] = bytes
-  cell
+fn trailer_size(kind: Kind, count: Int) -> Int {
+  if kind == :channel and count > 0 { 2 } else { 0 }
 }
 
-pub fn Arena.kind(self, cell: Address) -> Kind { kind_in(@words[cell]) }
+// Adds a cell whose other words are zero and whose references are null. Returns none if it doesn't
+// fit.
+pub inline fn Arena.allocate(edit self, kind: Kind, count: Size, bytes: u32) -> Address? {
+  if count >= long_count or bytes > max_short_bytes { return @allocate_long(kind, count, bytes) }
 
-pub fn Arena.bytes_of(self, cell: Address) -> u32 { @words[cell + bytes_word] }
+  cell = @words.size
+  rest = count + trailer_size(kind, count)
+  if cell + bare_size + rest > @max_words { return none }
 
-pub fn Arena.reference_count(self, cell: Address) -> u32 { reference_count_in(@words[cell]) }
+  @words.extend([header(kind, u32(count), bytes), 0])
+  for _ in 0..rest { @words.push(0) }
+  u32(cell)
+}
 
-pub fn Arena.first_reference(self, cell: Address) -> Address { cell + @kind(cell).prefix }
+fn Arena.allocate_long(edit self, kind: Kind, count: Size, bytes: u32) -> Address? {
+  hint.no_inline()
+  cell = @words.size + 2
+  end = cell + bare_size + count + trailer_size(kind, count)
+  if count > max_references or end > @max_words { return none }
+
+  @words.extend([u32(count), bytes, header(kind, long_count, 0)])
+  @words.grow_to(end, 0)
+  u32(cell)
+}
+
+// This is false for null.
+pub inline fn Arena.has_kind(self, cell: Address, kind: Kind) -> Bool {
+  (@words[cell] & kind_bits) == Int(kind)
+}
+
+pub inline fn Arena.has_flag(self, cell: Address, flags: u32) -> Bool {
+  (@words[cell] & flags) != 0
+}
+
+pub inline fn Arena.set_flag(edit self, cell: Address, flags: u32) { @words[cell] |= flags }
+
+pub inline fn Arena.clear_flag(edit self, cell: Address, flags: u32) { @words[cell] &= ~flags }
+
+pub inline fn Arena.tag(self, object: Address) -> edit u32 { @words[Int(object) + 1] }
+
+pub inline fn Arena.queue(self, cell: Address) -> edit u32 { @words[Int(cell) + 1] }
+
+pub inline fn Arena.is_bare(self, cell: Address) -> Bool { count_in(@words[cell]) == 0 }
+
+inline fn Arena.is_long(self, cell: Address) -> Bool { count_in(@words[cell]) == long_count }
+
+pub inline fn Arena.bytes_of(self, cell: Address) -> u32 {
+  if @is_long(cell) { @words[Int(cell) - 1] } else { @words[cell] >> bytes_shift }
+}
+
+pub inline fn Arena.reference_count(self, cell: Address) -> u32 {
+  if @is_long(cell) { @words[Int(cell) - 2] } else { count_in(@words[cell]) }
+}
+
+pub inline fn Arena.references(self, cell: Address) -> edit [Address] {
+  first = Int(cell) + bare_size
+  @words[first..first + @reference_count(cell)]
+}
+
+// Returns the address of a cell's first word.
+pub inline fn Arena.start(self, cell: Address) -> Address {
+  if @is_long(cell) { cell - 2 } else { cell }
+}
 
 // Returns the address just past a cell.
-pub fn Arena.end(self, cell: Address) -> Address { @first_reference(cell) + @reference_count(cell) }
-
-pub fn Arena.references(self, cell: Address) -> edit [Address] {
-  @words[@first_reference(cell)..@end(cell)]
+pub inline fn Arena.end(self, cell: Address) -> Address {
+  count = @reference_count(cell)
+  cell
+    + bare_size
+    + count
+    + if @has_kind(cell, :channel) { u32(trailer_size(:channel, count)) } else { 0 }
 }
 
 // Returns where one of a cell's references is stored, or none if the cell has no such reference.
-pub fn Arena.place(self, cell: Address, index: Int) -> Address? {
-  if 0 <= index < @reference_count(cell) { @first_reference(cell) + u32(index) } else { none }
+pub inline fn Arena.place(self, cell: Address, index: Int) -> Address? {
+  if 0 <= index < @reference_count(cell) { cell + bare_size + u32(index) } else { none }
+}
+
+// Adds a message to a channel's buffer. Returns false if there's no room.
+pub fn Arena.push_buffered(edit self, channel: Address, message: Address) -> ignorable Bool {
+  capacity = @reference_count(channel)
+  trailer = channel + bare_size + capacity
+  if capacity == 0 or @words[trailer + 1] == capacity { return false }
+
+  end = @words[trailer] + @words[trailer + 1]
+  @references(channel)[if end < capacity { end } else { end - capacity }] = message
+  @words[trailer + 1] += 1
+  true
+}
+
+// Takes the oldest message from a channel's buffer.
+pub fn Arena.pop_buffered(edit self, channel: Address) -> Address? {
+  capacity = @reference_count(channel)
+  trailer = channel + bare_size + capacity
+  if capacity == 0 or @words[trailer + 1] == 0 { return none }
+
+  oldest = @words[trailer]
+  @words[trailer] = if oldest + 1 == capacity { 0 } else { oldest + 1 }
+  @words[trailer + 1] -= 1
+
+  // The collector reads the whole ring, so a message that was left there would stay alive.
+  replace(edit @references(channel)[oldest], null)
 }

@@ -1,24 +1,38 @@
 // Frees cells by sliding the others down over them, in one sweep that never reads a dead cell.
 // Allocation then stays a matter of adding to the end, and there are no holes to manage.
-import ./arena { Address, Arena }
+import ./arena { Address, Arena, null }
 import ./marks { Marks, Moves }
 
-// Keeps only the marked cells. All of their words have to be marked, and so does all that they
-// refer to.
-pub fn slide(edit heap: Arena, kept: Marks, moves: Moves) {
-  var from: Address = 1, to: Address = 1
-  while kept.first_from(from) is some(cell) {
-    first_reference = heap.first_reference(cell)
-    from = heap.end(cell)
+// The cells that are to be kept.
+pub data Kept {
+  marks: Marks,    // Each word of a cell but its last, so that a bare cell takes a single mark.
+  holders: Marks,  // The cells that aren't bare, which are the only ones that can hold references.
+}
 
-    gap = cell - to
-    for word in cell..first_reference { heap.words[word - gap] = heap.words[word] }
-    for word in first_reference..from {
-      heap.words[word - gap] = moves.new_address(heap.words[word])
-    }
+pub fn Kept.new(heap: Arena) -> Kept {
+  var kept = Kept { marks: Marks(heap.words.size), holders: Marks(heap.words.size) }
+  kept.marks.add(null)
+  kept
+}
 
-    to = from - gap
-  }
+// Completes the marking of a cell whose header is marked.
+pub inline fn Kept.add_body(edit self, heap: Arena, cell: Address) {
+  if heap.is_bare(cell) { return }
+  @marks.add_range(heap.start(cell), heap.end(cell) - 2)
+  @holders.add(cell)
+}
 
-  heap.words.truncate(to)
+// Keeps only these cells, which have to include all that they refer to. Returns where they went, or
+// none if nothing had to move.
+pub fn slide(edit heap: Arena, take kept: Kept) -> Moves? {
+  kept.marks.add_successors()
+  moves = kept.marks.moves()
+  if moves.word_count == heap.words.size { return none }
+
+  kept.holders.each(cell => {
+    for edit reference in heap.references(cell) { reference = moves.new_address(reference) }
+  })
+
+  moves.apply(edit heap.words)
+  moves
 }

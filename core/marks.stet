@@ -88,24 +88,58 @@ pub inline fn Marks.each(self, visit: fn(Address)) {
   }
 }
 
-// Where each marked word will be once the unmarked ones are squeezed out. That's the number of
-// marks before it, so no cell needs room for a forwarding address.
-pub type Moves { blocks: List<CountedBlock>, pub readonly word_count: u32 }
-
-type CountedBlock { bits: u64, marks_before: u32 }
-
-pub fn Marks.moves(self) -> Moves {
-  var blocks = List<CountedBlock>(), word_count = u32(0)
-  blocks.reserve(@blocks.size)
-  for bits in @blocks {
-    blocks.push(CountedBlock { bits, marks_before: word_count })
-    word_count += u32(bits.count_ones())
-  }
-
-  Moves { blocks, word_count }
+// Marks the word after each one that's marked.
+pub fn Marks.add_successors(edit self) {
+  var carry = u64(0)
+  for edit bits in @blocks { bits |= (bits <<% 1) | replace(edit carry, bits >> 63) }
 }
 
-pub fn Moves.new_address(self, address: Address) -> Address {
-  CountedBlock { bits, marks_before } = @blocks[address >> 6]
-  marks_before + u32((bits & bits_before(address)).count_ones())
+// Where each marked word will be once the unmarked ones are squeezed out. That's its address less
+// the gaps before it, so no cell needs room for a forwarding address.
+pub type Moves {
+  first_block: Size,  // There's no gap before this block, so the list starts here.
+  blocks: List<CountedBlock>,
+  pub readonly word_count: u32,
+}
+
+type CountedBlock { gaps: u64, gaps_before: u32 }
+
+pub fn Marks.moves(self) -> Moves {
+  first_block = min(@first_gap_from(0) / 64, @blocks.size - 1)
+  var gap_count = 0
+  blocks = @blocks[first_block..].map(bits => {
+    gaps_before = u32(gap_count)
+    gap_count += (~bits).count_ones()
+    CountedBlock { gaps: ~bits, gaps_before }
+  })
+
+  Moves { first_block, blocks, word_count: u32(@blocks.size * 64 - gap_count) }
+}
+
+pub inline fn Moves.new_address(self, address: Address) -> Address {
+  offset = u32(max(address - @first_block * 64, 0))
+  CountedBlock { gaps, gaps_before } = @blocks[offset >> 6]
+  address - gaps_before - u32((gaps & bits_before(offset)).count_ones())
+}
+
+// Squeezes the unmarked words out of a list.
+pub fn Moves.apply(self, edit words: List<u32>) {
+  var to = @first_block * 64
+  for index, block in @blocks {
+    from = (@first_block + index) * 64
+    if block.gaps == 0 {
+      words.copy_items(from, to, 64)
+      to += 64
+      continue
+    }
+
+    var bits = ~block.gaps
+    while bits != 0 {
+      words[to] = words[from + bits.trailing_zeros()]
+      to += 1
+      bits &= bits - 1
+    }
+  }
+
+  words.truncate(to)
 }

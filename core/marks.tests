@@ -1,5 +1,5 @@
 type Word = Address where it < 256
-type Step = add(Word) | remove(Word) | add_range(Word, Word)
+type Step = add(Word) | remove(Word) | add_range(Word, Word) | add_successors
 
 test "marks agree with a list of Bools" (steps: List<Step>) {
   var marks = Marks(256), model = List.filled(256, false)
@@ -11,15 +11,21 @@ test "marks agree with a list of Bools" (steps: List<Step>) {
         marks.add_range(min(a, b), max(a, b))
         model[min(a, b)..max(a, b) + 1].fill(true)
       }
+      :add_successors => {
+        marks.add_successors()
+        for word in reverse 1..256 { model[word] = model[word] or model[word - 1] }
+      }
     }
   }
 
   moves = marks.moves()
   expect moves.word_count == model.count(is_set => is_set) and marks.first_from(256) is none
-  var visited = List<Int>()
+  var words = List.filled_by(256, word => u32(word)), visited = List<u32>()
+  moves.apply(edit words)
   marks.each(word => visited.push(word))
-  expect visited == List.filled_by(256, word => word).filter(word => model[word])
-  expect marks.end() == (visited.last() else -1) + 1
+  expect words == visited
+    and visited == List.filled_by(256, word => u32(word)).filter(word => model[word])
+  expect marks.end() == (model.find_last(true) else -1) + 1
   for word in 0..256 {
     expect marks.first_gap_from(u32(word)) == word + (model[word..].find(false) else (256 - word))
     expect marks.has(u32(word)) == model[word]

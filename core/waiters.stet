@@ -1,8 +1,9 @@
 // The queues of tasks that wait for channels and locks.
 //
 // A queue is a circular, doubly linked list of waiters, and one word of the channel or the lock
-// holds its first. A task in a select has a waiter for each case, and those are chained as
-// siblings, so that it can leave all its queues without searching them.
+// holds its first. It only has both senders and receivers when all of them are cases of one select,
+// since any other task would have met that one. A task in a select has a waiter for each case, and
+// those are chained as siblings, so that it can leave all its queues without searching them.
 import ./arena { Address, Arena }
 import ./task_table { Row, TaskTable }
 
@@ -14,8 +15,8 @@ pub const nobody: WaiterId = 0
 // compaction has nothing to update here.
 pub data Wait {
   row: Row,
-  slot: u32,             // It refers to the channel or the lock.
-  queue: u8,             // Which word of that cell holds the queue's first waiter.
+  slot: u32,  // It refers to the channel or the lock.
+  is_send: Bool = false,
   message: u32? = none,  // The slot that's sent or received into.
   case: u32 = 0,
 }
@@ -24,7 +25,7 @@ pub data Wait {
 type Waiter { wait: Wait, previous: WaiterId, next: WaiterId, sibling: WaiterId }
 
 fn vacant_waiter(sibling: WaiterId) -> Waiter {
-  Waiter { wait: Wait { row: 0, slot: 0, queue: 0 }, previous: nobody, next: nobody, sibling }
+  Waiter { wait: Wait { row: 0, slot: 0 }, previous: nobody, next: nobody, sibling }
 }
 
 pub type Waiters {
@@ -33,9 +34,13 @@ pub type Waiters {
   chains: List<WaiterId> = [],  // The head of each task's chain of siblings, by row.
 }
 
-fn queue_of(table: TaskTable, wait: Wait) -> Address {
-  table.slot(wait.row, wait.slot) + wait.queue
+const waiting_flags = arena.receivers_flag | arena.senders_flag
+
+fn side_flag(is_send: Bool) -> u32 {
+  if is_send { arena.senders_flag } else { arena.receivers_flag }
 }
+
+fn cell_of(table: TaskTable, wait: Wait) -> Address { table.slot(wait.row, wait.slot) }
 
 pub fn Waiters.new() -> Waiters {
   Waiters { pool: [vacant_waiter(nobody)], first_vacant: nobody }
@@ -46,11 +51,12 @@ pub fn Waiters.enqueue(edit self, edit heap: Arena, table: TaskTable, wait: Wait
   id = @take_vacant()
   @chains.grow_to(Int(wait.row) + 1, nobody)
   sibling = replace(edit @chains[wait.row], id)
-  queue = queue_of(table, wait)
-  first = heap.words[queue]
+  cell = cell_of(table, wait)
+  heap.set_flag(cell, side_flag(wait.is_send))
+  first = heap.queue(cell)
   if first == nobody {
     @pool[id] = Waiter { wait, previous: id, next: id, sibling }
-    heap.words[queue] = id
+    heap.queue(cell) = id
   } else {
     last = @pool[first].previous
     @pool[id] = Waiter { wait, previous: last, next: first, sibling }
@@ -68,17 +74,20 @@ fn Waiters.take_vacant(edit self) -> WaiterId {
   replace(edit @first_vacant, @pool[@first_vacant].sibling)
 }
 
-// Returns the wait that has been in a queue the longest.
-pub fn Waiters.oldest(self, heap: Arena, queue: Address) -> Wait? {
-  first = heap.words[queue]
-  if first == nobody { none } else { @pool[first].wait }
+// Returns the send or the receive that has been in a queue the longest.
+pub inline fn Waiters.oldest(self, heap: Arena, cell: Address, is_send: Bool) -> Wait? {
+  if not heap.has_flag(cell, side_flag(is_send)) { return none }
+
+  var id = heap.queue(cell)
+  while @pool[id].wait.is_send != is_send { id = @pool[id].next }
+  @pool[id].wait
 }
 
 // Visits a queue's waits, oldest first.
-pub fn Waiters.each_in(self, heap: Arena, queue: Address, visit: fn(Wait)) {
-  first = heap.words[queue]
-  if first == nobody { return }
+pub inline fn Waiters.each_in(self, heap: Arena, cell: Address, visit: fn(Wait)) {
+  if not heap.has_flag(cell, waiting_flags) { return }
 
+  first = heap.queue(cell)
   var id = first
   loop {
     visit(@pool[id].wait)
@@ -92,11 +101,14 @@ pub fn Waiters.withdraw(edit self, edit heap: Arena, table: TaskTable, row: Row)
   var id = if row < @chains.size { replace(edit @chains[row], nobody) } else { nobody }
   while id != nobody {
     Waiter { wait, previous, next, sibling } = @pool[id]
-    queue = queue_of(table, wait)
+    cell = cell_of(table, wait)
     @pool[previous].next = next
     @pool[next].previous = previous
-    if heap.words[queue] == id {
-      heap.words[queue] = if next == id { nobody } else { next }
+    if next == id {
+      heap.queue(cell) = nobody
+      heap.clear_flag(cell, waiting_flags)
+    } else if heap.queue(cell) == id {
+      heap.queue(cell) = next
     }
 
     @pool[id] = vacant_waiter(@first_vacant)
