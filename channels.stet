@@ -7,20 +7,30 @@ part of stuck
 pub type Case = send(Slot, Slot?) | receive(Slot, Slot?)
 
 // Makes a channel that buffers up to `capacity` messages. `bytes` should include that buffer.
-pub fn Runtime.new_channel(edit self, task: Task, into: Slot, capacity: Size = 0, bytes: u32 = 96)
-    fails Refusal {
+pub inline fn Runtime.new_channel(
+  edit self,
+  task: Task,
+  into: Slot,
+  capacity: Size = 0,
+  bytes: u32 = 96,
+) fails Refusal {
   @create(task, into, :channel, capacity, bytes)
 }
 
 // Sends what a slot refers to, or waits for room or for a receiver.
-pub fn Runtime.send(edit self, task: Task, site: Site, channel: Slot, from: Slot? = none) -> Outcome
-    fails Refusal {
+pub inline fn Runtime.send(
+  edit self,
+  task: Task,
+  site: Site,
+  channel: Slot,
+  from: Slot? = none,
+) -> Outcome fails Refusal {
   @select(task, site, [:send(channel, from)])
 }
 
 // Receives the oldest message, or waits for one. Once a closed channel has none left, this empties
 // the slot and returns `closed`.
-pub fn Runtime.receive(
+pub inline fn Runtime.receive(
   edit self,
   task: Task,
   site: Site,
@@ -31,30 +41,21 @@ pub fn Runtime.receive(
 }
 
 // Does the first case that's ready, or waits until one is. With no cases, it waits forever.
-pub fn Runtime.select(edit self, task: Task, site: Site, cases: [Case]) -> Outcome fails Refusal {
+pub inline fn Runtime.select(edit self, task: Task, site: Site, cases: [Case]) -> Outcome
+    fails Refusal {
   row = @running_at(task, site)
   @check_cases(row, cases)
   if @do_first_ready(row, cases) is some(outcome) { return outcome }
 
-  for index, case in cases {
-    (channel, message) = case.slots()
-    wait = Wait {
-      row,
-      slot: u32(channel),
-      is_send: case is :send(_, _),
-      message: message.map(slot => u32(slot)),
-      case: u32(index),
-    }
+  @waiters.block(edit @arena, edit @table, row, site.index, cases.size, case => {
+    cases[case].wait(row, case)
+  })
 
-    @waiters.enqueue(edit @arena, @table, wait)
-  }
-
-  @block(row, site)
   :blocked
 }
 
 // Does the first case that's ready, or returns none at once, like a select with a default.
-pub fn Runtime.try_select(edit self, task: Task, cases: [Case]) -> Outcome? fails Refusal {
+pub inline fn Runtime.try_select(edit self, task: Task, cases: [Case]) -> Outcome? fails Refusal {
   row = @running(task)
   @check_cases(row, cases)
   @do_first_ready(row, cases)
@@ -67,16 +68,14 @@ pub fn Runtime.close(edit self, task: Task, channel: Slot) fails Refusal {
   @close_cell(cell)
 }
 
-fn Runtime.close_cell(edit self, channel: Address) {
+inline fn Runtime.close_cell(edit self, channel: Address) {
   @arena.set_flag(channel, arena.shut_flag)
-  while @waiters.oldest(@arena, channel, is_send: false) is some(receiver) {
-    @wake(receiver.row, :closed(receiver.case))
-    @deliver(receiver.row, receiver.message, null)
+  while @oldest(channel, is_send: false) is some(receiver) {
+    @unblock(receiver, is_closed: true)
+    @deliver(receiver, null)
   }
 
-  while @waiters.oldest(@arena, channel, is_send: true) is some(sender) {
-    @wake(sender.row, :closed(sender.case))
-  }
+  while @oldest(channel, is_send: true) is some(sender) { @unblock(sender, is_closed: true) }
 }
 
 fn Case.slots(self) -> (Slot, Slot?) {
@@ -85,8 +84,20 @@ fn Case.slots(self) -> (Slot, Slot?) {
   }
 }
 
+// The case has to have passed `check_cases`.
+inline fn Case.wait(self, row: Row, case: u32) -> Wait {
+  (channel, message) = @slots()
+  Wait {
+    row,
+    slot: u32(channel),
+    is_send: self is :send(_, _),
+    message: if message is some(slot) { u32(slot) } else { no_message },
+    case,
+  }
+}
+
 // A bad case is refused even if an earlier one is ready, so that it doesn't depend on timing.
-fn Runtime.check_cases(self, row: Row, cases: [Case]) {
+inline fn Runtime.check_cases(self, row: Row, cases: [Case]) {
   for case in cases {
     (channel, message) = case.slots()
     _ = @channel_in(row, channel)
@@ -94,19 +105,18 @@ fn Runtime.check_cases(self, row: Row, cases: [Case]) {
   }
 }
 
-// The cases have to have passed `check_cases`.
-fn Runtime.do_first_ready(edit self, row: Row, cases: [Case]) -> Outcome? {
+inline fn Runtime.do_first_ready(edit self, row: Row, cases: [Case]) -> Outcome? {
   for index, case in cases {
-    (slot, message) = case.slots()
-    channel = @table.slot(row, slot)
-    if case is :send(_, _) {
+    wait = case.wait(row, u32(index))
+    channel = @table.slot(row, wait.slot)
+    if wait.is_send {
       if @is_closed(channel) { return :closed(index) }
-      if @offer(channel, @message_in(row, message)) { return :done(index) }
-    } else if @next_message(channel) is some(received) {
-      @deliver(row, message, received)
+      if @offer(channel, @message_of(wait)) { return :done(index) }
+    } else if @next_message(channel) is some(message) {
+      @deliver(wait, message)
       return :done(index)
     } else if @is_closed(channel) {
-      @deliver(row, message, null)
+      @deliver(wait, null)
       return :closed(index)
     }
   }
@@ -115,11 +125,11 @@ fn Runtime.do_first_ready(edit self, row: Row, cases: [Case]) -> Outcome? {
 }
 
 // Gives a message to a waiting receiver or to the buffer. Returns false if neither can take it.
-fn Runtime.offer(edit self, channel: Address, message: Address) -> Bool {
-  if @waiters.oldest(@arena, channel, is_send: false) is some(receiver) {
+inline fn Runtime.offer(edit self, channel: Address, message: Address) -> Bool {
+  if @oldest(channel, is_send: false) is some(receiver) {
     // It leaves its queues first, since the message may replace one of the channels that it names.
-    @wake(receiver.row, :done(receiver.case))
-    @deliver(receiver.row, receiver.message, message)
+    @unblock(receiver)
+    @deliver(receiver, message)
     return true
   }
 
@@ -127,11 +137,11 @@ fn Runtime.offer(edit self, channel: Address, message: Address) -> Bool {
 }
 
 // Takes the oldest message, and lets the first waiting sender go on.
-fn Runtime.next_message(edit self, channel: Address) -> Address? {
+inline fn Runtime.next_message(edit self, channel: Address) -> Address? {
   oldest = if @arena.is_bare(channel) { none } else { @arena.pop_buffered(channel) }
-  sender = @waiters.oldest(@arena, channel, is_send: true) else return oldest
-  sent = @message_in(sender.row, sender.message)
-  @wake(sender.row, :done(sender.case))
+  sender = @oldest(channel, is_send: true) else return oldest
+  sent = @message_of(sender)
+  @unblock(sender)
   if oldest is none { return sent }
 
   @arena.push_buffered(channel, sent)
@@ -139,16 +149,18 @@ fn Runtime.next_message(edit self, channel: Address) -> Address? {
 }
 
 // A signal has no slot, and arrives as null.
-fn Runtime.message_in(self, row: Row, from: Slot?) -> Address {
-  if from is some(slot) { @table.slot(row, slot) } else { null }
+inline fn Runtime.message_of(self, sender: Wait) -> Address {
+  if sender.message == no_message { null } else { @table.slot(sender.row, sender.message) }
 }
 
-fn Runtime.deliver(edit self, row: Row, into: Slot?, message: Address) {
-  if into is some(slot) { @table.slot(row, slot) = message }
+inline fn Runtime.deliver(edit self, receiver: Wait, message: Address) {
+  if receiver.message != no_message { @table.slot(receiver.row, receiver.message) = message }
 }
 
-fn Runtime.is_closed(self, channel: Address) -> Bool { @arena.has_flag(channel, arena.shut_flag) }
+inline fn Runtime.is_closed(self, channel: Address) -> Bool {
+  @arena.has_flag(channel, arena.shut_flag)
+}
 
-fn Runtime.channel_in(self, row: Row, slot: Slot) -> Address {
+inline fn Runtime.channel_in(self, row: Row, slot: Slot) -> Address {
   @cell(row, slot, :channel) else fail Refusal.not_a_channel(slot)
 }

@@ -50,8 +50,8 @@ fn Runtime.mark_live(self, edit tracer: Tracer, edit unreached: Marks) -> Int {
   while tracer.next(@arena) is some(cell) {
     bytes += @arena.bytes_of(cell)
     for reference in @arena.references(cell) { tracer.reach(reference) }
-    @waiters.each_in(@arena, cell, wait => {
-      bytes += @reach_task(edit tracer, edit unreached, wait.row)
+    @waiters.each_in(@arena, cell, row => {
+      bytes += @reach_task(edit tracer, edit unreached, row)
     })
   }
 
@@ -73,7 +73,7 @@ fn Runtime.stuck_by_site(self, rows: Marks, live: Marks) -> Stuck {
   var groups = List.filled(@sites.size, Group { site: "", tasks: [], bytes: 0 })
   var roots = List.filled(@sites.size, List<Address>())
   rows.each(row => {
-    site = @table.rows[row].site
+    site = @waiters.site_of(@table, row)
     groups[site].tasks.push(@table.task_at(row))
     groups[site].bytes += @table.rows[row].bytes
     @table.each_reference(row, cell => {
@@ -104,7 +104,7 @@ fn Runtime.report(
 // No live task can notice this, since every queue that a stuck task is in belongs to a cell that
 // marking didn't reach.
 fn Runtime.reclaim(edit self, row: Row) {
-  @waiters.withdraw(edit @arena, @table, row)
+  @waiters.forget(@table, row)
   @table.reclaim(row)
 }
 

@@ -6,7 +6,7 @@ pub fn Runtime.new_lock(edit self, task: Task, into: Slot, bytes: u32 = 8) fails
 }
 
 // Takes a lock, or waits for it. A task that takes the same lock twice waits for itself.
-pub fn Runtime.lock(edit self, task: Task, site: Site, lock: Slot) -> Outcome fails Refusal {
+pub inline fn Runtime.lock(edit self, task: Task, site: Site, lock: Slot) -> Outcome fails Refusal {
   row = @running_at(task, site)
   cell = @lock_in(row, lock)
   if not @arena.has_flag(cell, arena.shut_flag) {
@@ -14,23 +14,22 @@ pub fn Runtime.lock(edit self, task: Task, site: Site, lock: Slot) -> Outcome fa
     return :done(0)
   }
 
-  @waiters.enqueue(edit @arena, @table, Wait { row, slot: u32(lock) })
-  @block(row, site)
+  @waiters.block(edit @arena, edit @table, row, site.index, 1, _ => Wait { row, slot: u32(lock) })
   :blocked
 }
 
 // Hands a lock to the task that has waited for it the longest, or else leaves it free.
-pub fn Runtime.unlock(edit self, task: Task, lock: Slot) fails Refusal {
+pub inline fn Runtime.unlock(edit self, task: Task, lock: Slot) fails Refusal {
   cell = @lock_in(@running(task), lock)
   if not @arena.has_flag(cell, arena.shut_flag) { fail Refusal.not_locked }
 
-  if @waiters.oldest(@arena, cell, is_send: false) is some(next) {
-    @wake(next.row, :done(0))
+  if @oldest(cell, is_send: false) is some(next) {
+    @unblock(next)
   } else {
     @arena.clear_flag(cell, arena.shut_flag)
   }
 }
 
-fn Runtime.lock_in(self, row: Row, slot: Slot) -> Address {
+inline fn Runtime.lock_in(self, row: Row, slot: Slot) -> Address {
   @cell(row, slot, :lock) else fail Refusal.not_a_lock(slot)
 }

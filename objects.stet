@@ -3,7 +3,7 @@ part of stuck
 
 // Makes an object whose fields are empty. `bytes` is the size that it stands for, and takes no real
 // memory. `tag` is a number of your own, such as an index into a table of payloads.
-pub fn Runtime.new_object(
+pub inline fn Runtime.new_object(
   edit self,
   task: Task,
   into: Slot,
@@ -16,7 +16,8 @@ pub fn Runtime.new_object(
 }
 
 // Copies an object's field into a slot.
-pub fn Runtime.load(edit self, task: Task, object: Slot, field: Int, into: Slot) fails Refusal {
+pub inline fn Runtime.load(edit self, task: Task, object: Slot, field: Int, into: Slot)
+    fails Refusal {
   row = @running(task)
   source = @field(row, object, field)
   @check_slot(row, into)
@@ -24,13 +25,14 @@ pub fn Runtime.load(edit self, task: Task, object: Slot, field: Int, into: Slot)
 }
 
 // Copies a slot into an object's field.
-pub fn Runtime.store(edit self, task: Task, object: Slot, field: Int, from: Slot) fails Refusal {
+pub inline fn Runtime.store(edit self, task: Task, object: Slot, field: Int, from: Slot)
+    fails Refusal {
   row = @running(task)
   target = @field(row, object, field)
   @arena.words[target] = @reference(row, from)
 }
 
-fn Runtime.field(self, row: Row, object: Slot, field: Int) -> Address {
+inline fn Runtime.field(self, row: Row, object: Slot, field: Int) -> Address {
   cell = @cell(row, object, :object) else fail Refusal.not_an_object(object)
   @arena.place(cell, field) else fail Refusal.no_such_field(field)
 }

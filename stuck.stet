@@ -14,7 +14,7 @@ import ./core/marks { Marks }
 import ./core/retention
 import ./core/task_table { Row, TaskTable }
 import ./core/tracer { Tracer }
-import ./core/waiters { Wait, Waiters }
+import ./core/waiters { Wait, Waiters, no_message }
 
 part objects, waiting, locks, channels, timers, collector, report
 
@@ -64,9 +64,9 @@ pub type Runtime {
   arena: Arena = Arena {},
   table: TaskTable = TaskTable(),
   waiters: Waiters = Waiters(),
-  wakeups: Deque<Wakeup> = Deque(),  // One for each woken task.
-  sites: Map<Text, Site> = Map(),    // In the order of their indexes.
-  pub readonly now: Duration = 0s,   // Simulated time, which only `advance` moves.
+  wakeups: Deque<Woken> = Deque(),  // One for each woken task.
+  sites: Map<Text, Site> = Map(),   // In the order of their indexes.
+  pub readonly now: Duration = 0s,  // Simulated time, which only `advance` moves.
   timers: Calendar = Calendar(),
   total_bytes: Int = 0,
 }

@@ -3,7 +3,7 @@ part of stuck
 
 // Puts a task to sleep. It's woken by the first `advance` that brings the clock to the end of the
 // delay, even if the delay is 0.
-pub fn Runtime.sleep(edit self, task: Task, delay: Duration) fails Refusal {
+pub inline fn Runtime.sleep(edit self, task: Task, delay: Duration) fails Refusal {
   row = @running(task)
   @set_timer(delay, :wake(row))
   @table.rows[row].set_state(:asleep)
@@ -11,11 +11,12 @@ pub fn Runtime.sleep(edit self, task: Task, delay: Duration) fails Refusal {
 
 // Sets a timer that closes a channel, unless something else has by then. For a timeout, add a case
 // that receives from that channel to a select.
-pub fn Runtime.close_after(edit self, task: Task, channel: Slot, delay: Duration) fails Refusal {
+pub inline fn Runtime.close_after(edit self, task: Task, channel: Slot, delay: Duration)
+    fails Refusal {
   @set_timer(delay, :close(@channel_in(@running(task), channel)))
 }
 
-fn Runtime.set_timer(edit self, delay: Duration, action: Action) {
+inline fn Runtime.set_timer(edit self, delay: Duration, action: Action) {
   if delay < 0s { fail Refusal.negative_delay }
   @timers.set(@now, @now + delay, action)
 }
@@ -30,7 +31,7 @@ pub fn Runtime.advance(edit self, delay: Duration) fails Refusal {
   @now += delay
   while @timers.pop_due(@now) is some(action) {
     match action {
-      :wake(row) => @wake(row, :done(0))
+      :wake(row) => @wake(Woken { row, case: 0, is_closed: false })
       :close(channel) => @close_cell(channel)
     }
   }

@@ -20,28 +20,34 @@ pub fn Runtime.site(edit self, name: Str) -> Site {
   @sites.get_or_insert(name, fresh)
 }
 
+// A Wakeup, as it's kept.
+type Woken { row: Row, case: u32, is_closed: Bool }
+
 // Sets running the task that was woken longest ago. Returns none if there's no woken task.
-pub fn Runtime.resume(edit self) -> Wakeup? {
-  wakeup = try @wakeups.pop_front()
-  row = @table.find(wakeup.task) else panic("a woken task is a root, and can't finish")
+pub inline fn Runtime.resume(edit self) -> Wakeup? {
+  Woken { row, case, is_closed } = try @wakeups.pop_front()
   @table.rows[row].set_state(:running)
-  wakeup
+  Wakeup { task: @table.task_at(row), outcome: if is_closed { :closed(case) } else { :done(case) } }
 }
 
-fn Runtime.running_at(self, task: Task, site: Site) -> Row {
+inline fn Runtime.running_at(self, task: Task, site: Site) -> Row {
   row = @running(task)
   if site.index >= @sites.size { fail Refusal.unknown_site }
   row
 }
 
-fn Runtime.block(edit self, row: Row, site: Site) {
-  edit record = @table.rows[row]
-  record.set_state(:blocked)
-  record.site = site.index
+// Returns the send or the receive that has waited for a channel or a lock the longest.
+inline fn Runtime.oldest(self, cell: Address, is_send: Bool) -> Wait? {
+  @waiters.oldest(@arena, @table, cell, is_send)
 }
 
-fn Runtime.wake(edit self, row: Row, outcome: Outcome) {
-  if @table.rows[row].has_state(:blocked) { @waiters.withdraw(edit @arena, @table, row) }
-  @table.rows[row].set_state(:woken)
-  @wakeups.push_back(Wakeup { task: @table.task_at(row), outcome })
+// Ends a blocked task's wait, with one of its cases.
+inline fn Runtime.unblock(edit self, wait: Wait, is_closed: Bool = false) {
+  @waiters.withdraw(edit @arena, @table, wait.row)
+  @wake(Woken { row: wait.row, case: wait.case, is_closed })
+}
+
+inline fn Runtime.wake(edit self, woken: Woken) {
+  @table.rows[woken.row].set_state(:woken)
+  @wakeups.push_back(woken)
 }

@@ -30,6 +30,7 @@ pub const shut_flag: u32 = 1 << 2
 // Who's in the queue. Those that wait for a lock count as receivers.
 pub const receivers_flag: u32 = 1 << 3
 pub const senders_flag: u32 = 1 << 4
+pub const alone_flag: u32 = 1 << 5  // The queue is a single task's row, and not a list.
 
 const count_shift = 6
 const long_count: u32 = 31  // This count says that the cell is long.

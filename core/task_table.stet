@@ -21,11 +21,12 @@ pub type State =
 // How many slots a record has room for. A task with more is wide, and has the rest in a list.
 pub const near_slots = 6
 
-// A header is a task's number, its count of slots and its state. A wide task counts as having just
-// one slot more than fits.
+// A header is a task's number, its count of slots, whether it's listed, and its state. A wide task
+// counts as having just one slot more than fits.
 const number_shift = 8
 const slots_shift = 4
 const slots_bits = u64(0x70)
+const listed_bit = u64(0x08)
 const state_bits = u64(0x07)
 
 fn state_code(state: State) -> u64 { u64(Int(state)) }
@@ -33,7 +34,8 @@ fn state_code(state: State) -> u64 { u64(Int(state)) }
 pub type Record {
   header: u64,
   pub bytes: u32,
-  pub site: u32 = 0,                 // Where it began waiting, while it's blocked.
+  pub site: u16 = 0,                 // Where it began waiting, while it's blocked and not listed.
+  pub cases: [u8; 2] = [0, 0],       // What it waits for then, as Waiters packs it.
   pub slots: [Address; near_slots],  // Any that it doesn't have are null.
 }
 
@@ -44,8 +46,13 @@ pub inline fn Record.has_state(self, state: State) -> Bool {
 }
 
 pub inline fn Record.set_state(edit self, state: State) {
-  @header = (@header & ~state_bits) | state_code(state)
+  @header = (@header & ~(state_bits | listed_bit)) | state_code(state)
 }
+
+// Says whether a blocked task's site and cases are kept by Waiters. A change of state clears this.
+pub inline fn Record.is_listed(self) -> Bool { (@header & listed_bit) != 0 }
+
+pub inline fn Record.set_listed(edit self) { @header |= listed_bit }
 
 inline fn Record.number(self) -> Int { Int(@header >> number_shift) }
 

@@ -1,15 +1,17 @@
 // The queues of tasks that wait for channels and locks.
 //
-// A queue is a circular, doubly linked list of waiters, and one word of the channel or the lock
-// holds its first. It only has both senders and receivers when all of them are cases of one select,
-// since any other task would have met that one. A task in a select has a waiter for each case, and
-// those are chained as siblings, so that it can leave all its queues without searching them.
-import ./arena { Address, Arena }
-import ./task_table { Row, TaskTable }
-
-pub type WaiterId = u32
-
-pub const nobody: WaiterId = 0
+// Most tasks wait for one or two things that nobody else waits for. Such a task waits alone: its
+// record holds its cases, and each cell's queue is just its row.
+//
+// Any other task is listed. A queue is then a circular, doubly linked list of waiters, whose first
+// is in the cell. A task has a waiter for each case, and those are chained as siblings, so that it
+// can leave all its queues without searching them.
+//
+// A queue only has both senders and receivers when all of them are cases of one select, since any
+// other task would have met that one.
+import hint
+import ./arena { Address, Arena, alone_flag, receivers_flag, senders_flag }
+import ./task_table { Row, TaskTable, near_slots }
 
 // One thing that a task waits to do. It names slots, which can't change while the task waits, so a
 // compaction has nothing to update here.
@@ -17,102 +19,253 @@ pub data Wait {
   row: Row,
   slot: u32,  // It refers to the channel or the lock.
   is_send: Bool = false,
-  message: u32? = none,  // The slot that's sent or received into.
+  message: u32 = no_message,  // The slot that's sent or received into.
   case: u32 = 0,
 }
+
+pub const no_message = u32.max_value()
+
+const waiting_flags = receivers_flag | senders_flag
+
+fn side_flag(is_send: Bool) -> u32 {
+  if is_send { senders_flag } else { receivers_flag }
+}
+
+inline fn cell_of(table: TaskTable, wait: Wait) -> Address { table.slot(wait.row, wait.slot) }
+
+// A case in a record is a byte: three bits for each slot, and one that's set for a send.
+const no_slot: u8 = 7
+const no_case = no_slot
+
+inline fn Wait.fits_in_record(self) -> Bool {
+  @slot < near_slots and (@message < near_slots or @message == no_message)
+}
+
+inline fn Wait.packed(self) -> u8 {
+  u8(@slot) | (u8(min(@message, u32(no_slot))) << 3) | (u8(Int(@is_send)) << 6)
+}
+
+inline fn unpacked(row: Row, case: u32, packed: u8) -> Wait {
+  message = (packed >> 3) & no_slot
+  Wait {
+    row,
+    slot: packed & no_slot,
+    is_send: packed >> 6 != 0,
+    message: if message == no_slot { no_message } else { u32(message) },
+    case,
+  }
+}
+
+type WaiterId = u32
+
+const nobody: WaiterId = 0
 
 // Vacant waiters are chained by `sibling` too.
 type Waiter { wait: Wait, previous: WaiterId, next: WaiterId, sibling: WaiterId }
 
-fn vacant_waiter(sibling: WaiterId) -> Waiter {
-  Waiter { wait: Wait { row: 0, slot: 0 }, previous: nobody, next: nobody, sibling }
+const vacant_waiter = Waiter {
+  wait: Wait { row: 0, slot: 0 },
+  previous: nobody,
+  next: nobody,
+  sibling: nobody,
 }
+
+// What a listed task has in place of its record's site and cases.
+type Listing { site: u32, first_waiter: WaiterId = nobody }
 
 pub type Waiters {
-  pool: List<Waiter>,
-  first_vacant: WaiterId,
-  chains: List<WaiterId> = [],  // The head of each task's chain of siblings, by row.
+  pool: List<Waiter> = [],
+  first_vacant: WaiterId = nobody,
+  listings: List<Listing> = [],  // By row, as far as the last task that has been listed.
 }
 
-const waiting_flags = arena.receivers_flag | arena.senders_flag
+pub fn Waiters.new() -> Waiters { Waiters {} }
 
-fn side_flag(is_send: Bool) -> u32 {
-  if is_send { arena.senders_flag } else { arena.receivers_flag }
+// Blocks a running task, and puts each of its cases at the back of a queue.
+pub inline fn Waiters.block(
+  edit self,
+  edit heap: Arena,
+  edit table: TaskTable,
+  row: Row,
+  site: u32,
+  case_count: Size,
+  wait_for: fn(u32) -> Wait,
+) {
+  table.rows[row].set_state(:blocked)
+  if site <= u16.max_value() and can_wait_alone(heap, table, case_count, wait_for) {
+    var cases = [no_case; 2]
+    for case in 0..case_count {
+      wait = wait_for(u32(case))
+      cell = cell_of(table, wait)
+      heap.set_flag(cell, alone_flag | side_flag(wait.is_send))
+      heap.queue(cell) = row
+      cases[case] = wait.packed()
+    }
+
+    table.rows[row].site = u16(site)
+    table.rows[row].cases = cases
+  } else {
+    @list(edit table, row, site)
+    for case in 0..case_count { @enqueue(edit heap, edit table, wait_for(u32(case))) }
+  }
 }
 
-fn cell_of(table: TaskTable, wait: Wait) -> Address { table.slot(wait.row, wait.slot) }
+inline fn can_wait_alone(
+  heap: Arena,
+  table: TaskTable,
+  count: Size,
+  wait_for: fn(u32) -> Wait,
+) -> Bool {
+  if count > 2 { return false }
+  for case in 0..count {
+    wait = wait_for(u32(case))
+    if not wait.fits_in_record() or heap.has_flag(cell_of(table, wait), waiting_flags) {
+      return false
+    }
+  }
 
-pub fn Waiters.new() -> Waiters {
-  Waiters { pool: [vacant_waiter(nobody)], first_vacant: nobody }
+  count < 2 or cell_of(table, wait_for(0)) != cell_of(table, wait_for(1))
+}
+
+fn Waiters.list(edit self, edit table: TaskTable, row: Row, site: u32) {
+  hint.no_inline()
+  table.rows[row].set_listed()
+  if row >= @listings.size { @listings.grow_to(Int(row) + 1, Listing { site: 0 }) }
+  @listings[row] = Listing { site }
+}
+
+fn Waiters.enqueue(edit self, edit heap: Arena, edit table: TaskTable, wait: Wait) {
+  hint.no_inline()
+  cell = cell_of(table, wait)
+  if heap.has_flag(cell, alone_flag) { @list_lone_task(edit heap, edit table, heap.queue(cell)) }
+  @link(edit heap, cell, wait)
+}
+
+// A task that was waiting alone is about to have company.
+fn Waiters.list_lone_task(edit self, edit heap: Arena, edit table: TaskTable, row: Row) {
+  leave_alone(edit heap, table, row)
+  @list(edit table, row, table.rows[row].site)
+  for case, packed in table.rows[row].cases {
+    if packed == no_case { break }
+    wait = unpacked(row, u32(case), packed)
+    @link(edit heap, cell_of(table, wait), wait)
+  }
 }
 
 // Adds a waiter at the back of its queue, and at the head of its task's chain of siblings.
-pub fn Waiters.enqueue(edit self, edit heap: Arena, table: TaskTable, wait: Wait) {
+fn Waiters.link(edit self, edit heap: Arena, cell: Address, wait: Wait) {
   id = @take_vacant()
-  @chains.grow_to(Int(wait.row) + 1, nobody)
-  sibling = replace(edit @chains[wait.row], id)
-  cell = cell_of(table, wait)
-  heap.set_flag(cell, side_flag(wait.is_send))
-  first = heap.queue(cell)
-  if first == nobody {
-    @pool[id] = Waiter { wait, previous: id, next: id, sibling }
-    heap.queue(cell) = id
-  } else {
+  sibling = replace(edit @listings[wait.row].first_waiter, id)
+  if heap.has_flag(cell, waiting_flags) {
+    first = heap.queue(cell)
     last = @pool[first].previous
     @pool[id] = Waiter { wait, previous: last, next: first, sibling }
     @pool[last].next = id
     @pool[first].previous = id
+  } else {
+    @pool[id] = Waiter { wait, previous: id, next: id, sibling }
+    heap.queue(cell) = id
   }
+
+  heap.set_flag(cell, side_flag(wait.is_send))
 }
 
 fn Waiters.take_vacant(edit self) -> WaiterId {
-  if @first_vacant == nobody {
-    @pool.push(vacant_waiter(nobody))
-    return u32(@pool.size - 1)
+  if @first_vacant != nobody {
+    return replace(edit @first_vacant, @pool[@first_vacant].sibling)
   }
 
-  replace(edit @first_vacant, @pool[@first_vacant].sibling)
+  if @pool.is_empty() { @pool.push(vacant_waiter) }  // This one is nobody.
+  @pool.push(vacant_waiter)
+  u32(@pool.size - 1)
+}
+
+// Returns where a blocked task began waiting.
+pub inline fn Waiters.site_of(self, table: TaskTable, row: Row) -> u32 {
+  if table.rows[row].is_listed() { @listings[row].site } else { table.rows[row].site }
 }
 
 // Returns the send or the receive that has been in a queue the longest.
-pub inline fn Waiters.oldest(self, heap: Arena, cell: Address, is_send: Bool) -> Wait? {
+pub inline fn Waiters.oldest(
+  self,
+  heap: Arena,
+  table: TaskTable,
+  cell: Address,
+  is_send: Bool,
+) -> Wait? {
   if not heap.has_flag(cell, side_flag(is_send)) { return none }
+  if not heap.has_flag(cell, alone_flag) { return @oldest_listed(heap.queue(cell), is_send) }
 
-  var id = heap.queue(cell)
+  row = heap.queue(cell)
+  record = table.rows[row]
+  case = u32(Int(record.slots[record.cases[0] & no_slot] != cell))
+  unpacked(row, case, record.cases[case])
+}
+
+fn Waiters.oldest_listed(self, first: WaiterId, is_send: Bool) -> Wait {
+  var id = first
   while @pool[id].wait.is_send != is_send { id = @pool[id].next }
   @pool[id].wait
 }
 
-// Visits a queue's waits, oldest first.
-pub inline fn Waiters.each_in(self, heap: Arena, cell: Address, visit: fn(Wait)) {
+// Visits the rows in a cell's queue, oldest first. An object has none.
+pub inline fn Waiters.each_in(self, heap: Arena, cell: Address, visit: fn(Row)) {
   if not heap.has_flag(cell, waiting_flags) { return }
 
   first = heap.queue(cell)
+  if heap.has_flag(cell, alone_flag) { return visit(first) }
+
   var id = first
   loop {
-    visit(@pool[id].wait)
+    visit(@pool[id].wait.row)
     id = @pool[id].next
     if id == first { break }
   }
 }
 
-// Takes a task's waiters out of their queues.
-pub fn Waiters.withdraw(edit self, edit heap: Arena, table: TaskTable, row: Row) {
-  var id = if row < @chains.size { replace(edit @chains[row], nobody) } else { nobody }
+// Takes a blocked task out of its queues.
+pub inline fn Waiters.withdraw(edit self, edit heap: Arena, table: TaskTable, row: Row) {
+  if table.rows[row].is_listed() {
+    @unlink(edit heap, table, row)
+  } else {
+    leave_alone(edit heap, table, row)
+  }
+}
+
+inline fn leave_alone(edit heap: Arena, table: TaskTable, row: Row) {
+  record = table.rows[row]
+  for packed in record.cases {
+    if packed != no_case {
+      heap.clear_flag(record.slots[packed & no_slot], waiting_flags | alone_flag)
+    }
+  }
+}
+
+fn Waiters.unlink(edit self, edit heap: Arena, table: TaskTable, row: Row) {
+  hint.no_inline()
+  var id = @listings[row].first_waiter
   while id != nobody {
     Waiter { wait, previous, next, sibling } = @pool[id]
     cell = cell_of(table, wait)
     @pool[previous].next = next
     @pool[next].previous = previous
     if next == id {
-      heap.queue(cell) = nobody
       heap.clear_flag(cell, waiting_flags)
     } else if heap.queue(cell) == id {
       heap.queue(cell) = next
     }
 
-    @pool[id] = vacant_waiter(@first_vacant)
-    @first_vacant = id
+    @pool[id].sibling = replace(edit @first_vacant, id)
     id = sibling
+  }
+}
+
+// Frees the waiters of a task whose queues are all being freed.
+pub inline fn Waiters.forget(edit self, table: TaskTable, row: Row) {
+  if not table.rows[row].is_listed() { return }
+
+  var id = @listings[row].first_waiter
+  while id != nobody {
+    id = replace(edit @pool[id].sibling, replace(edit @first_vacant, id))
   }
 }

@@ -1,40 +1,53 @@
-type Queue = Int where 0 <= it < 3
-type Step = wait(List<Queue>) | withdraw(u8)
+type Queue = Int where 0 <= it < 4
+type Message = u32 where it < 8
+type Step = wait(List<(Queue, Message?)>, Bool) | withdraw(u8)
 
+// Those in the first queue send, and the rest receive.
 test "queues agree with a plain list of waits" (steps: List<Step>) {
-  var heap = Arena {}, waiters = Waiters()
-  cells = List.filled_by(3, _ => heap.allocate(:channel, 0, 0) else panic("it's small"))
-  var table = TaskTable(), model = List<Wait>(), rows = List<Row>(), most_waits = 0
-  for step in steps {
+  var heap = Arena {}, table = TaskTable(), waiters = Waiters()
+  cells = List.filled_by(4, _ => heap.allocate(:channel, 0, 0) else panic("it's small"))
+  var model = List<Wait>(), blocked = List<(Row, u32)>(), most_waits = 0
+  for number, step in steps {
     match step {
-      :wait(queues) => {
-        row = table.find(table.add(queues.size, 0)) else panic("it was just added")
-        for case, queue in queues {
-          table.slot(row, case) = cells[queue]
-          wait = Wait { row, slot: u32(case), is_send: queue == 0, case: u32(case) }
-          waiters.enqueue(edit heap, table, wait)
-          model.push(wait)
+      :wait(cases, has_large_site) => {
+        row = table.find(table.add(cases.size, 0)) else panic("it was just added")
+        site = u32(number + if has_large_site { 1 << 16 } else { 0 })
+        var waits = List<Wait>()
+        for index, (queue, message) in cases {
+          table.slot(row, index) = cells[queue]
+          case = u32(index)
+          waits.push(Wait {
+            row,
+            slot: case,
+            is_send: queue == 0,
+            message: message else no_message,
+            case,
+          })
         }
 
-        rows.push(row)
+        waiters.block(edit heap, edit table, row, site, waits.size, case => waits[case])
+        model.append(waits)
+        blocked.push((row, site))
       }
-      :withdraw(pick) => if not rows.is_empty() {
-        row = rows.remove(Int(pick) % rows.size)
+      :withdraw(pick) => if not blocked.is_empty() {
+        (row, _) = blocked.remove(Int(pick) % blocked.size)
         waiters.withdraw(edit heap, table, row)
         model.retain(wait => wait.row != row)
       }
     }
 
+    for (row, site) in blocked { expect waiters.site_of(table, row) == site }
     for queue, cell in cells {
-      var visited = List<Wait>()
-      waiters.each_in(heap, cell, wait => visited.push(wait))
-      expect visited == model.filter(wait => table.slot(wait.row, wait.slot) == cell)
-      expect waiters.oldest(heap, cell, queue == 0) == visited.first()
-      expect waiters.oldest(heap, cell, queue != 0) is none
+      var visited = List<Row>()
+      waiters.each_in(heap, cell, row => visited.push(row))
+      expected = model.filter(wait => table.slot(wait.row, wait.slot) == cell)
+      expect visited == expected.map(wait => wait.row)
+      expect waiters.oldest(heap, table, cell, queue == 0) == expected.first()
+      expect waiters.oldest(heap, table, cell, queue != 0) is none
     }
 
     // Vacant waiters are reused before the pool grows.
-    most_waits = max(most_waits, model.size)
-    expect waiters.pool.size == most_waits + 1
+    most_waits = max(most_waits, model.count(wait => table.rows[wait.row].is_listed()))
+    expect max(waiters.pool.size, 1) == most_waits + 1
   }
 }
