@@ -9,31 +9,27 @@ pub type Policy = keep_stuck | reclaim_stuck
 // Reports the tasks that nothing can ever wake, and frees garbage. It takes time in proportion to
 // the heap. A task that's reclaimed takes no last steps, so a lock that it took stays locked.
 pub fn Runtime.collect(edit self, policy: Policy) -> Report {
-  var unreached = @table.occupied(), tracer = Tracer(@arena)
+  var rows = @table.occupied(), tracer = Tracer(@arena)
+  rows.remove_all(@stranded.rows)
+  var unreached = copy rows
   live_bytes = @mark_live(edit tracer, edit unreached)
-  live = copy tracer.kept
+  rows.remove_all(unreached)
 
-  stuck = @stuck_by_site(unreached, live.marks)
-  held = retention.measure(@arena, edit tracer, stuck.roots)
-  report = @report(stuck.groups, held, live_bytes)
-
+  @strand(unreached, tracer.kept, policy)
+  report = @report(policy, live_bytes)
+  @total_bytes = live_bytes
   match policy {
-    :keep_stuck => {
-      @total_bytes = live_bytes + report.stuck_bytes()
-      @keep_only(tracer.kept)
-    }
-    :reclaim_stuck => {
-      unreached.each(row => @reclaim(row))
-      @total_bytes = live_bytes
-      @keep_only(live)
-    }
+    :keep_stuck => @total_bytes += report.stuck_bytes()
+    :reclaim_stuck => @reclaim_stranded()
   }
 
+  @table.trim()
+  @keep_only(take tracer.kept, rows)
   report
 }
 
-// Marks all that live code can reach or wake, and returns its size. `unreached` begins as every
-// task's row, and ends as those of the stuck ones.
+// Marks all that live code can reach or wake, and returns its size. `unreached` begins as the
+// rows of the tasks that weren't known to be stuck, and ends as those of the ones that are.
 fn Runtime.mark_live(self, edit tracer: Tracer, edit unreached: Marks) -> Int {
   var bytes = 0
   (copy unreached).each(row => {
@@ -65,53 +61,18 @@ inline fn Runtime.reach_task(self, edit tracer: Tracer, edit unreached: Marks, r
   @table.rows[row].bytes
 }
 
-// The groups, each with only its tasks' own bytes, and what their slots refer to that isn't live.
-data Stuck { groups: List<Group>, roots: List<List<Address>> }
-
-// The groups are in the order that their sites were named.
-fn Runtime.stuck_by_site(self, rows: Marks, live: Marks) -> Stuck {
-  var groups = List.filled(@sites.size, Group { site: "", tasks: [], bytes: 0 })
-  var roots = List.filled(@sites.size, List<Address>())
-  rows.each(row => {
-    site = @waiters.site_of(@table, row)
-    groups[site].tasks.push(@table.task_at(row))
-    groups[site].bytes += @table.rows[row].bytes
-    @table.each_reference(row, cell => {
-      if not live.has(cell) { roots[site].push(cell) }
-    })
-  })
-
-  for name, site in @sites {
-    if not groups[site.index].tasks.is_empty() { groups[site.index].site = name }
-  }
-
-  Stuck { groups, roots }
-}
-
-fn Runtime.report(
-  self,
-  take groups: List<Group>,
-  held: retention.Retention,
-  live_bytes: Int,
-) -> Report {
-  for index, edit group in groups { group.bytes += held.by_group[index] }
-  groups.retain(group => not group.tasks.is_empty())
+fn Runtime.report(edit self, policy: Policy, live_bytes: Int) -> Report {
+  var groups = @groups(policy)
   groups.sort_by_int(group => -group.bytes)  // This is a radix sort, so it's linear too.
-  garbage_bytes = @total_bytes - live_bytes - groups.sum(group => group.bytes) - held.shared
-  Report { groups, shared_bytes: held.shared, live_bytes, garbage_bytes }
-}
-
-// No live task can notice this, since every queue that a stuck task is in belongs to a cell that
-// marking didn't reach.
-fn Runtime.reclaim(edit self, row: Row) {
-  @waiters.forget(@table, row)
-  @table.reclaim(row)
+  shared_bytes = @stranded.ledger.shared_bytes()
+  garbage_bytes = @total_bytes - live_bytes - groups.sum(group => group.bytes) - shared_bytes
+  Report { groups, shared_bytes, live_bytes, garbage_bytes }
 }
 
 // Frees the unmarked cells, and updates every address that's kept outside the arena.
-fn Runtime.keep_only(edit self, take kept: Kept) {
-  @table.trim()
+fn Runtime.keep_only(edit self, take kept: Kept, live_rows: Marks) {
   moves = compaction.slide(edit @arena, kept) else return
-  @table.relocate(moves)
+  @table.relocate(live_rows, moves)
   @timers.relocate(moves)
+  @stranded.ledger.relocate(moves)
 }

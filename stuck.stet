@@ -11,12 +11,12 @@ import ./core/arena { Address, Arena, Kind, null }
 import ./core/calendar { Action, Calendar }
 import ./core/compaction { Kept }
 import ./core/marks { Marks }
-import ./core/retention
+import ./core/retention { Ledger, Survey }
 import ./core/task_table { Row, TaskTable }
 import ./core/tracer { Tracer }
 import ./core/waiters { Wait, Waiters, no_message }
 
-part objects, waiting, locks, channels, timers, collector, report
+part objects, waiting, locks, channels, timers, collector, stranded, report
 
 pub type Task = task_table.Task
 pub type State = task_table.State
@@ -68,6 +68,7 @@ pub type Runtime {
   sites: Map<Text, Site> = Map(),   // In the order of their indexes.
   pub readonly now: Duration = 0s,  // Simulated time, which only `advance` moves.
   timers: Calendar = Calendar(),
+  stranded: Stranded = Stranded {},
   total_bytes: Int = 0,
 }
   // A call that's refused changes nothing.
@@ -124,7 +125,12 @@ pub fn Runtime.state(self, task: Task) -> State {
 // Says what a slot refers to. This also works on a task that's waiting, to see what it holds.
 pub inline fn Runtime.peek(self, task: Task, slot: Slot) -> Value fails Refusal {
   row = @table.find(task) else fail Refusal.not_running(:gone)
-  cell = @reference(row, slot)
+  @check_slot(row, slot)
+  if @table.rows[row].stranded_at() is some(start) { return @stranded.values[start + slot] }
+  @value_of(@table.slot(row, slot))
+}
+
+inline fn Runtime.value_of(self, cell: Address) -> Value {
   if @arena.has_kind(cell, :object) { return :object(@arena.tag(cell)) }
   if @arena.has_kind(cell, :channel) { :channel } else if cell == null { :empty } else { :lock }
 }

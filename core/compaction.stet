@@ -22,6 +22,9 @@ pub inline fn Kept.add_body(edit self, heap: Arena, cell: Address) {
   @holders.add(cell)
 }
 
+// Returns where the first cell that isn't kept starts, or else the end of the arena.
+pub fn Kept.first_gap(self) -> Address { u32(@marks.first_double_gap()) }
+
 // Keeps only these cells, which have to include all that they refer to. Returns where they went, or
 // none if nothing had to move.
 pub fn slide(edit heap: Arena, take kept: Kept) -> Moves? {

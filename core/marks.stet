@@ -28,6 +28,17 @@ pub fn Marks.remove(edit self, address: Address) -> Bool {
   true
 }
 
+// Grows to the size of `other`, if that's larger.
+pub fn Marks.add_all(edit self, other: Marks) {
+  @blocks.grow_to(other.blocks.size, 0)
+  for block, bits in other.blocks { @blocks[block] |= bits }
+}
+
+// The two may have different sizes.
+pub fn Marks.remove_all(edit self, other: Marks) {
+  for block in 0..min(@blocks.size, other.blocks.size) { @blocks[block] &= ~other.blocks[block] }
+}
+
 // The bits of an address's block that come before its own.
 fn bits_before(address: Address) -> u64 { bit(address) - 1 }
 
@@ -86,6 +97,17 @@ pub inline fn Marks.each(self, visit: fn(Address)) {
       bits &= bits - 1
     }
   }
+}
+
+// Returns what `first_gap_from(0)` would after `add_successors`.
+pub fn Marks.first_double_gap(self) -> Int {
+  var carry = u64(0)
+  for block, bits in @blocks {
+    gaps = ~(bits | (bits <<% 1) | replace(edit carry, bits >> 63))
+    if gaps != 0 { return block * 64 + gaps.trailing_zeros() }
+  }
+
+  @blocks.size * 64
 }
 
 // Marks the word after each one that's marked.

@@ -12,7 +12,9 @@ test "marks agree with a list of Bools" (steps: List<Step>) {
         model[min(a, b)..max(a, b) + 1].fill(true)
       }
       :add_successors => {
+        gap = marks.first_double_gap()
         marks.add_successors()
+        expect marks.first_gap_from(0) == gap
         for word in reverse 1..256 { model[word] = model[word] or model[word - 1] }
       }
     }

@@ -1,60 +1,136 @@
 // Works out how many bytes each group of stuck tasks keeps from being freed.
 //
 // Tracing each group by itself would go over a shared structure once for every group. Here a cell
-// is claimed by the first group that reaches it, and becomes shared if a later one does too, so
-// it's scanned twice at most.
-import ./arena { Address, Arena }
-import ./marks { Marks }
-import ./tracer { Tracer }
+// is owned by the first group that reaches it, and becomes shared if another one does too, so it's
+// scanned twice at most.
+//
+// Once live code has lost a cell, no task that gets stuck later can reach it, so its owner is
+// final. A ledger therefore keeps only totals, and the live cells that may still be added to them.
+import ./arena { Address, Arena, null }
+import ./marks { Marks, Moves }
 
-pub data Retention {
-  by_group: List<Int>,  // The bytes that only this group reaches.
-  shared: Int,          // The bytes that several groups reach.
+// A group's number plus `first_group`, or one of the other two.
+type Owner = u32
+
+const unowned: Owner = 0
+const shared: Owner = 1
+const first_group: Owner = 2
+
+// A reference to a live cell, from a stuck task or from a cell that has this owner.
+type Hold { cell: Address, owner: Owner }
+
+pub type Ledger { bytes: List<Int> = [0, 0], holds: List<Hold> = [] }
+
+pub fn Ledger.new() -> Ledger { Ledger {} }
+
+// The bytes that only this group reaches.
+pub fn Ledger.bytes_of(self, group: u32) -> Int { @bytes[group + first_group] }
+
+// The bytes that several groups reach.
+pub fn Ledger.shared_bytes(self) -> Int { @bytes[shared] }
+
+// Follows a compaction.
+pub fn Ledger.relocate(edit self, moves: Moves) {
+  for edit hold in @holds { hold.cell = moves.new_address(hold.cell) }
 }
 
-// Marks and measures all that the groups' cells reach. What's marked already is live, and is left
-// out. Wait queues aren't followed, since each task in one belongs to its own site's group.
-pub fn measure(heap: Arena, edit tracer: Tracer, groups: [List<Address>]) -> Retention {
-  tracer.clear_found()
-  var unshared = Marks(heap.words.size)  // The cells that just one finished group has reached.
-  var contested = List<Address>(), claims = List<(Size, Size)>()
-  for roots in groups {
-    start = tracer.found.size
-    for root in roots {
-      if not tracer.reach(root) and unshared.remove(root) { contested.push(root) }
-    }
+// Each cell's owner, by half of its address, since a cell has at least two words. Only one of the
+// lists is used, and the narrow one is a quarter of the size.
+type Owners { first: Address, narrow: List<u8>, wide: List<u32> }
 
-    while tracer.next(heap) is some(cell) {
-      for reference in heap.references(cell) {
-        if not tracer.reach(reference) and unshared.remove(reference) { contested.push(reference) }
-      }
-    }
-
-    for cell in tracer.found[start..] { unshared.add(cell) }
-    claims.push((start, tracer.found.size))
+fn Owners.new(first: Address, end: Size, owner_count: Size) -> Owners {
+  size = (end - first).ceil_div(2)
+  if owner_count <= 256 {
+    Owners { first, narrow: List.filled(size, u8(0)), wide: [] }
+  } else {
+    Owners { first, narrow: [], wide: List.filled(size, unowned) }
   }
+}
 
-  shared = share(heap, contested, edit unshared)
-  by_group = claims.map(((start, end)) => {
-    tracer.found[start..end].sum(cell => if unshared.has(cell) {
-      Int(heap.bytes_of(cell))
-    } else {
-      0
-    })
+inline fn Owners.get(self, cell: Address) -> Owner {
+  index = (cell - @first) / 2
+  if @wide.is_empty() { @narrow[index] } else { @wide[index] }
+}
+
+inline fn Owners.set(edit self, cell: Address, owner: Owner) {
+  index = (cell - @first) / 2
+  if @wide.is_empty() { @narrow[index] = u8(owner) } else { @wide[index] = owner }
+}
+
+// A cell that has changed hands, and has yet to be scanned.
+type Transfer { cell: Address, from: Owner, to: Owner }
+
+// Transfers wait in a queue while their cells are fetched.
+const prefetch_distance = 24
+
+// One collection's additions to a ledger. Wait queues aren't followed, since each task in one
+// belongs to its own site's group.
+pub type Survey { ledger: Ledger, owners: Owners, transfers: Deque<Transfer>, is_last: Bool }
+
+// Every cell before `first_dead` is live. If `is_last` is true, the ledger won't be added to again.
+pub fn Survey.new(
+  take ledger: Ledger,
+  heap: Arena,
+  live: Marks,
+  first_dead: Address,
+  group_count: Size,
+  is_last: Bool,
+) -> Survey {
+  ledger.bytes.grow_to(group_count + first_group, 0)
+  owners = Owners(first_dead, heap.words.size, ledger.bytes.size)
+  var holds = ledger.holds.take()
+  var survey = Survey { ledger, owners, transfers: Deque(), is_last }
+  holds.retain(hold => {
+    if survey.is_live(live, hold.cell) { return true }
+    survey.reach(heap, live, hold.cell, hold.owner)
+    false
   })
 
-  Retention { by_group, shared }
+  survey.ledger.holds = holds
+  survey
 }
 
-// Whatever a shared cell reaches is shared too. Returns the size of all that.
-fn share(heap: Arena, take pending: List<Address>, edit unshared: Marks) -> Int {
-  var bytes = 0
-  while pending.pop() is some(cell) {
-    bytes += heap.bytes_of(cell)
-    for reference in heap.references(cell) {
-      if unshared.remove(reference) { pending.push(reference) }
-    }
+inline fn Survey.is_live(self, live: Marks, cell: Address) -> Bool {
+  cell < @owners.first or live.has(cell)
+}
+
+// Adds a stuck task's own size to its group.
+pub inline fn Survey.add_bytes(edit self, group: u32, bytes: u32) {
+  @ledger.bytes[Int(group) + first_group] += bytes
+}
+
+// Adds all that one of a stuck task's slots leads to.
+pub inline fn Survey.add_root(edit self, heap: Arena, live: Marks, group: u32, cell: Address) {
+  @reach(heap, live, cell, group + first_group)
+  while @transfers.size > prefetch_distance { @scan_next(heap, live) }
+}
+
+pub fn Survey.finish(take self, heap: Arena, live: Marks) -> Ledger {
+  while not @transfers.is_empty() { @scan_next(heap, live) }
+  take @ledger
+}
+
+inline fn Survey.reach(edit self, heap: Arena, live: Marks, cell: Address, owner: Owner) {
+  if @is_live(live, cell) {
+    if not @is_last and cell != null { @ledger.holds.push(Hold { cell, owner }) }
+    return
   }
 
-  bytes
+  from = @owners.get(cell)
+  if from == owner or from == shared { return }
+  to = if from == unowned { owner } else { shared }
+  @owners.set(cell, to)
+  heap.words.prefetch(cell)
+  @transfers.push_back(Transfer { cell, from, to })
+}
+
+inline fn Survey.scan_next(edit self, heap: Arena, live: Marks) {
+  Transfer { cell, from, to } = @transfers.pop_front() else panic("the queue isn't empty")
+  if @transfers.get(prefetch_distance) is some(later) { heap.words.prefetch(later.cell) }
+
+  bytes = heap.bytes_of(cell)
+  if from != unowned { @ledger.bytes[from] -= bytes }
+  @ledger.bytes[to] += bytes
+  if heap.is_bare(cell) { return }
+  for reference in heap.references(cell) { @reach(heap, live, reference, to) }
 }

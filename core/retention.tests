@@ -23,27 +23,38 @@ test "it agrees with tracing each group by itself" (seed: u32) {
     }
   }
 
-  // The first cell is live.
-  live = reachable(heap, [cells[0]])
-  groups = List.filled_by(
-    rng.below(6),
-    _ => List.filled_by(1 + rng.below(2), _ => cells[rng.below(cell_count)]),
-  )
+  // Live code loses its roots one at a time, and tasks get stuck holding what was live until then.
+  group_count = each(5, 300)
+  var live_roots = rng.sample(cells, 3), reachable_before = cells
+  var groups = List.filled(5, List<Address>()), ledger = Ledger()
+  while live_roots.pop() is not none {
+    live = reachable(heap, live_roots)
+    var marks = Marks(heap.words.size)
+    for cell in live { marks.add(cell) }
 
-  var tracer = Tracer(heap)
-  for cell in live { tracer.reach(cell) }
-  while tracer.next(heap) is not none {}
-  measured = measure(heap, edit tracer, groups)
+    var survey = Survey(ledger, heap, marks, cells[0], group_count, is_last: live_roots.is_empty())
+    for _ in 0..rng.below(5) {
+      (index, root) = (rng.below(5), rng.choice(reachable_before) else null)
+      groups[index].push(root)
+      survey.add_root(heap, marks, u32(group_count - 1 - index), root)
+    }
 
-  held = groups.map(roots => reachable(heap, roots).difference(live))
-  var expected = Retention { by_group: List.filled(groups.size, 0), shared: 0 }
-  for cell in cells {
-    holders = held.count(group => group.has(cell))
-    if holders > 1 { expected.shared += heap.bytes_of(cell) }
-    for index, group in held {
-      if holders == 1 and group.has(cell) { expected.by_group[index] += heap.bytes_of(cell) }
+    ledger = survey.finish(heap, marks)
+    reachable_before = live.keys()
+
+    held = groups.map(roots => reachable(heap, roots).difference(live))
+    var by_group = List.filled(5, 0), shared_bytes = 0
+    for cell in cells {
+      holders = held.count(group => group.has(cell))
+      if holders > 1 { shared_bytes += heap.bytes_of(cell) }
+      for index, group in held {
+        if holders == 1 and group.has(cell) { by_group[index] += heap.bytes_of(cell) }
+      }
+    }
+
+    expect ledger.shared_bytes() == shared_bytes
+    for index, bytes in by_group {
+      expect ledger.bytes_of(u32(group_count - 1 - index)) == bytes
     }
   }
-
-  expect measured == expected
 }

@@ -21,10 +21,11 @@ pub type State =
 // How many slots a record has room for. A task with more is wide, and has the rest in a list.
 pub const near_slots = 6
 
-// A header is a task's number, its count of slots, whether it's listed, and its state. A wide task
-// counts as having just one slot more than fits.
+// A header is a task's number, whether it's stranded, its count of slots, whether it's listed, and
+// its state. A wide task counts as having just one slot more than fits.
 const number_shift = 8
 const slots_shift = 4
+const stranded_bit = u64(0x80)
 const slots_bits = u64(0x70)
 const listed_bit = u64(0x08)
 const state_bits = u64(0x07)
@@ -53,6 +54,16 @@ pub inline fn Record.set_state(edit self, state: State) {
 pub inline fn Record.is_listed(self) -> Bool { (@header & listed_bit) != 0 }
 
 pub inline fn Record.set_listed(edit self) { @header |= listed_bit }
+
+// Gives up the slots of a task that's stuck, for the position of a note of what they held.
+pub fn Record.strand(edit self, position: Size) {
+  @header |= stranded_bit
+  (@slots[0], @slots[1]) = (u32.wrap(position), u32(position >> 32))
+}
+
+pub inline fn Record.stranded_at(self) -> Int? {
+  if (@header & stranded_bit) == 0 { none } else { Int(@slots[0]) | (Int(@slots[1]) << 32) }
+}
 
 inline fn Record.number(self) -> Int { Int(@header >> number_shift) }
 
@@ -177,7 +188,7 @@ pub inline fn TaskTable.slot(self, row: Row, slot: Int) -> edit Address {
   if slot < near_slots { @rows[row].slots[slot] } else { @far_slots[row][slot - near_slots] }
 }
 
-// Visits what each of a task's slots refers to, and perhaps some more nulls.
+// Visits what each of a task's slots refers to, in order.
 pub inline fn TaskTable.each_reference(self, row: Row, visit: fn(Address)) {
   record = @rows[row]
   for reference in record.slots[..min(record.slot_count(), near_slots)] { visit(reference) }
@@ -187,8 +198,8 @@ pub inline fn TaskTable.each_reference(self, row: Row, visit: fn(Address)) {
 }
 
 // Follows a compaction.
-pub fn TaskTable.relocate(edit self, moves: Moves) {
-  @taken.each(row => {
+pub fn TaskTable.relocate(edit self, rows: Marks, moves: Moves) {
+  rows.each(row => {
     for edit reference in @rows[row].slots { reference = moves.new_address(reference) }
     if @rows[row].is_wide() {
       for edit reference in @far_slots[row] { reference = moves.new_address(reference) }

@@ -7,8 +7,8 @@ const prefetch_distance = 16
 
 pub type Tracer {
   pub kept: Kept,
-  pub readonly found: List<Address>,  // The cells that have been reached, in order.
-  scanned: Size,                      // How many of those `next` has returned.
+  found: List<Address>,  // The cells that have been reached, in order.
+  scanned: Size,         // How many of those `next` has returned.
 }
 
 pub fn Tracer.new(heap: Arena) -> Tracer { Tracer { kept: Kept(heap), found: [], scanned: 0 } }
@@ -27,12 +27,4 @@ pub inline fn Tracer.next(edit self, heap: Arena) -> Address? {
   @scanned += 1
   @kept.add_body(heap, cell)
   cell
-}
-
-// Empties the queue once all of it has been scanned, and keeps the marks.
-pub fn Tracer.clear_found(edit self) {
-  require @scanned == @found.size
-
-  @found.clear()
-  @scanned = 0
 }
