@@ -47,6 +47,7 @@ pub inline fn Runtime.select(edit self, task: Task, site: Site, cases: [Case]) -
   @check_cases(row, cases)
   if @do_first_ready(row, cases) is some(outcome) { return outcome }
 
+  for case in cases { @settled.note_wait(@table.slot(row, case.slots().0)) }
   @waiters.block(edit @arena, edit @table, row, site.index, cases.size, case => {
     cases[case].wait(row, case)
   })
@@ -71,11 +72,13 @@ pub fn Runtime.close(edit self, task: Task, channel: Slot) fails Refusal {
 inline fn Runtime.close_cell(edit self, channel: Address) {
   @arena.set_flag(channel, arena.shut_flag)
   while @oldest(channel, is_send: false) is some(receiver) {
-    @unblock(receiver, is_closed: true)
+    @unblock(channel, receiver, is_closed: true)
     @deliver(receiver, null)
   }
 
-  while @oldest(channel, is_send: true) is some(sender) { @unblock(sender, is_closed: true) }
+  while @oldest(channel, is_send: true) is some(sender) {
+    @unblock(channel, sender, is_closed: true)
+  }
 }
 
 fn Case.slots(self) -> (Slot, Slot?) {
@@ -128,24 +131,35 @@ inline fn Runtime.do_first_ready(edit self, row: Row, cases: [Case]) -> Outcome?
 inline fn Runtime.offer(edit self, channel: Address, message: Address) -> Bool {
   if @oldest(channel, is_send: false) is some(receiver) {
     // It leaves its queues first, since the message may replace one of the channels that it names.
-    @unblock(receiver)
+    @unblock(channel, receiver)
     @deliver(receiver, message)
     return true
   }
 
-  not @arena.is_bare(channel) and @arena.push_buffered(channel, message)
+  not @arena.is_bare(channel) and @push_buffered(channel, message)
 }
 
 // Takes the oldest message, and lets the first waiting sender go on.
 inline fn Runtime.next_message(edit self, channel: Address) -> Address? {
-  oldest = if @arena.is_bare(channel) { none } else { @arena.pop_buffered(channel) }
+  oldest = if @arena.is_bare(channel) { none } else { @pop_buffered(channel) }
   sender = @oldest(channel, is_send: true) else return oldest
   sent = @message_of(sender)
-  @unblock(sender)
+  @unblock(channel, sender)
   if oldest is none { return sent }
 
-  @arena.push_buffered(channel, sent)
+  @push_buffered(channel, sent)
   oldest
+}
+
+fn Runtime.push_buffered(edit self, channel: Address, message: Address) -> ignorable Bool {
+  @settled.note_change(channel, null)
+  @arena.push_buffered(channel, message)
+}
+
+fn Runtime.pop_buffered(edit self, channel: Address) -> Address? {
+  message = try @arena.pop_buffered(channel)
+  @settled.note_change(channel, message)
+  message
 }
 
 // A signal has no slot, and arrives as null.

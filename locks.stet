@@ -14,6 +14,7 @@ pub inline fn Runtime.lock(edit self, task: Task, site: Site, lock: Slot) -> Out
     return :done(0)
   }
 
+  @settled.note_wait(cell)
   @waiters.block(edit @arena, edit @table, row, site.index, 1, _ => Wait { row, slot: u32(lock) })
   :blocked
 }
@@ -24,7 +25,7 @@ pub inline fn Runtime.unlock(edit self, task: Task, lock: Slot) fails Refusal {
   if not @arena.has_flag(cell, arena.shut_flag) { fail Refusal.not_locked }
 
   if @oldest(cell, is_send: false) is some(next) {
-    @unblock(next)
+    @unblock(cell, next)
   } else {
     @arena.clear_flag(cell, arena.shut_flag)
   }

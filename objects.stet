@@ -29,7 +29,8 @@ pub inline fn Runtime.store(edit self, task: Task, object: Slot, field: Int, fro
     fails Refusal {
   row = @running(task)
   target = @field(row, object, field)
-  @arena.words[target] = @reference(row, from)
+  reference = @reference(row, from)
+  @settled.note_change(@table.slot(row, object), replace(edit @arena.words[target], reference))
 }
 
 inline fn Runtime.field(self, row: Row, object: Slot, field: Int) -> Address {

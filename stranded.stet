@@ -14,16 +14,16 @@ type Stranded {
 
 // Adds the tasks that a collection has just found stuck, and the cells that have died in the hands
 // of those that were found before.
-fn Runtime.strand(edit self, rows: Marks, live: Kept, policy: Policy) {
+fn Runtime.strand(edit self, rows: Marks, live: Marks, first_dead: Address, policy: Policy) {
   is_last = policy == :reclaim_stuck
   ledger = replace(edit @stranded.ledger, Ledger())
-  var survey = Survey(ledger, @arena, live.marks, live.first_gap(), @sites.size, is_last)
+  var survey = Survey(ledger, @arena, live, first_dead, @sites.size, is_last)
   @stranded.by_site.grow_to(@sites.size, [])
   rows.each(row => {
     site = @waiters.site_of(@table, row)
     @stranded.by_site[site].push(@table.task_at(row))
     survey.add_bytes(site, @table.rows[row].bytes)
-    @table.each_reference(row, cell => survey.add_root(@arena, live.marks, site, cell))
+    @table.each_reference(row, cell => survey.add_root(@arena, live, site, cell))
 
     // No live task can notice this, since every queue that a stuck task is in belongs to a cell
     // that marking didn't reach.
@@ -31,7 +31,7 @@ fn Runtime.strand(edit self, rows: Marks, live: Kept, policy: Policy) {
     if is_last { @table.reclaim(row) }
   })
 
-  @stranded.ledger = survey.finish(@arena, live.marks)
+  @stranded.ledger = survey.finish(@arena, live)
   if not is_last { @write_down_slots(rows) }
 }
 

@@ -12,11 +12,12 @@ import ./core/calendar { Action, Calendar }
 import ./core/compaction { Kept }
 import ./core/marks { Marks }
 import ./core/retention { Ledger, Survey }
+import ./core/settled { Fence, Settled }
 import ./core/task_table { Row, TaskTable }
 import ./core/tracer { Tracer }
 import ./core/waiters { Wait, Waiters, no_message }
 
-part objects, waiting, locks, channels, timers, collector, stranded, report
+part objects, waiting, locks, channels, timers, collector, marking, stranded, report
 
 pub type Task = task_table.Task
 pub type State = task_table.State
@@ -68,6 +69,8 @@ pub type Runtime {
   sites: Map<Text, Site> = Map(),   // In the order of their indexes.
   pub readonly now: Duration = 0s,  // Simulated time, which only `advance` moves.
   timers: Calendar = Calendar(),
+  settled: Settled = Settled.nothing(),
+  fence: Fence = Fence(),
   stranded: Stranded = Stranded {},
   total_bytes: Int = 0,
 }

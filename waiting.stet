@@ -41,8 +41,9 @@ inline fn Runtime.oldest(self, cell: Address, is_send: Bool) -> Wait? {
   @waiters.oldest(@arena, @table, cell, is_send)
 }
 
-// Ends a blocked task's wait, with one of its cases.
-inline fn Runtime.unblock(edit self, wait: Wait, is_closed: Bool = false) {
+// Ends a blocked task's wait, with its case for this channel or lock.
+inline fn Runtime.unblock(edit self, cell: Address, wait: Wait, is_closed: Bool = false) {
+  @settled.note_wake(cell, wait.row)
   @waiters.withdraw(edit @arena, @table, wait.row)
   @wake(Woken { row: wait.row, case: wait.case, is_closed })
 }

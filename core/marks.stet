@@ -9,6 +9,9 @@ pub fn Marks.new(word_count: Size) -> Marks {
   Marks { blocks: List.filled(word_count.ceil_div(64), u64(0)) }
 }
 
+// Addresses below this can be marked.
+pub fn Marks.room(self) -> Int { @blocks.size * 64 }
+
 // An address's bit in its block.
 fn bit(address: Address) -> u64 { u64(1) << (address & 63) }
 

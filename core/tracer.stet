@@ -13,16 +13,20 @@ pub type Tracer {
 
 pub fn Tracer.new(heap: Arena) -> Tracer { Tracer { kept: Kept(heap), found: [], scanned: 0 } }
 
-// Marks a cell and queues it. Returns false if it was already marked.
-pub inline fn Tracer.reach(edit self, cell: Address) -> ignorable Bool {
-  if not @kept.marks.add(cell) { return false }
-  @found.push(cell)
-  true
+// Marks a cell and queues it, unless it's marked already.
+pub inline fn Tracer.reach(edit self, cell: Address) {
+  if @kept.marks.add(cell) { @found.push(cell) }
 }
 
 // Returns a cell that has been reached, for the caller to follow what it refers to.
 pub inline fn Tracer.next(edit self, heap: Arena) -> Address? {
-  cell = try @found.get(@scanned)
+  if @scanned == @found.size {
+    @found.clear()
+    @scanned = 0
+    return none
+  }
+
+  cell = @found[@scanned]
   if @found.get(@scanned + prefetch_distance) is some(later) { heap.words.prefetch(later) }
   @scanned += 1
   @kept.add_body(heap, cell)

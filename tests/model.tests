@@ -39,20 +39,35 @@ test "the package agrees with the model, call by call and report by report" (see
   slot_count = each(slot_counts)
   var rng = random.new(seed), program = Program { slot_count }, model = Model { slot_count }
   for _ in 0..250 {
-    step = program.random_step(edit rng)
-    if step is :collect(policy) {
-      expect findings_of(program.runtime.collect(policy)) == model.collect(policy)
-    } else {
-      expect program.run(step) == model.run(step)
-    }
+    compare(edit program, edit model, program.random_step(edit rng))
+  }
+}
 
-    expect program.runtime.bytes() == model.bytes_where(_ => true)
-    for index, task in program.tasks {
-      expect program.runtime.state(task) == model.tasks[index].state
-      if model.tasks[index].state == :gone { continue }
-      for slot in 0..slot_count {
-        expect program.runtime.peek(task, slot) == model.peek(index, slot)
-      }
+// Several collections in a row settle the whole heap, so the next step changes something old.
+test "it agrees when the heap keeps settling" (seed: u32) {
+  slot_count = each(slot_counts)
+  var rng = random.new(seed), program = Program { slot_count }, model = Model { slot_count }
+  for number in 1..=200 {
+    compare(edit program, edit model, program.random_step(edit rng))
+    for _ in 0..if number % 10 == 0 { 5 } else { 1 } {
+      compare(edit program, edit model, :collect(:keep_stuck))
+    }
+  }
+}
+
+fn compare(edit program: Program, edit model: Model, step: Step) {
+  if step is :collect(policy) {
+    expect findings_of(program.runtime.collect(policy)) == model.collect(policy)
+  } else {
+    expect program.run(step) == model.run(step)
+  }
+
+  expect program.runtime.bytes() == model.bytes_where(_ => true)
+  for index, task in program.tasks {
+    expect program.runtime.state(task) == model.tasks[index].state
+    if model.tasks[index].state == :gone { continue }
+    for slot in 0..program.slot_count {
+      expect program.runtime.peek(task, slot) == model.peek(index, slot)
     }
   }
 }
