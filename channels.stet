@@ -25,7 +25,7 @@ pub inline fn Runtime.send(
   channel: Slot,
   from: Slot? = none,
 ) -> Outcome fails Refusal {
-  @select(task, site, [:send(channel, from)])
+  @select_one(@running_at(task, site), site, :send(channel, from))
 }
 
 // Receives the oldest message, or waits for one. Once a closed channel has none left, this empties
@@ -37,26 +37,54 @@ pub inline fn Runtime.receive(
   channel: Slot,
   into: Slot? = none,
 ) -> Outcome fails Refusal {
-  @select(task, site, [:receive(channel, into)])
+  @select_one(@running_at(task, site), site, :receive(channel, into))
 }
 
 // Does the first case that's ready, or waits until one is. With no cases, it waits forever.
 pub inline fn Runtime.select(edit self, task: Task, site: Site, cases: [Case]) -> Outcome
     fails Refusal {
   row = @running_at(task, site)
+
+  // The usual select waits for a result or a timeout, on channels of its own.
+  if cases.size == 2 {
+    first = @checked(row, cases[0], 0)
+    second = @checked(row, cases[1], 1)
+    if @is_idle(first) and @is_idle(second) and @try_block_alone(site, first, second) {
+      return :blocked
+    }
+  }
+
+  @select_any(row, site, cases)
+}
+
+inline fn Runtime.select_one(edit self, row: Row, site: Site, case: Case) -> Outcome {
+  wait = @checked(row, case, 0)
+  if @attempt(wait) is some(outcome) { return outcome }
+  if not @try_block_alone(site, wait, none) { @block_listed(site, wait) }
+  :blocked
+}
+
+fn Runtime.select_any(edit self, row: Row, site: Site, cases: [Case]) -> Outcome {
+  hint.no_inline()
   @check_cases(row, cases)
   if @do_first_ready(row, cases) is some(outcome) { return outcome }
 
-  for case in cases { @settled.note_wait(@table.slot(row, case.slots().0)) }
-  @waiters.block(edit @arena, edit @table, row, site.index, cases.size, case => {
-    cases[case].wait(row, case)
-  })
+  is_alone = match cases {
+    [only] => @try_block_alone(site, only.wait(row, 0), none)
+    [first, second] => @try_block_alone(site, first.wait(row, 0), second.wait(row, 1))
+    else => false
+  }
+
+  if not is_alone {
+    @waiters.begin_listing(edit @table, row, site.index)
+    for index, case in cases { @enqueue(case.wait(row, u32(index))) }
+  }
 
   :blocked
 }
 
 // Does the first case that's ready, or returns none at once, like a select with a default.
-pub inline fn Runtime.try_select(edit self, task: Task, cases: [Case]) -> Outcome? fails Refusal {
+pub fn Runtime.try_select(edit self, task: Task, cases: [Case]) -> Outcome? fails Refusal {
   row = @running(task)
   @check_cases(row, cases)
   @do_first_ready(row, cases)
@@ -71,6 +99,11 @@ pub fn Runtime.close(edit self, task: Task, channel: Slot) fails Refusal {
 
 inline fn Runtime.close_cell(edit self, channel: Address) {
   @arena.set_flag(channel, arena.shut_flag)
+  if @arena.has_flag(channel, arena.waiting_flags) { @wake_for_close(channel) }
+}
+
+fn Runtime.wake_for_close(edit self, channel: Address) {
+  hint.no_inline()
   while @oldest(channel, is_send: false) is some(receiver) {
     @unblock(channel, receiver, is_closed: true)
     @deliver(receiver, null)
@@ -87,7 +120,7 @@ fn Case.slots(self) -> (Slot, Slot?) {
   }
 }
 
-// The case has to have passed `check_cases`.
+// The case has to have been checked.
 inline fn Case.wait(self, row: Row, case: u32) -> Wait {
   (channel, message) = @slots()
   Wait {
@@ -99,29 +132,43 @@ inline fn Case.wait(self, row: Row, case: u32) -> Wait {
   }
 }
 
-// A bad case is refused even if an earlier one is ready, so that it doesn't depend on timing.
-inline fn Runtime.check_cases(self, row: Row, cases: [Case]) {
-  for case in cases {
-    (channel, message) = case.slots()
-    _ = @channel_in(row, channel)
-    if message is some(slot) { @check_slot(row, slot) }
-  }
+inline fn Runtime.checked(self, row: Row, case: Case, index: u32) -> Wait {
+  (channel, message) = case.slots()
+  _ = @channel_in(row, channel)
+  if message is some(slot) { @check_slot(row, slot) }
+  case.wait(row, index)
 }
 
-inline fn Runtime.do_first_ready(edit self, row: Row, cases: [Case]) -> Outcome? {
+// A bad case is refused even if an earlier one is ready, so that it doesn't depend on timing.
+fn Runtime.check_cases(self, row: Row, cases: [Case]) {
+  for case in cases { _ = @checked(row, case, 0) }
+}
+
+fn Runtime.do_first_ready(edit self, row: Row, cases: [Case]) -> Outcome? {
   for index, case in cases {
-    wait = case.wait(row, u32(index))
-    channel = @table.slot(row, wait.slot)
-    if wait.is_send {
-      if @is_closed(channel) { return :closed(index) }
-      if @offer(channel, @message_of(wait)) { return :done(index) }
-    } else if @next_message(channel) is some(message) {
-      @deliver(wait, message)
-      return :done(index)
-    } else if @is_closed(channel) {
-      @deliver(wait, null)
-      return :closed(index)
-    }
+    if @attempt(case.wait(row, u32(index))) is some(outcome) { return outcome }
+  }
+
+  none
+}
+
+// No case is ready on a channel that's open, and has no buffer and no queue.
+inline fn Runtime.is_idle(self, wait: Wait) -> Bool {
+  @arena.is_blank(@table.slot(wait.row, wait.slot))
+}
+
+// Does a case, if it's ready.
+inline fn Runtime.attempt(edit self, wait: Wait) -> Outcome? {
+  channel = @table.slot(wait.row, wait.slot)
+  if wait.is_send {
+    if @is_closed(channel) { return :closed(wait.case) }
+    if @offer(channel, @message_of(wait)) { return :done(wait.case) }
+  } else if @next_message(channel) is some(message) {
+    @deliver(wait, message)
+    return :done(wait.case)
+  } else if @is_closed(channel) {
+    @deliver(wait, null)
+    return :closed(wait.case)
   }
 
   none

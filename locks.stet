@@ -14,9 +14,13 @@ pub inline fn Runtime.lock(edit self, task: Task, site: Site, lock: Slot) -> Out
     return :done(0)
   }
 
-  @settled.note_wait(cell)
-  @waiters.block(edit @arena, edit @table, row, site.index, 1, _ => Wait { row, slot: u32(lock) })
+  @wait_for_lock(site, Wait { row, slot: u32(lock) })
   :blocked
+}
+
+fn Runtime.wait_for_lock(edit self, site: Site, wait: Wait) {
+  hint.no_inline()
+  if not @try_block_alone(site, wait, none) { @block_listed(site, wait) }
 }
 
 // Hands a lock to the task that has waited for it the longest, or else leaves it free.

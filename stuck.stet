@@ -11,6 +11,7 @@ import ./core/arena { Address, Arena, Kind, null }
 import ./core/calendar { Action, Calendar }
 import ./core/compaction { Kept }
 import ./core/marks { Marks }
+import ./core/queue { Queue }
 import ./core/retention { Ledger, Survey }
 import ./core/settled { Fence, Settled }
 import ./core/task_table { Row, TaskTable }
@@ -65,7 +66,7 @@ pub type Runtime {
   arena: Arena = Arena {},
   table: TaskTable = TaskTable(),
   waiters: Waiters = Waiters(),
-  wakeups: Deque<Woken> = Deque(),  // One for each woken task.
+  wakeups: Queue<Woken> = Queue(),  // One for each woken task.
   sites: Map<Text, Site> = Map(),   // In the order of their indexes.
   pub readonly now: Duration = 0s,  // Simulated time, which only `advance` moves.
   timers: Calendar = Calendar(),

@@ -1,6 +1,8 @@
 // How a task begins to wait, and how it comes back.
 part of stuck
 
+import hint
+
 // A place in the simulated program where tasks wait. Stuck tasks are grouped by it.
 pub type Site { index: u32 }
 
@@ -25,7 +27,7 @@ type Woken { row: Row, case: u32, is_closed: Bool }
 
 // Sets running the task that was woken longest ago. Returns none if there's no woken task.
 pub inline fn Runtime.resume(edit self) -> Wakeup? {
-  Woken { row, case, is_closed } = try @wakeups.pop_front()
+  Woken { row, case, is_closed } = try @wakeups.pop()
   @table.rows[row].set_state(:running)
   Wakeup { task: @table.task_at(row), outcome: if is_closed { :closed(case) } else { :done(case) } }
 }
@@ -34,6 +36,24 @@ inline fn Runtime.running_at(self, task: Task, site: Site) -> Row {
   row = @running(task)
   if site.index >= @sites.size { fail Refusal.unknown_site }
   row
+}
+
+// Blocks a task with one case or two, unless it would have to be listed.
+inline fn Runtime.try_block_alone(edit self, site: Site, first: Wait, second: Wait?) -> Bool {
+  @settled.note_wait(@table.slot(first.row, first.slot))
+  if second is some(other) { @settled.note_wait(@table.slot(other.row, other.slot)) }
+  waiters.try_block_alone(edit @arena, edit @table, site.index, first, second)
+}
+
+fn Runtime.block_listed(edit self, site: Site, wait: Wait) {
+  hint.no_inline()
+  @waiters.begin_listing(edit @table, wait.row, site.index)
+  @enqueue(wait)
+}
+
+fn Runtime.enqueue(edit self, wait: Wait) {
+  @settled.note_wait(@table.slot(wait.row, wait.slot))
+  @waiters.enqueue(edit @arena, edit @table, wait)
 }
 
 // Returns the send or the receive that has waited for a channel or a lock the longest.
@@ -50,5 +70,5 @@ inline fn Runtime.unblock(edit self, cell: Address, wait: Wait, is_closed: Bool 
 
 inline fn Runtime.wake(edit self, woken: Woken) {
   @table.rows[woken.row].set_state(:woken)
-  @wakeups.push_back(woken)
+  @wakeups.push(woken)
 }

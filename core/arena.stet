@@ -30,6 +30,7 @@ pub const shut_flag: u32 = 1 << 2
 // Who's in the queue. Those that wait for a lock count as receivers.
 pub const receivers_flag: u32 = 1 << 3
 pub const senders_flag: u32 = 1 << 4
+pub const waiting_flags = receivers_flag | senders_flag
 pub const alone_flag: u32 = 1 << 5  // The queue is a single task's row, and not a list.
 
 const count_shift = 6
@@ -100,6 +101,11 @@ pub inline fn Arena.tag(self, object: Address) -> edit u32 { @words[Int(object) 
 pub inline fn Arena.queue(self, cell: Address) -> edit u32 { @words[Int(cell) + 1] }
 
 pub inline fn Arena.is_bare(self, cell: Address) -> Bool { count_in(@words[cell]) == 0 }
+
+// Says whether a cell is bare, and has no flags.
+pub inline fn Arena.is_blank(self, cell: Address) -> Bool {
+  (@words[cell] & ((1 << bytes_shift) - 1 - kind_bits)) == 0
+}
 
 inline fn Arena.is_long(self, cell: Address) -> Bool { count_in(@words[cell]) == long_count }
 

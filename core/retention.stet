@@ -8,6 +8,7 @@
 // final. A ledger therefore keeps only totals, and the live cells that may still be added to them.
 import ./arena { Address, Arena, null }
 import ./marks { Marks, Moves }
+import ./queue { Queue }
 
 // A group's number plus `first_group`, or one of the other two.
 type Owner = u32
@@ -65,7 +66,7 @@ const prefetch_distance = 24
 
 // One collection's additions to a ledger. Wait queues aren't followed, since each task in one
 // belongs to its own site's group.
-pub type Survey { ledger: Ledger, owners: Owners, transfers: Deque<Transfer>, is_last: Bool }
+pub type Survey { ledger: Ledger, owners: Owners, transfers: Queue<Transfer>, is_last: Bool }
 
 // Every cell before `first_dead` is live. If `is_last` is true, the ledger won't be added to again.
 pub fn Survey.new(
@@ -79,7 +80,7 @@ pub fn Survey.new(
   ledger.bytes.grow_to(group_count + first_group, 0)
   owners = Owners(first_dead, heap.words.size, ledger.bytes.size)
   var holds = ledger.holds.take()
-  var survey = Survey { ledger, owners, transfers: Deque(), is_last }
+  var survey = Survey { ledger, owners, transfers: Queue(), is_last }
   holds.retain(hold => {
     if survey.is_live(live, hold.cell) { return true }
     survey.reach(heap, live, hold.cell, hold.owner)
@@ -102,11 +103,11 @@ pub inline fn Survey.add_bytes(edit self, group: u32, bytes: u32) {
 // Adds all that one of a stuck task's slots leads to.
 pub inline fn Survey.add_root(edit self, heap: Arena, live: Marks, group: u32, cell: Address) {
   @reach(heap, live, cell, group + first_group)
-  while @transfers.size > prefetch_distance { @scan_next(heap, live) }
+  while @transfers.size() > prefetch_distance { @scan_next(heap, live) }
 }
 
 pub fn Survey.finish(take self, heap: Arena, live: Marks) -> Ledger {
-  while not @transfers.is_empty() { @scan_next(heap, live) }
+  while @transfers.size() > 0 { @scan_next(heap, live) }
   take @ledger
 }
 
@@ -121,11 +122,11 @@ inline fn Survey.reach(edit self, heap: Arena, live: Marks, cell: Address, owner
   to = if from == unowned { owner } else { shared }
   @owners.set(cell, to)
   heap.words.prefetch(cell)
-  @transfers.push_back(Transfer { cell, from, to })
+  @transfers.push(Transfer { cell, from, to })
 }
 
 inline fn Survey.scan_next(edit self, heap: Arena, live: Marks) {
-  Transfer { cell, from, to } = @transfers.pop_front() else panic("the queue isn't empty")
+  Transfer { cell, from, to } = @transfers.pop() else panic("the queue isn't empty")
   if @transfers.get(prefetch_distance) is some(later) { heap.words.prefetch(later.cell) }
 
   bytes = heap.bytes_of(cell)

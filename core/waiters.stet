@@ -10,7 +10,7 @@
 // A queue only has both senders and receivers when all of them are cases of one select, since any
 // other task would have met that one.
 import hint
-import ./arena { Address, Arena, alone_flag, receivers_flag, senders_flag }
+import ./arena { Address, Arena, alone_flag, receivers_flag, senders_flag, waiting_flags }
 import ./task_table { Row, TaskTable, near_slots }
 
 // One thing that a task waits to do. It names slots, which can't change while the task waits, so a
@@ -24,8 +24,6 @@ pub data Wait {
 }
 
 pub const no_message = u32.max_value()
-
-const waiting_flags = receivers_flag | senders_flag
 
 fn side_flag(is_send: Bool) -> u32 {
   if is_send { senders_flag } else { receivers_flag }
@@ -81,61 +79,50 @@ pub type Waiters {
 
 pub fn Waiters.new() -> Waiters { Waiters {} }
 
-// Blocks a running task, and puts each of its cases at the back of a queue.
-pub inline fn Waiters.block(
-  edit self,
+// Blocks a running task with one case or two, unless it would have to be listed.
+pub inline fn try_block_alone(
   edit heap: Arena,
   edit table: TaskTable,
-  row: Row,
   site: u32,
-  case_count: Size,
-  wait_for: fn(u32) -> Wait,
-) {
-  table.rows[row].set_state(:blocked)
-  if site <= u16.max_value() and can_wait_alone(heap, table, case_count, wait_for) {
-    var cases = [no_case; 2]
-    for case in 0..case_count {
-      wait = wait_for(u32(case))
-      cell = cell_of(table, wait)
-      heap.set_flag(cell, alone_flag | side_flag(wait.is_send))
-      heap.queue(cell) = row
-      cases[case] = wait.packed()
-    }
-
-    table.rows[row].site = u16(site)
-    table.rows[row].cases = cases
-  } else {
-    @list(edit table, row, site)
-    for case in 0..case_count { @enqueue(edit heap, edit table, wait_for(u32(case))) }
-  }
-}
-
-inline fn can_wait_alone(
-  heap: Arena,
-  table: TaskTable,
-  count: Size,
-  wait_for: fn(u32) -> Wait,
+  first: Wait,
+  second: Wait?,
 ) -> Bool {
-  if count > 2 { return false }
-  for case in 0..count {
-    wait = wait_for(u32(case))
-    if not wait.fits_in_record() or heap.has_flag(cell_of(table, wait), waiting_flags) {
+  if site > u16.max_value() or not can_wait_alone(heap, table, first) { return false }
+  if second is some(other) {
+    if not can_wait_alone(heap, table, other) or cell_of(table, other) == cell_of(table, first) {
       return false
     }
+
+    wait_alone(edit heap, cell_of(table, other), other)
   }
 
-  count < 2 or cell_of(table, wait_for(0)) != cell_of(table, wait_for(1))
+  wait_alone(edit heap, cell_of(table, first), first)
+  edit record = table.rows[first.row]
+  record.set_state(:blocked)
+  record.site = u16(site)
+  record.cases = [first.packed(), if second is some(other) { other.packed() } else { no_case }]
+  true
 }
 
-fn Waiters.list(edit self, edit table: TaskTable, row: Row, site: u32) {
-  hint.no_inline()
+inline fn can_wait_alone(heap: Arena, table: TaskTable, wait: Wait) -> Bool {
+  wait.fits_in_record() and not heap.has_flag(cell_of(table, wait), waiting_flags)
+}
+
+inline fn wait_alone(edit heap: Arena, cell: Address, wait: Wait) {
+  heap.set_flag(cell, alone_flag | side_flag(wait.is_send))
+  heap.queue(cell) = wait.row
+}
+
+// Blocks a task, as one that's listed and has no cases yet.
+pub fn Waiters.begin_listing(edit self, edit table: TaskTable, row: Row, site: u32) {
+  table.rows[row].set_state(:blocked)
   table.rows[row].set_listed()
   if row >= @listings.size { @listings.grow_to(Int(row) + 1, Listing { site: 0 }) }
   @listings[row] = Listing { site }
 }
 
-fn Waiters.enqueue(edit self, edit heap: Arena, edit table: TaskTable, wait: Wait) {
-  hint.no_inline()
+// Puts a case of a listed task at the back of its queue.
+pub fn Waiters.enqueue(edit self, edit heap: Arena, edit table: TaskTable, wait: Wait) {
   cell = cell_of(table, wait)
   if heap.has_flag(cell, alone_flag) { @list_lone_task(edit heap, edit table, heap.queue(cell)) }
   @link(edit heap, cell, wait)
@@ -144,7 +131,7 @@ fn Waiters.enqueue(edit self, edit heap: Arena, edit table: TaskTable, wait: Wai
 // A task that was waiting alone is about to have company.
 fn Waiters.list_lone_task(edit self, edit heap: Arena, edit table: TaskTable, row: Row) {
   leave_alone(edit heap, table, row)
-  @list(edit table, row, table.rows[row].site)
+  @begin_listing(edit table, row, table.rows[row].site)
   for case, packed in table.rows[row].cases {
     if packed == no_case { break }
     wait = unpacked(row, u32(case), packed)

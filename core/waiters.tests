@@ -25,7 +25,12 @@ test "queues agree with a plain list of waits" (steps: List<Step>) {
           })
         }
 
-        waiters.block(edit heap, edit table, row, site, waits.size, case => waits[case])
+        if not 1 <= waits.size <= 2
+            or not try_block_alone(edit heap, edit table, site, waits[0], waits.get(1)) {
+          waiters.begin_listing(edit table, row, site)
+          for wait in waits { waiters.enqueue(edit heap, edit table, wait) }
+        }
+
         model.append(waits)
         blocked.push((row, site))
       }
