@@ -31,8 +31,40 @@ pub fn Runtime.advance(edit self, delay: Duration) fails Refusal {
   @now += delay
   while @timers.pop_due(@now) is some(action) {
     match action {
-      :wake(row) => @wake(Woken { row, case: 0, is_closed: false })
+      :wake(row) => {
+        @wake(Woken { row, case: 0, is_closed: false })
+        @prefetch_sleepers()
+      }
       :close(channel) => @close_cell(channel)
     }
   }
+}
+
+// A task that has slept has left the processor's cache. So its record is fetched some turns before
+// it wakes, then the newest cell that it holds, and then whoever waits for that.
+inline fn Runtime.prefetch_sleepers(self) {
+  if @timers.woken == 1 { @prefetch_first_sleepers() }
+  if @timers.sleeper_ahead(record_lead) is some(row) { @table.rows.prefetch(row) }
+  if @timers.sleeper_ahead(cell_lead) is some(row) { @prefetch_cell(row) }
+  if @timers.sleeper_ahead(waiter_lead) is some(row) { @prefetch_waiter(row) }
+}
+
+const record_lead = 10
+const cell_lead = 6
+const waiter_lead = 2
+
+// Those at the start of a bucket have had no turns to be fetched in.
+fn Runtime.prefetch_first_sleepers(self) {
+  hint.no_inline()
+  rows = @timers.sleepers_ahead()
+  for row in rows.first_items(record_lead) { @table.rows.prefetch(row) }
+  for row in rows.first_items(cell_lead) { @prefetch_cell(row) }
+  for row in rows.first_items(waiter_lead) { @prefetch_waiter(row) }
+}
+
+inline fn Runtime.prefetch_cell(self, row: Row) { @arena.words.prefetch(@table.rows[row].newest()) }
+
+// This is a wasted hint unless the cell has a lone waiter, but it costs less than a test would.
+inline fn Runtime.prefetch_waiter(self, row: Row) {
+  @table.rows.prefetch(@arena.queue(@table.rows[row].newest()))
 }

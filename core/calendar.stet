@@ -48,12 +48,14 @@ type Stray { due: Int, order: Size, action: Action, follows_ring: Bool }
 fn fires_before(a: Stray, b: Stray) -> Bool { (a.due, a.order) < (b.due, b.order) }
 
 pub type Calendar {
-  ring: List<Bucket> = [],      // Its size is 0 or a power of two.
-  filled: Marks = Marks(0),     // Which buckets have entries.
-  opened: List<Entry> = [],     // The sorted entries of the bucket whose turn it is.
-  fired: Size = 0,              // How many of those have fired.
-  scratch: List<Entry> = [],    // Room to sort in.
-  ring_due: Int = end_of_time,  // The first deadline in `opened` and `ring`.
+  ring: List<Bucket> = [],       // Its size is 0 or a power of two.
+  filled: Marks = Marks(0),      // Which buckets have entries.
+  opened: List<Entry> = [],      // The sorted entries of the bucket whose turn it is.
+  fired: Size = 0,               // How many of those have fired.
+  sleepers: List<Row> = [],      // The tasks that `opened` wakes, in order.
+  pub readonly woken: Size = 0,  // How many of those have been woken.
+  scratch: List<Entry> = [],     // Room to sort in.
+  ring_due: Int = end_of_time,   // The first deadline in `opened` and `ring`.
   strays: Heap<Stray> = Heap(),
   stray_due: Int = end_of_time,  // The first deadline in `strays`.
   strays_set: Size = 0,
@@ -123,6 +125,7 @@ pub inline fn Calendar.pop_due(edit self, now: Duration) -> Action? {
   if @fired == @opened.size { @open_bucket() }
   entry = @opened[@fired]
   @fired += 1
+  @woken += Int((entry & close_bit) == 0)
   @pending -= 1
   @ring_due = if @opened.get(@fired) is some(next) {
     (@ring_due & ~tick_mask) + offset_of(next)
@@ -152,7 +155,25 @@ fn Calendar.open_bucket(edit self) {
   @opened = replace(edit @ring[index], Bucket {}).entries
   @fired = 0
   sort_by_offset(edit @opened, edit @scratch)
+
+  // Each target is stored, and only a row is kept, since a branch would be mispredicted.
+  @sleepers.grow_to(@opened.size, 0)
+  var count = 0
+  for entry in @opened {
+    @sleepers[count] = u32.wrap(entry)
+    count += Int((entry & close_bit) == 0)
+  }
+
+  @sleepers.truncate(count)
+  @woken = 0
 }
+
+// Returns the task that will be woken after this many others, if it's in the open bucket.
+pub inline fn Calendar.sleeper_ahead(self, distance: Size) -> Row? {
+  @sleepers.get(@woken + distance)
+}
+
+pub fn Calendar.sleepers_ahead(self) -> [Row] { @sleepers[@woken..] }
 
 // Searches once around the ring, from the bucket that was opened last.
 fn Calendar.first_due_in_ring(self) -> Int {

@@ -31,6 +31,10 @@ test "timers fire as they would from a sorted list" (seed: u32) {
     }
 
     while calendar.pop_due(now) is some(fired) {
+      if calendar.sleeper_ahead(0) is some(row) {
+        expect plain[1..].any(timer => timer.1 == :wake(row))
+      }
+
       expect plain[0].0 <= now and fired == plain.remove(0).1
     }
 

@@ -65,6 +65,11 @@ pub inline fn Record.stranded_at(self) -> Int? {
   if (@header & stranded_bit) == 0 { none } else { Int(@slots[0]) | (Int(@slots[1]) << 32) }
 }
 
+// Returns the cell that was made last, of those that its near slots refer to.
+pub inline fn Record.newest(self) -> Address {
+  max(max(max(@slots[0], @slots[1]), max(@slots[2], @slots[3])), max(@slots[4], @slots[5]))
+}
+
 inline fn Record.number(self) -> Int { Int(@header >> number_shift) }
 
 inline fn Record.slot_count(self) -> Int { Int((@header & slots_bits) >> slots_shift) }
