@@ -153,13 +153,11 @@ fn Runtime.do_first_ready(edit self, row: Row, cases: [Case]) -> Outcome? {
 }
 
 // No case is ready on a channel that's open, and has no buffer and no queue.
-inline fn Runtime.is_idle(self, wait: Wait) -> Bool {
-  @arena.is_blank(@table.slot(wait.row, wait.slot))
-}
+inline fn Runtime.is_idle(self, wait: Wait) -> Bool { @arena.is_blank(@read(wait.row, wait.slot)) }
 
 // Does a case, if it's ready.
 inline fn Runtime.attempt(edit self, wait: Wait) -> Outcome? {
-  channel = @table.slot(wait.row, wait.slot)
+  channel = @read(wait.row, wait.slot)
   if wait.is_send {
     if @is_closed(channel) { return :closed(wait.case) }
     if @offer(channel, @message_of(wait)) { return :done(wait.case) }
@@ -211,7 +209,7 @@ fn Runtime.pop_buffered(edit self, channel: Address) -> Address? {
 
 // A signal has no slot, and arrives as null.
 inline fn Runtime.message_of(self, sender: Wait) -> Address {
-  if sender.message == no_message { null } else { @table.slot(sender.row, sender.message) }
+  if sender.message == no_message { null } else { @read(sender.row, sender.message) }
 }
 
 inline fn Runtime.deliver(edit self, receiver: Wait, message: Address) {

@@ -8,6 +8,7 @@ pub type Policy = keep_stuck | reclaim_stuck
 // Reports the tasks that nothing can ever wake, and frees garbage. It takes time in proportion to
 // the heap. A task that's reclaimed takes no last steps, so a lock that it took stays locked.
 pub fn Runtime.collect(edit self, policy: Policy) -> Report {
+  @promise.keep(@arena, edit @table)
   var rows = @table.occupied()
   rows.remove_all(@stranded.rows)
   Marking { tracer, unreached, bytes: live_bytes, .. } = take @mark_live(rows)

@@ -21,7 +21,11 @@ pub inline fn Runtime.load(edit self, task: Task, object: Slot, field: Int, into
   row = @running(task)
   source = @field(row, object, field)
   @check_slot(row, into)
-  @table.slot(row, into) = @arena.words[source]
+  if @arena.is_long(@read(row, object)) {
+    @promise.load(@arena, edit @table, source, row, into)
+  } else {
+    @table.slot(row, into) = @arena.words[source]
+  }
 }
 
 // Copies a slot into an object's field.
@@ -30,7 +34,8 @@ pub inline fn Runtime.store(edit self, task: Task, object: Slot, field: Int, fro
   row = @running(task)
   target = @field(row, object, field)
   reference = @reference(row, from)
-  @settled.note_change(@table.slot(row, object), replace(edit @arena.words[target], reference))
+  @promise.before_store(@arena, edit @table, target)
+  @settled.note_change(@read(row, object), replace(edit @arena.words[target], reference))
 }
 
 inline fn Runtime.field(self, row: Row, object: Slot, field: Int) -> Address {

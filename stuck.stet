@@ -11,6 +11,7 @@ import ./core/arena { Address, Arena, Kind, null }
 import ./core/calendar { Action, Calendar }
 import ./core/compaction { Kept }
 import ./core/marks { Marks }
+import ./core/promise { Promise }
 import ./core/queue { Queue }
 import ./core/retention { Ledger, Survey }
 import ./core/settled { Fence, Settled }
@@ -65,6 +66,7 @@ Refusal is Shown {
 pub type Runtime {
   arena: Arena = Arena {},
   table: TaskTable = TaskTable(),
+  promise: Promise = Promise(),
   waiters: Waiters = Waiters(),
   wakeups: Queue<Woken> = Queue(),  // One for each woken task.
   sites: Map<Text, Site> = Map(),   // In the order of their indexes.
@@ -108,7 +110,10 @@ pub inline fn Runtime.spawn(
 
   task = @add_task(arguments.size + extra_slots, bytes)
   row = @table.find(task) else panic("it was just added")
-  for index, slot in arguments { @table.slot(row, index) = @table.slot(parent_row, slot) }
+  for index, slot in arguments {
+    @promise.pass(@arena, edit @table, @table.slot(parent_row, slot), row, index)
+  }
+
   task
 }
 
@@ -131,7 +136,7 @@ pub inline fn Runtime.peek(self, task: Task, slot: Slot) -> Value fails Refusal 
   row = @table.find(task) else fail Refusal.not_running(:gone)
   @check_slot(row, slot)
   if @table.rows[row].stranded_at() is some(start) { return @stranded.values[start + slot] }
-  @value_of(@table.slot(row, slot))
+  @value_of(@read(row, slot))
 }
 
 inline fn Runtime.value_of(self, cell: Address) -> Value {
@@ -164,7 +169,12 @@ inline fn Runtime.check_slot(self, row: Row, slot: Slot) {
 
 inline fn Runtime.reference(self, row: Row, slot: Slot) -> Address {
   @check_slot(row, slot)
-  @table.slot(row, slot)
+  @read(row, slot)
+}
+
+// The task has to have this slot.
+inline fn Runtime.read(self, row: Row, slot: Slot) -> Address {
+  @promise.read(@arena, @table.slot(row, slot))
 }
 
 // Returns the cell that a slot refers to, or none if it doesn't refer to one of this kind.

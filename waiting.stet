@@ -40,8 +40,8 @@ inline fn Runtime.running_at(self, task: Task, site: Site) -> Row {
 
 // Blocks a task with one case or two, unless it would have to be listed.
 inline fn Runtime.try_block_alone(edit self, site: Site, first: Wait, second: Wait?) -> Bool {
-  @settled.note_wait(@table.slot(first.row, first.slot))
-  if second is some(other) { @settled.note_wait(@table.slot(other.row, other.slot)) }
+  @prepare_to_wait(first)
+  if second is some(other) { @prepare_to_wait(other) }
   waiters.try_block_alone(edit @arena, edit @table, site.index, first, second)
 }
 
@@ -52,8 +52,14 @@ fn Runtime.block_listed(edit self, site: Site, wait: Wait) {
 }
 
 fn Runtime.enqueue(edit self, wait: Wait) {
-  @settled.note_wait(@table.slot(wait.row, wait.slot))
+  @prepare_to_wait(wait)
   @waiters.enqueue(edit @arena, edit @table, wait)
+}
+
+inline fn Runtime.prepare_to_wait(edit self, wait: Wait) {
+  cell = @read(wait.row, wait.slot)
+  @table.slot(wait.row, wait.slot) = cell  // Waiters can't read through a promise.
+  @settled.note_wait(cell)
 }
 
 // Returns the send or the receive that has waited for a channel or a lock the longest.

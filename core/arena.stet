@@ -107,7 +107,7 @@ pub inline fn Arena.is_blank(self, cell: Address) -> Bool {
   (@words[cell] & ((1 << bytes_shift) - 1 - kind_bits)) == 0
 }
 
-inline fn Arena.is_long(self, cell: Address) -> Bool { count_in(@words[cell]) == long_count }
+pub inline fn Arena.is_long(self, cell: Address) -> Bool { count_in(@words[cell]) == long_count }
 
 pub inline fn Arena.bytes_of(self, cell: Address) -> u32 {
   if @is_long(cell) { @words[Int(cell) - 1] } else { @words[cell] >> bytes_shift }

@@ -138,7 +138,7 @@ fn time_unit(edit rng: Rng) -> Duration {
 const many = 200
 
 fn mostly(edit rng: Rng, usual: Size) -> Size {
-  if rng.chance(0.1) { many } else { usual }
+  if rng.chance(0.3) { many } else { usual }
 }
 
 // Now and then, this is a power of two or just below one.
