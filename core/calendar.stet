@@ -48,18 +48,18 @@ type Stray { due: Int, order: Size, action: Action, follows_ring: Bool }
 fn fires_before(a: Stray, b: Stray) -> Bool { (a.due, a.order) < (b.due, b.order) }
 
 pub type Calendar {
-  ring: List<Bucket> = [],       // Its size is 0 or a power of two.
-  filled: Marks = Marks(0),      // Which buckets have entries.
-  opened: List<Entry> = [],      // The sorted entries of the bucket whose turn it is.
-  fired: Size = 0,               // How many of those have fired.
-  sleepers: List<Row> = [],      // The tasks that `opened` wakes, in order.
-  pub readonly woken: Size = 0,  // How many of those have been woken.
-  scratch: List<Entry> = [],     // Room to sort in.
-  ring_due: Int = end_of_time,   // The first deadline in `opened` and `ring`.
+  ring: List<Bucket> = [],      // Its size is 0 or a power of two.
+  filled: Marks = Marks(0),     // Which buckets have entries.
+  opened: List<Entry> = [],     // The sorted entries of the bucket whose turn it is.
+  fired: Int = 0,               // How many of those have fired.
+  sleepers: List<Row> = [],     // The tasks that `opened` wakes, in order.
+  pub readonly woken: Int = 0,  // How many of those have been woken.
+  scratch: List<Entry> = [],    // Room to sort in.
+  ring_due: Int = end_of_time,  // The first deadline in `opened` and `ring`.
   strays: Heap<Stray> = Heap(),
   stray_due: Int = end_of_time,  // The first deadline in `strays`.
   strays_set: Size = 0,
-  pending: Size = 0,
+  pending: Int = 0,
 }
 
 pub fn Calendar.new() -> Calendar { Calendar {} }
@@ -183,23 +183,38 @@ fn Calendar.first_due_in_ring(self) -> Int {
 }
 
 const digit_bits = tick_bits / 2
+const digit_count = 1 << digit_bits
 
 // A stable sort, by the two halves of each offset in turn.
 fn sort_by_offset(edit entries: List<Entry>, edit scratch: List<Entry>) {
   if entries.is_sorted_by(offset_of) { return }
+
+  var low = [0; digit_count], high = [0; digit_count]
+  for entry in entries {
+    low[digit(entry, 0)] += 1
+    high[digit(entry, digit_bits)] += 1
+  }
+
   scratch.grow_to(entries.size, 0)
-  sort_by_digit(entries, edit scratch[..entries.size], offset_shift)
-  sort_by_digit(scratch[..entries.size], edit entries, offset_shift + digit_bits)
+  sort_by_digit(entries, edit scratch[..entries.size], 0, edit low)
+  sort_by_digit(scratch[..entries.size], edit entries, digit_bits, edit high)
 }
 
-inline fn sort_by_digit(from: [Entry], edit to: [Entry], shift: Int) {
-  var starts = [0; 1 << digit_bits], total = 0
-  for entry in from { starts[(entry >> shift) & ((1 << digit_bits) - 1)] += 1 }
-  for edit start in starts { total += replace(edit start, total) }
+inline fn digit(entry: Entry, shift: Int) -> Int { (offset_of(entry) >> shift) & (digit_count - 1) }
+
+// `counts` says how many entries have each digit, and is used up.
+inline fn sort_by_digit(
+  from: [Entry],
+  edit to: [Entry],
+  shift: Int,
+  edit counts: [Int; digit_count],
+) {
+  var total = 0
+  for edit count in counts { total += replace(edit count, total) }
   for entry in from {
-    edit start = starts[(entry >> shift) & ((1 << digit_bits) - 1)]
-    to[start] = entry
-    start += 1
+    edit position = counts[digit(entry, shift)]
+    to[position] = entry
+    position += 1
   }
 }
 

@@ -104,8 +104,10 @@ pub inline fn Marks.each(self, visit: fn(Address)) {
 
 // Returns what `first_gap_from(0)` would after `add_successors`.
 pub fn Marks.first_double_gap(self) -> Int {
-  var carry = u64(0)
-  for block, bits in @blocks {
+  first = @blocks.find_where(bits => bits != u64.max_value()) else @blocks.size
+  var carry = u64(Int(first > 0))
+  for block in first..@blocks.size {
+    bits = @blocks[block]
     gaps = ~(bits | (bits <<% 1) | replace(edit carry, bits >> 63))
     if gaps != 0 { return block * 64 + gaps.trailing_zeros() }
   }

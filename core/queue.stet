@@ -1,7 +1,7 @@
 // A queue that takes about half of the instructions that a Deque does, since it never wraps around.
 import hint
 
-pub type Queue<Item: Plain> { items: List<Item>, popped: Size }
+pub type Queue<Item: Plain> { items: List<Item>, popped: Int }
 
 // The items move down once this many have been popped, if that's most of the list.
 const min_to_drop = 128

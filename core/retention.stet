@@ -6,6 +6,7 @@
 //
 // Once live code has lost a cell, no task that gets stuck later can reach it, so its owner is
 // final. A ledger therefore keeps only totals, and the live cells that may still be added to them.
+import hint
 import ./arena { Address, Arena, null }
 import ./marks { Marks, Moves }
 import ./queue { Queue }
@@ -62,7 +63,7 @@ inline fn Owners.set(edit self, cell: Address, owner: Owner) {
 type Transfer { cell: Address, from: Owner, to: Owner }
 
 // Transfers wait in a queue while their cells are fetched.
-const prefetch_distance = 24
+const batch_size = 64
 
 // One collection's additions to a ledger. Wait queues aren't followed, since each task in one
 // belongs to its own site's group.
@@ -103,11 +104,11 @@ pub inline fn Survey.add_bytes(edit self, group: u32, bytes: u32) {
 // Adds all that one of a stuck task's slots leads to.
 pub inline fn Survey.add_root(edit self, heap: Arena, live: Marks, group: u32, cell: Address) {
   @reach(heap, live, cell, group + first_group)
-  while @transfers.size() > prefetch_distance { @scan_next(heap, live) }
+  if @transfers.size() >= batch_size { @scan_all(heap, live) }
 }
 
 pub fn Survey.finish(take self, heap: Arena, live: Marks) -> Ledger {
-  while @transfers.size() > 0 { @scan_next(heap, live) }
+  @scan_all(heap, live)
   take @ledger
 }
 
@@ -125,13 +126,16 @@ inline fn Survey.reach(edit self, heap: Arena, live: Marks, cell: Address, owner
   @transfers.push(Transfer { cell, from, to })
 }
 
-inline fn Survey.scan_next(edit self, heap: Arena, live: Marks) {
-  Transfer { cell, from, to } = @transfers.pop() else panic("the queue isn't empty")
-  if @transfers.get(prefetch_distance) is some(later) { heap.words.prefetch(later.cell) }
+fn Survey.scan_all(edit self, heap: Arena, live: Marks) {
+  hint.no_inline()
+  while @transfers.pop() is some(Transfer { cell, from, to }) {
+    bytes = heap.bytes_of(cell)
+    if from != unowned { @ledger.bytes[from] -= bytes }
+    @ledger.bytes[to] += bytes
+    if heap.is_bare(cell) { continue }
 
-  bytes = heap.bytes_of(cell)
-  if from != unowned { @ledger.bytes[from] -= bytes }
-  @ledger.bytes[to] += bytes
-  if heap.is_bare(cell) { return }
-  for reference in heap.references(cell) { @reach(heap, live, reference, to) }
+    // A wide structure makes the queue so long that the first prefetch has been forgotten.
+    if @transfers.get(16) is some(later) { heap.words.prefetch(later.cell) }
+    for reference in heap.references(cell) { @reach(heap, live, reference, to) }
+  }
 }

@@ -83,7 +83,7 @@ pub type TaskTable {
   vacant: List<Row> = [],               // The rows to use next, from the last.
   taken: Marks = Marks(0),              // The rows that have a task or are in `vacant`.
   first_untaken: Row = 0,               // No row before this one is missing from `taken`.
-  started: Size = 0,
+  started: Int = 0,
   max_words: u32,  // Tests lower this, since it takes 16 GiB to reach.
 }
 
