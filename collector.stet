@@ -9,6 +9,9 @@ pub type Policy = keep_stuck | reclaim_stuck
 // the heap. A task that's reclaimed takes no last steps, so a lock that it took stays locked.
 pub fn Runtime.collect(edit self, policy: Policy) -> Report {
   @promise.keep(@arena, edit @table)
+  @most_words.release(edit @arena.words)
+  @most_rows.release(edit @table.rows)
+
   var rows = @table.occupied()
   rows.remove_all(@stranded.rows)
   Marking { tracer, unreached, bytes: live_bytes, .. } = take @mark_live(rows)

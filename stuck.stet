@@ -10,6 +10,7 @@ pub module
 import ./core/arena { Address, Arena, Kind, null }
 import ./core/calendar { Action, Calendar }
 import ./core/compaction { Kept }
+import ./core/high_water { HighWater }
 import ./core/marks { Marks }
 import ./core/promise { Promise }
 import ./core/queue { Queue }
@@ -76,6 +77,8 @@ pub type Runtime {
   fence: Fence = Fence(),
   stranded: Stranded = Stranded {},
   total_bytes: Int = 0,
+  most_words: HighWater = HighWater(),
+  most_rows: HighWater = HighWater(),
 }
   // A call that's refused changes nothing.
   claim every pub method {
