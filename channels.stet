@@ -52,6 +52,8 @@ pub inline fn Runtime.select(edit self, task: Task, site: Site, cases: [Case]) -
     if @is_idle(first) and @is_idle(second) and @try_block_alone(site, first, second) {
       return :blocked
     }
+  } else {
+    @check_cases(row, cases)
   }
 
   @select_any(row, site, cases)
@@ -64,9 +66,9 @@ inline fn Runtime.select_one(edit self, row: Row, site: Site, case: Case) -> Out
   :blocked
 }
 
+// The cases have to have been checked.
 fn Runtime.select_any(edit self, row: Row, site: Site, cases: [Case]) -> Outcome {
   hint.no_inline()
-  @check_cases(row, cases)
   if @do_first_ready(row, cases) is some(outcome) { return outcome }
 
   is_alone = match cases {
