@@ -55,6 +55,71 @@ test "it agrees when the heap keeps settling" (seed: u32) {
   }
 }
 
+// The load of test/server.stet, as small as the model needs it to be. The server has its cache in
+// slot 0, its lock in 1 and its workers' channels in 2.
+test "it agrees on a leaking server" {
+  var program = Program { slot_count: 6 }, model = Model { slot_count: 6 }
+  var steps: List<Step> = [:start, :call(0, :new_object(0, 40, 320)), :call(0, :new_lock(1, 8))]
+  steps.push(:call(0, :new_object(2, 3, 24)))
+  for key in 0..40 {
+    entry: [Call] = [:assign(4, 3), :new_object(3, 1, 64), :store(3, 0, 4), :store(0, key, 3)]
+    steps.extend(entry.map(call => :call(0, call)))
+  }
+
+  for index in 0..3 {
+    inbox: [Call] = [:new_channel(3, 0, 96), :store(2, index, 3), :spawn([3]), :clear(3), :clear(4)]
+    steps.extend(inbox.map(call => :call(0, call)))
+    steps.push(:call(1 + index, :select(0, [:receive(0, none)])))
+  }
+
+  compare_all(edit program, edit model, steps)
+  for request in 1..=60 {
+    serve(edit program, edit model, request)
+    if request == 45 { compare_all(edit program, edit model, [:call(0, :clear(2))]) }
+    policy: Policy = if request % 20 == 0 { :reclaim_stuck } else { :keep_stuck }
+    if request % 4 == 0 { compare(edit program, edit model, :collect(policy)) }
+  }
+
+  compare_all(edit program, edit model, [:call(0, :finish), :collect(:reclaim_stuck)])
+}
+
+// Handlers have even numbers, and each is followed by its fetch.
+fn serve(edit program: Program, edit model: Model, request: Int) {
+  (handler, fetch) = (model.tasks.size, model.tasks.size + 1)
+  compare_all(edit program, edit model, [
+    :call(0, :spawn([0, 1])),
+    :call(handler, :lock(0, 1)),
+    :call(handler, :load(0, request * 7 % 40, 2)),
+    :call(handler, :unlock(1)),
+    :call(handler, :new_channel(3, 0, 96)),
+    :call(handler, :spawn([3, 2])),
+    :call(fetch, :sleep(if request % 3 == 0 { 15ms } else { 3ms })),
+    :call(handler, :new_channel(4, 0, 96)),
+    :call(handler, :close_after(4, 10ms)),
+    :call(handler, :select(0, [:receive(3, 5), :receive(4, none)])),
+    :advance(1ms),
+  ])
+
+  while model.woken.first() is some(:resumed(task, _)) {
+    compare(edit program, edit model, :resume)
+    if task % 2 == 1 {
+      send: Call = :select(request % 3, [:send(0, 2)])
+      compare_all(edit program, edit model, [
+        :call(task, :new_object(2, 0, 50_000)),
+        :call(task, send),
+      ])
+    }
+
+    if model.tasks[task].state == :running {
+      compare(edit program, edit model, :call(task, :finish))
+    }
+  }
+}
+
+fn compare_all(edit program: Program, edit model: Model, steps: [Step]) {
+  for step in steps { compare(edit program, edit model, step) }
+}
+
 fn compare(edit program: Program, edit model: Model, step: Step) {
   if step is :collect(policy) {
     expect findings_of(program.runtime.collect(policy)) == model.collect(policy)
