@@ -54,11 +54,20 @@ demo/main.stet is a larger example, with timeouts and a scheduler's loop. To run
 - A task whose channel or lock is still reachable isn't reported, even if nobody will ever use it. So `clear` a slot when its variable goes out of scope.
 
 ## How it works
-Everything lies in one list of 32-bit words (core/arena.stet). Each channel and lock has queues of the tasks that wait for it, which marking follows like any other reference (collector.stet). The stuck tasks are then traced a group at a time, which scans no cell more than twice (core/retention.stet), and the survivors slide down over the gaps (core/compaction.stet).
+Channels, locks and objects lie in one list of 32-bit words (core/arena.stet), and tasks in a table (core/task_table.stet). Each channel and lock has a queue of the tasks that wait for it, which marking follows like any other reference (marking.stet). What the stuck tasks hold is then traced, which scans no cell more than twice (core/retention.stet), and the live cells slide down over the gaps (core/compaction.stet).
 
-On one core, a collection takes 30 to 300 ms for a million tasks, depending on the shape of the heap, and 1 to 5.5 s for twenty million. Blocking a task, waking it and resuming it takes about 55 ns. test/scale.stet prints these times.
+These save work, and change no answer:
+- The old part of the heap isn't traced again until it loses a reference, one of its tasks wakes, or live code lets go of it (core/settled.stet).
+- A stuck task is traced once, however often it's reported (stranded.stet).
+- A task that shares its queues with nobody waits without a list (core/waiters.stet).
+- Timers are only sorted as they come due (core/calendar.stet).
+- A load from a large object doesn't wait for its cache miss (core/promise.stet).
 
-The heap holds up to 2^32 words, and one task, object or channel up to 2^30 - 1 slots, fields or messages. Sizes in bytes are simulated, and take no real memory. Real memory that a collection frees is kept for reuse, and the tables of tasks and waits stay at their largest size, which each collection sweeps.
+test/server.stet serves five million requests beside a cache of a million objects, and then strands a million tasks. On one core of a shared machine, that takes 1 to 1.8 s and 101 MB, with about 5 ms for each collection while it serves. If the cache keeps changing, those collections take 30 to 40 ms.
+
+A first collection takes 15 to 150 ms for a million tasks, depending on the shape of the heap, and 0.5 to 4 s for twenty million. Blocking a task, waking it and resuming it takes about 20 ns. test/scale.stet prints these times.
+
+The cells can take up to 2^32 words, and so can the tasks, at two words each and one for each slot past the sixth. One task, object or channel holds up to 2^30 - 1 slots, fields or messages. Tasks are quickest with at most six slots. Sizes in bytes are simulated, and take no real memory. Real memory that a collection frees is kept for reuse, and that of the cells and tasks is given back once they've stayed below a sixteenth of their peak from one collection to the next. The lists of waits and timers stay at their largest size.
 
 ## What's proved, and what's only tested
 **Proved:** a refused call changes nothing. Which calls are refused is only tested.
@@ -71,6 +80,8 @@ The heap holds up to 2^32 words, and one task, object or channel up to 2^30 - 1 
 | Reclaiming changes nothing that the others can observe | Random programs get the same answers with and without collections (tests/harm.tests) |
 | One reached channel keeps a select alive, and every stuck task is reported under its site | Examples (tests/finding.tests), and each call and report against a slow model (tests/model.tests) |
 | Shared bytes are counted once | That model, and random graphs (core/retention.tests) |
+| The ways of saving work change no answer | That model, on heaps that keep settling and on a small leaking server, examples (stuck.tests, tests/promises.tests), and the totals from before the package was tuned (test/server.stet) |
+| Timers fire in order | Random deadlines, against a sorted list (core/calendar.tests) |
 | A collection is linear | Heaps of a million tasks, in shapes that would take a quadratic collector hours (test/scale.stet) |
 
 Many of the package's own indexes and sums are checked at run time, and not proved.
