@@ -68,7 +68,6 @@ inline fn Runtime.select_one(edit self, row: Row, site: Site, case: Case) -> Out
 
 // The cases have to have been checked.
 fn Runtime.select_any(edit self, row: Row, site: Site, cases: [Case]) -> Outcome {
-  hint.no_inline()
   if @do_first_ready(row, cases) is some(outcome) { return outcome }
 
   is_alone = match cases {
@@ -105,7 +104,6 @@ inline fn Runtime.close_cell(edit self, channel: Address) {
 }
 
 fn Runtime.wake_for_close(edit self, channel: Address) {
-  hint.no_inline()
   while @oldest(channel, is_send: false) is some(receiver) {
     @unblock(channel, receiver, is_closed: true)
     @deliver(receiver, null)

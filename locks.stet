@@ -19,7 +19,6 @@ pub inline fn Runtime.lock(edit self, task: Task, site: Site, lock: Slot) -> Out
 }
 
 fn Runtime.wait_for_lock(edit self, site: Site, wait: Wait) {
-  hint.no_inline()
   if not @try_block_alone(site, wait, none) { @block_listed(site, wait) }
 }
 

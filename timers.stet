@@ -55,7 +55,6 @@ const waiter_lead = 2
 
 // Those at the start of a bucket have had no turns to be fetched in.
 fn Runtime.prefetch_first_sleepers(self) {
-  hint.no_inline()
   rows = @timers.sleepers_ahead()
   for row in rows.first_items(record_lead) { @table.rows.prefetch(row) }
   for row in rows.first_items(cell_lead) { @prefetch_cell(row) }

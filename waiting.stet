@@ -1,8 +1,6 @@
 // How a task begins to wait, and how it comes back.
 part of stuck
 
-import hint
-
 // A place in the simulated program where tasks wait. Stuck tasks are grouped by it.
 pub type Site { index: u32 }
 
@@ -46,7 +44,6 @@ inline fn Runtime.try_block_alone(edit self, site: Site, first: Wait, second: Wa
 }
 
 fn Runtime.block_listed(edit self, site: Site, wait: Wait) {
-  hint.no_inline()
   @waiters.begin_listing(edit @table, wait.row, site.index)
   @enqueue(wait)
 }

@@ -8,7 +8,6 @@
 //     oldest, size   only after a buffer: where its messages start, and how many there are
 //
 // So a lock, an unbuffered channel or an object with no fields is usually a bare cell of two words.
-import hint
 
 // The position of a word. A cell goes by the address of its header.
 pub type Address = u32
@@ -73,7 +72,6 @@ pub inline fn Arena.allocate(edit self, kind: Kind, count: Size, bytes: u32) -> 
 }
 
 fn Arena.allocate_long(edit self, kind: Kind, count: Size, bytes: u32) -> Address? {
-  hint.no_inline()
   cell = @words.size + 2
   end = cell + bare_size + count + trailer_size(kind, count)
   if count > max_references or end > @max_words { return none }

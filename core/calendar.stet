@@ -3,7 +3,6 @@
 // Time is cut into ticks of about a millisecond, and a ring has a bucket for each tick to come.
 // Setting a timer appends it to its bucket, which is only sorted when its turn comes. A timer
 // that's due within the present tick, or beyond the ring, goes into a binary heap.
-import hint
 import ./arena { Address }
 import ./marks { Marks, Moves }
 import ./task_table { Row }
@@ -92,7 +91,6 @@ inline fn Calendar.set_in_ring(edit self, due: Int, action: Action) {
 }
 
 fn Calendar.set_stray(edit self, due: Int, action: Action, follows_ring: Bool) {
-  hint.no_inline()
   @strays.push(Stray { due, order: @strays_set, action, follows_ring }, fires_before)
   @strays_set += 1
   @stray_due = min(@stray_due, due)
@@ -100,7 +98,6 @@ fn Calendar.set_stray(edit self, due: Int, action: Action, follows_ring: Bool) {
 
 // Returns false if a timer that's this far ahead belongs in the heap.
 fn Calendar.grow_ring(edit self, ticks_ahead: Int) -> Bool {
-  hint.no_inline()
   if not 0 < ticks_ahead < max_ring_size { return false }
   size = max(min_ring_size, 1 << ticks_ahead.bit_width())
   if size > max(min_ring_size, @pending * buckets_per_timer) { return false }
@@ -141,7 +138,6 @@ fn Calendar.is_stray_first(self) -> Bool {
 }
 
 fn Calendar.pop_stray(edit self) -> Action {
-  hint.no_inline()
   stray = @strays.pop(fires_before) else panic("a stray timer is due")
   @stray_due = @strays.peek()?.due else end_of_time
   @pending -= 1
@@ -149,7 +145,6 @@ fn Calendar.pop_stray(edit self) -> Action {
 }
 
 fn Calendar.open_bucket(edit self) {
-  hint.no_inline()
   index = @bucket_for(@ring_due)
   _ = @filled.remove(index)
   @opened = replace(edit @ring[index], Bucket {}).entries

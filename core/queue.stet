@@ -1,5 +1,4 @@
 // A queue that takes about half of the instructions that a Deque does, since it never wraps around.
-import hint
 
 pub type Queue<Item: Plain> { items: List<Item>, popped: Int }
 
@@ -22,7 +21,4 @@ pub inline fn Queue.pop(edit self) -> Item? {
   item
 }
 
-fn Queue.drop_popped(edit self) {
-  hint.no_inline()
-  @items.remove_range(0, replace(edit @popped, 0))
-}
+fn Queue.drop_popped(edit self) { @items.remove_range(0, replace(edit @popped, 0)) }

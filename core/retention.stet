@@ -6,7 +6,6 @@
 //
 // Once live code has lost a cell, no task that gets stuck later can reach it, so its owner is
 // final. A ledger therefore keeps only totals, and the live cells that may still be added to them.
-import hint
 import ./arena { Address, Arena, null }
 import ./marks { Marks, Moves }
 import ./queue { Queue }
@@ -127,7 +126,6 @@ inline fn Survey.reach(edit self, heap: Arena, live: Marks, cell: Address, owner
 }
 
 fn Survey.scan_all(edit self, heap: Arena, live: Marks) {
-  hint.no_inline()
   while @transfers.pop() is some(Transfer { cell, from, to }) {
     bytes = heap.bytes_of(cell)
     if from != unowned { @ledger.bytes[from] -= bytes }

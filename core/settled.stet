@@ -4,7 +4,6 @@
 // before a fence. When a trace finds that all of them can be reached from a few, by references
 // among themselves, those few are noted as anchors. A later trace that comes to every anchor has
 // then reached all of the old cells, as long as none of those references has been lost.
-import hint
 import ./arena { Address, null }
 import ./marks { Marks }
 import ./task_table { Row }
@@ -47,7 +46,6 @@ pub fn Settled.add_anchor(edit self, cell: Address) {
 }
 
 pub fn Settled.add_exit(edit self, cell: Address) {
-  hint.no_inline()
   if @is_exit.add(cell) { @exits.push(cell) }
 }
 
@@ -78,10 +76,7 @@ pub inline fn Settled.note_wake(edit self, cell: Address, row: Row) {
   if cell < @end and row < @rows.room() and @rows.has(row) { @unsettle() }
 }
 
-fn Settled.unsettle(edit self) {
-  hint.no_inline()
-  self = Settled.nothing()
-}
+fn Settled.unsettle(edit self) { self = Settled.nothing() }
 
 // Where the next trace should try to settle the heap up to.
 pub type Fence {

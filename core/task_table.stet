@@ -1,6 +1,5 @@
 // The tasks, with their slots. Nothing refers to a task, so a row can be reused as soon as its task
 // finishes, while it's still in the processor's cache.
-import hint
 import ./arena { Address, max_references, null }
 import ./marks { Marks, Moves }
 
@@ -110,7 +109,6 @@ pub inline fn TaskTable.add(edit self, slot_count: Size, bytes: u32) -> Task {
 
 // Takes the lowest free row, so that tasks gather at the start of the table and its end can be cut.
 fn TaskTable.take_row(edit self) -> Row {
-  hint.no_inline()
   row = u32(@taken.first_gap_from(@first_untaken))
   if row == @rows.size {
     @rows.push(Record { header: state_code(:gone), bytes: 0, slots: [null; near_slots] })
@@ -123,7 +121,6 @@ fn TaskTable.take_row(edit self) -> Row {
 }
 
 fn TaskTable.widen(edit self, row: Row, count: Int) {
-  hint.no_inline()
   @far_slots.grow_to(Int(row) + 1, [])
   @far_slots[row] = List.filled(count, null)
   @far_count += count
@@ -145,10 +142,7 @@ inline fn TaskTable.empty(edit self, row: Row) {
   @rows[row].header = state_code(:gone)
 }
 
-fn TaskTable.narrow(edit self, row: Row) {
-  hint.no_inline()
-  @far_count -= @far_slots[row].take().size
-}
+fn TaskTable.narrow(edit self, row: Row) { @far_count -= @far_slots[row].take().size }
 
 // Returns the rows that have a task. A collection begins with this.
 pub fn TaskTable.occupied(edit self) -> Marks {

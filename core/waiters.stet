@@ -9,7 +9,6 @@
 //
 // A queue only has both senders and receivers when all of them are cases of one select, since any
 // other task would have met that one.
-import hint
 import ./arena { Address, Arena, alone_flag, receivers_flag, senders_flag, waiting_flags }
 import ./task_table { Row, TaskTable, near_slots }
 
@@ -229,7 +228,6 @@ inline fn leave_alone(edit heap: Arena, table: TaskTable, row: Row) {
 }
 
 fn Waiters.unlink(edit self, edit heap: Arena, table: TaskTable, row: Row) {
-  hint.no_inline()
   var id = @listings[row].first_waiter
   while id != nobody {
     Waiter { wait, previous, next, sibling } = @pool[id]
