@@ -69,7 +69,7 @@ test "it agrees on a leaking server" {
   for index in 0..3 {
     inbox: [Call] = [:new_channel(3, 0, 96), :store(2, index, 3), :spawn([3]), :clear(3), :clear(4)]
     steps.extend(inbox.map(call => :call(0, call)))
-    steps.push(:call(1 + index, :select(0, [:receive(0, none)])))
+    steps.push(:call(1 + index, :receive(0, 0, none)))
   }
 
   compare_all(edit program, edit model, steps)
@@ -103,7 +103,7 @@ fn serve(edit program: Program, edit model: Model, request: Int) {
   while model.woken.first() is some(:resumed(task, _)) {
     compare(edit program, edit model, :resume)
     if task % 2 == 1 {
-      send: Call = :select(request % 3, [:send(0, 2)])
+      send: Call = :send(request % 3, 0, 2)
       compare_all(edit program, edit model, [
         :call(task, :new_object(2, 0, 50_000)),
         :call(task, send),
@@ -285,6 +285,8 @@ fn Model.call(edit self, task: Size, call: Call) -> Answer {
       }
     }
     :new_channel(into, capacity, bytes) => @create(task, into, :channel(capacity), bytes, [])
+    :send(site, channel, from) => return @call(task, :select(site, [:send(channel, from)]))
+    :receive(site, channel, into) => return @call(task, :select(site, [:receive(channel, into)]))
     :select(site, cases) => {
       waits = @waits_for(task, cases)
       return if @first_ready(waits) is some(outcome) {

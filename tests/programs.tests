@@ -22,6 +22,8 @@ pub type Call =
   | lock(Int, Slot)
   | unlock(Slot)
   | new_channel(Slot, Size, u32)
+  | send(Int, Slot, Slot?)
+  | receive(Int, Slot, Slot?)
   | select(Int, List<Case>)
   | try_select(List<Case>)
   | close(Slot)
@@ -67,6 +69,9 @@ fn Program.call(edit self, task: Task, call: Call) -> Answer {
     :lock(site, lock) => return :outcome(runtime.lock(task, sites[site], lock))
     :unlock(lock) => runtime.unlock(task, lock)
     :new_channel(into, capacity, bytes) => runtime.new_channel(task, into, capacity, bytes)
+    :send(site, channel, from) => return :outcome(runtime.send(task, sites[site], channel, from))
+    :receive(site, channel, into) =>
+      return :outcome(runtime.receive(task, sites[site], channel, into))
     :select(site, cases) => return :outcome(runtime.select(task, sites[site], cases))
     :try_select(cases) => if runtime.try_select(task, cases) is some(outcome) {
       return :outcome(outcome)
@@ -108,7 +113,7 @@ fn random_call(edit rng: Rng, values: [Value]) -> Call {
   case_count = if rng.chance(0.03) { 0 } else { 1 + rng.below(3) }
   cases = List.filled_by(case_count, _ => random_case(edit rng, values))
 
-  match rng.below(40) {
+  match rng.below(44) {
     0..=6 => :spawn(rng.sample(arguments, values.size - rng.below(2)))
     7 => :finish
     8 => :clear(slot)
@@ -126,7 +131,11 @@ fn random_call(edit rng: Rng, values: [Value]) -> Call {
     27..=34 => :select(site, cases)
     35..=36 => :try_select(cases)
     37 => if rng.chance(0.5) { :close(channel) } else { :close_after(channel, delay) }
-    else => :sleep(delay)
+    38..=39 => :sleep(delay)
+    else => match random_case(edit rng, values) {
+      :send(to, message) => :send(site, to, message)
+      :receive(from, message) => :receive(site, from, message)
+    }
   }
 }
 
