@@ -71,6 +71,7 @@ pub type Runtime {
   waiters: Waiters = Waiters(),
   wakeups: Queue<Woken> = Queue(),  // One for each woken task.
   sites: Map<Text, Site> = Map(),   // In the order of their indexes.
+  last_groups: List<u32> = [],      // The group that each site last had, which may be gone by now.
   pub readonly now: Duration = 0s,  // Simulated time, which only `advance` moves.
   timers: Calendar = Calendar(),
   settled: Settled = Settled.nothing(),

@@ -17,7 +17,9 @@ pub data Wakeup { task: Task, outcome: Outcome }
 // each place in the program, and not one for each task.
 pub fn Runtime.site(edit self, name: Str) -> Site {
   fresh = Site { index: u32(@sites.size) }
-  @sites.get_or_insert(name, fresh)
+  site = @sites.get_or_insert(name, fresh)
+  if site == fresh { @last_groups.push(0) }
+  site
 }
 
 // A Wakeup, as it's kept.

@@ -17,6 +17,8 @@ fn bit(address: Address) -> u64 { u64(1) << (address & 63) }
 
 pub fn Marks.has(self, address: Address) -> Bool { (@blocks[address >> 6] & bit(address)) != 0 }
 
+pub fn Marks.count(self) -> Int { @blocks.sum(bits => bits.count_ones()) }
+
 // Returns true if the mark is new.
 pub fn Marks.add(edit self, address: Address) -> ignorable Bool {
   if @has(address) { return false }

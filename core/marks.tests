@@ -27,6 +27,7 @@ test "marks agree with a list of Bools" (steps: List<Step>) {
   marks.each(word => visited.push(word))
   expect words == visited
     and visited == List.filled_by(256, word => u32(word)).filter(word => model[word])
+  expect marks.count() == visited.size
   expect marks.end() == (model.find_last(true) else -1) + 1
   for word in 0..256 {
     expect marks.first_gap_from(u32(word)) == word + (model[word..].find(false) else (256 - word))
