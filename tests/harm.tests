@@ -1,13 +1,13 @@
 // These don't know how marking works. They ask whether anyone was harmed by it.
 import random
 import stuck { Runtime, Task }
-import ./programs { Program, slot_counts }
+import ./programs { Program, shapes }
 
 const step_count = 300
 
 test "a program goes the same way with collections as without" (seed: u32) {
-  slot_count = each(slot_counts)
-  var rng = random.new(seed), collected = Program { slot_count }, untouched = Program { slot_count }
+  shape = each(shapes)
+  var rng = random.new(seed), collected = Program(shape), untouched = Program(shape)
   for _ in 0..step_count {
     step = collected.random_step(edit rng)
     answer = collected.run(step)
@@ -20,7 +20,7 @@ test "a program goes the same way with collections as without" (seed: u32) {
     expect answer == expected or is_reclaimed
     expect collected.runtime.until_next_timer() == untouched.runtime.until_next_timer()
     if step is :call(index, _) and collected.runtime.state(collected.tasks[index]) != :gone {
-      for slot in 0..slot_count {
+      for slot in 0..shape.slot_count {
         expect collected.runtime.peek(collected.tasks[index], slot)
           == untouched.runtime.peek(untouched.tasks[index], slot)
       }
@@ -29,7 +29,7 @@ test "a program goes the same way with collections as without" (seed: u32) {
 }
 
 test "live code can't wake a reported task, however hard it tries" (seed: u32) {
-  var rng = random.new(seed), program = Program { slot_count: each(slot_counts) }, objects = u32(0)
+  var rng = random.new(seed), program = Program(each(shapes)), objects = u32(0)
   for number in 1..=step_count {
     match program.random_step(edit rng) {
       :collect(_) => {}
@@ -43,7 +43,7 @@ test "live code can't wake a reported task, however hard it tries" (seed: u32) {
     if number % 50 != 0 { continue }
     var inspected = copy program.runtime, attacked = copy program.runtime
     report = inspected.collect(:keep_stuck)
-    wake_everything(edit attacked, program.tasks, program.slot_count)
+    wake_everything(edit attacked, program.tasks, program.shape.slot_count)
     for group in report.groups {
       for task in group.tasks { expect attacked.state(task) == :blocked }
     }

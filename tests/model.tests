@@ -2,7 +2,7 @@
 // reclaimed task stays in its queues, so the package would disagree with it if one could be woken.
 import random
 import stuck { Case, Outcome, Policy, Refusal, Report, Slot, State, Value }
-import ./programs { Answer, Call, Program, Step, site_names, slot_counts }
+import ./programs { Answer, Call, Program, Shape, Step, shapes, site_name }
 
 type Kind = task | object(u32) | channel(Size) | lock
 
@@ -24,7 +24,7 @@ data Wait { task: Size, case: Size, cell: Int, is_send: Bool, slot: Slot? }
 type Alarm = wake(Size) | close(Int)
 
 data Model {
-  slot_count: Size,
+  shape: Shape,
   cells: List<Cell> = [],
   tasks: List<ModelTask> = [],
   waits: List<Wait> = [],
@@ -36,8 +36,8 @@ data Model {
 data Findings { groups: List<(Text, List<Int>, Int)>, shared: Int, live: Int, garbage: Int }
 
 test "the package agrees with the model, call by call and report by report" (seed: u32) {
-  slot_count = each(slot_counts)
-  var rng = random.new(seed), program = Program { slot_count }, model = Model { slot_count }
+  shape = each(shapes)
+  var rng = random.new(seed), program = Program(shape), model = Model { shape }
   for _ in 0..250 {
     compare(edit program, edit model, program.random_step(edit rng))
   }
@@ -45,8 +45,8 @@ test "the package agrees with the model, call by call and report by report" (see
 
 // Several collections in a row settle the whole heap, so the next step changes something old.
 test "it agrees when the heap keeps settling" (seed: u32) {
-  slot_count = each(slot_counts)
-  var rng = random.new(seed), program = Program { slot_count }, model = Model { slot_count }
+  shape = each(shapes)
+  var rng = random.new(seed), program = Program(shape), model = Model { shape }
   for number in 1..=200 {
     compare(edit program, edit model, program.random_step(edit rng))
     for _ in 0..if number % 10 == 0 { 5 } else { 1 } {
@@ -55,10 +55,20 @@ test "it agrees when the heap keeps settling" (seed: u32) {
   }
 }
 
+// A task can't wait alone at a site past 65,535. Naming that many is slow, so the seeds are few.
+test "it agrees when there are more sites than a task's record can name" {
+  shape = Shape { slot_count: 3, sites: [0, 1, 65_535, 65_536, 65_537] }
+  var rng = random.new(each(0..10)), program = Program(shape), model = Model { shape }
+  for _ in 0..400 {
+    compare(edit program, edit model, program.random_step(edit rng))
+  }
+}
+
 // The load of test/server.stet, as small as the model needs it to be. The server has its cache in
 // slot 0, its lock in 1 and its workers' channels in 2.
 test "it agrees on a leaking server" {
-  var program = Program { slot_count: 6 }, model = Model { slot_count: 6 }
+  shape = Shape { slot_count: 6 }
+  var program = Program(shape), model = Model { shape }
   var steps: List<Step> = [:start, :call(0, :new_object(0, 40, 320)), :call(0, :new_lock(1, 8))]
   steps.push(:call(0, :new_object(2, 3, 24)))
   for key in 0..40 {
@@ -131,7 +141,7 @@ fn compare(edit program: Program, edit model: Model, step: Step) {
   for index, task in program.tasks {
     expect program.runtime.state(task) == model.tasks[index].state
     if model.tasks[index].state == :gone { continue }
-    for slot in 0..program.slot_count {
+    for slot in 0..program.shape.slot_count {
       expect program.runtime.peek(task, slot) == model.peek(index, slot)
     }
   }
@@ -156,14 +166,14 @@ fn Model.collect(edit self, policy: Policy) -> Findings {
     @tasks[task].state == :blocked and not live.has(@tasks[task].cell)
   })
 
-  by_site = List.filled_by(site_names.size, site => stuck.filter(task => @tasks[task].site == site))
+  by_site = @shape.sites.map(site => stuck.filter(task => @tasks[task].site == site))
   held = by_site.map(group => @reachable(group.map(task => @tasks[task].cell)).difference(live))
   holders = List.filled_by(@cells.size, cell => held.count(cells => cells.has(cell)))
-  groups = List.filled_by(site_names.size, site => {
+  groups = List.filled_by(by_site.size, group => {
     (
-      site_names[site],
-      by_site[site],
-      @bytes_where(cell => held[site].has(cell) and holders[cell] == 1),
+      site_name(@shape.sites[group]),
+      by_site[group],
+      @bytes_where(cell => held[group].has(cell) and holders[cell] == 1),
     )
   })
 
@@ -398,7 +408,7 @@ fn Model.set_timer(edit self, delay: Duration, alarm: Alarm) {
 }
 
 fn Model.start(edit self, take references: List<Int?>) {
-  references.grow_to(@slot_count, none)
+  references.grow_to(@shape.slot_count, none)
   @tasks.push(ModelTask { cell: @cells.size })
   @cells.push(Cell { kind: :task, bytes: programs.task_bytes, references })
 }
@@ -409,7 +419,7 @@ fn Model.create(edit self, task: Size, into: Slot, kind: Kind, bytes: Int, refer
 }
 
 fn Model.get(self, task: Size, slot: Slot) -> Int? {
-  if not 0 <= slot < @slot_count { fail Refusal.no_such_slot(slot) }
+  if not 0 <= slot < @shape.slot_count { fail Refusal.no_such_slot(slot) }
   @cells[@tasks[task].cell].references[slot]
 }
 

@@ -4,7 +4,8 @@
 import random { Rng }
 import stuck { Case, Outcome, Policy, Refusal, Runtime, Slot, Task, Value }
 
-pub const site_names: List<Text> = ["a", "b", "c"]
+// Sites go by their position in the order that they were named.
+pub fn site_name(site: Int) -> Text { "line {site}" }
 
 pub const task_bytes: u32 = 1_000_000
 
@@ -35,14 +36,28 @@ pub type Step = start | call(Size, Call) | resume | advance(Duration) | collect(
 
 pub type Answer = nothing | outcome(Outcome) | resumed(Size, Outcome) | refused(Refusal)
 
-// Every task of a program has the same number of slots. With few, tasks meet more often.
-pub data Program { slot_count: Size = 3, runtime: Runtime = Runtime(), tasks: List<Task> = [] }
+// Every task of a program has the same number of slots, and waits only at these sites, which are in
+// order. With few of either, tasks meet more often.
+pub data Shape { slot_count: Size, sites: List<Size> = [0, 1, 2] }
 
-pub const slot_counts: List<Size> = [3, 9]
+// The last has sites on both sides of what one byte can count.
+pub const shapes: List<Shape> = [
+  Shape { slot_count: 3 },
+  Shape { slot_count: 9 },
+  Shape { slot_count: 4, sites: [0, 1, 2, 100, 253, 254, 255, 256, 257] },
+]
+
+pub data Program { shape: Shape, runtime: Runtime, tasks: List<Task> = [] }
+
+pub fn Program.new(shape: Shape) -> Program {
+  var runtime = Runtime()
+  for site in 0..=(shape.sites.max() else 0) { _ = runtime.site(site_name(site)) }
+  Program { shape, runtime }
+}
 
 pub fn Program.run(edit self, step: Step) -> Answer {
   match step {
-    :start => @tasks.push(@runtime.start(@slot_count, task_bytes))
+    :start => @tasks.push(@runtime.start(@shape.slot_count, task_bytes))
     :call(task, call) => return @call(@tasks[task], call) catch refusal { :refused(refusal) }
     :resume => if @runtime.resume() is some(wakeup) {
       return :resumed(wakeup.task.number - 1, wakeup.outcome)
@@ -55,10 +70,10 @@ pub fn Program.run(edit self, step: Step) -> Answer {
 }
 
 fn Program.call(edit self, task: Task, call: Call) -> Answer {
-  sites = site_names.map(name => @runtime.site(name))
   edit runtime = @runtime
   match call {
-    :spawn(slots) => @tasks.push(runtime.spawn(task, slots, @slot_count - slots.size, task_bytes))
+    :spawn(slots) =>
+      @tasks.push(runtime.spawn(task, slots, @shape.slot_count - slots.size, task_bytes))
     :finish => runtime.finish(task)
     :clear(slot) => runtime.clear(task, slot)
     :assign(into, from) => runtime.assign(task, into, from)
@@ -66,13 +81,15 @@ fn Program.call(edit self, task: Task, call: Call) -> Answer {
     :load(object, field, into) => runtime.load(task, object, field, into)
     :store(object, field, from) => runtime.store(task, object, field, from)
     :new_lock(into, bytes) => runtime.new_lock(task, into, bytes)
-    :lock(site, lock) => return :outcome(runtime.lock(task, sites[site], lock))
+    :lock(site, lock) => return :outcome(runtime.lock(task, runtime.site(site_name(site)), lock))
     :unlock(lock) => runtime.unlock(task, lock)
     :new_channel(into, capacity, bytes) => runtime.new_channel(task, into, capacity, bytes)
-    :send(site, channel, from) => return :outcome(runtime.send(task, sites[site], channel, from))
+    :send(site, channel, from) =>
+      return :outcome(runtime.send(task, runtime.site(site_name(site)), channel, from))
     :receive(site, channel, into) =>
-      return :outcome(runtime.receive(task, sites[site], channel, into))
-    :select(site, cases) => return :outcome(runtime.select(task, sites[site], cases))
+      return :outcome(runtime.receive(task, runtime.site(site_name(site)), channel, into))
+    :select(site, cases) =>
+      return :outcome(runtime.select(task, runtime.site(site_name(site)), cases))
     :try_select(cases) => if runtime.try_select(task, cases) is some(outcome) {
       return :outcome(outcome)
     }
@@ -95,19 +112,19 @@ pub fn Program.random_step(self, edit rng: Rng) -> Step {
 
   running = @tasks.filter(task => @runtime.state(task) == :running)
   task = rng.choice(running) else return :start
-  values = List.filled_by(@slot_count, slot => @runtime.peek(task, slot))
+  values = List.filled_by(@shape.slot_count, slot => @runtime.peek(task, slot))
   caller = if rng.chance(0.02) { rng.below(@tasks.size) } else { task.number - 1 }
-  :call(caller, random_call(edit rng, values))
+  :call(caller, random_call(edit rng, values, @shape.sites))
 }
 
-fn random_call(edit rng: Rng, values: [Value]) -> Call {
+fn random_call(edit rng: Rng, values: [Value], sites: [Size]) -> Call {
   slot = pick_slot(edit rng, values, _ => true)
   other = pick_slot(edit rng, values, _ => true)
   object = pick_slot(edit rng, values, value => value is :object(_))
   channel = pick_slot(edit rng, values, value => value is :channel)
   lock = pick_slot(edit rng, values, value => value is :lock)
   field = if rng.chance(0.06) { rng.choice([-1, 2, many - 1, many]) else 0 } else { rng.below(2) }
-  site = rng.below(site_names.size)
+  site = sites[rng.below(sites.size)]
   delay = rng.between(-1, 9) * time_unit(edit rng)
   arguments = List.filled_by(values.size - 1, index => index) + [slot]
   case_count = if rng.chance(0.03) { 0 } else { 1 + rng.below(3) }
