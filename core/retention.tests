@@ -24,7 +24,8 @@ test "it agrees with tracing each group by itself" (seed: u32) {
   }
 
   // Live code loses its roots one at a time, and tasks get stuck holding what was live until then.
-  group_count = each(5, 300)
+  // The last group's owner is 255 if there are 254, which is the most that a narrow list can hold.
+  group_count = each(5, 254, 255, 256, 300)
   var live_roots = rng.sample(cells, 3), reachable_before = cells
   var groups = List.filled(5, List<Address>()), ledger = Ledger()
   while live_roots.pop() is not none {

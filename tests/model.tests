@@ -64,6 +64,28 @@ test "it agrees when there are more sites than a task's record can name" {
   }
 }
 
+// Owners take a byte each until there are 255 groups. The tasks get stuck in the opposite order to
+// their sites. Each holds an object of its own, and one that it shares with a neighbor.
+test "it agrees as the groups outgrow a byte, all at once or one at a time" {
+  shape = Shape { slot_count: 2, sites: List.filled_by(257, site => site) }
+  var program = Program(shape), model = Model { shape }
+  first_collection = each(253..=257)
+  compare(edit program, edit model, :start)
+  for task in 1..=257 {
+    var steps: List<Step> = if task % 2 == 1 { [:call(0, :new_object(0, 0, 1000))] } else { [] }
+    steps.extend([
+      :call(0, :spawn([0])),
+      :call(task, :new_object(1, 0, u32(task % 7))),
+      :call(task, :select(257 - task, [])),
+    ])
+
+    for step in steps { expect program.run(step) == model.run(step) }
+    if task >= first_collection { compare(edit program, edit model, :collect(:keep_stuck)) }
+  }
+
+  compare_all(edit program, edit model, [:call(0, :finish), :collect(:reclaim_stuck)])
+}
+
 // The load of test/server.stet, as small as the model needs it to be. The server has its cache in
 // slot 0, its lock in 1 and its workers' channels in 2.
 test "it agrees on a leaking server" {
