@@ -64,6 +64,7 @@ Refusal is Shown {
 }
 
 // Use a Task or a Site only with the Runtime that it came from, or a later copy of that one.
+// Any other Runtime may take it for one of its own.
 pub type Runtime {
   arena: Arena = Arena {},
   table: TaskTable = TaskTable(),
