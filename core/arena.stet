@@ -31,6 +31,7 @@ pub const receivers_flag: u32 = 1 << 3
 pub const senders_flag: u32 = 1 << 4
 pub const waiting_flags = receivers_flag | senders_flag
 pub const alone_flag: u32 = 1 << 5  // The queue is a single task's row, and not a list.
+pub const all_flags = shut_flag | waiting_flags | alone_flag
 
 const count_shift = 6
 const long_count: u32 = 31  // This count says that the cell is long.
@@ -40,6 +41,7 @@ const max_short_bytes: u32 = (1 << 21) - 1
 fn header(kind: Kind, count: u32, bytes: u32) -> u32 {
   require count <= long_count, bytes <= max_short_bytes
   claim (result & kind_bits) == Int(kind)
+    and (result & all_flags) == 0
     and count_in(result) == count
     and result >> bytes_shift == bytes
 
@@ -57,9 +59,55 @@ fn trailer_size(kind: Kind, count: Int) -> Int {
   if kind == :channel and count > 0 { 2 } else { 0 }
 }
 
+// The last cell of `after` reads back as it was asked for, and `before` had all of the others.
+spec fn is_allocated(
+  before: Arena,
+  after: Arena,
+  cell: Address,
+  kind: Kind,
+  count: Size,
+  bytes: u32,
+) -> Bool {
+  before.words.is_prefix_of(after.words)
+    and after.max_words == before.max_words
+    and after.is_inside(cell)
+    and after.start(cell) == before.words.size
+    and after.end(cell) == after.words.size
+    and after.has_kind(cell, kind)
+    and not after.has_flag(cell, all_flags)
+    and after.reference_count(cell) == count < 1 << 30
+    and after.bytes_of(cell) == bytes
+    and every at in cell + 1..after.words.size { after.words[at] == null }
+}
+
+// Says whether all of a cell's words are in the arena.
+pub spec fn Arena.is_inside(self, cell: Address) -> Bool {
+  cell < @words.size <= u32.max_value()
+    and (not @is_long(cell) or cell >= 2)
+    and cell
+        + 2
+        + @reference_count(cell)
+        + (if @has_kind(cell, :channel) and @reference_count(cell) > 0 { 2 } else { 0 })
+      <= @words.size
+}
+
+// Says whether there's room for such a cell, going by the layout at the top of this file.
+pub spec fn Arena.has_room(self, kind: Kind, count: Size, bytes: u32) -> Bool {
+  prefix = if count >= 31 or bytes >= 1 << 21 { 2 } else { 0 }
+  trailer = if kind == :channel and count > 0 { 2 } else { 0 }
+  count < 1 << 30 and @words.size + prefix + 2 + count + trailer <= @max_words
+}
+
 // Adds a cell whose other words are zero and whose references are null. Returns none if it doesn't
 // fit.
 pub inline fn Arena.allocate(edit self, kind: Kind, count: Size, bytes: u32) -> Address? {
+  claim (result is not none) == (old self).has_room(kind, count, bytes)
+  claim if result is some(cell) {
+    is_allocated(old self, self, cell, kind, count, bytes)
+  } else {
+    identical(self, old self)
+  }
+
   if count >= long_count or bytes > max_short_bytes { return @allocate_long(kind, count, bytes) }
 
   cell = @words.size
