@@ -14,6 +14,8 @@ pub inline fn Runtime.new_channel(
   capacity: Size = 0,
   bytes: u32 = 96,
 ) fails Refusal {
+  claim succeeds == (old self).can_create(task, into, :channel, capacity, bytes)
+
   @create(task, into, :channel, capacity, bytes)
 }
 
@@ -25,6 +27,8 @@ pub inline fn Runtime.send(
   channel: Slot,
   from: Slot? = none,
 ) -> Outcome fails Refusal {
+  claim succeeds == ((old self).has_site(site) and (old self).can_try(task, :send(channel, from)))
+
   @select_one(@running_at(task, site), site, :send(channel, from))
 }
 
@@ -37,12 +41,17 @@ pub inline fn Runtime.receive(
   channel: Slot,
   into: Slot? = none,
 ) -> Outcome fails Refusal {
+  claim succeeds
+    == ((old self).has_site(site) and (old self).can_try(task, :receive(channel, into)))
+
   @select_one(@running_at(task, site), site, :receive(channel, into))
 }
 
 // Does the first case that's ready, or waits until one is. With no cases, it waits forever.
 pub inline fn Runtime.select(edit self, task: Task, site: Site, cases: [Case]) -> Outcome
     fails Refusal {
+  claim succeeds == ((old self).has_site(site) and (old self).can_try_all(task, cases))
+
   row = @running_at(task, site)
 
   // The usual select waits for a result or a timeout, on channels of its own.
@@ -86,6 +95,8 @@ fn Runtime.select_any(edit self, row: Row, site: Site, cases: [Case]) -> Outcome
 
 // Does the first case that's ready, or returns none at once, like a select with a default.
 pub fn Runtime.try_select(edit self, task: Task, cases: [Case]) -> Outcome? fails Refusal {
+  claim succeeds == (old self).can_try_all(task, cases)
+
   row = @running(task)
   @check_cases(row, cases)
   @do_first_ready(row, cases)
@@ -93,6 +104,9 @@ pub fn Runtime.try_select(edit self, task: Task, cases: [Case]) -> Outcome? fail
 
 // Closes a channel, and wakes each task that waits on it. Buffered messages can still be received.
 pub fn Runtime.close(edit self, task: Task, channel: Slot) fails Refusal {
+  claim succeeds
+    == ((old self).can_use_as(task, channel, :channel) and not (old self).is_shut(task, channel))
+
   cell = @channel_in(@running(task), channel)
   if @is_closed(cell) { fail Refusal.already_closed }
   @close_cell(cell)

@@ -11,6 +11,8 @@ pub inline fn Runtime.new_object(
   fields: Size = 0,
   tag: u32 = 0,
 ) fails Refusal {
+  claim succeeds == (old self).can_create(task, into, :object, fields, bytes)
+
   object = @create(task, into, :object, fields, bytes)
   @arena.tag(object) = tag
 }
@@ -18,6 +20,9 @@ pub inline fn Runtime.new_object(
 // Copies an object's field into a slot.
 pub inline fn Runtime.load(edit self, task: Task, object: Slot, field: Int, into: Slot)
     fails Refusal {
+  claim succeeds
+    == ((old self).can_use_field(task, object, field) and (old self).can_use(task, into))
+
   row = @running(task)
   source = @field(row, object, field)
   @check_slot(row, into)
@@ -31,6 +36,9 @@ pub inline fn Runtime.load(edit self, task: Task, object: Slot, field: Int, into
 // Copies a slot into an object's field.
 pub inline fn Runtime.store(edit self, task: Task, object: Slot, field: Int, from: Slot)
     fails Refusal {
+  claim succeeds
+    == ((old self).can_use_field(task, object, field) and (old self).can_use(task, from))
+
   row = @running(task)
   target = @field(row, object, field)
   reference = @reference(row, from)

@@ -20,7 +20,7 @@ import ./core/task_table { Row, TaskTable }
 import ./core/tracer { Tracer }
 import ./core/waiters { Wait, Waiters, no_message }
 
-part objects, waiting, locks, channels, timers, collector, marking, stranded, report
+part objects, waiting, locks, channels, timers, collector, marking, stranded, report, permitted
 
 pub type Task = task_table.Task
 pub type State = task_table.State
@@ -98,6 +98,9 @@ const default_stack_bytes: u32 = 2048
 // Starts a task that refers to nothing, such as main.
 pub fn Runtime.start(edit self, slots: Size, bytes: u32 = default_stack_bytes) -> Task
     fails Refusal {
+  claim succeeds == (old self).table.has_room(slots)
+  claim if succeeds { @has_started(result, slots) }
+
   @add_task(slots, bytes)
 }
 
@@ -110,6 +113,14 @@ pub inline fn Runtime.spawn(
   extra_slots: Size = 0,
   bytes: u32 = default_stack_bytes,
 ) -> Task fails Refusal {
+  spec slots = arguments.size + extra_slots
+
+  claim succeeds
+    == ((old self).is_running(parent)
+      and (every slot in arguments { (old self).can_use(parent, slot) })
+      and (old self).table.has_room(slots))
+  claim if succeeds { @has_started(result, slots) }
+
   parent_row = @running(parent)
   for slot in arguments { @check_slot(parent_row, slot) }
 
@@ -129,15 +140,23 @@ inline fn Runtime.add_task(edit self, slots: Int, bytes: u32) -> Task {
 }
 
 // Ends a task. What only it referred to becomes garbage.
-pub inline fn Runtime.finish(edit self, task: Task) fails Refusal { @table.finish(@running(task)) }
+pub inline fn Runtime.finish(edit self, task: Task) fails Refusal {
+  claim succeeds == (old self).is_running(task)
+
+  @table.finish(@running(task))
+}
 
 pub fn Runtime.state(self, task: Task) -> State {
+  claim (result == :running) == @is_running(task)
+
   row = @table.find(task) else return :gone
   @table.rows[row].state()
 }
 
 // Says what a slot refers to. This also works on a task that's waiting, to see what it holds.
 pub inline fn Runtime.peek(self, task: Task, slot: Slot) -> Value fails Refusal {
+  claim succeeds == (@table.row_of(task) is some(row) and 0 <= slot < @table.slot_count(row))
+
   row = @table.find(task) else fail Refusal.not_running(:gone)
   @check_slot(row, slot)
   if @table.rows[row].stranded_at() is some(start) { return @stranded.values[start + slot] }
@@ -151,6 +170,8 @@ inline fn Runtime.value_of(self, cell: Address) -> Value {
 
 // Makes one slot refer to what another does.
 pub inline fn Runtime.assign(edit self, task: Task, into: Slot, from: Slot) fails Refusal {
+  claim succeeds == ((old self).can_use(task, into) and (old self).can_use(task, from))
+
   row = @running(task)
   @check_slot(row, into)
   @table.slot(row, into) = @reference(row, from)
@@ -158,6 +179,8 @@ pub inline fn Runtime.assign(edit self, task: Task, into: Slot, from: Slot) fail
 
 // Empties a slot, as when a variable goes out of scope.
 pub inline fn Runtime.clear(edit self, task: Task, slot: Slot) fails Refusal {
+  claim succeeds == (old self).can_use(task, slot)
+
   row = @running(task)
   @check_slot(row, slot)
   @table.slot(row, slot) = null

@@ -4,6 +4,8 @@ part of stuck
 // Puts a task to sleep. It's woken by the first `advance` that brings the clock to the end of the
 // delay, even if the delay is 0.
 pub inline fn Runtime.sleep(edit self, task: Task, delay: Duration) fails Refusal {
+  claim succeeds == ((old self).is_running(task) and delay >= 0s)
+
   row = @running(task)
   @set_timer(delay, :wake(row))
   @table.rows[row].set_state(:asleep)
@@ -13,6 +15,8 @@ pub inline fn Runtime.sleep(edit self, task: Task, delay: Duration) fails Refusa
 // that receives from that channel to a select.
 pub inline fn Runtime.close_after(edit self, task: Task, channel: Slot, delay: Duration)
     fails Refusal {
+  claim succeeds == ((old self).can_use_as(task, channel, :channel) and delay >= 0s)
+
   @set_timer(delay, :close(@channel_in(@running(task), channel)))
 }
 
@@ -26,6 +30,8 @@ pub fn Runtime.until_next_timer(self) -> Duration? { @timers.next_due().map(due 
 
 // Moves the clock forward, and fires the timers that come due.
 pub fn Runtime.advance(edit self, delay: Duration) fails Refusal {
+  claim succeeds == (delay >= 0s)
+
   if delay < 0s { fail Refusal.negative_delay }
 
   @now += delay

@@ -159,6 +159,12 @@ pub inline fn Arena.bytes_of(self, cell: Address) -> u32 {
   if @is_long(cell) { @words[Int(cell) - 1] } else { @words[cell] >> bytes_shift }
 }
 
+// How many references a cell has. Unlike `reference_count`, it has a value at any address.
+pub spec fn Arena.count_of(self, cell: Address) -> Int {
+  short = count_in(@words.get(cell) else 0)
+  if short == long_count { @words.get(cell - 2) else 0 } else { short }
+}
+
 pub inline fn Arena.reference_count(self, cell: Address) -> u32 {
   if @is_long(cell) { @words[Int(cell) - 2] } else { count_in(@words[cell]) }
 }

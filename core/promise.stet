@@ -20,8 +20,14 @@ pub fn Promise.new() -> Promise {
   Promise { place: null, holder: Holder { row: 0, slot: 0 }, heir: Holder { row: 0, slot: 0 } }
 }
 
-// Returns the reference that a slot's contents stand for.
+// The reference that a slot's contents stand for.
+pub spec fn Promise.meaning(self, heap: Arena, contents: Address) -> Address {
+  if contents == promised { heap.words.get(@place) else null } else { contents }
+}
+
 pub inline fn Promise.read(self, heap: Arena, contents: Address) -> Address {
+  claim result == @meaning(heap, contents)
+
   if contents == promised { heap.words[@place] } else { contents }
 }
 

@@ -5,6 +5,7 @@ import ./marks { Marks, Moves }
 
 // Names a task. Rows are reused but numbers aren't, so an old Task never finds a newer one.
 pub type Task { row: Row, pub readonly number: Int }
+  claim 0 <= @number < 1 << 56
 
 Task is Equal
 
@@ -38,6 +39,9 @@ pub type Record {
   pub cases: [u8; 2] = [0, 0],       // What it waits for then, as Waiters packs it.
   pub slots: [Address; near_slots],  // Any that it doesn't have are null.
 }
+  // Only a blocked task is listed or stranded, which lets `find_running` make a single comparison.
+  claim (@header & state_bits) == state_code(:blocked)
+    or (@header & (listed_bit | stranded_bit)) == 0
 
 pub inline fn Record.state(self) -> State { State.all[@header & state_bits] }
 
@@ -46,16 +50,22 @@ pub inline fn Record.has_state(self, state: State) -> Bool {
 }
 
 pub inline fn Record.set_state(edit self, state: State) {
-  @header = (@header & ~(state_bits | listed_bit)) | state_code(state)
+  @header = (@header & ~(state_bits | listed_bit | stranded_bit)) | state_code(state)
 }
 
 // Says whether a blocked task's site and cases are kept by Waiters. A change of state clears this.
 pub inline fn Record.is_listed(self) -> Bool { (@header & listed_bit) != 0 }
 
-pub inline fn Record.set_listed(edit self) { @header |= listed_bit }
+pub inline fn Record.set_listed(edit self) {
+  require @has_state(:blocked)
+
+  @header |= listed_bit
+}
 
 // Gives up the slots of a task that's stuck, for the position of a note of what they held.
 pub fn Record.strand(edit self, position: Size) {
+  require @has_state(:blocked)
+
   @header |= stranded_bit
   (@slots[0], @slots[1]) = (u32.wrap(position), u32(position >> 32))
 }
@@ -90,6 +100,14 @@ pub fn TaskTable.new(max_words: u32 = u32.max_value()) -> TaskTable { TaskTable 
 
 // Says whether a task with this many slots can be added. A row counts as two words.
 pub inline fn TaskTable.has_room(self, slot_count: Int) -> Bool {
+  // A task is never refused while there are words for it and for a new row.
+  claim if slot_count < 1 << 30
+      and 2 * (@rows.size + 1) + @far_count + max(0, slot_count - near_slots) <= @max_words {
+    result
+  }
+
+  claim if result { slot_count < 1 << 30 }
+
   if slot_count <= near_slots and not @vacant.is_empty() { return true }
   rows =
     @rows.size + Int(@vacant.is_empty() and @taken.first_gap_from(@first_untaken) >= @rows.size)
@@ -164,8 +182,36 @@ pub inline fn TaskTable.task_at(self, row: Row) -> Task {
   Task { row, number: @rows[row].number() }
 }
 
+// The row whose record has this task's number, unless the task is gone.
+pub spec fn TaskTable.row_of(self, task: Task) -> Row? {
+  if task.row < @rows.size and @rows[task.row].header >> number_shift == task.number {
+    task.row
+  } else {
+    none
+  }
+}
+
+pub spec fn TaskTable.slot_count(self, row: Row) -> Int {
+  record = @rows.get(row) else return 0
+  if record.is_wide() {
+    near_slots + (@far_slots.get(row)?.size else 0)
+  } else {
+    record.slot_count()
+  }
+}
+
+// What's in one of a task's slots, or null if there's no room for such a slot.
+pub spec fn TaskTable.contents(self, row: Row, slot: Int) -> Address {
+  if slot < near_slots {
+    @rows.get(row)?.slots.get(slot) else null
+  } else {
+    @far_slots.get(row)?.get(slot - near_slots) else null
+  }
+}
+
 // Returns none if the task is gone.
 pub inline fn TaskTable.find(self, task: Task) -> Row? {
+  claim result == @row_of(task)
   claim if result is some(row) { @task_at(row) == task }
 
   if (try @rows.get(task.row)).number() == task.number { task.row } else { none }
@@ -173,11 +219,16 @@ pub inline fn TaskTable.find(self, task: Task) -> Row? {
 
 // Returns none unless the task is running.
 pub inline fn TaskTable.find_running(self, task: Task) -> Row? {
+  claim result
+    == if @row_of(task) is some(row) and @rows[row].has_state(:running) { task.row } else { none }
+
   header = (try @rows.get(task.row)).header
   if (header & ~slots_bits) == u64.wrap(task.number) <<% number_shift { task.row } else { none }
 }
 
 pub inline fn TaskTable.has_slot(self, row: Row, slot: Int) -> Bool {
+  claim result == (0 <= slot < @slot_count(row))
+
   if 0 <= slot < near_slots { return slot < @rows[row].slot_count() }
   @rows[row].is_wide() and near_slots <= slot < near_slots + @far_slots[row].size
 }
