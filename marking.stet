@@ -49,10 +49,10 @@ fn Runtime.mark_live(edit self, rows: Marks) -> Marking {
 fn Runtime.mark_roots(self, edit marking: Marking) {
   var rows = copy marking.unreached
   rows.remove_all(@settled.rows)
-  rows.each(row => {
+  for row in rows.iter() {
     // A task that's asleep is what its pending timer holds.
     if not @table.rows[row].has_state(:blocked) { @reach_task(edit marking, row) }
-  })
+  }
 
   @timers.each_channel(channel => marking.reach(channel))
 }

@@ -35,7 +35,7 @@ fn Runtime.strand(edit self, rows: Marks, live: Marks, first_dead: Address, poli
   ledger = replace(edit @stranded.ledger, Ledger())
   most_groups = min(@sites.size, @stranded.by_site.size + rows.count())
   var survey = Survey(ledger, @arena, live, first_dead, most_groups, is_last)
-  rows.each(row => {
+  for row in rows.iter() {
     group = @add_to_group(@waiters.site_of(@table, row), @table.task_at(row))
     survey.add_bytes(group, @table.rows[row].bytes)
     @table.each_reference(row, cell => survey.add_root(@arena, live, group, cell))
@@ -44,7 +44,7 @@ fn Runtime.strand(edit self, rows: Marks, live: Marks, first_dead: Address, poli
     // that marking didn't reach.
     @waiters.forget(@table, row)
     if is_last { @table.reclaim(row) }
-  })
+  }
 
   @stranded.ledger = survey.finish(@arena, live)
   if not is_last { @write_down_slots(rows) }
@@ -53,11 +53,11 @@ fn Runtime.strand(edit self, rows: Marks, live: Marks, first_dead: Address, poli
 fn Runtime.write_down_slots(edit self, rows: Marks) {
   @stranded.rows.add_all(rows)
   var cells = List<Address>()
-  rows.each(row => {
+  for row in rows.iter() {
     start = @stranded.values.size + cells.size
     @table.each_reference(row, cell => cells.push(cell))
     @table.rows[row].strand(start)
-  })
+  }
 
   for index, cell in cells {
     if cells.get(index + 24) is some(later) { @arena.words.prefetch(later) }
@@ -82,5 +82,5 @@ fn Runtime.groups(edit self, policy: Policy) -> List<Group> {
 }
 
 fn Runtime.reclaim_stranded(edit self) {
-  replace(edit @stranded, Stranded {}).rows.each(row => @table.reclaim(row))
+  for row in replace(edit @stranded, Stranded {}).rows.iter() { @table.reclaim(row) }
 }

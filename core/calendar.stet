@@ -220,7 +220,7 @@ pub inline fn Calendar.each_channel(self, visit: fn(Address)) {
   }
 
   each_channel_in(@opened[@fired..], visit)
-  @filled.each(index => each_channel_in(@ring[index].entries, visit))
+  for index in @filled.iter() { each_channel_in(@ring[index].entries, visit) }
 }
 
 inline fn each_channel_in(entries: [Entry], visit: fn(Address)) {
@@ -238,7 +238,7 @@ pub fn Calendar.relocate(edit self, moves: Moves) {
 
   @strays = Heap.of(strays, fires_before)
   relocate_entries(edit @opened[@fired..], moves)
-  @filled.each(index => relocate_entries(edit @ring[index].entries, moves))
+  for index in @filled.iter() { relocate_entries(edit @ring[index].entries, moves) }
 }
 
 fn relocate_entries(edit entries: [Entry], moves: Moves) {

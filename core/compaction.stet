@@ -32,9 +32,9 @@ pub fn slide(edit heap: Arena, take kept: Kept) -> Moves? {
   moves = kept.marks.moves()
   if moves.word_count == heap.words.size { return none }
 
-  kept.holders.each(cell => {
+  for cell in kept.holders.iter() {
     for edit reference in heap.references(cell) { reference = moves.new_address(reference) }
-  })
+  }
 
   moves.apply(edit heap.words)
   moves

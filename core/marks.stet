@@ -4,8 +4,16 @@ import ./arena { Address }
 
 pub type Marks { blocks: List<u64> }
 
+// Like `has`, but it's false past the end.
+pub spec fn Marks.is_set(self, address: Int) -> Bool {
+  opaque
+  0 <= address < @blocks.size * 64 and has_bit(@blocks[address / 64], address % 64)
+}
+
 // Returns marks, all clear, for this many words.
 pub fn Marks.new(word_count: Size) -> Marks {
+  claim every address: Address { not result.is_set(address) }
+
   Marks { blocks: List.filled(word_count.ceil_div(64), u64(0)) }
 }
 
@@ -15,12 +23,21 @@ pub fn Marks.room(self) -> Int { @blocks.size * 64 }
 // An address's bit in its block.
 fn bit(address: Address) -> u64 { u64(1) << (address & 63) }
 
-pub fn Marks.has(self, address: Address) -> Bool { (@blocks[address >> 6] & bit(address)) != 0 }
+pub fn Marks.has(self, address: Address) -> Bool {
+  claim result == @is_set(address)
+
+  (@blocks[address >> 6] & bit(address)) != 0
+}
 
 pub fn Marks.count(self) -> Int { @blocks.sum(bits => bits.count_ones()) }
 
 // Returns true if the mark is new.
 pub fn Marks.add(edit self, address: Address) -> ignorable Bool {
+  claim result != (old self).is_set(address)
+  claim every other: Address {
+    @is_set(other) == ((old self).is_set(other) or other == address)
+  }
+
   if @has(address) { return false }
   @blocks[address >> 6] |= bit(address)
   true
@@ -28,6 +45,11 @@ pub fn Marks.add(edit self, address: Address) -> ignorable Bool {
 
 // Returns true if there was a mark to remove.
 pub fn Marks.remove(edit self, address: Address) -> Bool {
+  claim result == (old self).is_set(address)
+  claim every other: Address {
+    @is_set(other) == ((old self).is_set(other) and other != address)
+  }
+
   if not @has(address) { return false }
   @blocks[address >> 6] &= ~bit(address)
   true
@@ -35,13 +57,35 @@ pub fn Marks.remove(edit self, address: Address) -> Bool {
 
 // Grows to the size of `other`, if that's larger.
 pub fn Marks.add_all(edit self, other: Marks) {
+  claim every address: Address {
+    @is_set(address) == ((old self).is_set(address) or other.is_set(address))
+  }
+
   @blocks.grow_to(other.blocks.size, 0)
-  for block, bits in other.blocks { @blocks[block] |= bits }
+  spec grown = @blocks
+  for block, bits in other.blocks {
+    invariant @blocks.size == grown.size
+    invariant every at in 0..grown.size {
+      @blocks[at] == if at < block { grown[at] | other.blocks[at] } else { grown[at] }
+    }
+
+    @blocks[block] |= bits
+  }
 }
 
 // The two may have different sizes.
 pub fn Marks.remove_all(edit self, other: Marks) {
-  for block in 0..min(@blocks.size, other.blocks.size) { @blocks[block] &= ~other.blocks[block] }
+  claim every address: Address {
+    @is_set(address) == ((old self).is_set(address) and not other.is_set(address))
+  }
+
+  for block in 0..min(@blocks.size, other.blocks.size) {
+    invariant every at in 0..@blocks.size {
+      @blocks[at] == if at < block { old @blocks[at] & ~other.blocks[at] } else { old @blocks[at] }
+    }
+
+    @blocks[block] &= ~other.blocks[block]
+  }
 }
 
 // The bits of an address's block that come before its own.
@@ -49,8 +93,18 @@ fn bits_before(address: Address) -> u64 { bit(address) - 1 }
 
 // Marks the words from `first` to `last`, inclusive.
 pub fn Marks.add_range(edit self, first: Address, last: Address) {
+  require first <= last
+  claim every address: Address {
+    @is_set(address) == ((old self).is_set(address) or first <= address <= last)
+  }
+
   var bits = ~bits_before(first)
   for block in (first >> 6)..(last >> 6) {
+    invariant bits == if block == first >> 6 { ~bits_before(first) } else { u64.max_value() }
+    invariant every address: Address {
+      @is_set(address) == ((old self).is_set(address) or first <= address < block * 64)
+    }
+
     @blocks[block] |= bits
     bits = u64.max_value()
   }
@@ -84,23 +138,64 @@ pub fn Marks.first_gap_from(self, from: Address) -> Int {
 
 // Returns the address just past the last mark.
 pub fn Marks.end(self) -> Int {
+  claim every address: Address {
+    if @is_set(address) { address < result }
+  }
+
   block = @blocks.find_last_where(bits => bits != 0) else return 0
   block * 64 + @blocks[block].bit_width()
 }
 
-pub fn Marks.grow_to(edit self, word_count: Size) { @blocks.grow_to(word_count.ceil_div(64), 0) }
+pub fn Marks.grow_to(edit self, word_count: Size) {
+  claim every address: Address { @is_set(address) == (old self).is_set(address) }
+
+  @blocks.grow_to(word_count.ceil_div(64), 0)
+}
 
 // There has to be no mark past the new end.
 pub fn Marks.truncate(edit self, word_count: Int) { @blocks.truncate(word_count.ceil_div(64)) }
 
-// Visits the marked addresses, in order.
-pub inline fn Marks.each(self, visit: fn(Address)) {
-  for block, marked in @blocks {
-    var bits = marked
-    while bits != 0 {
-      visit(u32(block * 64 + bits.trailing_zeros()))
-      bits &= bits - 1
+// Returns the marked addresses, in order.
+pub inline fn Marks.iter(self) -> Marked {
+  claim every address: Address { result.has_left(address) == @is_set(address) }
+
+  Marked { blocks: @blocks, next_block: 0, bits: 0 }
+}
+
+// `bits` are those that are left of the block before `next_block`.
+pub type Marked { blocks: [u64], next_block: Size, bits: u64 }
+
+pub spec fn Marked.has_left(self, address: Address) -> Bool {
+  opaque
+  block = address / 64
+  if block < @next_block {
+    block == @next_block - 1 and has_bit(@bits, address % 64)
+  } else {
+    block < @blocks.size and has_bit(@blocks[block], address % 64)
+  }
+}
+
+pub Marked is Iterator {
+  inline fn next(edit self) -> Address? {
+    claim if result is some(address) { (old self).has_left(address) }
+    claim every address: Address {
+      @has_left(address) == ((old self).has_left(address) and result != address)
     }
+
+    claim if result is none {
+      every address: Address { not @has_left(address) }
+    }
+
+    while @bits == 0 {
+      invariant every address: Address { @has_left(address) == (old self).has_left(address) }
+
+      @bits = try @blocks.get(@next_block)
+      @next_block += 1
+    }
+
+    address = u32((@next_block - 1) * 64 + @bits.trailing_zeros())
+    @bits &= @bits - 1
+    address
   }
 }
 

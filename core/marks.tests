@@ -24,7 +24,7 @@ test "marks agree with a list of Bools" (steps: List<Step>) {
   expect moves.word_count == model.count(is_set => is_set) and marks.first_from(256) is none
   var words = List.filled_by(256, word => u32(word)), visited = List<u32>()
   moves.apply(edit words)
-  marks.each(word => visited.push(word))
+  for word in marks.iter() { visited.push(word) }
   expect words == visited
     and visited == List.filled_by(256, word => u32(word)).filter(word => model[word])
   expect marks.count() == visited.size

@@ -249,10 +249,10 @@ pub inline fn TaskTable.each_reference(self, row: Row, visit: fn(Address)) {
 
 // Follows a compaction.
 pub fn TaskTable.relocate(edit self, rows: Marks, moves: Moves) {
-  rows.each(row => {
+  for row in rows.iter() {
     for edit reference in @rows[row].slots { reference = moves.new_address(reference) }
     if @rows[row].is_wide() {
       for edit reference in @far_slots[row] { reference = moves.new_address(reference) }
     }
-  })
+  }
 }
