@@ -54,7 +54,7 @@ fn Runtime.mark_roots(self, edit marking: Marking) {
     if not @table.rows[row].has_state(:blocked) { @reach_task(edit marking, row) }
   }
 
-  @timers.each_channel(channel => marking.reach(channel))
+  for channel in @timers.channels() { marking.reach(channel) }
 }
 
 inline fn Marking.reach(edit self, cell: Address) {
@@ -81,7 +81,9 @@ inline fn Runtime.scan(self, edit marking: Marking, cell: Address) {
     for reference in @arena.references(cell) { marking.reach(reference) }
   }
 
-  @waiters.each_in(@arena, cell, row => @reach_task(edit marking, row))
+  if @arena.has_flag(cell, arena.waiting_flags) {
+    for row in @waiters.iter(@arena, cell) { @reach_task(edit marking, row) }
+  }
 }
 
 // Marks the old cells that these ones lead to without crossing the fence, and sums them up.
@@ -118,18 +120,20 @@ fn Runtime.follow_old(self, edit tracer: Tracer, edit settled: Settled, edit see
       if reference < settled.end { tracer.reach(reference) } else { is_exit = true }
     }
 
-    @waiters.each_in(@arena, cell, row => {
-      // A wait for a lock is usually short, and its end would unsettle everything.
-      if seen_rows.add(row)
-          and @arena.has_kind(cell, :channel)
-          and @holds_only_before(row, settled.end) {
-        settled.add_row(row)
-        settled.add_bytes(@table.rows[row].bytes)
-        @table.each_reference(row, held => tracer.reach(held))
-      }
+    if @arena.has_flag(cell, arena.waiting_flags) {
+      for row in @waiters.iter(@arena, cell) {
+        // A wait for a lock is usually short, and its end would unsettle everything.
+        if seen_rows.add(row)
+            and @arena.has_kind(cell, :channel)
+            and @holds_only_before(row, settled.end) {
+          settled.add_row(row)
+          settled.add_bytes(@table.rows[row].bytes)
+          @table.each_reference(row, held => tracer.reach(held))
+        }
 
-      if not settled.rows.has(row) { is_exit = true }
-    })
+        if not settled.rows.has(row) { is_exit = true }
+      }
+    }
 
     if is_exit { settled.add_exit(cell) }
   }

@@ -174,6 +174,12 @@ pub inline fn Arena.references(self, cell: Address) -> edit [Address] {
   @words[first..first + @reference_count(cell)]
 }
 
+// Like `references`, but it has a value at any address.
+pub spec fn Arena.references_of(self, cell: Address) -> [Address] {
+  end = cell + 2 + @count_of(cell)
+  if end <= @words.size { @words[cell + 2..end] } else { [] }
+}
+
 // Returns the address of a cell's first word.
 pub inline fn Arena.start(self, cell: Address) -> Address {
   if @is_long(cell) { cell - 2 } else { cell }

@@ -60,6 +60,8 @@ pub type Calendar {
   strays_set: Size = 0,
   pending: Int = 0,
 }
+  claim 0 <= @fired <= @opened.size and @ring.size <= max_ring_size
+  claim every index, bucket in @ring { bucket.entries.is_empty() or @filled.is_set(index) }
 
 pub fn Calendar.new() -> Calendar { Calendar {} }
 
@@ -213,19 +215,63 @@ inline fn sort_by_digit(
   }
 }
 
-// Visits each channel that a timer will close.
-pub inline fn Calendar.each_channel(self, visit: fn(Address)) {
-  for stray in @strays.unordered() {
-    if stray.action is :close(channel) { visit(channel) }
-  }
-
-  each_channel_in(@opened[@fired..], visit)
-  for index in @filled.iter() { each_channel_in(@ring[index].entries, visit) }
+// Says whether a pending timer will close this channel, wherever that timer is kept.
+pub spec fn Calendar.will_close(self, channel: Address) -> Bool {
+  opaque
+  (any stray in @strays.items() { stray.action == :close(channel) })
+    or closes(@opened[@fired..], channel)
+    or any bucket in @ring { closes(bucket.entries, channel) }
 }
 
-inline fn each_channel_in(entries: [Entry], visit: fn(Address)) {
-  for entry in entries {
-    if action_of(entry) is :close(channel) { visit(channel) }
+spec fn closes(entries: [Entry], channel: Address) -> Bool {
+  any entry in entries { action_of(entry) == :close(channel) }
+}
+
+// Returns the channel of each timer that will close one.
+pub fn Calendar.channels(self) -> List<Address> {
+  claim every channel: Address { result.has(channel) == @will_close(channel) }
+
+  var channels = List<Address>()
+  for at, stray in @strays.unordered() {
+    invariant every channel: Address {
+      channels.has(channel)
+        == any before in @strays.items()[..at] { before.action == :close(channel) }
+    }
+
+    if stray.action is :close(channel) { channels.push(channel) }
+  }
+
+  add_channels(@opened[@fired..], edit channels)
+  spec outside_ring = channels
+  for index in @filled.iter() {
+    invariant every bucket: Address {
+      if _rest.has_left(bucket) { @filled.is_set(bucket) }
+    }
+
+    invariant every channel: Address {
+      channels.has(channel)
+        == (outside_ring.has(channel) or any at in 0..@ring.size {
+          not _rest.has_left(u32(at)) and closes(@ring[at].entries, channel)
+        })
+    }
+
+    add_channels(@ring[index].entries, edit channels)
+  }
+
+  channels
+}
+
+inline fn add_channels(entries: [Entry], edit channels: List<Address>) {
+  claim every channel: Address {
+    channels.has(channel) == ((old channels).has(channel) or closes(entries, channel))
+  }
+
+  for at, entry in entries {
+    invariant every channel: Address {
+      channels.has(channel) == ((old channels).has(channel) or closes(entries[..at], channel))
+    }
+
+    if action_of(entry) is :close(channel) { channels.push(channel) }
   }
 }
 

@@ -41,9 +41,7 @@ test "timers fire as they would from a sorted list" (seed: u32) {
     expect calendar.next_due() == plain.first()?.0 and plain.all(timer => timer.0 > now)
   }
 
-  var channels = List<Address>()
-  calendar.each_channel(channel => channels.push(channel))
-  expect channels.sorted() == plain.filter_map(timer => channel_of(timer.1)).sorted()
+  expect calendar.channels().sorted() == plain.filter_map(timer => channel_of(timer.1)).sorted()
 }
 
 fn channel_of(action: Action) -> Address? {

@@ -238,6 +238,13 @@ pub inline fn TaskTable.slot(self, row: Row, slot: Int) -> edit Address {
   if slot < near_slots { @rows[row].slots[slot] } else { @far_slots[row][slot - near_slots] }
 }
 
+// What each of a task's slots refers to, in order.
+pub spec fn TaskTable.references_of(self, row: Row) -> [Address] {
+  record = @rows.get(row) else return []
+  near = record.slots[..min(record.slot_count(), near_slots)]
+  if record.is_wide() and row < @far_slots.size { near + @far_slots[row] } else { near }
+}
+
 // Visits what each of a task's slots refers to, in order.
 pub inline fn TaskTable.each_reference(self, row: Row, visit: fn(Address)) {
   record = @rows[row]

@@ -194,18 +194,57 @@ fn Waiters.oldest_listed(self, first: WaiterId, is_send: Bool) -> Wait {
   @pool[id].wait
 }
 
-// Visits the rows in a cell's queue, oldest first. An object has none.
-pub inline fn Waiters.each_in(self, heap: Arena, cell: Address, visit: fn(Row)) {
-  if not heap.has_flag(cell, waiting_flags) { return }
+// The rows in a cell's queue, oldest first. An object has none.
+pub spec fn Waiters.rows_in(self, heap: Arena, cell: Address) -> [Row] {
+  if cell + 1 >= heap.words.size or not heap.has_flag(cell, waiting_flags) { return [] }
+  first = heap.words[cell + 1]
+  if heap.has_flag(cell, alone_flag) { [first] } else { rows_from(@pool, first, first, @pool.size) }
+}
 
+// Follows a list from `id` until it's back at `first`, which takes at most `left` steps.
+spec fn rows_from(pool: [Waiter], first: WaiterId, id: WaiterId, left: Int) -> [Row] {
+  decreases left
+
+  if left <= 0 or id >= pool.size { return [] }
+  next = pool[id].next
+  [pool[id].wait.row] + rows_from(pool, first, next, if next == first { 0 } else { left - 1 })
+}
+
+pub inline fn Waiters.iter(self, heap: Arena, cell: Address) -> Queued {
+  claim result.remaining() == @rows_in(heap, cell)
+
+  if not heap.has_flag(cell, waiting_flags) { return Queued { pool: @pool } }
   first = heap.queue(cell)
-  if heap.has_flag(cell, alone_flag) { return visit(first) }
+  if heap.has_flag(cell, alone_flag) { return Queued { pool: @pool, lone: first } }
+  Queued { pool: @pool, first, id: first, left: @pool.size }
+}
 
-  var id = first
-  loop {
-    visit(@pool[id].wait.row)
-    id = @pool[id].next
-    if id == first { break }
+pub type Queued {
+  pool: [Waiter],
+  lone: Row? = none,
+  first: WaiterId = nobody,
+  id: WaiterId = nobody,
+  left: Size = 0,
+}
+
+pub spec fn Queued.remaining(self) -> [Row] {
+  (if @lone is some(row) { [row] } else { [] }) + rows_from(@pool, @first, @id, @left)
+}
+
+pub Queued is Iterator {
+  inline fn next(edit self) -> Row? {
+    claim if result is some(row) {
+      (old self).remaining() == [row] + @remaining()
+    } else {
+      (old self).remaining().is_empty()
+    }
+
+    if @lone.take() is some(row) { return row }
+    if @left == 0 { return none }
+    waiter = @pool[@id]
+    @id = waiter.next
+    @left = if @id == @first { 0 } else { @left - 1 }
+    waiter.wait.row
   }
 }
 

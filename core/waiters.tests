@@ -43,10 +43,8 @@ test "queues agree with a plain list of waits" (steps: List<Step>) {
 
     for (row, site) in blocked { expect waiters.site_of(table, row) == site }
     for queue, cell in cells {
-      var visited = List<Row>()
-      waiters.each_in(heap, cell, row => visited.push(row))
       expected = model.filter(wait => table.slot(wait.row, wait.slot) == cell)
-      expect visited == expected.map(wait => wait.row)
+      expect waiters.iter(heap, cell).list() == expected.map(wait => wait.row)
       expect waiters.oldest(heap, table, cell, queue == 0) == expected.first()
       expect waiters.oldest(heap, table, cell, queue != 0) is none
     }
