@@ -8,11 +8,8 @@ pub type Policy = keep_stuck | reclaim_stuck
 // Reports the tasks that nothing can ever wake, and frees garbage. It takes time in proportion to
 // the heap. A task that's reclaimed takes no last steps, so a lock that it took stays locked.
 pub fn Runtime.collect(edit self, policy: Policy) -> Report {
-  @promise.keep(@arena, edit @table)
-  @most_words.release(edit @arena.words)
-  @most_rows.release(edit @table.rows)
-
-  var rows = @table.occupied()
+  @prepare_to_collect()
+  var rows = copy @table.taken
   rows.remove_all(@stranded.rows)
   Marking { tracer, unreached, bytes: live_bytes, .. } = take @mark_live(rows)
   first_dead = tracer.kept.first_gap()
@@ -31,6 +28,20 @@ pub fn Runtime.collect(edit self, policy: Policy) -> Report {
   rows.remove_all(@settled.rows)  // What they hold doesn't move.
   @keep_only(take tracer.kept, rows)
   report
+}
+
+fn Runtime.prepare_to_collect(edit self) {
+  @promise.keep(@arena, edit @table)
+  @most_words.release(edit @arena.words)
+  @most_rows.release(edit @table.rows)
+  @table.release_vacant()
+}
+
+// The runtime as a collection would begin to mark it. Only claims and tests use this.
+fn Runtime.prepared(self) -> Runtime {
+  var runtime = copy self
+  runtime.prepare_to_collect()
+  runtime
 }
 
 fn Runtime.report(edit self, policy: Policy, live_bytes: Int) -> Report {

@@ -20,7 +20,18 @@ import ./core/task_table { Row, TaskTable }
 import ./core/tracer { Tracer }
 import ./core/waiters { Wait, Waiters, no_message }
 
-part objects, waiting, locks, channels, timers, collector, marking, stranded, report, permitted
+part objects
+part waiting
+part locks
+part channels
+part timers
+part collector
+part marking
+part stranded
+part report
+part permitted
+part live
+part reliance
 
 pub type Task = task_table.Task
 pub type State = task_table.State

@@ -70,7 +70,8 @@ spec fn is_allocated(
 ) -> Bool {
   before.words.is_prefix_of(after.words)
     and after.max_words == before.max_words
-    and after.is_inside(cell)
+    and after.start_of(cell) == before.words.size
+    and after.end_of(cell) == after.words.size <= after.max_words
     and after.start(cell) == before.words.size
     and after.end(cell) == after.words.size
     and after.has_kind(cell, kind)
@@ -78,17 +79,6 @@ spec fn is_allocated(
     and after.reference_count(cell) == count < 1 << 30
     and after.bytes_of(cell) == bytes
     and every at in cell + 1..after.words.size { after.words[at] == null }
-}
-
-// Says whether all of a cell's words are in the arena.
-pub spec fn Arena.is_inside(self, cell: Address) -> Bool {
-  cell < @words.size <= u32.max_value()
-    and (not @is_long(cell) or cell >= 2)
-    and cell
-        + 2
-        + @reference_count(cell)
-        + (if @has_kind(cell, :channel) and @reference_count(cell) > 0 { 2 } else { 0 })
-      <= @words.size
 }
 
 // Says whether there's room for such a cell, going by the layout at the top of this file.
@@ -192,6 +182,16 @@ pub inline fn Arena.end(self, cell: Address) -> Address {
     + bare_size
     + count
     + if @has_kind(cell, :channel) { u32(trailer_size(:channel, count)) } else { 0 }
+}
+
+// Like `start` and `end`, but they have a value at any address.
+pub spec fn Arena.start_of(self, cell: Address) -> Int {
+  if cell < @words.size and @is_long(cell) { cell - 2 } else { cell }
+}
+
+pub spec fn Arena.end_of(self, cell: Address) -> Int {
+  has_buffer = cell < @words.size and @has_kind(cell, :channel) and @count_of(cell) > 0
+  cell + 2 + @count_of(cell) + if has_buffer { 2 } else { 0 }
 }
 
 // Returns where one of a cell's references is stored, or none if the cell has no such reference.

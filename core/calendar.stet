@@ -223,6 +223,25 @@ pub spec fn Calendar.will_close(self, channel: Address) -> Bool {
     or any bucket in @ring { closes(bucket.entries, channel) }
 }
 
+// Says whether each of those channels is true in `cells`, in a way that a test can work out.
+pub spec fn Calendar.closes_only(self, cells: [Bool]) -> Bool {
+  claim if result {
+    every channel: Address {
+      if @will_close(channel) { cells.get(channel) == true }
+    }
+  }
+
+  (every stray in @strays.items() { stray.action.closes_only(cells) })
+    and (every entry in @opened[@fired..] { action_of(entry).closes_only(cells) })
+    and every bucket in @ring {
+      every entry in bucket.entries { action_of(entry).closes_only(cells) }
+    }
+}
+
+spec fn Action.closes_only(self, cells: [Bool]) -> Bool {
+  if self is :close(channel) { cells.get(channel) == true }
+}
+
 spec fn closes(entries: [Entry], channel: Address) -> Bool {
   any entry in entries { action_of(entry) == :close(channel) }
 }

@@ -49,6 +49,13 @@ pub fn Settled.add_exit(edit self, cell: Address) {
   if @is_exit.add(cell) { @exits.push(cell) }
 }
 
+// Says whether something is settled, and each anchor is among the cells that are true here.
+pub spec fn Settled.is_anchored_in(self, cells: [Bool]) -> Bool {
+  @end != null and every cell in 0..@anchors.room() {
+    if @anchors.is_set(cell) { cells.get(cell) == true }
+  }
+}
+
 // Says whether all that's settled can be reached from these old cells.
 pub fn Settled.is_reached_from(self, cells: [Address]) -> Bool {
   var missing = copy @anchors, count = @anchor_count

@@ -9,6 +9,8 @@ pub type Task { row: Row, pub readonly number: Int }
 
 Task is Equal
 
+pub spec fn Task.row_number(self) -> Row { @row }
+
 pub type Row = u32
 
 pub type State =
@@ -87,11 +89,11 @@ inline fn Record.is_wide(self) -> Bool { (@header & slots_bits) == slots_bits }
 
 pub type TaskTable {
   pub rows: List<Record> = [],
-  far_slots: List<List<Address>> = [],  // By row, as far as the last wide task.
-  far_count: Size = 0,                  // How many slots are in those lists.
-  vacant: List<Row> = [],               // The rows to use next, from the last.
-  taken: Marks = Marks(0),              // The rows that have a task or are in `vacant`.
-  first_untaken: Row = 0,               // No row before this one is missing from `taken`.
+  far_slots: List<List<Address>> = [],   // By row, as far as the last wide task.
+  far_count: Size = 0,                   // How many slots are in those lists.
+  vacant: List<Row> = [],                // The rows to use next, from the last.
+  pub readonly taken: Marks = Marks(0),  // The rows that have a task or are in `vacant`.
+  first_untaken: Row = 0,                // No row before this one is missing from `taken`.
   started: Int = 0,
   max_words: u32,  // Tests lower this, since it takes 16 GiB to reach.
 }
@@ -162,12 +164,11 @@ inline fn TaskTable.empty(edit self, row: Row) {
 
 fn TaskTable.narrow(edit self, row: Row) { @far_count -= @far_slots[row].take().size }
 
-// Returns the rows that have a task. A collection begins with this.
-pub fn TaskTable.occupied(edit self) -> Marks {
+// Leaves just the rows that have a task in `taken`. A collection begins with this.
+pub fn TaskTable.release_vacant(edit self) {
   for row in @vacant { _ = @taken.remove(row) }
   @vacant.clear()
   @first_untaken = 0
-  @taken
 }
 
 // Drops the free rows at the end of the table.

@@ -19,7 +19,8 @@ test "a task keeps its own slots until it's removed, however rows are reused" (s
         if step is :finish(_) {
           table.finish(task.row)
         } else {
-          expect table.occupied().has(task.row)
+          table.release_vacant()
+          expect table.taken.has(task.row)
           table.reclaim(task.row)
           table.trim()
           expect table.rows.size == (present.map(other => Int(other.0.row) + 1).max() else 0)

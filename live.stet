@@ -1,0 +1,73 @@
+// What SPEC.md means by live, in words that claims can use. None of this is run.
+part of stuck
+
+// All that decides who's live. It leaves out whatever the collector remembers to save work.
+spec data Links { arena: Arena, table: TaskTable, waiters: Waiters, timers: Calendar }
+
+spec fn Runtime.links(self) -> Links {
+  Links { arena: @arena, table: @table, waiters: @waiters, timers: @timers }
+}
+
+type Node = cell(Address) | task(Row)
+
+// A task that can run or is asleep, or a channel that a timer will close.
+spec fn Links.is_root(self, node: Node) -> Bool {
+  match node {
+    :cell(channel) => @timers.will_close(channel)
+    :task(row) => @table.rows.get(row) is some(record)
+      and not record.has_state(:blocked)
+      and not record.has_state(:gone)
+  }
+}
+
+// A task or a cell leads to what it refers to, and a channel or a lock to each task in its queue.
+// So one channel is enough to lead to a task that waits for several.
+spec fn Links.leads_to(self, from: Node, to: Node) -> Bool {
+  match (from, to) {
+    (:task(row), :cell(cell)) => @table.references_of(row).has(cell)
+    (:cell(holder), :cell(cell)) => holder != null and @arena.references_of(holder).has(cell)
+    (:cell(cell), :task(row)) => cell != null and @waiters.rows_in(@arena, cell).has(row)
+    (:task(_), :task(_)) => false
+  }
+}
+
+spec fn Links.is_path_to(self, path: [Node], end: Node) -> Bool {
+  path.last() == end
+    and @is_root(path[0])
+    and every step in 1..path.size { @leads_to(path[step - 1], path[step]) }
+}
+
+spec fn Links.is_live(self, node: Node) -> Bool {
+  opaque
+  any path: List<Node> { @is_path_to(path, node) }
+}
+
+// Which cells and tasks are live, by address and by row. Unlike `is_live`, a test can work it out.
+data Live { cells: List<Bool>, rows: List<Bool> }
+
+spec fn Live.has_cell(self, cell: Int) -> Bool { 0 < cell < @cells.size and @cells[cell] }
+
+spec fn Live.has_all(self, references: [Address]) -> Bool {
+  every reference in references { reference == null or @has_cell(reference) }
+}
+
+spec fn Live.has_row(self, row: Int) -> Bool { 0 <= row < @rows.size and @rows[row] }
+
+spec fn Links.live(self) -> Live {
+  opaque
+
+  claim result.cells.size == min(@arena.words.size, 1 << 32)
+    and result.rows.size == min(@table.rows.size, 1 << 32)
+  claim every cell: Address {
+    result.has_cell(cell) == (null < cell < @arena.words.size and @is_live(:cell(cell)))
+  }
+
+  claim every row: Row {
+    result.has_row(row) == (row < @table.rows.size and @is_live(:task(row)))
+  }
+
+  Live {
+    cells: range_list(0, min(@arena.words.size, 1 << 32)).map(cell => @is_live(:cell(u32(cell)))),
+    rows: range_list(0, min(@table.rows.size, 1 << 32)).map(row => @is_live(:task(u32(row)))),
+  }
+}

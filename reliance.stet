@@ -1,0 +1,82 @@
+// What a collection relies on the other calls to have kept true. The claims about a collection hold
+// whenever this does, and reliance.tests checks it after every step of random programs.
+part of stuck
+
+// It's only asked once `prepare_to_collect` has run.
+spec fn Runtime.is_sound(self, live: Live) -> Bool {
+  @links().is_laid_out(live)
+    and @links().is_summed_up_by(@settled, live)
+    and @has_every_live_row(live)
+}
+
+// Nothing live refers outside the heap, and no live cell lies inside another.
+spec fn Links.is_laid_out(self, live: Live) -> Bool {
+  @timers.closes_only(live.cells)
+    and (every row in 0..@table.rows.size {
+      if @is_root(:task(u32(row))) { live.has_row(row) }
+    })
+    and (every row in 0..live.rows.size {
+      if live.has_row(row) { live.has_all(@table.references_of(u32(row))) }
+    })
+    and every cell in 0..live.cells.size {
+      if live.has_cell(cell) { @is_intact(u32(cell), live) }
+    }
+}
+
+spec fn Links.is_intact(self, cell: Address, live: Live) -> Bool {
+  live.has_all(@arena.references_of(cell))
+    and (every row in @waiters.rows_in(@arena, cell) { live.has_row(row) })
+    and every at in @arena.start_of(cell)..@arena.end_of(cell) {
+      at == cell or not live.has_cell(at)
+    }
+}
+
+// Marking may pass over the settled heap, so the only ways out of it have to be its exits. It may
+// also take all of that heap to be live, once it has reached the anchors.
+spec fn Links.is_summed_up_by(self, settled: Settled, live: Live) -> Bool {
+  (every cell in 0..settled.end {
+    if live.has_cell(cell) {
+      cell + 2 <= settled.end and (settled.exits.has(cell) or @stays_inside(u32(cell), settled))
+    }
+  })
+    and (every row in 0..settled.rows.room() {
+      if settled.rows.is_set(row) { @is_settled(u32(row), settled) }
+    })
+    and if settled.is_anchored_in(live.cells) {
+      (every cell in settled.exits { live.has_cell(cell) })
+        and every row in 0..settled.rows.room() {
+          if settled.rows.is_set(row) { live.has_row(row) }
+        }
+    }
+}
+
+spec fn Links.stays_inside(self, cell: Address, settled: Settled) -> Bool {
+  (every reference in @arena.references_of(cell) { reference < settled.end })
+    and every row in @waiters.rows_in(@arena, cell) { settled.rows.is_set(row) }
+}
+
+spec fn Links.is_settled(self, row: Row, settled: Settled) -> Bool {
+  @table.rows.get(row) is some(record)
+    and record.has_state(:blocked)
+    and every reference in @table.references_of(row) { reference < settled.end }
+}
+
+// A collection only looks at the rows that are taken and not stranded. So those have to be all that
+// are live: a task that was once found stuck has stayed stuck.
+spec fn Runtime.has_every_live_row(self, live: Live) -> Bool {
+  (every row in 0..live.rows.size {
+    if live.has_row(row) { @is_undecided(row) }
+  })
+    and (every row in 0..@table.taken.room() {
+      if @table.taken.is_set(row) {
+        @table.rows.get(row) is some(record) and not record.has_state(:gone)
+      }
+    })
+    and every group in @stranded.by_site {
+      every task in group.tasks { @stranded.rows.is_set(task.row_number()) }
+    }
+}
+
+spec fn Runtime.is_undecided(self, row: Int) -> Bool {
+  @table.taken.is_set(row) and not @stranded.rows.is_set(row)
+}
