@@ -10,6 +10,8 @@ pub data Kept {
 }
 
 pub fn Kept.new(heap: Arena) -> Kept {
+  claim every at: Address { result.marks.is_set(at) == (at == null) }
+
   var kept = Kept { marks: Marks(heap.words.size), holders: Marks(heap.words.size) }
   kept.marks.add(null)
   kept
@@ -17,6 +19,15 @@ pub fn Kept.new(heap: Arena) -> Kept {
 
 // Completes the marking of a cell whose header is marked.
 pub inline fn Kept.add_body(edit self, heap: Arena, cell: Address) {
+  // It marks nothing outside the cell.
+  claim every at: Address {
+    if (old @marks).is_set(at) {
+      @marks.is_set(at)
+    } else {
+      if @marks.is_set(at) { heap.start_of(cell) <= at < heap.end_of(cell) }
+    }
+  }
+
   if heap.is_bare(cell) { return }
   @marks.add_range(heap.start(cell), heap.end(cell) - 2)
   @holders.add(cell)

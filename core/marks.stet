@@ -7,11 +7,15 @@ pub type Marks { blocks: List<u64> }
 // Like `has`, but it's false past the end.
 pub spec fn Marks.is_set(self, address: Int) -> Bool {
   opaque
+
+  claim if result { 0 <= address < @room() }
+
   0 <= address < @blocks.size * 64 and has_bit(@blocks[address / 64], address % 64)
 }
 
 // Returns marks, all clear, for this many words.
 pub fn Marks.new(word_count: Size) -> Marks {
+  claim result.tally() == 0
   claim every address: Address { not result.is_set(address) }
 
   Marks { blocks: List.filled(word_count.ceil_div(64), u64(0)) }
@@ -29,10 +33,24 @@ pub fn Marks.has(self, address: Address) -> Bool {
   (@blocks[address >> 6] & bit(address)) != 0
 }
 
-pub fn Marks.count(self) -> Int { @blocks.sum(bits => bits.count_ones()) }
+// How many marks there are.
+pub spec fn Marks.tally(self) -> Int {
+  claim if result == 0 {
+    every address: Address { not @is_set(address) }
+  }
+
+  @blocks.sum(bits => bits.count_ones())
+}
+
+pub fn Marks.count(self) -> Int {
+  claim result == @tally()
+
+  @blocks.sum(bits => bits.count_ones())
+}
 
 // Returns true if the mark is new.
 pub fn Marks.add(edit self, address: Address) -> ignorable Bool {
+  claim @tally() == (old self).tally() + Int(result)
   claim result != (old self).is_set(address)
   claim every other: Address {
     @is_set(other) == ((old self).is_set(other) or other == address)
@@ -45,6 +63,7 @@ pub fn Marks.add(edit self, address: Address) -> ignorable Bool {
 
 // Returns true if there was a mark to remove.
 pub fn Marks.remove(edit self, address: Address) -> Bool {
+  claim @tally() == (old self).tally() - Int(result)
   claim result == (old self).is_set(address)
   claim every other: Address {
     @is_set(other) == ((old self).is_set(other) and other != address)
@@ -147,6 +166,7 @@ pub fn Marks.end(self) -> Int {
 }
 
 pub fn Marks.grow_to(edit self, word_count: Size) {
+  claim @tally() == (old self).tally()
   claim every address: Address { @is_set(address) == (old self).is_set(address) }
 
   @blocks.grow_to(word_count.ceil_div(64), 0)

@@ -20,6 +20,8 @@ pub type Settled {
   pub readonly exits: List<Address>,
   is_exit: Marks,
 }
+  claim @anchor_count == @anchors.tally()
+  claim every cell: Address { @is_exit.is_set(cell) == @exits.has(cell) }
 
 pub fn Settled.nothing() -> Settled { Settled(null, 0) }
 
@@ -46,20 +48,37 @@ pub fn Settled.add_anchor(edit self, cell: Address) {
 }
 
 pub fn Settled.add_exit(edit self, cell: Address) {
+  claim every other: Address {
+    @exits.has(other) == ((old @exits).has(other) or other == cell)
+  }
+
   if @is_exit.add(cell) { @exits.push(cell) }
 }
 
+pub spec fn Settled.is_anchor(self, cell: Address) -> Bool { @anchors.is_set(cell) }
+
 // Says whether something is settled, and each anchor is among the cells that are true here.
 pub spec fn Settled.is_anchored_in(self, cells: [Bool]) -> Bool {
-  @end != null and every cell in 0..@anchors.room() {
+  @end != null and every cell in 0..min(@anchors.room(), 1 << 32) {
     if @anchors.is_set(cell) { cells.get(cell) == true }
   }
 }
 
 // Says whether all that's settled can be reached from these old cells.
 pub fn Settled.is_reached_from(self, cells: [Address]) -> Bool {
+  claim if result {
+    @end != null and every cell: Address {
+      if @is_anchor(cell) { cells.has(cell) }
+    }
+  }
+
   var missing = copy @anchors, count = @anchor_count
   for cell in cells {
+    invariant count == missing.tally()
+    invariant every anchor: Address {
+      if @is_anchor(anchor) { missing.is_set(anchor) or cells.has(anchor) }
+    }
+
     if count == 0 { break }
     if cell < missing.room() and missing.remove(cell) { count -= 1 }
   }
