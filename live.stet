@@ -42,6 +42,9 @@ spec fn Links.is_live(self, node: Node) -> Bool {
   any path: List<Node> { @is_path_to(path, node) }
 }
 
+// Limits a count to the numbers that an address or a row can have.
+spec fn in_range(count: Int) -> Int { min(count, 1 << 32) }
+
 // Which cells and tasks are live, by address and by row. Unlike `is_live`, a test can work it out.
 data Live { cells: List<Bool>, rows: List<Bool> }
 
@@ -56,8 +59,8 @@ spec fn Live.has_row(self, row: Int) -> Bool { 0 <= row < @rows.size and @rows[r
 spec fn Links.live(self) -> Live {
   opaque
 
-  claim result.cells.size == min(@arena.words.size, 1 << 32)
-    and result.rows.size == min(@table.rows.size, 1 << 32)
+  claim result.cells.size == in_range(@arena.words.size)
+    and result.rows.size == in_range(@table.rows.size)
   claim every cell: Address {
     result.has_cell(cell) == (null < cell < @arena.words.size and @is_live(:cell(cell)))
   }
@@ -67,7 +70,7 @@ spec fn Links.live(self) -> Live {
   }
 
   Live {
-    cells: range_list(0, min(@arena.words.size, 1 << 32)).map(cell => @is_live(:cell(u32(cell)))),
-    rows: range_list(0, min(@table.rows.size, 1 << 32)).map(row => @is_live(:task(u32(row)))),
+    cells: range_list(0, in_range(@arena.words.size)).map(cell => @is_live(:cell(u32(cell)))),
+    rows: range_list(0, in_range(@table.rows.size)).map(row => @is_live(:task(u32(row)))),
   }
 }

@@ -12,13 +12,13 @@ spec fn Runtime.is_sound(self, live: Live) -> Bool {
 // Nothing live refers outside the heap, and no live cell lies inside another.
 spec fn Links.is_laid_out(self, live: Live) -> Bool {
   @timers.closes_only(live.cells)
-    and (every row in 0..@table.rows.size {
+    and (every row in 0..in_range(@table.rows.size) {
       if @is_root(:task(u32(row))) { live.has_row(row) }
     })
-    and (every row in 0..live.rows.size {
+    and (every row in 0..in_range(live.rows.size) {
       if live.has_row(row) { live.has_all(@table.references_of(u32(row))) }
     })
-    and every cell in 0..live.cells.size {
+    and every cell in 0..in_range(live.cells.size) {
       if live.has_cell(cell) { @is_intact(u32(cell), live) }
     }
 }
@@ -39,12 +39,12 @@ spec fn Links.is_summed_up_by(self, settled: Settled, live: Live) -> Bool {
       cell + 2 <= settled.end and (settled.exits.has(cell) or @stays_inside(u32(cell), settled))
     }
   })
-    and (every row in 0..settled.rows.room() {
+    and (every row in 0..in_range(settled.rows.room()) {
       if settled.rows.is_set(row) { @is_settled(u32(row), settled) }
     })
     and if settled.is_anchored_in(live.cells) {
       (every cell in settled.exits { live.has_cell(cell) })
-        and every row in 0..settled.rows.room() {
+        and every row in 0..in_range(settled.rows.room()) {
           if settled.rows.is_set(row) { live.has_row(row) }
         }
     }
@@ -64,10 +64,10 @@ spec fn Links.is_settled(self, row: Row, settled: Settled) -> Bool {
 // A collection only looks at the rows that are taken and not stranded. So those have to be all that
 // are live: a task that was once found stuck has stayed stuck.
 spec fn Runtime.has_every_live_row(self, live: Live) -> Bool {
-  (every row in 0..live.rows.size {
+  (every row in 0..in_range(live.rows.size) {
     if live.has_row(row) { @is_undecided(row) }
   })
-    and (every row in 0..@table.taken.room() {
+    and (every row in 0..in_range(@table.taken.room()) {
       if @table.taken.is_set(row) {
         @table.rows.get(row) is some(record) and not record.has_state(:gone)
       }

@@ -32,6 +32,7 @@ part report
 part permitted
 part live
 part reliance
+part proofs/marking
 
 pub type Task = task_table.Task
 pub type State = task_table.State

@@ -248,11 +248,18 @@ pub spec fn TaskTable.references_of(self, row: Row) -> [Address] {
 
 // Visits what each of a task's slots refers to, in order.
 pub inline fn TaskTable.each_reference(self, row: Row, visit: fn(Address)) {
-  record = @rows[row]
-  for reference in record.slots[..min(record.slot_count(), near_slots)] { visit(reference) }
-  if record.is_wide() {
-    for reference in @far_slots[row] { visit(reference) }
-  }
+  for reference in @near(row) { visit(reference) }
+  for reference in @far(row) { visit(reference) }
+}
+
+// A task's first slots, which are in its record.
+pub inline fn TaskTable.near(self, row: Row) -> [Address] {
+  @rows[row].slots[..min(@rows[row].slot_count(), near_slots)]
+}
+
+// The rest of them.
+pub inline fn TaskTable.far(self, row: Row) -> [Address] {
+  if @rows[row].is_wide() { @far_slots[row] } else { [] }
 }
 
 // Follows a compaction.

@@ -1,0 +1,285 @@
+// The words and lemmas of the proof that marking finds just what's live.
+part of stuck
+
+// It's marked, or it's an old cell that has been set aside for later.
+spec fn Marking.has_seen(self, cell: Address) -> Bool { @tracer.has(cell) or @entries.has(cell) }
+
+spec fn Marking.has_seen_all(self, cells: [Address]) -> Bool {
+  every cell in cells { @has_seen(cell) }
+}
+
+spec fn Links.is_scanned(self, marking: Marking, cell: Address) -> Bool {
+  marking.has_seen_all(@arena.references_of(cell))
+    and every row in @waiters.rows_in(@arena, cell) { not marking.unreached.is_set(row) }
+}
+
+// All that's waiting to be scanned is live, and is on the right side of the fence.
+spec fn Links.is_on_track(self, marking: Marking) -> Bool {
+  @is_laid_out(@live())
+    and marking.tracer.has(null)
+    and (every cell: Address {
+      if marking.tracer.is_pending(cell) { @live().has_cell(cell) and cell >= marking.fence }
+    })
+    and every cell: Address {
+      if marking.entries.has(cell) { @live().has_cell(cell) and cell < marking.fence }
+    }
+}
+
+// Marking has gone on from `before`, and has dropped nothing on the way.
+spec fn Links.has_advanced(self, before: Marking, after: Marking) -> Bool {
+  @is_on_track(after)
+    and after.fence == before.fence
+    and (every cell: Address {
+      if before.tracer.has(cell) { after.tracer.has(cell) }
+    })
+    and (every cell: Address {
+      if before.entries.has(cell) { after.entries.has(cell) }
+    })
+    and (every row: Row {
+      if after.unreached.is_set(row) { before.unreached.is_set(row) }
+    })
+    and (every row: Row {
+      if before.unreached.is_set(row) and not after.unreached.is_set(row) {
+        @live().has_row(row) and after.has_seen_all(@table.references_of(row))
+      }
+    })
+    and every cell: Address {
+      if before.tracer.is_pending(cell)
+          or (@live().has_cell(cell) and after.tracer.has(cell) and not before.tracer.has(cell)) {
+        after.tracer.is_pending(cell) or (cell >= after.fence and @is_scanned(after, cell))
+      }
+    }
+}
+
+// The state of a trace of the old cells. A cell in `starts` has had its mark taken off for now.
+spec data OldTrace { tracer: Tracer, settled: Settled, starts: [Address] = [] }
+
+spec fn OldTrace.has_seen(self, cell: Address) -> Bool { @tracer.has(cell) or @starts.has(cell) }
+
+spec fn OldTrace.has_seen_old(self, cells: [Address]) -> Bool {
+  every cell in cells { cell >= @settled.end or @has_seen(cell) }
+}
+
+spec fn Links.is_noted(self, trace: OldTrace, cell: Address) -> Bool {
+  trace.has_seen_old(@arena.references_of(cell))
+    and (trace.settled.exits.has(cell) or @stays_inside(cell, trace.settled))
+}
+
+spec fn Links.is_old_on_track(self, trace: OldTrace) -> Bool {
+  @is_laid_out(@live())
+    and trace.tracer.has(null)
+    and (every cell: Address {
+      if trace.tracer.is_pending(cell) { @live().has_cell(cell) and cell < trace.settled.end }
+    })
+    and (every cell: Address {
+      if trace.settled.exits.has(cell) { @live().has_cell(cell) }
+    })
+    and every row: Row {
+      if trace.settled.rows.is_set(row) { @live().has_row(row) }
+    }
+}
+
+// Like `has_advanced`, for a trace of the old cells.
+spec fn Links.has_settled(self, before: OldTrace, after: OldTrace) -> Bool {
+  @is_old_on_track(after)
+    and after.settled.end == before.settled.end
+    and (every cell: Address {
+      if before.has_seen(cell) { after.has_seen(cell) }
+    })
+    and (every cell: Address {
+      if before.settled.exits.has(cell) { after.settled.exits.has(cell) }
+    })
+    and (every row: Row {
+      if before.settled.rows.is_set(row) { after.settled.rows.is_set(row) }
+    })
+    and (every row: Row {
+      if after.settled.rows.is_set(row) and not before.settled.rows.is_set(row) {
+        every cell in @table.references_of(row) { after.has_seen(cell) }
+      }
+    })
+    and every cell: Address {
+      if before.tracer.is_pending(cell)
+          or (@live().has_cell(cell) and after.has_seen(cell) and not before.has_seen(cell)) {
+        after.tracer.is_pending(cell) or (cell < after.settled.end and @is_noted(after, cell))
+      }
+    }
+}
+
+// The trace of the new cells has ended at the fence, with these entries.
+spec fn Links.is_at_fence(self, tracer: Tracer, entries: [Address], fence: Address) -> Bool {
+  @is_laid_out(@live())
+    and tracer.has(null)
+    and (every cell: Address { not tracer.is_pending(cell) })
+    and (every cell in entries { @live().has_cell(cell) and cell < fence })
+    and every cell: Address {
+      if @live().has_cell(cell) and cell < fence { not tracer.has(cell) }
+    }
+}
+
+// The old cells have been dealt with, by tracing them or by passing over them.
+spec fn Links.has_covered(
+  self,
+  before: Tracer,
+  after: Tracer,
+  entries: [Address],
+  settled: Settled,
+) -> Bool {
+  after.has(null)
+    and (every cell: Address { not after.is_pending(cell) })
+    and (every cell in entries { after.has(cell) })
+    and (every cell: Address {
+      if settled.exits.has(cell) { @live().has_cell(cell) }
+    })
+    and (every row: Row {
+      if settled.rows.is_set(row) {
+        @live().has_row(row) and every cell in @table.references_of(row) { after.has(cell) }
+      }
+    })
+    and (every cell: Address {
+      if before.has(cell) and @live().has_cell(cell) { after.has(cell) }
+    })
+    and every cell: Address {
+      if @live().has_cell(cell)
+          and after.has(cell)
+          and not before.has(cell)
+          and not settled.exits.has(cell) {
+        (every reference in @arena.references_of(cell) { after.has(reference) })
+          and every row in @waiters.rows_in(@arena, cell) { settled.rows.is_set(row) }
+      }
+    }
+}
+
+// A node counts as reached if it's a marked cell, or a task that's no longer `unreached`.
+spec fn Links.has_reached(self, marking: Marking, node: Node) -> Bool {
+  match node {
+    :cell(cell) => cell == null or (@live().has_cell(cell) and marking.tracer.has(cell))
+    :task(row) => @live().has_row(row) and not marking.unreached.is_set(row)
+  }
+}
+
+// The roots have been reached, and so has all that a reached node leads to.
+spec fn Links.is_complete(self, marking: Marking) -> Bool {
+  (every node: Node {
+    if @is_root(node) { @has_reached(marking, node) }
+  })
+    and every from: Node {
+      every to: Node {
+        if @has_reached(marking, from) and @leads_to(from, to) { @has_reached(marking, to) }
+      }
+    }
+}
+
+proof fn path_is_reached(links: Links, marking: Marking, path: [Node], end: Node) {
+  require links.is_complete(marking), links.is_path_to(path, end)
+  decreases path.size
+  claim links.has_reached(marking, end)
+
+  if path.size > 1 {
+    path_is_reached(links, marking, path[..path.size - 1], path[path.size - 2])
+  }
+}
+
+proof fn live_is_reached(links: Links, marking: Marking) {
+  require links.is_complete(marking)
+  claim every node: Node {
+    if links.is_live(node) { links.has_reached(marking, node) }
+  } by {
+    prove every path: List<Node> {
+      if links.is_path_to(path, node) { links.has_reached(marking, node) }
+    } by {
+      path_is_reached(links, marking, path, node)
+    }
+  }
+}
+
+spec fn has_reached_old(before: Tracer, after: Tracer, cells: [Address], end: Address) -> Bool {
+  every cell: Address {
+    is_new = cell < end and cells.has(cell) and not before.has(cell)
+    after.has(cell) == (before.has(cell) or is_new)
+      and after.is_pending(cell) == (before.is_pending(cell) or is_new)
+  }
+}
+
+// The new cells that the roots lead to, the old ones, and what those lead on to are all that's
+// live.
+proof fn three_parts_reach_all(
+  links: Links,
+  begun: Marking,
+  among_new: Marking,
+  settled: Settled,
+  past_old: Marking,
+  marking: Marking,
+) {
+  spec live = links.live()
+
+  require every cell: Address { begun.tracer.has(cell) == (cell == null) }
+  require every row: Row {
+    if live.has_row(row) { begun.unreached.is_set(row) }
+  }
+
+  require links.has_advanced(begun, among_new), among_new.is_finished()
+  require every row: Row {
+    if links.is_root(:task(row)) { not among_new.unreached.is_set(row) }
+  }
+
+  require every channel: Address {
+    if links.timers.will_close(channel) { among_new.has_seen(channel) }
+  }
+
+  require links.has_covered(among_new.tracer, past_old.tracer, among_new.entries, settled)
+  require every row: Row {
+    past_old.unreached.is_set(row)
+      == (among_new.unreached.is_set(row) and not settled.rows.is_set(row))
+  }
+
+  require past_old.fence == null, links.has_advanced(past_old, marking), marking.is_finished()
+  require every cell in settled.exits { links.is_scanned(marking, cell) }
+
+  claim every row: Row {
+    marking.unreached.is_set(row) == (begun.unreached.is_set(row) and not live.has_row(row))
+  }
+
+  claim every cell: Address {
+    if live.has_cell(cell) { marking.tracer.has(cell) }
+  }
+
+  prove every cell: Address { not marking.entries.has(cell) }
+  prove every cell: Address {
+    if among_new.has_seen(cell) and (cell == null or live.has_cell(cell)) {
+      marking.tracer.has(cell)
+    }
+  }
+
+  prove every cell: Address {
+    if live.has_cell(cell) { links.is_intact(cell, live) }
+  }
+
+  prove every row: Row {
+    if live.has_row(row) { live.has_all(links.table.references_of(row)) }
+  }
+
+  prove every cell: Address {
+    if live.has_cell(cell) and among_new.tracer.has(cell) { links.is_scanned(marking, cell) }
+  }
+
+  prove every cell: Address {
+    if live.has_cell(cell) and past_old.tracer.has(cell) { links.is_scanned(marking, cell) }
+  }
+
+  prove every cell: Address {
+    if live.has_cell(cell) and marking.tracer.has(cell) { links.is_scanned(marking, cell) }
+  }
+
+  prove every row: Row {
+    if live.has_row(row) and not marking.unreached.is_set(row) {
+      marking.has_seen_all(links.table.references_of(row))
+    }
+  }
+
+  prove links.is_complete(marking)
+  live_is_reached(links, marking)
+}
+
+spec fn Marking.is_finished(self) -> Bool {
+  every cell: Address { not @tracer.is_pending(cell) }
+}
