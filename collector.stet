@@ -8,6 +8,41 @@ pub type Policy = keep_stuck | reclaim_stuck
 // Reports the tasks that nothing can ever wake, and frees garbage. It takes time in proportion to
 // the heap. A task that's reclaimed takes no last steps, so a lock that it took stays locked.
 pub fn Runtime.collect(edit self, policy: Policy) -> Report {
+  spec before = (old self).prepared()
+  spec is_ready = before.is_sound(before.links().live())
+
+  // Each task that's stuck is reported once, and no other task is.
+  claim if is_ready {
+    every task: Task {
+      times_listed(result.groups, task) == Int(before.is_stuck(task))
+    }
+  }
+
+  // One that no collection has found before is listed under the site where it began waiting.
+  claim if is_ready {
+    every task: Task {
+      if before.is_stuck(task) and before.is_undecided(task.row_number()) {
+        lists(result.groups, before.name_of(before.site_of(task)), task)
+      }
+    }
+  }
+
+  // One that was found before stays under the same site.
+  claim every site: u32 {
+    every task: Task {
+      if before.stranded.lists(site, task) { lists(result.groups, before.name_of(site), task) }
+    }
+  }
+
+  // A live task is still there afterward, in the same state.
+  claim if is_ready {
+    every row: Row {
+      if row < before.table.rows.size and before.links().is_live(:task(row)) {
+        @table.rows.get(row) is some(record) and record.is_like(before.table.rows[row])
+      }
+    }
+  }
+
   @prepare_to_collect()
   var rows = copy @table.taken
   rows.remove_all(@stranded.rows)
@@ -16,6 +51,14 @@ pub fn Runtime.collect(edit self, policy: Policy) -> Report {
   @fence.consider(first_dead)
 
   @strand(unreached, tracer.kept.marks, first_dead, policy)
+  prove if is_ready {
+    every task: Task { @stranded.times_listed(task) == Int(before.is_stuck(task)) }
+  } by {
+    prove every task: Task { @stranded.times_listed(task) == Int(before.is_stuck(task)) } by {
+      stuck_is_old_or_new(before, task)
+    }
+  }
+
   report = @report(policy, live_bytes)
   @total_bytes = live_bytes
   match policy {
@@ -45,6 +88,22 @@ fn Runtime.prepared(self) -> Runtime {
 }
 
 fn Runtime.report(edit self, policy: Policy, live_bytes: Int) -> Report {
+  claim every task: Task {
+    times_listed(result.groups, task) == (old @stranded).times_listed(task)
+  }
+
+  claim every site: u32 {
+    every task: Task {
+      if (old @stranded).lists(site, task) { lists(result.groups, @name_of(site), task) }
+    }
+  }
+
+  claim result.live_bytes
+      + result.garbage_bytes
+      + result.shared_bytes
+      + result.groups.sum(group => group.bytes)
+    == @total_bytes
+
   var groups = @groups(policy)
   groups.sort_by_int(group => -group.bytes)  // This is a radix sort, so it's linear too.
   shared_bytes = @stranded.ledger.shared_bytes()

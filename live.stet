@@ -42,6 +42,12 @@ spec fn Links.is_live(self, node: Node) -> Bool {
   any path: List<Node> { @is_path_to(path, node) }
 }
 
+spec fn Runtime.is_stuck(self, task: Task) -> Bool {
+  @table.row_of(task) is some(row)
+    and @table.rows[row].has_state(:blocked)
+    and not @links().is_live(:task(row))
+}
+
 // Limits a count to the numbers that an address or a row can have.
 spec fn in_range(count: Int) -> Int { min(count, 1 << 32) }
 

@@ -7,6 +7,7 @@ spec fn Runtime.is_sound(self, live: Live) -> Bool {
   @links().is_laid_out(live)
     and @links().is_summed_up_by(@settled, live)
     and @has_every_live_row(live)
+    and @has_stranded_listed()
 }
 
 // Nothing live refers outside the heap, and no live cell lies inside another.
@@ -61,19 +62,29 @@ spec fn Links.is_settled(self, row: Row, settled: Settled) -> Bool {
     and every reference in @table.references_of(row) { reference < settled.end }
 }
 
-// A collection only looks at the rows that are taken and not stranded. So those have to be all that
-// are live: a task that was once found stuck has stayed stuck.
+// A collection only looks at the rows that are taken and not stranded. So those have to include all
+// that are live: a task that was once found stuck has stayed stuck.
 spec fn Runtime.has_every_live_row(self, live: Live) -> Bool {
-  (every row in 0..in_range(live.rows.size) {
-    if live.has_row(row) { @is_undecided(row) }
+  every row in 0..in_range(max(max(@table.rows.size, @table.taken.room()), live.rows.size)) {
+    @table.taken.is_set(row)
+        == (@table.rows.get(row) is some(record) and not record.has_state(:gone))
+      and if live.has_row(row) { @is_undecided(row) }
+  }
+}
+
+// The groups that are kept from earlier collections have each stranded task once, and no others.
+spec fn Runtime.has_stranded_listed(self) -> Bool {
+  (every row in 0..in_range(@stranded.rows.room()) {
+    if @stranded.rows.is_set(row) {
+      @table.taken.is_set(row)
+        and row < @table.rows.size
+        and @stranded.times_listed(@table.task_at(u32(row))) == 1
+    }
   })
-    and (every row in 0..in_range(@table.taken.room()) {
-      if @table.taken.is_set(row) {
-        @table.rows.get(row) is some(record) and not record.has_state(:gone)
-      }
-    })
     and every group in @stranded.by_site {
-      every task in group.tasks { @stranded.rows.is_set(task.row_number()) }
+      every task in group.tasks {
+        @table.row_of(task) is some(row) and @stranded.rows.is_set(row)
+      }
     }
 }
 

@@ -16,6 +16,14 @@ pub data Report {
   garbage_bytes: Int,  // What nothing can reach, not even a stuck task.
 }
 
+spec fn times_listed(groups: [Group], task: Task) -> Int {
+  groups.sum(group => group.tasks.count_of(task))
+}
+
+spec fn lists(groups: [Group], site: Text?, task: Task) -> Bool {
+  any group in groups { site == group.site and group.tasks.has(task) }
+}
+
 pub fn Report.stuck_tasks(self) -> Int { @groups.sum(group => group.tasks.size) }
 
 // The bytes that are only in the heap because of stuck tasks.

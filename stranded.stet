@@ -15,8 +15,27 @@ type Stranded {
 // A site only gets one of these once it has a stuck task, so the others cost a collection nothing.
 type SiteTasks { site: u32, tasks: List<Task> }
 
+spec fn Stranded.times_listed(self, task: Task) -> Int {
+  @by_site.sum(group => group.tasks.count_of(task))
+}
+
+spec fn Stranded.lists(self, site: u32, task: Task) -> Bool {
+  any group in @by_site { group.site == site and group.tasks.has(task) }
+}
+
 // Adds a task to its site's group, and returns that group's number.
 inline fn Runtime.add_to_group(edit self, site: u32, task: Task) -> u32 {
+  claim @stranded.lists(site, task)
+  claim every other: Task {
+    @stranded.times_listed(other) == (old @stranded).times_listed(other) + Int(other == task)
+  }
+
+  claim every place: u32 {
+    every other: Task {
+      if (old @stranded).lists(place, other) { @stranded.lists(place, other) }
+    }
+  }
+
   edit by_site = @stranded.by_site
   edit group = @last_groups[site]
   if group >= by_site.size or by_site[group].site != site {
@@ -28,14 +47,59 @@ inline fn Runtime.add_to_group(edit self, site: u32, task: Task) -> u32 {
   group
 }
 
+// The tasks in these rows have each been added once, under their own sites, and no others have.
+spec fn Runtime.has_listed(self, before: Runtime, rows: Marks) -> Bool {
+  every task: Task {
+    is_new = before.table.row_of(task) is some(row) and rows.is_set(row)
+    @stranded.times_listed(task) == before.stranded.times_listed(task) + Int(is_new)
+      and (if is_new { @stranded.lists(before.site_of(task), task) })
+      and every site: u32 {
+        if before.stranded.lists(site, task) { @stranded.lists(site, task) }
+      }
+  }
+}
+
+spec fn Runtime.site_of(self, task: Task) -> u32 { @waiters.site_at(@table, task.row_number()) }
+
 // Adds the tasks that a collection has just found stuck, and the cells that have died in the hands
 // of those that were found before.
 fn Runtime.strand(edit self, rows: Marks, live: Marks, first_dead: Address, policy: Policy) {
+  spec before = old self
+
+  claim @has_listed(before, rows)
+  claim every row: Row {
+    if not rows.is_set(row) { @table.has_kept(before.table, row) }
+  }
+
+  claim if policy == :reclaim_stuck { identical(@stranded.rows, before.stranded.rows) }
+
   is_last = policy == :reclaim_stuck
   ledger = replace(edit @stranded.ledger, Ledger())
   most_groups = min(@sites.size, @stranded.by_site.size + rows.count())
   var survey = Survey(ledger, @arena, live, first_dead, most_groups, is_last)
   for row in rows.iter() {
+    invariant every other: Row {
+      if _rest.has_left(other) { rows.is_set(other) }
+    }
+
+    invariant every other: Row {
+      if _rest.has_left(other) or not rows.is_set(other) {
+        @table.has_kept(before.table, other)
+          and @waiters.site_at(@table, other) == before.waiters.site_at(before.table, other)
+      }
+    }
+
+    invariant every task: Task {
+      is_new = before.table.row_of(task) is some(other)
+        and rows.is_set(other)
+        and not _rest.has_left(other)
+      @stranded.times_listed(task) == before.stranded.times_listed(task) + Int(is_new)
+        and (if is_new { @stranded.lists(before.site_of(task), task) })
+        and every site: u32 {
+          if before.stranded.lists(site, task) { @stranded.lists(site, task) }
+        }
+    }
+
     group = @add_to_group(@waiters.site_of(@table, row), @table.task_at(row))
     survey.add_bytes(group, @table.rows[row].bytes)
     @table.each_reference(row, cell => survey.add_root(@arena, live, group, cell))
@@ -51,9 +115,21 @@ fn Runtime.strand(edit self, rows: Marks, live: Marks, first_dead: Address, poli
 }
 
 fn Runtime.write_down_slots(edit self, rows: Marks) {
+  claim every row: Row {
+    if not rows.is_set(row) { @table.has_kept(old @table, row) }
+  }
+
   @stranded.rows.add_all(rows)
   var cells = List<Address>()
   for row in rows.iter() {
+    invariant every other: Row {
+      if _rest.has_left(other) { rows.is_set(other) }
+    }
+
+    invariant every other: Row {
+      if not rows.is_set(other) { @table.has_kept(old @table, other) }
+    }
+
     start = @stranded.values.size + cells.size
     @table.each_reference(row, cell => cells.push(cell))
     @table.rows[row].strand(start)
@@ -68,19 +144,73 @@ fn Runtime.write_down_slots(edit self, rows: Marks) {
 // Returns the groups in the order that their sites were named. It takes their lists of tasks, and
 // doesn't copy them, if they're about to be reclaimed.
 fn Runtime.groups(edit self, policy: Policy) -> List<Group> {
-  edit by_site = @stranded.by_site
-  var order = List.filled_by(by_site.size, group => u32(group))
-  order.sort_by_int(group => by_site[group].site)
-  order.map(group => {
-    edit tasks = by_site[group].tasks
-    Group {
-      site: @sites.key_at(by_site[group].site),
-      tasks: if policy == :reclaim_stuck { tasks.take() } else { tasks },
-      bytes: @stranded.ledger.bytes_of(group),
+  spec before = old @stranded
+
+  claim every task: Task { times_listed(result, task) == before.times_listed(task) }
+  claim every site: u32 {
+    every task: Task {
+      if before.lists(site, task) { lists(result, @name_of(site), task) }
     }
-  })
+  }
+
+  var found = List<(u32, Group)>()
+  for number, edit listed in @stranded.by_site {
+    invariant found.size == number and @stranded.by_site.size == before.by_site.size
+    invariant every later in number..before.by_site.size {
+      @stranded.by_site[later] == before.by_site[later]
+    }
+
+    invariant every done, (site, group) in found {
+      site == before.by_site[done].site
+        and group.tasks == before.by_site[done].tasks
+        and @name_of(site) == group.site
+    }
+
+    found.push(
+      (
+        listed.site,
+        Group {
+          site: @sites.key_at(listed.site),
+          tasks: if policy == :reclaim_stuck { listed.tasks.take() } else { listed.tasks },
+          bytes: @stranded.ledger.bytes_of(u32(number)),
+        },
+      )
+    )
+  }
+
+  prove every task: Task {
+    found.sum(pair => pair.1.tasks.count_of(task)) == before.times_listed(task)
+  }
+
+  found.sort_by_int(pair => pair.0)
+  spec sorted = found
+  var groups = List<Group>()
+  for at, pair in take found {
+    invariant groups == sorted[..at].map(done => done.1)
+
+    groups.push(pair.1)
+  }
+
+  groups
 }
 
+spec fn Runtime.name_of(self, site: u32) -> Text? { @sites.entry_list().get(site)?.key }
+
 fn Runtime.reclaim_stranded(edit self) {
-  for row in replace(edit @stranded, Stranded {}).rows.iter() { @table.reclaim(row) }
+  claim every row: Row {
+    if not (old @stranded.rows).is_set(row) { @table.has_kept(old @table, row) }
+  }
+
+  rows = replace(edit @stranded, Stranded {}).rows
+  for row in rows.iter() {
+    invariant every other: Row {
+      if _rest.has_left(other) { rows.is_set(other) }
+    }
+
+    invariant every other: Row {
+      if not rows.is_set(other) { @table.has_kept(old @table, other) }
+    }
+
+    @table.reclaim(row)
+  }
 }

@@ -47,6 +47,9 @@ pub type Record {
 
 pub inline fn Record.state(self) -> State { State.all[@header & state_bits] }
 
+// Says whether both are records of the same task, in the same state.
+pub spec fn Record.is_like(self, other: Record) -> Bool { @header == other.header }
+
 pub inline fn Record.has_state(self, state: State) -> Bool {
   (@header & state_bits) == state_code(state)
 }
@@ -153,6 +156,8 @@ pub inline fn TaskTable.finish(edit self, row: Row) {
 
 // Removes a task during a collection, which has to end with `trim`.
 pub inline fn TaskTable.reclaim(edit self, row: Row) {
+  claim every other: Row { other == row or @has_kept(old self, other) }
+
   @empty(row)
   _ = @taken.remove(row)
 }
@@ -173,6 +178,10 @@ pub fn TaskTable.release_vacant(edit self) {
 
 // Drops the free rows at the end of the table.
 pub fn TaskTable.trim(edit self) {
+  claim every row: Row {
+    if (old @taken).is_set(row) { @rows.get(row) == (old @rows).get(row) }
+  }
+
   size = @taken.end()
   @rows.truncate(size)
   @far_slots.truncate(size)
@@ -208,6 +217,11 @@ pub spec fn TaskTable.contents(self, row: Row, slot: Int) -> Address {
   } else {
     @far_slots.get(row)?.get(slot - near_slots) else null
   }
+}
+
+// Says whether a row has the same record as it had in `before`, and is taken if it was then.
+pub spec fn TaskTable.has_kept(self, before: TaskTable, row: Row) -> Bool {
+  @rows.get(row) == before.rows.get(row) and @taken.is_set(row) == before.taken.is_set(row)
 }
 
 // Returns none if the task is gone.
@@ -264,7 +278,13 @@ pub inline fn TaskTable.far(self, row: Row) -> [Address] {
 
 // Follows a compaction.
 pub fn TaskTable.relocate(edit self, rows: Marks, moves: Moves) {
+  claim @rows.size == old @rows.size
+    and every row, record in @rows { record.is_like(old @rows[row]) }
+
   for row in rows.iter() {
+    invariant @rows.size == old @rows.size
+      and every other, record in @rows { record.is_like(old @rows[other]) }
+
     for edit reference in @rows[row].slots { reference = moves.new_address(reference) }
     if @rows[row].is_wide() {
       for edit reference in @far_slots[row] { reference = moves.new_address(reference) }

@@ -166,8 +166,15 @@ fn Waiters.take_vacant(edit self) -> WaiterId {
   u32(@pool.size - 1)
 }
 
-// Returns where a blocked task began waiting.
+// Where a blocked task began waiting.
+pub spec fn Waiters.site_at(self, table: TaskTable, row: Row) -> u32 {
+  record = table.rows.get(row) else return 0
+  if record.is_listed() { @listings.get(row)?.site else 0 } else { record.site }
+}
+
 pub inline fn Waiters.site_of(self, table: TaskTable, row: Row) -> u32 {
+  claim result == @site_at(table, row)
+
   if table.rows[row].is_listed() { @listings[row].site } else { table.rows[row].site }
 }
 
