@@ -74,6 +74,21 @@ pub fn Runtime.collect(edit self, policy: Policy) -> Report {
 }
 
 fn Runtime.prepare_to_collect(edit self) {
+  // It finishes the last load, and changes nothing else that decides who's live.
+  claim every row: Row {
+    every slot: Size {
+      if (old self).reference_in(row, slot) is some(reference) {
+        @table.contents(row, slot) == reference
+      }
+    }
+  }
+
+  claim @table.rows.size == old @table.rows.size
+    and every row, record in @table.rows { record.is_like(old @table.rows[row]) }
+  claim identical(@arena, old @arena)
+    and identical(@waiters, old @waiters)
+    and identical(@timers, old @timers)
+
   @promise.keep(@arena, edit @table)
   @most_words.release(edit @arena.words)
   @most_rows.release(edit @table.rows)

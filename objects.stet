@@ -23,6 +23,18 @@ pub inline fn Runtime.load(edit self, task: Task, object: Slot, field: Int, into
   claim succeeds
     == ((old self).can_use_field(task, object, field) and (old self).can_use(task, into))
 
+  // However late it's finished, it gives what the field holds now, and changes no other slot.
+  claim if succeeds {
+    reference = @arena.words.get((old self).cell_in(task, object) + 2 + field) else promise.promised
+    reference == promise.promised or @reference_in(task.row_number(), into) == reference
+  }
+
+  claim every row: Row {
+    every slot: Size {
+      (row == task.row_number() and slot == into) or @has_kept_slot(old self, row, slot)
+    }
+  }
+
   row = @running(task)
   source = @field(row, object, field)
   @check_slot(row, into)
@@ -38,6 +50,16 @@ pub inline fn Runtime.store(edit self, task: Task, object: Slot, field: Int, fro
     fails Refusal {
   claim succeeds
     == ((old self).can_use_field(task, object, field) and (old self).can_use(task, from))
+
+  // It changes just that field, and no slot, even one that's yet to be loaded from there.
+  claim if succeeds {
+    place = (old self).cell_in(task, object) + 2 + field
+    @arena.words == (old @arena.words).with_item_at(place, (old self).cell_in(task, from))
+  }
+
+  claim every row: Row {
+    every slot: Size { @has_kept_slot(old self, row, slot) }
+  }
 
   row = @running(task)
   target = @field(row, object, field)

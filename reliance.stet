@@ -25,7 +25,8 @@ spec fn Links.is_laid_out(self, live: Live) -> Bool {
 }
 
 spec fn Links.is_intact(self, cell: Address, live: Live) -> Bool {
-  live.has_all(@arena.references_of(cell))
+  @arena.start_of(cell) >= arena.bare_size
+    and live.has_all(@arena.references_of(cell))
     and (every row in @waiters.rows_in(@arena, cell) { live.has_row(row) })
     and every at in @arena.start_of(cell)..@arena.end_of(cell) {
       at == cell or not live.has_cell(at)

@@ -133,12 +133,42 @@ pub inline fn Runtime.spawn(
       and (old self).table.has_room(slots))
   claim if succeeds { @has_started(result, slots) }
 
+  // The new task refers to what its parent does, even by a load that isn't finished.
+  claim if succeeds and result.row_number() != parent.row_number() {
+    every index, slot in arguments {
+      if (old self).reference_in(parent.row_number(), slot) is some(reference) {
+        @reference_in(result.row_number(), index) == reference
+      }
+    }
+  }
+
+  claim if succeeds {
+    every row: Row {
+      every slot: Size {
+        row == result.row_number() or @has_kept_slot(old self, row, slot)
+      }
+    }
+  }
+
   parent_row = @running(parent)
   for slot in arguments { @check_slot(parent_row, slot) }
 
   task = @add_task(arguments.size + extra_slots, bytes)
   row = @table.find(task) else panic("it was just added")
   for index, slot in arguments {
+    invariant @has_started(task, slots) and identical(@arena, old @arena)
+    invariant every other_row: Row {
+      every other: Size {
+        other_row == row or @has_kept_slot(old self, other_row, other)
+      }
+    }
+
+    invariant row == parent_row or every done, argument in arguments[..index] {
+      if (old self).reference_in(parent_row, argument) is some(reference) {
+        @reference_in(row, done) == reference
+      }
+    }
+
     @promise.pass(@arena, edit @table, @table.slot(parent_row, slot), row, index)
   }
 
@@ -196,6 +226,15 @@ pub inline fn Runtime.clear(edit self, task: Task, slot: Slot) fails Refusal {
   row = @running(task)
   @check_slot(row, slot)
   @table.slot(row, slot) = null
+}
+
+spec fn Runtime.reference_in(self, row: Row, slot: Size) -> Address? {
+  @promise.reference_in(@arena, @table, row, slot)
+}
+
+// Says whether a slot still refers to what it did in `before`.
+spec fn Runtime.has_kept_slot(self, before: Runtime, row: Row, slot: Size) -> Bool {
+  if before.reference_in(row, slot) is some(reference) { @reference_in(row, slot) == reference }
 }
 
 // Returns the row of the task in whose name a call is made.

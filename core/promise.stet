@@ -9,7 +9,7 @@ import ./task_table { Row, TaskTable, near_slots }
 
 // What a slot holds in place of the reference. It's inside the null cell, so it's no cell's
 // address.
-const promised: Address = 1
+pub const promised: Address = 1
 
 type Holder { row: Row, slot: u8 }
 
@@ -30,6 +30,22 @@ pub inline fn Promise.read(self, heap: Arena, contents: Address) -> Address {
 
   if contents == promised { heap.words[@place] } else { contents }
 }
+
+// What a slot refers to, or none if it holds a promise that would never be kept.
+pub spec fn Promise.reference_in(
+  self,
+  heap: Arena,
+  table: TaskTable,
+  row: Row,
+  slot: Size,
+) -> Address? {
+  contents = table.contents(row, slot)
+  is_known = @place != null and (@holder.is_at(row, slot) or @heir.is_at(row, slot))
+  reference = @meaning(heap, contents)
+  if reference == promised or (contents == promised and not is_known) { none } else { reference }
+}
+
+spec fn Holder.is_at(self, row: Row, slot: Size) -> Bool { @row == row and @slot == slot }
 
 // Copies a field into a slot, or promises to.
 pub inline fn Promise.load(
@@ -71,6 +87,15 @@ pub inline fn Promise.pass(
 }
 
 pub inline fn Promise.keep(edit self, heap: Arena, edit table: TaskTable) {
+  // No slot needs the promise any more, and each still refers to what it did.
+  claim every row: Row {
+    every slot: Size {
+      if (old self).reference_in(heap, old table, row, slot) is some(reference) {
+        table.contents(row, slot) == reference
+      }
+    }
+  }
+
   if @place == null { return }
   reference = heap.words[replace(edit @place, null)]
   keep_for(edit table, @holder, reference)
