@@ -211,11 +211,15 @@ inline fn Runtime.next_message(edit self, channel: Address) -> Address? {
 }
 
 fn Runtime.push_buffered(edit self, channel: Address, message: Address) -> ignorable Bool {
+  claim @settled.will_scan(channel)
+
   @settled.note_change(channel, null)
   @arena.push_buffered(channel, message)
 }
 
 fn Runtime.pop_buffered(edit self, channel: Address) -> Address? {
+  claim if result is some(message) { @settled.has_noted(channel, message) }
+
   message = try @arena.pop_buffered(channel)
   @settled.note_change(channel, message)
   message

@@ -61,11 +61,18 @@ pub inline fn Runtime.store(edit self, task: Task, object: Slot, field: Int, fro
     every slot: Size { @has_kept_slot(old self, row, slot) }
   }
 
+  // The settled heap can't hide the new reference, or go on counting on the old one.
+  claim if succeeds {
+    cell = (old self).cell_in(task, object)
+    @settled.has_noted(cell, old @arena.words[cell + 2 + field])
+  }
+
   row = @running(task)
   target = @field(row, object, field)
   reference = @reference(row, from)
+  holder = @read(row, object)
   @promise.before_store(@arena, edit @table, target)
-  @settled.note_change(@read(row, object), replace(edit @arena.words[target], reference))
+  @settled.note_change(holder, replace(edit @arena.words[target], reference))
 }
 
 inline fn Runtime.field(self, row: Row, object: Slot, field: Int) -> Address {

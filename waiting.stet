@@ -40,6 +40,9 @@ inline fn Runtime.running_at(self, task: Task, site: Site) -> Row {
 
 // Blocks a task with one case or two, unless it would have to be listed.
 inline fn Runtime.try_block_alone(edit self, site: Site, first: Wait, second: Wait?) -> Bool {
+  claim @settled.will_scan(@table.contents(first.row, first.slot))
+  claim if second is some(other) { @settled.will_scan(@table.contents(other.row, other.slot)) }
+
   @prepare_to_wait(first)
   if second is some(other) { @prepare_to_wait(other) }
   waiters.try_block_alone(edit @arena, edit @table, site.index, first, second)
@@ -51,11 +54,15 @@ fn Runtime.block_listed(edit self, site: Site, wait: Wait) {
 }
 
 fn Runtime.enqueue(edit self, wait: Wait) {
+  claim @settled.will_scan(@table.contents(wait.row, wait.slot))
+
   @prepare_to_wait(wait)
   @waiters.enqueue(edit @arena, edit @table, wait)
 }
 
 inline fn Runtime.prepare_to_wait(edit self, wait: Wait) {
+  claim @settled.will_scan(@table.contents(wait.row, wait.slot))
+
   cell = @read(wait.row, wait.slot)
   @table.slot(wait.row, wait.slot) = cell  // Waiters can't read through a promise.
   @settled.note_wait(cell)
@@ -68,6 +75,9 @@ inline fn Runtime.oldest(self, cell: Address, is_send: Bool) -> Wait? {
 
 // Ends a blocked task's wait, with its case for this channel or lock.
 inline fn Runtime.unblock(edit self, cell: Address, wait: Wait, is_closed: Bool = false) {
+  // A task that can run isn't passed over as settled.
+  claim not (cell < @settled.end and @settled.rows.is_set(wait.row))
+
   @settled.note_wake(cell, wait.row)
   @waiters.withdraw(edit @arena, @table, wait.row)
   @wake(Woken { row: wait.row, case: wait.case, is_closed })

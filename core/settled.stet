@@ -86,6 +86,14 @@ pub fn Settled.is_reached_from(self, cells: [Address]) -> Bool {
   @end != null and count == 0
 }
 
+// Says whether the next trace will scan this cell if it's live, whatever it has come to lead to.
+pub spec fn Settled.will_scan(self, cell: Address) -> Bool { cell >= @end or @exits.has(cell) }
+
+// Says whether it allows for a change to a reference of this cell, which was `before`.
+pub spec fn Settled.has_noted(self, cell: Address, before: Address) -> Bool {
+  @will_scan(cell) and not (cell < @end and null < before < @end)
+}
+
 // Has to be told of each change to one of a cell's references, and what that was before.
 pub inline fn Settled.note_change(edit self, cell: Address, before: Address) {
   if cell >= @end { return }

@@ -86,6 +86,32 @@ pub inline fn try_block_alone(
   first: Wait,
   second: Wait?,
 ) -> Bool {
+  spec cases = [first] + if second is some(other) { [other] } else { [] }
+  spec cells = cases.map(wait => (old table).contents(wait.row, wait.slot))
+
+  claim result or (identical(heap, old heap) and identical(table, old table))
+
+  // It takes nobody's place, and changes no other cell.
+  claim if result {
+    every cell in cells { not (old heap).has_flag(cell, waiting_flags) }
+  }
+
+  claim heap.words.size == old heap.words.size and every at, word in heap.words {
+    word == old heap.words[at] or cells.has(at) or cells.has(at - 1)
+  }
+
+  // Marking finds the task from each of its cells, and whoever wakes it finds the case as it was.
+  claim if result
+      and (every case, wait in cases { wait.row == first.row and wait.case == case })
+      and (cells.size == 1 or (cells[0] != cells[1] + 1 and cells[1] != cells[0] + 1)) {
+    table.rows[first.row].has_state(:blocked)
+      and Waiters {}.site_at(table, first.row) == site
+      and every case, wait in cases {
+        Waiters {}.rows_in(heap, cells[case]) == [first.row]
+          and Waiters {}.oldest(heap, table, cells[case], wait.is_send) == wait
+      }
+  }
+
   if site > u16.max_value() or not can_wait_alone(heap, table, first) { return false }
   if second is some(other) {
     if not can_wait_alone(heap, table, other) or cell_of(table, other) == cell_of(table, first) {
