@@ -59,12 +59,19 @@ spec fn Runtime.has_listed(self, before: Runtime, rows: Marks) -> Bool {
   }
 }
 
+// The size of each row's task, or 0 if it's not one of these rows.
+spec fn Runtime.sizes_in(self, rows: Marks) -> [Int] {
+  range_list(0, in_range(@table.rows.size))
+    .map(row => if rows.is_set(row) { Int(@table.rows[row].bytes) } else { 0 })
+}
+
 spec fn Runtime.site_of(self, task: Task) -> u32 { @waiters.site_at(@table, task.row_number()) }
 
 // Adds the tasks that a collection has just found stuck, and the cells that have died in the hands
 // of those that were found before.
 fn Runtime.strand(edit self, rows: Marks, live: Marks, first_dead: Address, policy: Policy) {
   spec before = old self
+  spec sizes = before.sizes_in(rows)
 
   claim @has_listed(before, rows)
   claim every row: Row {
@@ -73,10 +80,19 @@ fn Runtime.strand(edit self, rows: Marks, live: Marks, first_dead: Address, poli
 
   claim if policy == :reclaim_stuck { identical(@stranded.rows, before.stranded.rows) }
 
+  // The ledger gains these tasks' own bytes, and those of some cells. None of them is marked as
+  // live, and none is counted twice.
+  claim retention.is_fair_gain(
+    @stranded.ledger.total() - before.stranded.ledger.total() - sizes.sum(),
+    @arena,
+    live,
+  )
+
   is_last = policy == :reclaim_stuck
   ledger = replace(edit @stranded.ledger, Ledger())
   most_groups = min(@sites.size, @stranded.by_site.size + rows.count())
   var survey = Survey(ledger, @arena, live, first_dead, most_groups, is_last)
+  spec var added: [Int] = sizes.map(_ => 0)
   for row in rows.iter() {
     invariant every other: Row {
       if _rest.has_left(other) { rows.is_set(other) }
@@ -87,6 +103,12 @@ fn Runtime.strand(edit self, rows: Marks, live: Marks, first_dead: Address, poli
         @table.has_kept(before.table, other)
           and @waiters.site_at(@table, other) == before.waiters.site_at(before.table, other)
       }
+    }
+
+    invariant survey.is_fair(live)
+    invariant survey.other_bytes(@arena) == before.stranded.ledger.total() + added.sum()
+    invariant added.size == sizes.size and every other in 0..sizes.size {
+      added[other] == if _rest.has_left(u32(other)) { 0 } else { sizes[other] }
     }
 
     invariant every task: Task {
@@ -102,7 +124,13 @@ fn Runtime.strand(edit self, rows: Marks, live: Marks, first_dead: Address, poli
 
     group = @add_to_group(@waiters.site_of(@table, row), @table.task_at(row))
     survey.add_bytes(group, @table.rows[row].bytes)
-    @table.each_reference(row, cell => survey.add_root(@arena, live, group, cell))
+    spec added = added.with_item_at(row, sizes[row])
+    spec with_task = survey
+    @table.each_reference(row, cell => {
+      invariant survey.follows(with_task, @arena, live)
+
+      survey.add_root(@arena, live, group, cell)
+    })
 
     // No live task can notice this, since every queue that a stuck task is in belongs to a cell
     // that marking didn't reach.
@@ -110,6 +138,7 @@ fn Runtime.strand(edit self, rows: Marks, live: Marks, first_dead: Address, poli
     if is_last { @table.reclaim(row) }
   }
 
+  prove added == sizes
   @stranded.ledger = survey.finish(@arena, live)
   if not is_last { @write_down_slots(rows) }
 }

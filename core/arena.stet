@@ -145,7 +145,15 @@ pub inline fn Arena.is_blank(self, cell: Address) -> Bool {
 
 pub inline fn Arena.is_long(self, cell: Address) -> Bool { count_in(@words[cell]) == long_count }
 
+// Like `bytes_of`, but it has a value at any address.
+pub spec fn Arena.size_of(self, cell: Address) -> Int {
+  word = @words.get(cell) else 0
+  if count_in(word) == long_count { @words.get(cell - 1) else 0 } else { word >> bytes_shift }
+}
+
 pub inline fn Arena.bytes_of(self, cell: Address) -> u32 {
+  claim result == @size_of(cell)
+
   if @is_long(cell) { @words[Int(cell) - 1] } else { @words[cell] >> bytes_shift }
 }
 

@@ -19,10 +19,14 @@ const first_group: Owner = 2
 
 // A reference to a live cell, from a stuck task or from a cell that has this owner.
 type Hold { cell: Address, owner: Owner }
+  claim @owner != unowned
 
 pub type Ledger { bytes: List<Int> = [0, 0], holds: List<Hold> = [] }
 
 pub fn Ledger.new() -> Ledger { Ledger {} }
+
+// The bytes of all the groups, and those that they share.
+pub spec fn Ledger.total(self) -> Int { @bytes.sum() }
 
 // The bytes that only this group reaches.
 pub fn Ledger.bytes_of(self, group: u32) -> Int { @bytes[group + first_group] }
@@ -48,6 +52,13 @@ fn Owners.new(first: Address, end: Size, owner_count: Size) -> Owners {
   }
 }
 
+spec fn Owners.is_owned(self, cell: Address) -> Bool {
+  index = (cell - @first) / 2
+  cell >= @first
+    and (if @wide.is_empty() { @narrow.get(index) else 0 } else { @wide.get(index) else 0 })
+      != unowned
+}
+
 inline fn Owners.get(self, cell: Address) -> Owner {
   index = (cell - @first) / 2
   if @wide.is_empty() { @narrow[index] } else { @wide[index] }
@@ -60,13 +71,38 @@ inline fn Owners.set(edit self, cell: Address, owner: Owner) {
 
 // A cell that has changed hands, and has yet to be scanned.
 type Transfer { cell: Address, from: Owner, to: Owner }
+  claim @to != unowned
 
 // Transfers wait in a queue while their cells are fetched.
 const batch_size = 64
 
 // One collection's additions to a ledger. Wait queues aren't followed, since each task in one
 // belongs to its own site's group.
-pub type Survey { ledger: Ledger, owners: Owners, transfers: Queue<Transfer>, is_last: Bool }
+pub type Survey {
+  ledger: Ledger,
+  owners: Owners,
+  transfers: Queue<Transfer>,
+  is_last: Bool,
+  counted: ProofOnly<List<Address>> = proof_only([]),  // The cells whose bytes it has added.
+}
+
+// A cell is counted at most once, and never if it's live.
+pub spec fn Survey.is_fair(self, live: Marks) -> Bool {
+  every cell: Address {
+    waiting =
+      @transfers.contents().count(transfer => transfer.cell == cell and transfer.from == unowned)
+    @counted.count_of(cell) + waiting <= Int(@owners.is_owned(cell) and not live.is_set(cell))
+  }
+}
+
+// What's in the ledger besides the cells that this survey has counted.
+pub spec fn Survey.other_bytes(self, heap: Arena) -> Int {
+  @ledger.total() - @counted.sum(cell => heap.size_of(cell))
+}
+
+pub spec fn Survey.follows(self, before: Survey, heap: Arena, live: Marks) -> Bool {
+  @other_bytes(heap) == before.other_bytes(heap) and if before.is_fair(live) { @is_fair(live) }
+}
 
 // Every cell before `first_dead` is live. If `is_last` is true, the ledger won't be added to again.
 pub fn Survey.new(
@@ -77,11 +113,16 @@ pub fn Survey.new(
   group_count: Size,
   is_last: Bool,
 ) -> Survey {
+  claim result.is_fair(live) and result.other_bytes(heap) == ledger.total()
+
+  spec before = ledger.total()
   ledger.bytes.grow_to(group_count + first_group, 0)
   owners = Owners(first_dead, heap.words.size, ledger.bytes.size)
   var holds = ledger.holds.take()
   var survey = Survey { ledger, owners, transfers: Queue(), is_last }
   holds.retain(hold => {
+    invariant survey.is_fair(live) and survey.other_bytes(heap) == before
+
     if survey.is_live(live, hold.cell) { return true }
     survey.reach(heap, live, hold.cell, hold.owner)
     false
@@ -97,21 +138,52 @@ inline fn Survey.is_live(self, live: Marks, cell: Address) -> Bool {
 
 // Adds a stuck task's own size to its group.
 pub inline fn Survey.add_bytes(edit self, group: u32, bytes: u32) {
+  claim every heap: Arena { @other_bytes(heap) == (old self).other_bytes(heap) + bytes }
+  claim every live: Marks { @is_fair(live) == (old self).is_fair(live) }
+
   @ledger.bytes[Int(group) + first_group] += bytes
 }
 
 // Adds all that one of a stuck task's slots leads to.
 pub inline fn Survey.add_root(edit self, heap: Arena, live: Marks, group: u32, cell: Address) {
+  claim @follows(old self, heap, live)
+
   @reach(heap, live, cell, group + first_group)
   if @transfers.size() >= batch_size { @scan_all(heap, live) }
 }
 
 pub fn Survey.finish(take self, heap: Arena, live: Marks) -> Ledger {
+  claim if @is_fair(live) {
+    is_fair_gain(result.total() - @other_bytes(heap), heap, live)
+  }
+
   @scan_all(heap, live)
+  proof if (old self).is_fair(live) { is_gain_of(Cells { addresses: @counted }, heap, live) }
   take @ledger
 }
 
+spec data Cells { addresses: [Address] }
+
+spec fn Cells.are_fair(self, live: Marks) -> Bool {
+  every cell: Address { @addresses.count_of(cell) <= Int(not live.is_set(cell)) }
+}
+
+// Says whether these are the bytes of some cells, of which none is live and none is there twice.
+pub spec fn is_fair_gain(bytes: Int, heap: Arena, live: Marks) -> Bool {
+  any cells: Cells {
+    cells.are_fair(live) and cells.addresses.sum(cell => heap.size_of(cell)) == bytes
+  }
+}
+
+proof fn is_gain_of(cells: Cells, heap: Arena, live: Marks) {
+  require cells.are_fair(live)
+  claim is_fair_gain(cells.addresses.sum(cell => heap.size_of(cell)), heap, live)
+}
+
 inline fn Survey.reach(edit self, heap: Arena, live: Marks, cell: Address, owner: Owner) {
+  proved require owner != unowned
+  claim @follows(old self, heap, live)
+
   if @is_live(live, cell) {
     if not @is_last and cell != null { @ledger.holds.push(Hold { cell, owner }) }
     return
@@ -126,14 +198,23 @@ inline fn Survey.reach(edit self, heap: Arena, live: Marks, cell: Address, owner
 }
 
 fn Survey.scan_all(edit self, heap: Arena, live: Marks) {
+  claim @follows(old self, heap, live) and @transfers.contents().is_empty()
+
   while @transfers.pop() is some(Transfer { cell, from, to }) {
+    invariant @follows(old self, heap, live)
+
     bytes = heap.bytes_of(cell)
     if from != unowned { @ledger.bytes[from] -= bytes }
+    @counted = proof_only(if from == unowned { @counted + [cell] } else { @counted })
     @ledger.bytes[to] += bytes
     if heap.is_bare(cell) { continue }
 
     // A wide structure makes the queue so long that the first prefetch has been forgotten.
     if @transfers.get(16) is some(later) { heap.words.prefetch(later.cell) }
-    for reference in heap.references(cell) { @reach(heap, live, reference, to) }
+    for reference in heap.references(cell) {
+      invariant @follows(old self, heap, live)
+
+      @reach(heap, live, reference, to)
+    }
   }
 }
