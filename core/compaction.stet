@@ -36,15 +36,67 @@ pub inline fn Kept.add_body(edit self, heap: Arena, cell: Address) {
 // Returns where the first cell that isn't kept starts, or else the end of the arena.
 pub fn Kept.first_gap(self) -> Address { u32(@marks.first_double_gap()) }
 
+// Says whether a word is one of this cell's references.
+spec fn is_reference_of(heap: Arena, cell: Address, at: Int) -> Bool {
+  cell + 2 <= at < cell + 2 + heap.count_of(cell)
+}
+
+spec fn Kept.has_reference_at(self, heap: Arena, at: Int) -> Bool {
+  any cell: Address { @holders.is_set(cell) and is_reference_of(heap, cell, at) }
+}
+
+spec fn Kept.has_no_overlap(self, heap: Arena) -> Bool {
+  every a: Address {
+    every b: Address {
+      if a < b and @holders.is_set(a) and @holders.is_set(b) { heap.end_of(a) <= heap.start_of(b) }
+    }
+  }
+}
+
 // Keeps only these cells, which have to include all that they refer to. Returns where they went, or
 // none if nothing had to move.
 pub fn slide(edit heap: Arena, take kept: Kept) -> Moves? {
+  spec before = old heap
+
+  // Each kept word arrives at its new address. A reference goes on pointing to the same word, which
+  // may have moved too, and anything else is unchanged.
+  claim if result is some(moves) and kept.has_no_overlap(before) {
+    every at in 0..min(min(before.words.size, kept.marks.room()), 1 << 32) {
+      word = before.words[at]
+      if kept.marks.is_set(at) or kept.marks.is_set(at - 1) {
+        heap.words.get(moves.place_of(at))
+          == if kept.has_reference_at(before, at) { moves.place_of(word) } else { word }
+      }
+    }
+  }
+
+  claim result is not none or identical(heap, before)
+
+  spec is_ready = kept.has_no_overlap(before)
   kept.marks.add_successors()
   moves = kept.marks.moves()
   if moves.word_count == heap.words.size { return none }
 
   for cell in kept.holders.iter() {
-    for edit reference in heap.references(cell) { reference = moves.new_address(reference) }
+    invariant heap.words.size == before.words.size
+    invariant every other: Address {
+      if _rest.has_left(other) { kept.holders.is_set(other) }
+    }
+
+    invariant if is_ready {
+      every at, word in before.words {
+        is_done = any holder: Address {
+          kept.holders.is_set(holder)
+            and not _rest.has_left(holder)
+            and is_reference_of(before, holder, at)
+        }
+
+        heap.words[at] == if is_done { moves.place_of(word) } else { word }
+      }
+    }
+
+    prove if is_ready { heap.count_of(cell) == before.count_of(cell) }
+    moves.rewrite(edit heap.references(cell))
   }
 
   moves.apply(edit heap.words)

@@ -2,6 +2,8 @@
 // misses the cache, as reading a cell's header would.
 import ./arena { Address }
 
+part proofs/marks
+
 pub type Marks { blocks: List<u64> }
 
 // Like `has`, but it's false past the end.
@@ -234,8 +236,22 @@ pub fn Marks.first_double_gap(self) -> Int {
 
 // Marks the word after each one that's marked.
 pub fn Marks.add_successors(edit self) {
+  claim every address in 0..@room() {
+    @is_set(address) == ((old self).is_set(address) or (old self).is_set(address - 1))
+  }
+
+  claim @room() == (old self).room()
+
   var carry = u64(0)
-  for edit bits in @blocks { bits |= (bits <<% 1) | replace(edit carry, bits >> 63) }
+  for block, edit bits in @blocks {
+    invariant carry == if block == 0 { 0 } else { old @blocks[block - 1] >> 63 }
+    invariant every at in block..@blocks.size { @blocks[at] == old @blocks[at] }
+    invariant every address in 0..block * 64 {
+      @is_set(address) == ((old self).is_set(address) or (old self).is_set(address - 1))
+    }
+
+    bits |= (bits <<% 1) | replace(edit carry, bits >> 63)
+  }
 }
 
 // Where each marked word will be once the unmarked ones are squeezed out. That's its address less
@@ -245,31 +261,96 @@ pub type Moves {
   blocks: List<CountedBlock>,
   pub readonly word_count: u32,
 }
+  claim every index, block in @blocks {
+    block.gaps_before
+      == if index == 0 {
+        0
+      } else {
+        @blocks[index - 1].gaps_before + @blocks[index - 1].gaps.count_ones()
+      }
+  }
 
 type CountedBlock { gaps: u64, gaps_before: u32 }
 
+pub spec fn Moves.keeps(self, address: Int) -> Bool {
+  opaque
+  index = address / 64 - @first_block
+  address >= 0
+    and (index < 0 or (@blocks.get(index) is some(block) and not has_bit(block.gaps, address % 64)))
+}
+
+// Like `new_address`, but it has a value at any address.
+pub spec fn Moves.place_of(self, address: Int) -> Int {
+  opaque
+  block = @blocks.get(address / 64 - @first_block) else return address
+  if address < 0 {
+    address
+  } else {
+    address - block.gaps_before - gaps_below(block.gaps, address % 64)
+  }
+}
+
+spec fn gaps_below(gaps: u64, bit: Int) -> Int {
+  if 0 <= bit < 64 { (gaps & ((u64(1) << bit) - 1)).count_ones() } else { gaps.count_ones() }
+}
+
 pub fn Marks.moves(self) -> Moves {
+  claim every address: Address {
+    if @is_set(address) { result.keeps(address) }
+  }
+
   first_block = min(@first_gap_from(0) / 64, @blocks.size - 1)
-  var gap_count = 0
-  blocks = @blocks[first_block..].map(bits => {
-    gaps_before = u32(gap_count)
+  var blocks = List<CountedBlock>(), gap_count = 0
+  blocks.reserve(@blocks.size - first_block)
+  for at, bits in @blocks[first_block..] {
+    invariant blocks.size == at
+    invariant gap_count
+      == if blocks.last() is some(last) { last.gaps_before + last.gaps.count_ones() } else { 0 }
+    invariant every index, block in blocks {
+      block.gaps == ~@blocks[first_block + index]
+        and block.gaps_before
+          == if index == 0 {
+            0
+          } else {
+            blocks[index - 1].gaps_before + blocks[index - 1].gaps.count_ones()
+          }
+    }
+
+    blocks.push(CountedBlock { gaps: ~bits, gaps_before: u32(gap_count) })
     gap_count += (~bits).count_ones()
-    CountedBlock { gaps: ~bits, gaps_before }
-  })
+  }
 
   Moves { first_block, blocks, word_count: u32(@blocks.size * 64 - gap_count) }
 }
 
 pub inline fn Moves.new_address(self, address: Address) -> Address {
+  claim result == @place_of(address)
+
   offset = u32(max(address - @first_block * 64, 0))
   CountedBlock { gaps, gaps_before } = @blocks[offset >> 6]
   address - gaps_before - u32((gaps & bits_before(offset)).count_ones())
 }
 
+pub inline fn Moves.rewrite(self, edit references: [Address]) {
+  claim references.size == old references.size
+    and every at, reference in references { reference == @place_of(old references[at]) }
+
+  for edit reference in references { reference = @new_address(reference) }
+}
+
 // Squeezes the unmarked words out of a list.
 pub fn Moves.apply(self, edit words: List<u32>) {
+  // Each word that's kept is now where `new_address` says.
+  claim every address, word in old words {
+    if @keeps(address) { words.get(@place_of(address)) == word }
+  }
+
   var to = @first_block * 64
   for index, block in @blocks {
+    invariant @has_moved(old words, words, (@first_block + index) * 64, to)
+    invariant index == @blocks.size
+      or to == (@first_block + index) * 64 - @blocks[index].gaps_before
+
     from = (@first_block + index) * 64
     if block.gaps == 0 {
       words.copy_items(from, to, 64)
@@ -278,11 +359,33 @@ pub fn Moves.apply(self, edit words: List<u32>) {
     }
 
     var bits = ~block.gaps
+    spec var done = 0
     while bits != 0 {
+      invariant 0 <= done <= 64 and bits == ~block.gaps & bits_from(done)
+      invariant to == from + done - block.gaps_before - gaps_below(block.gaps, done)
+      invariant @has_moved(old words, words, from + done, to)
+
+      spec next = bits.trailing_zeros()
+      proof {
+        next_kept_bit(block.gaps, done, bits)
+        run_of_gaps(block.gaps, done, next)
+        one_more_bit(block.gaps, next)
+      }
+
+      prove @place_of(from + next) == to
+      prove every address in from + done..from + next { not @keeps(address) }
       words[to] = words[from + bits.trailing_zeros()]
       to += 1
       bits &= bits - 1
+      spec done = next + 1
     }
+
+    proof {
+      no_kept_bit(block.gaps, done)
+      run_of_gaps(block.gaps, done, 64)
+    }
+
+    prove every address in from + done..from + 64 { not @keeps(address) }
   }
 
   words.truncate(to)
