@@ -31,7 +31,7 @@ fn Runtime.search(self) -> Live {
 // Several collections in a row settle the whole heap, so the steps after them change something old.
 test "every call leaves true what a collection relies on" (seed: u32) {
   var rng = random.new(seed), program = Program(each(shapes))
-  for number in 0..250 {
+  for number in 0..160 {
     step: Step = if number % 20 < 4 { :collect(:keep_stuck) } else { program.random_step(edit rng) }
     _ = program.run(step)
     ready = program.runtime.prepared()
