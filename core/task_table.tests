@@ -39,3 +39,34 @@ test "a task keeps its own slots until it's removed, however rows are reused" (s
     }
   }
 }
+
+test "there's room for a task just when its words fit, whatever has come and gone" (
+  steps: List<Step>,
+) {
+  max_words = each(u32(4), 7, 12)
+  var table = TaskTable(max_words), present = List<(Row, Int)>()
+  for step in steps {
+    far_words = present.sum(((_, count)) => max(count - 6, 0))
+    rows = max(table.rows.size, present.size + 1)
+    for count in 0..12 {
+      expect table.has_room(count) == (2 * rows + far_words + max(count - 6, 0) <= max_words)
+    }
+
+    match step {
+      :add(pick) => {
+        count = Int(pick % 10)
+        if table.has_room(count) { present.push((table.add(count, 0).row, count)) }
+      }
+      :finish(pick) | :reclaim(pick) => if not present.is_empty() {
+        (row, _) = present.remove(Int(pick) % present.size)
+        if step is :finish(_) {
+          table.finish(row)
+        } else {
+          table.release_vacant()
+          table.reclaim(row)
+          table.trim()
+        }
+      }
+    }
+  }
+}
