@@ -68,21 +68,43 @@ test/server.stet serves five million requests beside a cache of a million object
 
 A first collection takes 15 to 150 ms for a million tasks, depending on the shape of the heap, and 0.5 to 4 s for twenty million. Blocking a task, waking it and resuming it takes about 20 ns. test/scale.stet prints these times.
 
-The cells can take up to 2^32 words, and so can the tasks, at two words each and one for each slot past the sixth. One task, object or channel holds up to 2^30 - 1 slots, fields or messages. Tasks are quickest with at most six slots. Sizes in bytes are simulated, and take no real memory. Real memory that a collection frees is kept for reuse, and that of the cells and tasks is given back once they've stayed below a sixteenth of their peak from one collection to the next. The lists of waits and timers stay at their largest size.
+The cells can take up to 2^32 words, and so can the tasks, at two words each and one for each slot past the sixth. One task, object or channel holds up to 2^30 - 1 slots, fields or messages. Tasks are quickest with at most six slots. Sizes in bytes are simulated, and take no real memory. Real memory that a collection frees is kept for reuse, and that of the cells and tasks is given back once they've stayed below a sixteenth of their peak from one collection to the next. The lists of waits and timers stay at their largest size. A task never moves, so the task table only shrinks as far as the last row that's in use, and each collection spends 50 to 100 microseconds on each million empty rows before it. Sites that have no stuck tasks cost a collection nothing.
 
 ## What's proved, and what's only tested
-**Proved:** a refused call changes nothing. Which calls are refused is only tested.
+A proof here covers the calls that return. Many of the package's own indexes and sums are checked at run time, and not proved.
 
-**Only tested,** as is everything else about the collector:
+**Proved of every call:**
+- A refused call changes nothing.
+- A call is accepted exactly when its task is running, the slots that it names exist and hold the right kinds of thing, and the call's own conditions are met, such as a known site or room in the heap (permitted.stet). `peek` only needs the task and the slot to exist. Which `Refusal` a mistake gets is only tested, and so is the exact point at which the task table is full.
+
+**Proved of a collection that begins on a sound heap.** A task is *live* if a chain of references and wait queues leads to it from a task that can run or is asleep, or from a channel that a timer will close (live.stet).
+- No live task is reported. One reached channel is enough for a task that's in several queues.
+- Every other blocked task is reported exactly once, under the site that's recorded for its wait.
+- Every live task is still there afterward, in the same state, under either policy.
+- Every live cell is marked.
+
+**These proofs stop at what makes a heap sound,** which reliance.stet spells out. Live cells don't overlap or refer outside the heap. The settled heap's exits are its only ways out, and all of it is live if its anchors are. A stranded task has stayed stuck, and is listed once. It's only tested that every call keeps the heap sound, including `collect` itself. It's also only tested that a task stays in the queue of each thing that it waits for, and that only those can wake it.
+
+**Proved of the parts,** with the way that they fit together only tested:
+
+| Part | What's proved | Where it stops |
+|-|-|-|
+| Bytes | A collection adds to the stuck tasks' total just the sizes of the newly stuck tasks and of some cells, none of which is marked or is added twice. A report's figures add up to the heap's size | That no cell is missed or is counted again by a later collection, which group gets each, and the figures for live bytes and garbage |
+| Compaction | If the kept cells don't overlap, each kept word arrives at its new address, and references between cells follow | That whole cells are kept, and the updating of slots and timers |
+| Cells | A new cell, short or long, reads back as it was made, has fewer than 2^30 references, and leaves the others alone | A channel's buffer |
+| The late load | A slot gets what the field held when it was loaded, and keeps it through a store, a spawn, another load and the start of a collection | The other calls |
+| The lone waiter | Once it has blocked, marking finds it from each of its cells, and a waker finds the case that it waits with. It displaces nobody | Leaving a queue, and queues that are shared |
+| The settled heap | A store, a buffered message or a new wait makes an old cell an exit, or unsettles the heap. Losing a reference between old cells, or waking a settled task, unsettles it | That nothing else changes an old cell, or what's noted of it |
+
+**Tested:**
 
 | Rule | Test |
 |-|-|
+| Every call keeps the heap sound | The proofs' own condition, after each step of random programs (reliance.tests) |
 | A task that live code could wake is never reported | After random programs, live tasks close and unlock all that they can find, and no reported task wakes (tests/harm.tests) |
 | Reclaiming changes nothing that the others can observe | Random programs get the same answers with and without collections (tests/harm.tests) |
-| One reached channel keeps a select alive, and every stuck task is reported under its site | Examples (tests/finding.tests), and each call and report against a slow model (tests/model.tests) |
+| Calls and reports do what SPEC.md says | Examples (tests/), and each call and report against a slow model, with up to 65,538 sites and 257 groups (tests/model.tests) |
 | Shared bytes are counted once | That model, and random graphs (core/retention.tests) |
 | The ways of saving work change no answer | That model, on heaps that keep settling and on a small leaking server, examples (stuck.tests, tests/promises.tests), and the totals from before the package was tuned (test/server.stet) |
 | Timers fire in order | Random deadlines, against a sorted list (core/calendar.tests) |
-| A collection is linear | Heaps of a million tasks, in shapes that would take a quadratic collector hours (test/scale.stet) |
-
-Many of the package's own indexes and sums are checked at run time, and not proved.
+| A collection is linear, which isn't proved at all | Heaps of a million tasks, in shapes that would take a quadratic collector hours (test/scale.stet). Small heaps, after a million sites or a peak of a million tasks, objects or timers (test/shrinking.stet) |
