@@ -10,7 +10,7 @@ spec fn Runtime.is_sound(self, live: Live) -> Bool {
     and @has_stranded_listed()
 }
 
-// Nothing live refers outside the heap, and no live cell lies inside another.
+// Nothing live refers outside the heap, and no live cell lies inside another or inside null.
 spec fn Links.is_laid_out(self, live: Live) -> Bool {
   @timers.closes_only(live.cells)
     and (every row in 0..in_range(@table.rows.size) {

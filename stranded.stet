@@ -189,22 +189,19 @@ fn Runtime.groups(edit self, policy: Policy) -> List<Group> {
       @stranded.by_site[later] == before.by_site[later]
     }
 
-    invariant every done, (site, group) in found {
+    invariant every done, (site, made) in found {
       site == before.by_site[done].site
-        and group.tasks == before.by_site[done].tasks
-        and @name_of(site) == group.site
+        and made.tasks == before.by_site[done].tasks
+        and @name_of(site) == made.site
     }
 
-    found.push(
-      (
-        listed.site,
-        Group {
-          site: @sites.key_at(listed.site),
-          tasks: if policy == :reclaim_stuck { listed.tasks.take() } else { listed.tasks },
-          bytes: @stranded.ledger.bytes_of(u32(number)),
-        },
-      )
-    )
+    group = Group {
+      site: @sites.key_at(listed.site),
+      tasks: if policy == :reclaim_stuck { listed.tasks.take() } else { listed.tasks },
+      bytes: @stranded.ledger.bytes_of(u32(number)),
+    }
+
+    found.push((listed.site, group))
   }
 
   prove every task: Task {
