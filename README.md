@@ -108,3 +108,5 @@ A proof here covers the calls that return. Many of the package's own indexes and
 | The ways of saving work change no answer | That model, on heaps that keep settling and on a small leaking server, examples (stuck.tests, tests/promises.tests), and the totals from before the package was tuned (test/server.stet) |
 | Timers fire in order | Random deadlines, against a sorted list (core/calendar.tests) |
 | A collection is linear, which isn't proved at all | Heaps of a million tasks, in shapes that would take a quadratic collector hours (test/scale.stet). Small heaps, after a million sites or a peak of a million tasks, objects or timers (test/shrinking.stet) |
+
+No test measures how much real memory is given back.

@@ -156,13 +156,7 @@ inline fn Runtime.reach_all(self, edit marking: Marking, cells: [Address]) {
     links.has_advanced(old marking, marking) and marking.has_seen_all(cells)
   }
 
-  for at, cell in cells {
-    invariant if is_ready {
-      links.has_advanced(old marking, marking) and marking.has_seen_all(cells[..at])
-    }
-
-    marking.reach(cell)
-  }
+  for cell in cells { marking.reach(cell) }
 }
 
 inline fn Runtime.reach_task(self, edit marking: Marking, row: Row) {
@@ -210,10 +204,6 @@ inline fn Runtime.scan(self, edit marking: Marking, cell: Address) {
       invariant if is_ready {
         links.has_advanced(old marking, marking)
           and marking.has_seen_all(@arena.references_of(cell))
-      }
-
-      invariant every other: Row {
-        if _rest.remaining().has(other) { queue.has(other) }
       }
 
       invariant if is_ready {
@@ -319,9 +309,6 @@ inline fn Runtime.scan_old(
     spec was_exit = is_exit
     for row in @waiters.iter(@arena, cell) {
       invariant if is_ready { links.has_settled(scanned, OldTrace { tracer, settled }) }
-      invariant every other: Row {
-        if _rest.remaining().has(other) { queue.has(other) }
-      }
 
       invariant is_exit
         or (not was_exit
@@ -367,10 +354,7 @@ inline fn reach_old(edit tracer: Tracer, cells: [Address], end: Address) -> Bool
   claim has_reached_old(old tracer, tracer, cells, end)
 
   var are_all_old = true
-  for at, cell in cells {
-    invariant are_all_old == every done in cells[..at] { done < end }
-    invariant has_reached_old(old tracer, tracer, cells[..at], end)
-
+  for cell in cells {
     if cell < end { tracer.reach(cell) } else { are_all_old = false }
   }
 

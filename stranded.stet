@@ -155,10 +155,6 @@ fn Runtime.write_down_slots(edit self, rows: Marks) {
       if _rest.has_left(other) { rows.is_set(other) }
     }
 
-    invariant every other: Row {
-      if not rows.is_set(other) { @table.has_kept(old @table, other) }
-    }
-
     start = @stranded.values.size + cells.size
     @table.each_reference(row, cell => cells.push(cell))
     @table.rows[row].strand(start)
@@ -185,9 +181,6 @@ fn Runtime.groups(edit self, policy: Policy) -> List<Group> {
   var found = List<(u32, Group)>()
   for number, edit listed in @stranded.by_site {
     invariant found.size == number and @stranded.by_site.size == before.by_site.size
-    invariant every later in number..before.by_site.size {
-      @stranded.by_site[later] == before.by_site[later]
-    }
 
     invariant every done, (site, made) in found {
       site == before.by_site[done].site
@@ -231,10 +224,6 @@ fn Runtime.reclaim_stranded(edit self) {
   for row in rows.iter() {
     invariant every other: Row {
       if _rest.has_left(other) { rows.is_set(other) }
-    }
-
-    invariant every other: Row {
-      if not rows.is_set(other) { @table.has_kept(old @table, other) }
     }
 
     @table.reclaim(row)

@@ -263,10 +263,6 @@ pub fn Calendar.channels(self) -> List<Address> {
   add_channels(@opened[@fired..], edit channels)
   spec outside_ring = channels
   for index in @filled.iter() {
-    invariant every bucket: Address {
-      if _rest.has_left(bucket) { @filled.is_set(bucket) }
-    }
-
     invariant every channel: Address {
       channels.has(channel)
         == (outside_ring.has(channel) or any at in 0..@ring.size {
@@ -285,11 +281,7 @@ inline fn add_channels(entries: [Entry], edit channels: List<Address>) {
     channels.has(channel) == ((old channels).has(channel) or closes(entries, channel))
   }
 
-  for at, entry in entries {
-    invariant every channel: Address {
-      channels.has(channel) == ((old channels).has(channel) or closes(entries[..at], channel))
-    }
-
+  for entry in entries {
     if action_of(entry) is :close(channel) { channels.push(channel) }
   }
 }

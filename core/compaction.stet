@@ -78,7 +78,6 @@ pub fn slide(edit heap: Arena, take kept: Kept) -> Moves? {
   if moves.word_count == heap.words.size { return none }
 
   for cell in kept.holders.iter() {
-    invariant heap.words.size == before.words.size
     invariant every other: Address {
       if _rest.has_left(other) { kept.holders.is_set(other) }
     }
@@ -95,7 +94,6 @@ pub fn slide(edit heap: Arena, take kept: Kept) -> Moves? {
       }
     }
 
-    prove if is_ready { heap.count_of(cell) == before.count_of(cell) }
     moves.rewrite(edit heap.references(cell))
   }
 

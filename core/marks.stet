@@ -85,7 +85,6 @@ pub fn Marks.add_all(edit self, other: Marks) {
   @blocks.grow_to(other.blocks.size, 0)
   spec grown = @blocks
   for block, bits in other.blocks {
-    invariant @blocks.size == grown.size
     invariant every at in 0..grown.size {
       @blocks[at] == if at < block { grown[at] | other.blocks[at] } else { grown[at] }
     }

@@ -115,14 +115,11 @@ pub fn Survey.new(
 ) -> Survey {
   claim result.is_fair(live) and result.other_bytes(heap) == ledger.total()
 
-  spec before = ledger.total()
   ledger.bytes.grow_to(group_count + first_group, 0)
   owners = Owners(first_dead, heap.words.size, ledger.bytes.size)
   var holds = ledger.holds.take()
   var survey = Survey { ledger, owners, transfers: Queue(), is_last }
   holds.retain(hold => {
-    invariant survey.is_fair(live) and survey.other_bytes(heap) == before
-
     if survey.is_live(live, hold.cell) { return true }
     survey.reach(heap, live, hold.cell, hold.owner)
     false
@@ -158,7 +155,6 @@ pub fn Survey.finish(take self, heap: Arena, live: Marks) -> Ledger {
   }
 
   @scan_all(heap, live)
-  proof if (old self).is_fair(live) { is_gain_of(Cells { addresses: @counted }, heap, live) }
   take @ledger
 }
 
@@ -173,11 +169,6 @@ pub spec fn is_fair_gain(bytes: Int, heap: Arena, live: Marks) -> Bool {
   any cells: Cells {
     cells.are_fair(live) and cells.addresses.sum(cell => heap.size_of(cell)) == bytes
   }
-}
-
-proof fn is_gain_of(cells: Cells, heap: Arena, live: Marks) {
-  require cells.are_fair(live)
-  claim is_fair_gain(cells.addresses.sum(cell => heap.size_of(cell)), heap, live)
 }
 
 inline fn Survey.reach(edit self, heap: Arena, live: Marks, cell: Address, owner: Owner) {
@@ -211,10 +202,6 @@ fn Survey.scan_all(edit self, heap: Arena, live: Marks) {
 
     // A wide structure makes the queue so long that the first prefetch has been forgotten.
     if @transfers.get(16) is some(later) { heap.words.prefetch(later.cell) }
-    for reference in heap.references(cell) {
-      invariant @follows(old self, heap, live)
-
-      @reach(heap, live, reference, to)
-    }
+    for reference in heap.references(cell) { @reach(heap, live, reference, to) }
   }
 }

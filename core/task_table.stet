@@ -282,9 +282,6 @@ pub fn TaskTable.relocate(edit self, rows: Marks, moves: Moves) {
     and every row, record in @rows { record.is_like(old @rows[row]) }
 
   for row in rows.iter() {
-    invariant @rows.size == old @rows.size
-      and every other, record in @rows { record.is_like(old @rows[other]) }
-
     for edit reference in @rows[row].slots { reference = moves.new_address(reference) }
     if @rows[row].is_wide() {
       for edit reference in @far_slots[row] { reference = moves.new_address(reference) }

@@ -251,22 +251,6 @@ proof fn three_parts_reach_all(
   }
 
   prove every cell: Address {
-    if live.has_cell(cell) { links.is_intact(cell, live) }
-  }
-
-  prove every row: Row {
-    if live.has_row(row) { live.has_all(links.table.references_of(row)) }
-  }
-
-  prove every cell: Address {
-    if live.has_cell(cell) and among_new.tracer.has(cell) { links.is_scanned(marking, cell) }
-  }
-
-  prove every cell: Address {
-    if live.has_cell(cell) and past_old.tracer.has(cell) { links.is_scanned(marking, cell) }
-  }
-
-  prove every cell: Address {
     if live.has_cell(cell) and marking.tracer.has(cell) { links.is_scanned(marking, cell) }
   }
 
@@ -276,6 +260,7 @@ proof fn three_parts_reach_all(
     }
   }
 
+  // So what has been reached has the roots, and no way out.
   prove links.is_complete(marking)
   live_is_reached(links, marking)
 }
@@ -293,12 +278,4 @@ proof fn stuck_is_old_or_new(runtime: Runtime, task: Task) {
   require runtime.is_sound(live)
 
   claim Int(runtime.is_stuck(task)) == runtime.stranded.times_listed(task) + Int(is_new)
-
-  if runtime.table.row_of(task) is some(row) and runtime.stranded.rows.is_set(row) {
-    prove runtime.table.task_at(row) == task
-    prove runtime.stranded.times_listed(task) == 1
-  } else {
-    prove every group in runtime.stranded.by_site { group.tasks.count_of(task) == 0 }
-    prove runtime.stranded.times_listed(task) == 0
-  }
 }

@@ -46,7 +46,5 @@ proof fn run_of_gaps(gaps: u64, first: Int, end: Int) {
 
 proof fn one_more_bit(gaps: u64, bit: Int) {
   require 0 <= bit < 64
-  claim gaps_below(gaps, bit + 1) == gaps_below(gaps, bit) + Int(has_bit(gaps, bit)) by {
-    cases bit
-  }
+  claim gaps_below(gaps, bit + 1) == gaps_below(gaps, bit) + Int(has_bit(gaps, bit))
 }
