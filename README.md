@@ -83,6 +83,8 @@ A proof here covers the calls that return. Many of the package's own indexes and
 - Every live task is still there afterward, in the same state, under either policy.
 - Every live cell is marked.
 
+That a reclaim does remove the stuck tasks, and that garbage is freed, is only tested.
+
 **These proofs stop at what makes a heap sound,** which reliance.stet spells out. Live cells don't overlap or refer outside the heap. The settled heap's exits are its only ways out, and all of it is live if its anchors are. A stranded task has stayed stuck, and is listed once. It's only tested that every call keeps the heap sound, including `collect` itself. It's also only tested that a task stays in the queue of each thing that it waits for, and that only those can wake it.
 
 **Proved of the parts,** with the way that they fit together only tested:
