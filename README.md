@@ -102,7 +102,7 @@ That a reclaim does remove the stuck tasks, and that garbage is freed, is only t
 
 | Rule | Test |
 |-|-|
-| Every call keeps the heap sound | The proofs' own condition, after each step of random programs (reliance.tests) |
+| Every call keeps the heap sound | The proofs' own condition, after each step of random programs (tests/soundness.tests) |
 | A task that live code could wake is never reported | After random programs, live tasks close and unlock all that they can find, and no reported task wakes (tests/harm.tests) |
 | Reclaiming changes nothing that the others can observe | Random programs get the same answers with and without collections (tests/harm.tests) |
 | Calls and reports do what SPEC.md says | Examples (tests/), and each call and report against a slow model, with up to 65,538 sites and 257 groups (tests/model.tests) |

@@ -48,9 +48,6 @@ spec fn Runtime.is_stuck(self, task: Task) -> Bool {
     and not @links().is_live(:task(row))
 }
 
-// Limits a count to the numbers that an address or a row can have.
-spec fn in_range(count: Int) -> Int { min(count, 1 << 32) }
-
 // Which cells and tasks are live, by address and by row. Unlike `is_live`, a test can work it out.
 data Live { cells: List<Bool>, rows: List<Bool> }
 

@@ -1,5 +1,5 @@
 // What a collection relies on the other calls to have kept true. The claims about a collection hold
-// whenever this does, and reliance.tests checks it after every step of random programs.
+// whenever this does, and tests/soundness.tests checks it after every step of random programs.
 part of stuck
 
 // It's only asked once `prepare_to_collect` has run.

@@ -7,7 +7,7 @@
 
 pub module
 
-import ./core/arena { Address, Arena, Kind, null }
+import ./core/arena { Address, Arena, Kind, in_range, null }
 import ./core/calendar { Action, Calendar }
 import ./core/compaction { Kept }
 import ./core/high_water { HighWater }

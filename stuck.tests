@@ -124,3 +124,36 @@ test "a new cell that only the settled heap holds can't keep that heap alive" {
   for slot in 0..2 { runtime.clear(main, slot) }
   expect runtime.collect(:keep_stuck).live_bytes == 0
 }
+
+// The condition that the claims about a collection have, for tests/soundness.tests.
+pub spec fn is_sound_to_collect(runtime: Runtime) -> Bool {
+  ready = runtime.prepared()
+  ready.is_sound(ready.search())
+}
+
+// Works out what's live, with none of the collector's shortcuts.
+fn Runtime.search(self) -> Live {
+  var live = Live {
+    cells: List.filled(@arena.words.size, false),
+    rows: List.filled(@table.rows.size, false),
+  }
+
+  var pending = @timers.channels().map(channel => Node.cell(channel))
+  for row, record in @table.rows {
+    if record.state() is :running | :woken | :asleep { pending.push(:task(u32(row))) }
+  }
+
+  while pending.pop() is some(node) {
+    match node {
+      :cell(cell) => if cell != null and not replace(edit live.cells[cell], true) {
+        for reference in @arena.references(cell) { pending.push(:cell(reference)) }
+        for row in @waiters.iter(@arena, cell) { pending.push(:task(row)) }
+      }
+      :task(row) => if not replace(edit live.rows[row], true) {
+        @table.each_reference(row, cell => pending.push(:cell(cell)))
+      }
+    }
+  }
+
+  live
+}

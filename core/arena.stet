@@ -16,6 +16,9 @@ pub type Address = u32
 // tests of kind need no special case for it.
 pub const null: Address = 0
 
+// Limits a count to the numbers that an address or a row can have.
+pub spec fn in_range(count: Int) -> Int { min(count, 1 << 32) }
+
 pub type Kind = object | channel | lock
 
 pub const bare_size: u32 = 2

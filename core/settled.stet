@@ -4,7 +4,7 @@
 // before a fence. When a trace finds that all of them can be reached from a few, by references
 // among themselves, those few are noted as anchors. A later trace that comes to every anchor has
 // then reached all of the old cells, as long as none of those references has been lost.
-import ./arena { Address, null }
+import ./arena { Address, in_range, null }
 import ./marks { Marks }
 import ./task_table { Row }
 
@@ -59,7 +59,7 @@ pub spec fn Settled.is_anchor(self, cell: Address) -> Bool { @anchors.is_set(cel
 
 // Says whether something is settled, and each anchor is among the cells that are true here.
 pub spec fn Settled.is_anchored_in(self, cells: [Bool]) -> Bool {
-  @end != null and every cell in 0..min(@anchors.room(), 1 << 32) {
+  @end != null and every cell in 0..in_range(@anchors.room()) {
     if @anchors.is_set(cell) { cells.get(cell) == true }
   }
 }
