@@ -38,6 +38,18 @@ test "a full table refuses new tasks until one finishes" {
   expect runtime.spawn(main, [0]).number == 3
 }
 
+// The bytes that it begins with stand for garbage. slow/most_bytes.stet gets there by real calls.
+test "a heap whose bytes can't be counted any higher refuses more until some are freed" {
+  var runtime = Runtime { total_bytes: Int.max_value() - 10 }
+  main = runtime.start(slots: 1, bytes: 4)
+  expect runtime.new_object(main, into: 0, bytes: 7) fails :heap_full
+  runtime.new_object(main, into: 0, bytes: 6)
+  expect runtime.bytes() == Int.max_value()
+
+  expect runtime.collect(:keep_stuck).live_bytes == 10
+  runtime.new_object(main, into: 0, bytes: 7)
+}
+
 // Main's first slot holds a table of 10 bytes. That holds an entry of 100, the channel of an idle
 // worker that has 1,000 of its own, a channel with 10,000 in its buffer, and a lock that's taken.
 fn settled_runtime() -> (Runtime, Task) {
