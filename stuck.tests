@@ -1,4 +1,6 @@
 // These look at real memory, which a user of the package can't see.
+import random
+import ./tests/programs { Program, shapes }
 
 test "a steady leak that's reclaimed needs no more real memory" {
   var runtime = Runtime()
@@ -48,6 +50,23 @@ test "a heap whose bytes can't be counted any higher refuses more until some are
 
   expect runtime.collect(:keep_stuck).live_bytes == 10
   runtime.new_object(main, into: 0, bytes: 7)
+}
+
+test "near the most bytes, a step goes as usual if its bytes fit, and is refused if not" (
+  seed: u32,
+) {
+  var rng = random.new(seed), program = Program(each(shapes))
+  for _ in 0..40 {
+    step = program.random_step(edit rng)
+    var crowded = copy program
+    answer = program.run(step)
+    needed = program.runtime.bytes() - crowded.runtime.bytes()
+
+    room = max(needed - rng.below(2), 0)
+    crowded.runtime.total_bytes = Int.max_value() - room
+    crowded_answer = crowded.run(step) catch refusal { :refused(refusal) }
+    expect crowded_answer == if needed <= room { answer } else { :refused(:heap_full) }
+  }
 }
 
 // Main's first slot holds a table of 10 bytes. That holds an entry of 100, the channel of an idle
