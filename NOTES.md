@@ -24,6 +24,6 @@
 - A timer can't be canceled. Until it fires, it keeps its channel and what's buffered there alive, even if the channel is already closed.
 - Timers that are due together fire in the order that they were set.
 - The clock and deadlines stop at the largest Duration, which is about 36,000 years.
-- A stuck task that's kept is reported again by each collection. Its bytes still count, but what only it holds takes no room toward `heap_full`.
+- A stuck task that's kept is reported again by each collection. What only it holds takes no words, so it only counts toward `heap_full` by its bytes.
 - Groups are listed by their bytes, largest first, and then in the order that their sites were named.
 - Unless the caller gives a size, a task is 2,048 bytes, a channel 96 and a lock 8. A size is at most 2^32 - 1 bytes.

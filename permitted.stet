@@ -53,8 +53,14 @@ spec fn Runtime.can_create(
   count: Size,
   bytes: u32,
 ) -> Bool {
-  @can_use(task, into) and @arena.has_room(kind, count, bytes)
+  @can_use(task, into) and @arena.has_room(kind, count, bytes) and @can_count(bytes)
 }
+
+spec fn Runtime.can_start(self, slot_count: Int, bytes: u32) -> Bool {
+  @table.has_room(slot_count) and @can_count(bytes)
+}
+
+spec fn Runtime.can_count(self, bytes: u32) -> Bool { @bytes() + bytes <= Int.max_value() }
 
 // Says whether a task is running, and has just this many slots.
 spec fn Runtime.has_started(self, task: Task, slot_count: Int) -> Bool {

@@ -70,7 +70,8 @@ Refusal is Shown {
       :already_closed => "the channel is already closed"
       :unknown_site => "the site is from another runtime"
       :negative_delay => "a delay can't be negative"
-      :heap_full => "no room: the heap holds 2^32 words, and one cell 2^30 references"
+      :heap_full =>
+        "no room: the heap holds 2^32 words and 2^63 bytes, and one cell 2^30 references"
     }
   }
 }
@@ -110,7 +111,7 @@ const default_stack_bytes: u32 = 2048
 // Starts a task that refers to nothing, such as main.
 pub fn Runtime.start(edit self, slots: Size, bytes: u32 = default_stack_bytes) -> Task
     fails Refusal {
-  claim succeeds == (old self).table.has_room(slots)
+  claim succeeds == (old self).can_start(slots, bytes)
   claim if succeeds { @has_started(result, slots) }
 
   @add_task(slots, bytes)
@@ -130,7 +131,7 @@ pub inline fn Runtime.spawn(
   claim succeeds
     == ((old self).is_running(parent)
       and (every slot in arguments { (old self).can_use(parent, slot) })
-      and (old self).table.has_room(slots))
+      and (old self).can_start(slots, bytes))
   claim if succeeds { @has_started(result, slots) }
 
   // The new task refers to what its parent does, even by a load that isn't finished.
@@ -176,6 +177,7 @@ pub inline fn Runtime.spawn(
 }
 
 inline fn Runtime.add_task(edit self, slots: Int, bytes: u32) -> Task {
+  @check_bytes(bytes)
   if not @table.has_room(slots) { fail Refusal.heap_full }
   @total_bytes += bytes
   @table.add(slots, bytes)
@@ -246,6 +248,11 @@ inline fn Runtime.check_slot(self, row: Row, slot: Slot) {
   if not @table.has_slot(row, slot) { fail Refusal.no_such_slot(slot) }
 }
 
+// What stuck tasks hold takes no words, so the limits on those don't limit the total of bytes.
+inline fn Runtime.check_bytes(self, bytes: u32) {
+  if @total_bytes > Int.max_value() - bytes { fail Refusal.heap_full }
+}
+
 inline fn Runtime.reference(self, row: Row, slot: Slot) -> Address {
   @check_slot(row, slot)
   @read(row, slot)
@@ -273,6 +280,7 @@ inline fn Runtime.create(
 ) -> ignorable Address {
   row = @running(task)
   @check_slot(row, into)
+  @check_bytes(bytes)
   cell = @arena.allocate(kind, references, bytes) else fail Refusal.heap_full
   @total_bytes += bytes
   @table.slot(row, into) = cell
