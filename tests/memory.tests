@@ -1,0 +1,24 @@
+// Real memory that has been given back has to be asked for again. So these go through a peak twice,
+// and compare what was allocated each time.
+import sim
+import stuck { Runtime }
+
+// The smallest peak after which memory is given back.
+const peak = 1 << 16
+
+// A list that starts again from a few items is spared its first, small allocations.
+const slack_bytes = 1000
+
+fn expect_given_back(live_through: fn(edit Runtime) fails stuck.Refusal) {
+  var runtime = Runtime()
+  first = sim.bytes_allocated(() => live_through(edit runtime))
+  for _ in 0..2 { _ = runtime.collect(:reclaim_stuck) }
+  second = sim.bytes_allocated(() => live_through(edit runtime))
+  expect first > peak and first - second <= slack_bytes
+}
+
+test "the memory of a peak of tasks with many slots is given back" {
+  expect_given_back((edit runtime) => {
+    for task in List.filled_by(peak, _ => runtime.start(slots: 7)) { runtime.finish(task) }
+  })
+}
