@@ -110,5 +110,5 @@ That a reclaim does remove the stuck tasks, and that garbage is freed, is only t
 | The ways of saving work change no answer | That model, on heaps that keep settling and on a small leaking server, examples (stuck.tests, tests/promises.tests), and the totals from before the package was tuned (test/server.stet) |
 | Timers fire in order | Random deadlines, against a sorted list (core/calendar.tests) |
 | A collection is linear, which isn't proved at all | Heaps of a million tasks, in shapes that would take a quadratic collector hours (test/scale.stet). Small heaps, after a million sites or a peak of a million tasks, objects or timers (test/shrinking.stet) |
-
-No test measures how much real memory is given back.
+| The real memory of tasks and cells is given back after a peak | A second peak has to allocate as much as the first did (tests/memory.tests) |
+| A heap with the most bytes refuses more, and doesn't panic | Each step of random programs, at the limit (stuck.tests), and a leak that's kept until then (slow/most_bytes.stet, which the gate doesn't run) |

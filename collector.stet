@@ -91,8 +91,11 @@ fn Runtime.prepare_to_collect(edit self) {
 
   @promise.keep(@arena, edit @table)
   @most_words.release(edit @arena.words)
-  @most_rows.release(edit @table.rows)
   @table.release_vacant()
+  if @most_rows.release(edit @table.rows) {
+    @table.shrink_side_lists()
+    @wakeups.shrink_to_fit()
+  }
 }
 
 // The runtime as a collection would begin to mark it. Only claims and tests use this.

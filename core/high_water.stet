@@ -8,11 +8,14 @@ const slack = 16
 
 pub fn HighWater.new() -> HighWater { HighWater {} }
 
-pub fn HighWater.release<Item: Plain>(edit self, edit list: List<Item>) {
-  if @size >= min_size and list.size < @size / slack {
+// Returns true if the peak has just passed.
+pub fn HighWater.release<Item: Plain>(edit self, edit list: List<Item>) -> ignorable Bool {
+  has_passed = @size >= min_size and list.size < @size / slack
+  if has_passed {
     list.shrink_to_fit()
     @size = 0
   }
 
   @size = max(@size, list.size)
+  has_passed
 }

@@ -176,6 +176,8 @@ pub fn Marks.grow_to(edit self, word_count: Size) {
 // There has to be no mark past the new end.
 pub fn Marks.truncate(edit self, word_count: Int) { @blocks.truncate(word_count.ceil_div(64)) }
 
+pub fn Marks.shrink_to_fit(edit self) { @blocks.shrink_to_fit() }
+
 // Returns the marked addresses, in order.
 pub inline fn Marks.iter(self) -> Marked {
   claim every address: Address { result.has_left(address) == @is_set(address) }

@@ -41,4 +41,6 @@ pub inline fn Queue.pop(edit self) -> Item? {
   item
 }
 
+pub fn Queue.shrink_to_fit(edit self) { @items.shrink_to_fit() }
+
 fn Queue.drop_popped(edit self) { @items.remove_range(0, replace(edit @popped, 0)) }

@@ -176,6 +176,13 @@ pub fn TaskTable.release_vacant(edit self) {
   @first_untaken = 0
 }
 
+// Gives back the spare memory of the lists that grow along with `rows`.
+pub fn TaskTable.shrink_side_lists(edit self) {
+  @far_slots.shrink_to_fit()
+  @vacant.shrink_to_fit()
+  @taken.shrink_to_fit()
+}
+
 // Drops the free rows at the end of the table.
 pub fn TaskTable.trim(edit self) {
   claim every row: Row {

@@ -11,6 +11,7 @@ const slack_bytes = 1000
 
 fn expect_given_back(live_through: fn(edit Runtime) fails stuck.Refusal) {
   var runtime = Runtime()
+  _ = runtime.collect(:reclaim_stuck)  // The first has nothing settled, so it allocates more.
   first = sim.bytes_allocated(() => live_through(edit runtime))
   for _ in 0..2 { _ = runtime.collect(:reclaim_stuck) }
   second = sim.bytes_allocated(() => live_through(edit runtime))
