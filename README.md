@@ -81,9 +81,11 @@ A proof here covers the calls that return. Many of the package's own indexes and
 - No live task is reported. One reached channel is enough for a task that's in several queues.
 - Every other blocked task is reported exactly once, under the site that's recorded for its wait.
 - Every live task is still there afterward, in the same state, under either policy.
+- After a reclaim, every stuck task is gone.
+- The clock doesn't move, and the queue of woken tasks doesn't change.
 - Every live cell is marked.
 
-That a reclaim does remove the stuck tasks, and that garbage is freed, is only tested.
+It's only tested that a wait records the site that its call was given, that stuck tasks are still there after `:keep_stuck`, that garbage is freed, and that live tasks find the same things in their slots afterward.
 
 **These proofs stop at what makes a heap sound,** which reliance.stet spells out. Live cells don't overlap or refer outside the heap. The settled heap's exits are its only ways out, and all of it is live if its anchors are. A stranded task has stayed stuck, and is listed once. It's only tested that every call keeps the heap sound, including `collect` itself. It's also only tested that a task stays in the queue of each thing that it waits for, and that only those can wake it.
 

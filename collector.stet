@@ -43,6 +43,16 @@ pub fn Runtime.collect(edit self, policy: Policy) -> Report {
     }
   }
 
+  // The same tasks will be resumed, in the same order and with the same outcomes. No time passes.
+  claim identical(@wakeups, old @wakeups) and @now == old @now
+
+  // A reclaim leaves no stuck task behind.
+  claim if is_ready and policy == :reclaim_stuck {
+    every task: Task {
+      if before.is_stuck(task) { @state(task) == :gone }
+    }
+  }
+
   @prepare_to_collect()
   var rows = copy @table.taken
   rows.remove_all(@stranded.rows)
@@ -66,6 +76,12 @@ pub fn Runtime.collect(edit self, policy: Policy) -> Report {
     :reclaim_stuck => @reclaim_stranded()
   }
 
+  prove if is_ready and policy == :reclaim_stuck {
+    every task: Task {
+      if before.is_stuck(task) { @table.is_empty_at(task.row_number()) }
+    }
+  }
+
   @table.trim()
   rows.remove_all(unreached)
   rows.remove_all(@settled.rows)  // What they hold doesn't move.
@@ -74,7 +90,7 @@ pub fn Runtime.collect(edit self, policy: Policy) -> Report {
 }
 
 fn Runtime.prepare_to_collect(edit self) {
-  // It finishes the last load, and changes nothing else that decides who's live.
+  // It finishes the last load, and changes nothing else that decides who's live or where they wait.
   claim every row: Row {
     every slot: Size {
       if (old self).reference_in(row, slot) is some(reference) {
@@ -83,11 +99,15 @@ fn Runtime.prepare_to_collect(edit self) {
     }
   }
 
-  claim @table.rows.size == old @table.rows.size
-    and every row, record in @table.rows { record.is_like(old @table.rows[row]) }
+  claim @table.rows.size == old @table.rows.size and every row, record in @table.rows {
+    record.is_like(old @table.rows[row]) and record.site == old @table.rows[row].site
+  }
+
   claim identical(@arena, old @arena)
     and identical(@waiters, old @waiters)
     and identical(@timers, old @timers)
+    and identical(@sites, old @sites)
+    and identical(@stranded, old @stranded)
 
   @promise.keep(@arena, edit @table)
   @most_words.release(edit @arena.words)
@@ -131,6 +151,8 @@ fn Runtime.report(edit self, policy: Policy, live_bytes: Int) -> Report {
 
 // Frees the unmarked cells, and updates every address that's kept outside the arena.
 fn Runtime.keep_only(edit self, take kept: Kept, rows: Marks) {
+  claim every row: Row { @table.is_empty_at(row) == (old @table).is_empty_at(row) }
+
   moves = compaction.slide(edit @arena, kept) else return
   @table.relocate(rows, moves)
   @timers.relocate(moves)

@@ -78,7 +78,11 @@ fn Runtime.strand(edit self, rows: Marks, live: Marks, first_dead: Address, poli
     if not rows.is_set(row) { @table.has_kept(before.table, row) }
   }
 
-  claim if policy == :reclaim_stuck { identical(@stranded.rows, before.stranded.rows) }
+  claim if policy == :reclaim_stuck {
+    identical(@stranded.rows, before.stranded.rows) and every row: Row {
+      if rows.is_set(row) { @table.is_empty_at(row) }
+    }
+  }
 
   // The ledger gains these tasks' own bytes, and those of some cells. None of them is marked as
   // live, and none is counted twice.
@@ -103,6 +107,10 @@ fn Runtime.strand(edit self, rows: Marks, live: Marks, first_dead: Address, poli
         @table.has_kept(before.table, other)
           and @waiters.site_at(@table, other) == before.waiters.site_at(before.table, other)
       }
+    }
+
+    invariant every other: Row {
+      if is_last and rows.is_set(other) and not _rest.has_left(other) { @table.is_empty_at(other) }
     }
 
     invariant survey.is_fair(live)
@@ -217,13 +225,21 @@ spec fn Runtime.name_of(self, site: u32) -> Text? { @sites.entry_list().get(site
 
 fn Runtime.reclaim_stranded(edit self) {
   claim every row: Row {
-    if not (old @stranded.rows).is_set(row) { @table.has_kept(old @table, row) }
+    if (old @stranded.rows).is_set(row) {
+      @table.is_empty_at(row)
+    } else {
+      @table.has_kept(old @table, row)
+    }
   }
 
   rows = replace(edit @stranded, Stranded {}).rows
   for row in rows.iter() {
     invariant every other: Row {
       if _rest.has_left(other) { rows.is_set(other) }
+    }
+
+    invariant every other: Row {
+      if rows.is_set(other) and not _rest.has_left(other) { @table.is_empty_at(other) }
     }
 
     @table.reclaim(row)

@@ -156,6 +156,7 @@ pub inline fn TaskTable.finish(edit self, row: Row) {
 
 // Removes a task during a collection, which has to end with `trim`.
 pub inline fn TaskTable.reclaim(edit self, row: Row) {
+  claim @is_empty_at(row)
   claim every other: Row { other == row or @has_kept(old self, other) }
 
   @empty(row)
@@ -187,6 +188,10 @@ pub fn TaskTable.shrink_side_lists(edit self) {
 pub fn TaskTable.trim(edit self) {
   claim every row: Row {
     if (old @taken).is_set(row) { @rows.get(row) == (old @rows).get(row) }
+  }
+
+  claim every row: Row {
+    if (old self).is_empty_at(row) { @is_empty_at(row) }
   }
 
   size = @taken.end()
@@ -229,6 +234,11 @@ pub spec fn TaskTable.contents(self, row: Row, slot: Int) -> Address {
 // Says whether a row has the same record as it had in `before`, and is taken if it was then.
 pub spec fn TaskTable.has_kept(self, before: TaskTable, row: Row) -> Bool {
   @rows.get(row) == before.rows.get(row) and @taken.is_set(row) == before.taken.is_set(row)
+}
+
+// Says whether a row has no task.
+pub spec fn TaskTable.is_empty_at(self, row: Row) -> Bool {
+  if @rows.get(row) is some(record) { record.header == state_code(:gone) }
 }
 
 // Returns none if the task is gone.
