@@ -4,8 +4,9 @@
 - **Who may unlock a lock?** SPEC.md keeps a task alive when live code can reach what it waits on, so any task that reaches a lock may unlock it, as in Go. Two tasks that deadlock on a pair of locks are therefore reported only once no live task can reach either lock. If only the holder could unlock, they could be reported sooner.
 - **Whose are the bytes that two groups share?** SPEC.md only says that they're counted once. They're given to neither group, and the report has one figure for them, so a group's bytes are what mending that one place would free.
 - **Are there globals?** SPEC.md's roots are runnable tasks and pending timers, so there are none. A global is an object that each task is handed.
-- **Should a Task or a Site from another Runtime be refused?** Today it can be taken for one of this Runtime's, as README.md warns. A Runtime is a plain value, and two new ones are identical, so telling them apart needs an id from outside. A random one would make every importer grant a port, and one from the caller would only help those who thought to pass it.
-- **Does rule 6 count the empty rows of the task table?** It does today, up to the last row in use, since a task never moves. So one task that's left from a peak of a million adds 50 to 100 microseconds to each collection, and keeps the table's memory. Avoiding that would cost every call a lookup.
+- **Should a Task or a Site from another Runtime be refused?** Today it can be taken for one of this Runtime's, as README.md warns. Going back to a saved copy does the same to those that were made since, so a call can block the wrong task, and a report can name the wrong place. A Runtime is a plain value, and two new ones are identical, so telling them apart needs an id from outside. A random one would make every importer grant a port, and one from the caller would only help those who thought to pass it. A Site alone could carry a hash of its name, at the cost of a lookup in each call that may wait.
+- **Does rule 6 count the empty rows of the task table?** It does today, up to the last row in use, since a task never moves. So one task that's left from a peak of a million adds 50 to 100 microseconds to each collection, and keeps the table's 40 MB. Avoiding that would cost every call a lookup.
+- **Should the memory of waits and timers be given back after a peak?** SPEC.md doesn't say. It's kept for reuse, so it doesn't creep up, but a million tasks that were stuck on one channel leave about 40 MB once they're reclaimed, and a million timers up to 25 MB. Giving it back would mean renumbering the waits that remain, and keeping track of the timers' peak.
 
 ## Rules that must always hold
 1. A task that live code could still wake is never reported.

@@ -49,7 +49,7 @@ demo/main.stet is a larger example, with timeouts and a scheduler's loop. To run
 
 - A call that has to wait returns `:blocked`. After that or a `sleep`, the task can make no calls until `resume` has returned it.
 - A mistake, such as sending on a slot that holds a lock, fails with a `Refusal`.
-- **Use a Task or a Site only with the Runtime that made it,** or with a copy made later. Another Runtime can't tell it from its own. It takes a Task for its own task of the same number, if that's in the same row of its table, so `b.finish(a's first task)` ends b's first task. Otherwise the task counts as gone. It takes a Site for the one that it named in the same turn, and only refuses it if it has named too few.
+- **Use a Task or a Site only with the Runtime that made it,** or with a copy made later. A copy from before it was made counts as another Runtime. Another Runtime can't tell it from its own. It takes a Task for its own task of the same number, if that's in the same row of its table, so `b.finish(a's first task)` ends b's first task. Otherwise the task counts as gone. It takes a Site for the one that it named in the same turn, and only refuses it if it has named too few.
 - Nothing is freed until you call `collect`. Either policy frees ordinary garbage.
 - A report counts each byte once: as live, as garbage, as one group's, or as shared between groups.
 - A task whose channel or lock is still reachable isn't reported, even if nobody will ever use it. So `clear` a slot when its variable goes out of scope.
