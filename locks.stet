@@ -1,10 +1,20 @@
-// Locks. As in Go, a lock has no owner, so any task that can reach it may unlock it.
+// Locks. As in Go, a plain lock has no owner, so any task that can reach it may unlock it. An owned
+// lock can only be unlocked by its holder.
 part of stuck
 
 pub fn Runtime.new_lock(edit self, task: Task, into: Slot, bytes: u32 = 8) fails Refusal {
   claim succeeds == (old self).can_create(task, into, :lock, 0, bytes)
 
   @create(task, into, :lock, 0, bytes)
+}
+
+// Makes a lock that only its holder may unlock, which is the task that took it or was handed it. If
+// that task finishes or is reclaimed, it stays locked for good.
+pub fn Runtime.new_owned_lock(edit self, task: Task, into: Slot, bytes: u32 = 8) fails Refusal {
+  claim succeeds == (old self).can_create(task, into, :lock, 1, bytes)
+  claim if succeeds { @is_owned(task, into) and not @is_shut(task, into) }
+
+  @create(task, into, :lock, ownership.reference_count, bytes)
 }
 
 // Takes a lock, or waits for it. A task that takes the same lock twice waits for itself.
@@ -15,6 +25,10 @@ pub inline fn Runtime.lock(edit self, task: Task, site: Site, lock: Slot) -> Out
   cell = @lock_in(row, lock)
   if not @arena.has_flag(cell, arena.shut_flag) {
     @arena.set_flag(cell, arena.shut_flag)
+    if @arena.is_owned(cell) {
+      ownership.write(edit @arena, cell, Ownership { holder: task, taken_at: site.index })
+    }
+
     return :done(0)
   }
 
@@ -28,16 +42,28 @@ fn Runtime.wait_for_lock(edit self, site: Site, wait: Wait) {
 
 // Hands a lock to the task that has waited for it the longest, or else leaves it free.
 pub inline fn Runtime.unlock(edit self, task: Task, lock: Slot) fails Refusal {
-  claim succeeds == ((old self).can_use_as(task, lock, :lock) and (old self).is_shut(task, lock))
+  claim succeeds
+    == ((old self).can_use_as(task, lock, :lock)
+      and (old self).is_shut(task, lock)
+      and if (old self).is_owned(task, lock) { (old self).is_holder(task, lock) })
 
   cell = @lock_in(@running(task), lock)
   if not @arena.has_flag(cell, arena.shut_flag) { fail Refusal.not_locked }
+  is_owned = @arena.is_owned(cell)
+  if is_owned and ownership.read(@arena, cell).holder != task { fail Refusal.not_holder }
 
   if @oldest(cell, is_send: false) is some(next) {
+    if is_owned { @hand_over(cell, next.row) }
     @unblock(cell, next)
   } else {
     @arena.clear_flag(cell, arena.shut_flag)
   }
+}
+
+// This has to come before the task is woken, which forgets where it waited.
+fn Runtime.hand_over(edit self, lock: Address, row: Row) {
+  taken_at = @waiters.site_of(@table, row)
+  ownership.write(edit @arena, lock, Ownership { holder: @table.task_at(row), taken_at })
 }
 
 inline fn Runtime.lock_in(self, row: Row, slot: Slot) -> Address {

@@ -32,6 +32,16 @@ spec fn Runtime.is_shut(self, task: Task, slot: Slot) -> Bool {
   cell < @arena.words.size and @arena.has_flag(cell, arena.shut_flag)
 }
 
+// Says whether a slot refers to an owned lock.
+spec fn Runtime.is_owned(self, task: Task, slot: Slot) -> Bool {
+  @arena.is_owned_lock(@cell_in(task, slot))
+}
+
+// Says whether a task is the one that's recorded as holding the owned lock in this slot of it.
+spec fn Runtime.is_holder(self, task: Task, slot: Slot) -> Bool {
+  ownership.of(@arena, @cell_in(task, slot)).holder == task
+}
+
 spec fn Runtime.can_try(self, task: Task, case: Case) -> Bool {
   match case {
     :send(channel, message) | :receive(channel, message) =>

@@ -12,6 +12,7 @@ import ./core/calendar { Action, Calendar }
 import ./core/compaction { Kept }
 import ./core/high_water { HighWater }
 import ./core/marks { Marks }
+import ./core/ownership { Ownership }
 import ./core/promise { Promise }
 import ./core/queue { Queue }
 import ./core/retention { Ledger, Survey }
@@ -52,6 +53,7 @@ pub type Refusal =
   | not_a_lock(Slot)
   | not_a_channel(Slot)
   | not_locked
+  | not_holder
   | already_closed
   | unknown_site
   | negative_delay
@@ -67,6 +69,7 @@ Refusal is Shown {
       :not_a_lock(slot) => "slot {slot} doesn't refer to a lock"
       :not_a_channel(slot) => "slot {slot} doesn't refer to a channel"
       :not_locked => "the lock isn't locked"
+      :not_holder => "the task doesn't hold the lock"
       :already_closed => "the channel is already closed"
       :unknown_site => "the site is from another runtime"
       :negative_delay => "a delay can't be negative"

@@ -1,7 +1,7 @@
 // How a task begins to wait, and how it comes back.
 part of stuck
 
-// A place in the simulated program where tasks wait. Stuck tasks are grouped by it.
+// A place in the simulated program where tasks wait or take locks. Stuck tasks are grouped by it.
 pub type Site { index: u32 }
 
 Site is Equal

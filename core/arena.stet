@@ -6,8 +6,11 @@
 //     tag or queue   an object's tag, or the first of those that wait for a channel or a lock
 //     references     an object's fields, or a channel's buffer, which is a ring
 //     oldest, size   only after a buffer: where its messages start, and how many there are
+//     ownership      only in an owned lock: four words for who took it, and where
 //
-// So a lock, an unbuffered channel or an object with no fields is usually a bare cell of two words.
+// So a plain lock, an unbuffered channel or an object with no fields is usually a bare cell of two
+// words. A header has no bit to spare, so an owned lock is told from a plain one by having a single
+// reference, which stays null.
 
 // The position of a word. A cell goes by the address of its header.
 pub type Address = u32
@@ -59,7 +62,7 @@ pub type Arena {
 }
 
 fn trailer_size(kind: Kind, count: Int) -> Int {
-  if kind == :channel and count > 0 { 2 } else { 0 }
+  if count == 0 or kind == :object { 0 } else if kind == :channel { 2 } else { 4 }
 }
 
 // The last cell of `after` reads back as it was asked for, and `before` had all of the others.
@@ -87,7 +90,7 @@ spec fn is_allocated(
 // Says whether there's room for such a cell, going by the layout at the top of this file.
 pub spec fn Arena.has_room(self, kind: Kind, count: Size, bytes: u32) -> Bool {
   prefix = if count >= 31 or bytes >= 1 << 21 { 2 } else { 0 }
-  trailer = if kind == :channel and count > 0 { 2 } else { 0 }
+  trailer = if count == 0 or kind == :object { 0 } else if kind == :channel { 2 } else { 4 }
   count < 1 << 30 and @words.size + prefix + 2 + count + trailer <= @max_words
 }
 
@@ -189,10 +192,9 @@ pub inline fn Arena.start(self, cell: Address) -> Address {
 // Returns the address just past a cell.
 pub inline fn Arena.end(self, cell: Address) -> Address {
   count = @reference_count(cell)
-  cell
-    + bare_size
-    + count
-    + if @has_kind(cell, :channel) { u32(trailer_size(:channel, count)) } else { 0 }
+  end = cell + bare_size + count
+  if @has_kind(cell, :object) { return end }
+  end + u32(trailer_size(if @has_kind(cell, :channel) { :channel } else { :lock }, count))
 }
 
 // Like `start` and `end`, but they have a value at any address.
@@ -202,7 +204,19 @@ pub spec fn Arena.start_of(self, cell: Address) -> Int {
 
 pub spec fn Arena.end_of(self, cell: Address) -> Int {
   has_buffer = cell < @words.size and @has_kind(cell, :channel) and @count_of(cell) > 0
-  cell + 2 + @count_of(cell) + if has_buffer { 2 } else { 0 }
+  cell + 2 + @count_of(cell) + if has_buffer { 2 } else if @is_owned_lock(cell) { 4 } else { 0 }
+}
+
+// Like `is_owned`, but it has a value at any address.
+pub spec fn Arena.is_owned_lock(self, cell: Address) -> Bool {
+  cell < @words.size and @has_kind(cell, :lock) and @count_of(cell) > 0
+}
+
+// Says whether a cell is an owned lock.
+pub inline fn Arena.is_owned(self, cell: Address) -> Bool {
+  claim result == @is_owned_lock(cell)
+
+  not @is_bare(cell) and @has_kind(cell, :lock) and @reference_count(cell) > 0
 }
 
 // Returns where one of a cell's references is stored, or none if the cell has no such reference.

@@ -11,6 +11,15 @@ Task is Equal
 
 pub spec fn Task.row_number(self) -> Row { @row }
 
+// Returns a task as words that a cell can hold.
+pub inline fn Task.packed(self) -> [u32; 3] {
+  [@row, u32(@number % (1 << 32)), u32(@number / (1 << 32))]
+}
+
+pub inline fn Task.unpacked(words: [u32; 3]) -> Task {
+  Task { row: words[0], number: Int(words[1]) + Int(words[2]) % (1 << 24) * (1 << 32) }
+}
+
 pub type Row = u32
 
 pub type State =

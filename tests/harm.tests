@@ -57,7 +57,10 @@ fn wake_everything(edit runtime: Runtime, tasks: [Task], slot_count: Size) {
   runtime.advance(1h)
   loop {
     task = ready.pop() else (runtime.resume() else return).task
-    for slot in 0..slot_count { attack(edit runtime, task, slot, edit searched) }
+    for slot in 0..slot_count {
+      attack(edit runtime, task, slot, edit searched)
+      runtime.unlock(task, slot) catch _ {}  // A helper can't unlock an owned lock for it.
+    }
   }
 }
 
@@ -78,7 +81,7 @@ fn attack(edit runtime: Runtime, owner: Task, slot: Int, edit searched: Set<u32>
       }
     }
     :lock => loop {
-      runtime.unlock(helper, 0) catch :not_locked { break }
+      runtime.unlock(helper, 0) catch :not_locked | :not_holder { break }
     }
   }
 }

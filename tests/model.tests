@@ -1,19 +1,22 @@
-// A slow and obvious runtime, written from SPEC.md. It never moves or forgets anything: even a
-// reclaimed task stays in its queues, so the package would disagree with it if one could be woken.
+// A slow and obvious runtime, written from SPEC.md and NOTES.md. It never moves or forgets
+// anything: even a reclaimed task stays in its queues, so the package would disagree with it if one
+// could be woken.
 import random
 import stuck { Case, Outcome, Policy, Refusal, Report, Slot, State, Value }
 import ./programs { Answer, Call, Program, Shape, Step, shapes, site_name }
 
-type Kind = task | object(u32) | channel(Size) | lock
+type Kind = task | object(u32) | channel(Size) | lock | owned_lock
 
 // `references` are a task's slots, an object's fields or a channel's messages. `is_set` means
-// closed or locked.
+// closed or locked. Only an owned lock that's locked has a holder.
 data Cell {
   kind: Kind,
   bytes: Int,
   references: List<Int?>,
   is_set: Bool = false,
   is_freed: Bool = false,
+  holder: Size? = none,
+  taken_at: Int = 0,
 }
 
 data ModelTask { cell: Int, state: State = :running, site: Int = 0 }
@@ -302,18 +305,25 @@ fn Model.call(edit self, task: Size, call: Call) -> Answer {
       @cells[cell].references[field] = @get(task, from)
     }
     :new_lock(into, bytes) => @create(task, into, :lock, bytes, [])
+    :new_owned_lock(into, bytes) => @create(task, into, :owned_lock, bytes, [])
     :lock(site, slot) => {
       cell = @lock(task, slot)
-      if not replace(edit @cells[cell].is_set, true) { return :outcome(:done(0)) }
+      if not @cells[cell].is_set {
+        @give_lock(cell, task, site)
+        return :outcome(:done(0))
+      }
+
       return @block(task, site, [Wait { task, case: 0, cell, is_send: false, slot: none }])
     }
     :unlock(slot) => {
       cell = @lock(task, slot)
       if not @cells[cell].is_set { fail Refusal.not_locked }
+      if @cells[cell].holder is some(holder) and holder != task { fail Refusal.not_holder }
       if @oldest(cell, false) is some(wait) {
+        @give_lock(cell, wait.task, @tasks[wait.task].site)
         @wake(wait.task, :done(0))
       } else {
-        @cells[cell].is_set = false
+        @cells[cell] = Cell { ..@cells[cell], is_set: false, holder: none }
       }
     }
     :new_channel(into, capacity, bytes) => @create(task, into, :channel(capacity), bytes, [])
@@ -343,6 +353,12 @@ fn Model.call(edit self, task: Size, call: Call) -> Answer {
   }
 
   :nothing
+}
+
+fn Model.give_lock(edit self, cell: Int, task: Size, site: Int) {
+  edit lock = @cells[cell]
+  lock.is_set = true
+  if lock.kind == :owned_lock { (lock.holder, lock.taken_at) = (task, site) }
 }
 
 fn Model.first_ready(edit self, waits: [Wait]) -> Outcome? {
@@ -461,7 +477,7 @@ fn Model.peek(self, task: Size, slot: Slot) -> Value {
   match @cells[cell].kind {
     :object(tag) => :object(tag)
     :channel(_) => :channel
-    :lock => :lock
+    :lock | :owned_lock => :lock
     :task => panic("no slot refers to a task")
   }
 }

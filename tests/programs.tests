@@ -20,6 +20,7 @@ pub type Call =
   | load(Slot, Int, Slot)
   | store(Slot, Int, Slot)
   | new_lock(Slot, u32)
+  | new_owned_lock(Slot, u32)
   | lock(Int, Slot)
   | unlock(Slot)
   | new_channel(Slot, Size, u32)
@@ -37,14 +38,17 @@ pub type Step = start | call(Size, Call) | resume | advance(Duration) | collect(
 pub type Answer = nothing | outcome(Outcome) | resumed(Size, Outcome) | refused(Refusal)
 
 // Every task of a program has the same number of slots, and waits only at these sites, which are in
-// order. With few of either, tasks meet more often.
-pub data Shape { slot_count: Size, sites: List<Size> = [0, 1, 2] }
+// order. With few of either, tasks meet more often. A program with owned locks spends half of its
+// calls on locks, so that chains and circles of holders form.
+pub data Shape { slot_count: Size, sites: List<Size> = [0, 1, 2], has_owned_locks: Bool = false }
 
-// The last has sites on both sides of what one byte can count.
+// The third has sites on both sides of what one byte can count.
 pub const shapes: List<Shape> = [
   Shape { slot_count: 3 },
   Shape { slot_count: 9 },
   Shape { slot_count: 4, sites: [0, 1, 2, 100, 253, 254, 255, 256, 257] },
+  Shape { slot_count: 3, has_owned_locks: true },
+  Shape { slot_count: 7, sites: [0, 1, 2, 3, 4], has_owned_locks: true },
 ]
 
 pub data Program { shape: Shape, runtime: Runtime, tasks: List<Task> = [] }
@@ -81,6 +85,7 @@ fn Program.call(edit self, task: Task, call: Call) -> Answer {
     :load(object, field, into) => runtime.load(task, object, field, into)
     :store(object, field, from) => runtime.store(task, object, field, from)
     :new_lock(into, bytes) => runtime.new_lock(task, into, bytes)
+    :new_owned_lock(into, bytes) => runtime.new_owned_lock(task, into, bytes)
     :lock(site, lock) => return :outcome(runtime.lock(task, runtime.site(site_name(site)), lock))
     :unlock(lock) => runtime.unlock(task, lock)
     :new_channel(into, capacity, bytes) => runtime.new_channel(task, into, capacity, bytes)
@@ -114,7 +119,25 @@ pub fn Program.random_step(self, edit rng: Rng) -> Step {
   task = rng.choice(running) else return :start
   values = List.filled_by(@shape.slot_count, slot => @runtime.peek(task, slot))
   caller = if rng.chance(0.02) { rng.below(@tasks.size) } else { task.number - 1 }
+  if @shape.has_owned_locks and rng.chance(0.5) {
+    return :call(caller, random_lock_call(edit rng, values, @shape.sites))
+  }
+
   :call(caller, random_call(edit rng, values, @shape.sites))
+}
+
+fn random_lock_call(edit rng: Rng, values: [Value], sites: [Size]) -> Call {
+  lock = pick_slot(edit rng, values, value => value is :lock)
+  if values.count(value => value is :lock) < 2 or rng.chance(0.1) {
+    slot = pick_slot(edit rng, values, value => value is not :lock)
+    return :new_owned_lock(slot, random_bytes(edit rng, 1000))
+  }
+
+  match rng.below(10) {
+    0..=2 => :spawn(List.filled_by(values.size, slot => slot))
+    3..=6 => :lock(sites[rng.below(sites.size)], lock)
+    else => :unlock(lock)
+  }
 }
 
 fn random_call(edit rng: Rng, values: [Value], sites: [Size]) -> Call {

@@ -1,0 +1,43 @@
+// Who holds an owned lock. This is kept in the lock's last four words, which aren't references, so
+// neither the lock nor its holder keeps the other alive.
+import ./arena { Address, Arena }
+import ./task_table { Task }
+
+// The holder is a Task and not a row, since it may be gone and its row reused.
+pub data Ownership { holder: Task, taken_at: u32 }
+
+// An owned lock is made with this many references, which is what sets it apart.
+pub const reference_count = 1
+
+const offset = arena.bare_size + reference_count
+
+// Like `read`, but it has a value at any address.
+pub spec fn of(heap: Arena, lock: Address) -> Ownership {
+  words = heap.words
+  Ownership {
+    holder: Task.unpacked([
+      words.get(lock + 3) else 0,
+      words.get(lock + 4) else 0,
+      words.get(lock + 5) else 0,
+    ]),
+    taken_at: words.get(lock + 6) else 0,
+  }
+}
+
+// The lock has to be owned, and locked.
+pub inline fn read(heap: Arena, lock: Address) -> Ownership {
+  claim result == of(heap, lock)
+
+  words = heap.words[lock + offset..]
+  Ownership { holder: Task.unpacked([words[0], words[1], words[2]]), taken_at: words[3] }
+}
+
+pub fn write(edit heap: Arena, lock: Address, ownership: Ownership) {
+  claim of(heap, lock) == ownership
+  claim heap.words.size == old heap.words.size
+    and every at, word in heap.words { word == old heap.words[at] or lock + 3 <= at <= lock + 6 }
+
+  holder = ownership.holder.packed()
+  edit words = heap.words[lock + offset..]
+  (words[0], words[1], words[2], words[3]) = (holder[0], holder[1], holder[2], ownership.taken_at)
+}
