@@ -6,7 +6,8 @@ part of stuck
 pub type Policy = keep_stuck | reclaim_stuck
 
 // Reports the tasks that nothing can ever wake, and frees garbage. It takes time in proportion to
-// the heap. A task that's reclaimed takes no last steps, so a lock that it took stays locked.
+// the heap, including the empty rows of the task table. A task that's reclaimed takes no last
+// steps, so a lock that it took stays locked.
 pub fn Runtime.collect(edit self, policy: Policy) -> Report {
   spec before = (old self).prepared()
   spec is_ready = before.is_sound(before.links().live())
@@ -60,6 +61,7 @@ pub fn Runtime.collect(edit self, policy: Policy) -> Report {
   first_dead = tracer.kept.first_gap()
   @fence.consider(first_dead)
 
+  if @has_owned_locks { @leave_owned_locks(unreached) }
   @strand(unreached, tracer.kept.marks, first_dead, policy)
   prove if is_ready {
     every task: Task { @stranded.times_listed(task) == Int(before.is_stuck(task)) }

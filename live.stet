@@ -31,15 +31,30 @@ spec fn Links.leads_to(self, from: Node, to: Node) -> Bool {
   }
 }
 
-spec fn Links.is_path_to(self, path: [Node], end: Node) -> Bool {
-  path.last() == end
-    and @is_root(path[0])
-    and every step in 1..path.size { @leads_to(path[step - 1], path[step]) }
+// The row of an owned lock's holder, unless that task is gone.
+spec fn Links.holder_of(self, lock: Address) -> Row? {
+  @table.row_of(ownership.of(@arena, lock).holder)
+}
+
+// Says whether a node is live if these are. An owned lock only leads on to the tasks in its queue
+// if its holder is among them too.
+spec fn Links.follows_from(self, earlier: [Node], node: Node) -> Bool {
+  @is_root(node) or any from in earlier {
+    @leads_to(from, node)
+      and if (from, node) is (:cell(lock), :task(_)) and @arena.is_owned_lock(lock) {
+        @holder_of(lock) is some(row) and earlier.has(:task(row))
+      }
+  }
+}
+
+// Each node of a trail follows from those before it, so nothing can be its own reason to be live.
+spec fn Links.is_trail(self, trail: [Node]) -> Bool {
+  every step, node in trail { @follows_from(trail[..step], node) }
 }
 
 spec fn Links.is_live(self, node: Node) -> Bool {
   opaque
-  any path: List<Node> { @is_path_to(path, node) }
+  any trail: List<Node> { @is_trail(trail) and trail.has(node) }
 }
 
 spec fn Runtime.is_stuck(self, task: Task) -> Bool {

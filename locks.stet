@@ -9,12 +9,14 @@ pub fn Runtime.new_lock(edit self, task: Task, into: Slot, bytes: u32 = 8) fails
 }
 
 // Makes a lock that only its holder may unlock, which is the task that took it or was handed it. If
-// that task finishes or is reclaimed, it stays locked for good.
+// that task finishes or is reclaimed, it stays locked for good. Those that wait for it are stuck
+// unless its holder is live.
 pub fn Runtime.new_owned_lock(edit self, task: Task, into: Slot, bytes: u32 = 8) fails Refusal {
   claim succeeds == (old self).can_create(task, into, :lock, 1, bytes)
   claim if succeeds { @is_owned(task, into) and not @is_shut(task, into) }
 
   @create(task, into, :lock, ownership.reference_count, bytes)
+  @has_owned_locks = true
 }
 
 // Takes a lock, or waits for it. A task that takes the same lock twice waits for itself.

@@ -3,7 +3,8 @@
 //
 // It goes over the heap in three parts, so that it can pass over the old cells if they're settled
 // (core/settled.stet): the new cells that the roots lead to, then the old ones that those refer to,
-// and last whatever the old ones lead on to.
+// and then whatever the old ones lead on to. The queues of owned locks are
+// left until last, since they're only followed if their holders are live too.
 part of stuck
 
 type Marking {
@@ -11,6 +12,7 @@ type Marking {
   unreached: Marks,  // The rows of the tasks that may yet be stuck.
   fence: Address,    // A cell before this is only added to `entries`, and not followed.
   entries: List<Address> = [],
+  locks: PendingLocks = PendingLocks(),
   bytes: Int = 0,
 }
 
@@ -59,6 +61,7 @@ fn Runtime.mark_live(edit self, rows: Marks) -> Marking {
     three_parts_reach_all(links, begun, among_new, @settled, past_old, marking)
   }
 
+  @follow_owned_locks(edit marking, rows)
   if old_end < @fence.at {
     @settled = Settled.nothing()
     @fence.pull_back(old_end)
@@ -169,6 +172,7 @@ inline fn Runtime.reach_task(self, edit marking: Marking, row: Row) {
 
   if not marking.unreached.remove(row) { return }
   marking.bytes += @table.rows[row].bytes
+  marking.locks.note_live(row)
   @reach_all(edit marking, @table.near(row))
   @reach_all(edit marking, @table.far(row))
 }
@@ -199,20 +203,43 @@ inline fn Runtime.scan(self, edit marking: Marking, cell: Address) {
 
   if not @arena.is_bare(cell) { @reach_all(edit marking, @arena.references(cell)) }
   if @arena.has_flag(cell, arena.waiting_flags) {
-    spec queue = @waiters.rows_in(@arena, cell)
-    for row in @waiters.iter(@arena, cell) {
-      invariant if is_ready {
-        links.has_advanced(old marking, marking)
-          and marking.has_seen_all(@arena.references_of(cell))
-      }
+    if @arena.is_owned(cell) { marking.locks.add(cell) } else { @reach_queue(edit marking, cell) }
+  }
+}
 
-      invariant if is_ready {
-        every other in queue {
-          _rest.remaining().has(other) or not marking.unreached.is_set(other)
-        }
-      }
+inline fn Runtime.reach_queue(self, edit marking: Marking, cell: Address) {
+  spec links = @links()
+  spec queue = @waiters.rows_in(@arena, cell)
+  spec is_ready = links.is_on_track(old marking)
+    and every row in queue { links.live().has_row(row) }
 
-      @reach_task(edit marking, row)
+  claim if is_ready {
+    links.has_advanced(old marking, marking)
+      and every row in queue { not marking.unreached.is_set(row) }
+  }
+
+  for row in @waiters.iter(@arena, cell) {
+    invariant if is_ready { links.has_advanced(old marking, marking) }
+    invariant if is_ready {
+      every other in queue {
+        _rest.remaining().has(other) or not marking.unreached.is_set(other)
+      }
+    }
+
+    @reach_task(edit marking, row)
+  }
+}
+
+// Follows the queue of each owned lock that's reached and whose holder is live. `rows` are the
+// tasks that weren't known to be stuck when marking began.
+fn Runtime.follow_owned_locks(self, edit marking: Marking, rows: Marks) {
+  while marking.locks.next() is some(lock) {
+    holder = @table.find(ownership.read(@arena, lock).holder) else continue
+    if marking.unreached.has(holder) {
+      marking.locks.set_aside(lock, holder)
+    } else if rows.has(holder) {
+      @reach_queue(edit marking, lock)
+      @follow(edit marking)
     }
   }
 }

@@ -27,10 +27,16 @@ spec fn Links.is_laid_out(self, live: Live) -> Bool {
 spec fn Links.is_intact(self, cell: Address, live: Live) -> Bool {
   @arena.start_of(cell) >= arena.bare_size
     and live.has_all(@arena.references_of(cell))
-    and (every row in @waiters.rows_in(@arena, cell) { live.has_row(row) })
+    and (@is_held_up(cell, live)
+      or every row in @waiters.rows_in(@arena, cell) { live.has_row(row) })
     and every at in @arena.start_of(cell)..@arena.end_of(cell) {
       at == cell or not live.has_cell(at)
     }
+}
+
+// Says whether a cell is an owned lock that has no live holder.
+spec fn Links.is_held_up(self, cell: Address, live: Live) -> Bool {
+  @arena.is_owned_lock(cell) and not (@holder_of(cell) is some(row) and live.has_row(row))
 }
 
 // Marking may pass over the settled heap, so the only ways out of it have to be its exits. It may

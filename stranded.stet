@@ -67,6 +67,15 @@ spec fn Runtime.sizes_in(self, rows: Marks) -> [Int] {
 
 spec fn Runtime.site_of(self, task: Task) -> u32 { @waiters.site_at(@table, task.row_number()) }
 
+// An owned lock may be live though the tasks that wait for it are stuck, so they have to leave its
+// queue. They all depend on the same holder, so none of them is live.
+fn Runtime.leave_owned_locks(edit self, rows: Marks) {
+  for row in rows.iter() {
+    lock = @waiters.awaited_cell(@table, row)
+    if @arena.is_owned(lock) { waiters.drop_queue(edit @arena, lock) }
+  }
+}
+
 // Adds the tasks that a collection has just found stuck, and the cells that have died in the hands
 // of those that were found before.
 fn Runtime.strand(edit self, rows: Marks, live: Marks, first_dead: Address, policy: Policy) {
@@ -141,7 +150,7 @@ fn Runtime.strand(edit self, rows: Marks, live: Marks, first_dead: Address, poli
     })
 
     // No live task can notice this, since every queue that a stuck task is in belongs to a cell
-    // that marking didn't reach.
+    // that marking didn't reach, or to an owned lock that nobody will ever unlock.
     @waiters.forget(@table, row)
     if is_last { @table.reclaim(row) }
   }

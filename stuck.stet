@@ -13,6 +13,7 @@ import ./core/compaction { Kept }
 import ./core/high_water { HighWater }
 import ./core/marks { Marks }
 import ./core/ownership { Ownership }
+import ./core/pending_locks { PendingLocks }
 import ./core/promise { Promise }
 import ./core/queue { Queue }
 import ./core/retention { Ledger, Survey }
@@ -94,6 +95,8 @@ pub type Runtime {
   settled: Settled = Settled.nothing(),
   fence: Fence = Fence(),
   stranded: Stranded = Stranded {},
+  // Until one is made, no stuck task has to be asked if it waits for one.
+  has_owned_locks: Bool = false,
   total_bytes: Int = 0,
   most_words: HighWater = HighWater(),
   most_rows: HighWater = HighWater(),

@@ -174,14 +174,27 @@ fn Runtime.search(self) -> Live {
     if record.state() is :running | :woken | :asleep { pending.push(:task(u32(row))) }
   }
 
+  var owned = List<Address>()
   while pending.pop() is some(node) {
     match node {
       :cell(cell) => if cell != null and not replace(edit live.cells[cell], true) {
         for reference in @arena.references(cell) { pending.push(:cell(reference)) }
-        for row in @waiters.iter(@arena, cell) { pending.push(:task(row)) }
+        if @arena.is_owned(cell) {
+          owned.push(cell)
+        } else {
+          for row in @waiters.iter(@arena, cell) { pending.push(:task(row)) }
+        }
       }
       :task(row) => if not replace(edit live.rows[row], true) {
         @table.each_reference(row, cell => pending.push(:cell(cell)))
+      }
+    }
+
+    if not pending.is_empty() { continue }
+    for lock in owned {
+      for row in @waiters.iter(@arena, lock) {
+        holder = @table.find(ownership.read(@arena, lock).holder) else break
+        if live.rows[holder] and not live.rows[row] { pending.push(:task(row)) }
       }
     }
   }

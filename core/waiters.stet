@@ -204,6 +204,14 @@ pub inline fn Waiters.site_of(self, table: TaskTable, row: Row) -> u32 {
   if table.rows[row].is_listed() { @listings[row].site } else { table.rows[row].site }
 }
 
+// Returns one of the cells that a blocked task waits for, or null if its select has no cases.
+pub fn Waiters.awaited_cell(self, table: TaskTable, row: Row) -> Address {
+  record = table.rows[row]
+  if not record.is_listed() { return record.slots[record.cases[0] & no_slot] }
+  id = @listings[row].first_waiter
+  if id == nobody { arena.null } else { cell_of(table, @pool[id].wait) }
+}
+
 // Returns the send or the receive that has been in a queue the longest.
 pub inline fn Waiters.oldest(
   self,
@@ -317,7 +325,12 @@ fn Waiters.unlink(edit self, edit heap: Arena, table: TaskTable, row: Row) {
   }
 }
 
-// Frees the waiters of a task whose queues are all being freed.
+// Empties a queue. Each task that was in it has to be forgotten too.
+pub fn drop_queue(edit heap: Arena, cell: Address) {
+  heap.clear_flag(cell, waiting_flags | alone_flag)
+}
+
+// Frees the waiters of a task whose queues have all been dropped, or are being freed.
 pub inline fn Waiters.forget(edit self, table: TaskTable, row: Row) {
   if not table.rows[row].is_listed() { return }
 

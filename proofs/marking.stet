@@ -169,14 +169,12 @@ spec fn Links.is_complete(self, marking: Marking) -> Bool {
     }
 }
 
-proof fn path_is_reached(links: Links, marking: Marking, path: [Node], end: Node) {
-  require links.is_complete(marking), links.is_path_to(path, end)
-  decreases path.size
-  claim links.has_reached(marking, end)
+proof fn trail_is_reached(links: Links, marking: Marking, trail: [Node]) {
+  require links.is_complete(marking), links.is_trail(trail)
+  decreases trail.size
+  claim every node in trail { links.has_reached(marking, node) }
 
-  if path.size > 1 {
-    path_is_reached(links, marking, path[..path.size - 1], path[path.size - 2])
-  }
+  if trail.size > 0 { trail_is_reached(links, marking, trail[..trail.size - 1]) }
 }
 
 proof fn live_is_reached(links: Links, marking: Marking) {
@@ -184,10 +182,10 @@ proof fn live_is_reached(links: Links, marking: Marking) {
   claim every node: Node {
     if links.is_live(node) { links.has_reached(marking, node) }
   } by {
-    prove every path: List<Node> {
-      if links.is_path_to(path, node) { links.has_reached(marking, node) }
+    prove every trail: List<Node> {
+      if links.is_trail(trail) and trail.has(node) { links.has_reached(marking, node) }
     } by {
-      path_is_reached(links, marking, path, node)
+      trail_is_reached(links, marking, trail)
     }
   }
 }

@@ -234,7 +234,11 @@ fn Model.live_cells(self) -> Set<Int> {
 
   loop {
     live = @reachable(roots)
-    revived = @waits.filter(wait => live.has(wait.cell) and not live.has(@tasks[wait.task].cell))
+    revived = @waits.filter(wait => {
+      has_live_holder = @cells[wait.cell].holder.map(holder => live.has(@tasks[holder].cell))
+      live.has(wait.cell) and has_live_holder != false and not live.has(@tasks[wait.task].cell)
+    })
+
     if revived.is_empty() { return live }
     for wait in revived { roots.push(@tasks[wait.task].cell) }
   }

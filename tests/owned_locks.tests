@@ -1,4 +1,4 @@
-import stuck { Refusal, Runtime, Task, Wakeup }
+import stuck { Policy, Refusal, Runtime, Task, Wakeup }
 
 // Returns a server that has an owned lock in its first slot.
 fn start_server(edit runtime: Runtime) -> Task {
@@ -65,4 +65,46 @@ test "a holder doesn't keep its lock alive" {
   expect runtime.lock(server, runtime.site("here"), 0) == :done(0)
   runtime.clear(server, 0)
   expect runtime.collect(:keep_stuck).garbage_bytes == 8
+}
+
+fn stuck_tasks(edit runtime: Runtime, policy: Policy = :keep_stuck) -> List<Task> {
+  runtime.collect(policy).groups.flat_map(group => group.tasks).sorted_by(task => task.number)
+}
+
+// The collections before the server lets go settle the heap, and the holder with it.
+test "those that wait for a live lock are stuck just when its holder is" {
+  var runtime = Runtime()
+  (server, site) = (start_server(edit runtime), runtime.site("here"))
+  runtime.new_channel(server, into: 1)
+  holder = runtime.spawn(server, [0, 1])
+  expect runtime.lock(holder, site, 0) == :done(0) and runtime.receive(holder, site, 1) == :blocked
+  waiters = List.filled_by(each(1, 3), _ => runtime.spawn(server, [0]))
+  for waiter in waiters { expect runtime.lock(waiter, site, 0) == :blocked }
+  for _ in 0..each(0, 1, 5) { expect stuck_tasks(edit runtime) == [] }
+
+  runtime.clear(server, 1)
+  policy = each(Policy.all)
+  expect stuck_tasks(edit runtime, policy) == [holder] + waiters
+
+  // These take the rows and the waiters that were freed.
+  late = List.filled_by(2, _ => runtime.spawn(server, [0]))
+  for task in late { expect runtime.lock(task, site, 0) == :blocked }
+  expect stuck_tasks(edit runtime)
+    == if policy == :keep_stuck { [holder] + waiters + late } else { late }
+}
+
+test "a holder that's only live through another owned lock keeps its own waiters live" {
+  var runtime = Runtime()
+  (server, site) = (start_server(edit runtime), runtime.site("here"))
+  runtime.new_owned_lock(server, into: 1)
+  (outer, inner) = each((0, 1), (1, 0))
+  (middle, last) = (runtime.spawn(server, [0, 1]), runtime.spawn(server, [0, 1]))
+  expect runtime.lock(server, site, outer) == :done(0)
+  expect runtime.lock(middle, site, inner) == :done(0)
+  expect runtime.lock(middle, site, outer) == :blocked
+    and runtime.lock(last, site, inner) == :blocked
+  expect stuck_tasks(edit runtime) == []
+
+  runtime.finish(server)
+  expect stuck_tasks(edit runtime) == [middle, last]
 }
