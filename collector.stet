@@ -62,6 +62,7 @@ pub fn Runtime.collect(edit self, policy: Policy) -> Report {
   @fence.consider(first_dead)
 
   if @has_owned_locks { @leave_owned_locks(unreached) }
+  causes = @causes(unreached)
   @strand(unreached, tracer.kept.marks, first_dead, policy)
   prove if is_ready {
     every task: Task { @stranded.times_listed(task) == Int(before.is_stuck(task)) }
@@ -71,7 +72,7 @@ pub fn Runtime.collect(edit self, policy: Policy) -> Report {
     }
   }
 
-  report = @report(policy, live_bytes)
+  report = @report(policy, live_bytes, causes)
   @total_bytes = live_bytes
   match policy {
     :keep_stuck => @total_bytes += report.stuck_bytes()
@@ -127,7 +128,7 @@ fn Runtime.prepared(self) -> Runtime {
   runtime
 }
 
-fn Runtime.report(edit self, policy: Policy, live_bytes: Int) -> Report {
+fn Runtime.report(edit self, policy: Policy, live_bytes: Int, take causes: List<Cause>) -> Report {
   claim every task: Task {
     times_listed(result.groups, task) == (old @stranded).times_listed(task)
   }
@@ -148,7 +149,7 @@ fn Runtime.report(edit self, policy: Policy, live_bytes: Int) -> Report {
   groups.sort_by_int(group => -group.bytes)  // This is a radix sort, so it's linear too.
   shared_bytes = @stranded.ledger.shared_bytes()
   garbage_bytes = @total_bytes - live_bytes - groups.sum(group => group.bytes) - shared_bytes
-  Report { groups, shared_bytes, live_bytes, garbage_bytes }
+  Report { groups, shared_bytes, live_bytes, garbage_bytes, causes }
 }
 
 // Frees the unmarked cells, and updates every address that's kept outside the arena.

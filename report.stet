@@ -8,12 +8,46 @@ pub data Group {
   bytes: Int,         // The tasks themselves, and all that no other group or live code can reach.
 }
 
+// Where the chain from a stuck task's owned lock to its holder, and so on, ends.
+pub type CauseKind =
+  // In a circle. The sites are where the circle's tasks wait.
+  | deadlock
+  // At a holder that's stuck on anything else. The site is where that holder waits.
+  | stuck_holder
+  // At a lock whose holder is gone, or is live although nothing live reaches the lock. The site is
+  // where that lock was taken.
+  | abandoned_lock
+
+// The tasks that are stuck on owned locks for one reason. Each is in a Group too, which has its
+// bytes.
+pub data Cause {
+  kind: CauseKind,
+  // Each once, in the order that they were named. Only a deadlock can have several.
+  sites: List<Text>,
+  tasks: List<Task>,  // In no particular order. A stuck holder isn't among them.
+}
+
+Cause is Shown {
+  fn text(self) -> Text {
+    relation = match @kind {
+      :deadlock => "in or behind a deadlock"
+      :stuck_holder => "behind a holder stuck"
+      :abandoned_lock => "behind an abandoned lock taken"
+    }
+
+    "{task_count(@tasks.size)} {relation} at {@sites.join(", ")}"
+  }
+}
+
 // Each byte that was in the heap is counted in just one place: a group, or one of the three totals.
 pub data Report {
   groups: List<Group>,  // Those with the most bytes come first, and then the sites named first.
   shared_bytes: Int,    // What several groups can reach, and live code can't.
   live_bytes: Int,
   garbage_bytes: Int,  // What nothing can reach, not even a stuck task.
+
+  // Those with the most tasks come first. Ties go by their kinds, and then by their sites.
+  causes: List<Cause> = [],
 }
 
 spec fn times_listed(groups: [Group], task: Task) -> Int {
@@ -41,6 +75,7 @@ Report is Shown {
       text.add("\n  shared between sites: {byte_count(@shared_bytes)}")
     }
 
+    for cause in @causes { text.add("\n  cause: {cause}") }
     text
   }
 }

@@ -1,7 +1,7 @@
 // The tasks that collections have found stuck, and kept.
 //
 // A stuck task stays stuck, so it's only traced once. All that can be asked of it afterward is its
-// report and a `peek`. So those answers are written down, and the cells that only it holds are
+// report and a `peek`. So what those need is written down, and the cells that only it holds are
 // freed at once, though their simulated bytes still count.
 part of stuck
 
@@ -10,6 +10,9 @@ type Stranded {
   by_site: List<SiteTasks> = [],  // A position here is a group's number in the ledger.
   values: List<Value> = [],  // What their slots referred to. A record says where its own start.
   ledger: Ledger = Ledger(),
+
+  // Who holds the owned lock that each waits for, if any. Such a lock will never change hands.
+  lock_waits: Map<Task, Ownership> = Map(),
 }
 
 // A site only gets one of these once it has a stuck task, so the others cost a collection nothing.
@@ -67,13 +70,18 @@ spec fn Runtime.sizes_in(self, rows: Marks) -> [Int] {
 
 spec fn Runtime.site_of(self, task: Task) -> u32 { @waiters.site_at(@table, task.row_number()) }
 
-// An owned lock may be live though the tasks that wait for it are stuck, so they have to leave its
-// queue. They all depend on the same holder, so none of them is live.
+// Notes which of these stuck tasks wait for owned locks, and empties those locks' queues, since
+// such a lock may be live. All in a queue depend on the same holder, so none of them is live.
 fn Runtime.leave_owned_locks(edit self, rows: Marks) {
+  var locks = List<Address>()
   for row in rows.iter() {
     lock = @waiters.awaited_cell(@table, row)
-    if @arena.is_owned(lock) { waiters.drop_queue(edit @arena, lock) }
+    if not @arena.is_owned(lock) { continue }
+    @stranded.lock_waits[@table.task_at(row)] = ownership.read(@arena, lock)
+    locks.push(lock)
   }
+
+  for lock in locks { waiters.drop_queue(edit @arena, lock) }
 }
 
 // Adds the tasks that a collection has just found stuck, and the cells that have died in the hands

@@ -16,6 +16,7 @@ import ./core/ownership { Ownership }
 import ./core/pending_locks { PendingLocks }
 import ./core/promise { Promise }
 import ./core/queue { Queue }
+import ./core/ranking
 import ./core/retention { Ledger, Survey }
 import ./core/settled { Fence, Settled }
 import ./core/task_table { Row, TaskTable }
@@ -30,6 +31,7 @@ part timers
 part collector
 part marking
 part stranded
+part causes
 part report
 part permitted
 part live

@@ -2,7 +2,7 @@
 // anything: even a reclaimed task stays in its queues, so the package would disagree with it if one
 // could be woken.
 import random
-import stuck { Case, Outcome, Policy, Refusal, Report, Slot, State, Value }
+import stuck { Case, CauseKind, Outcome, Policy, Refusal, Report, Slot, State, Value }
 import ./programs { Answer, Call, Program, Shape, Step, shapes, site_name }
 
 type Kind = task | object(u32) | channel(Size) | lock | owned_lock
@@ -36,7 +36,13 @@ data Model {
   now: Duration = 0s,
 }
 
-data Findings { groups: List<(Text, List<Int>, Int)>, shared: Int, live: Int, garbage: Int }
+data Findings {
+  groups: List<(Text, List<Int>, Int)>,
+  shared: Int,
+  live: Int,
+  garbage: Int,
+  causes: List<(CauseKind, List<Text>, List<Int>)>,
+}
 
 test "the package agrees with the model, call by call and report by report" (seed: u32) {
   shape = each(shapes)
@@ -182,6 +188,9 @@ fn findings_of(report: Report) -> Findings {
     shared: report.shared_bytes,
     live: report.live_bytes,
     garbage: report.garbage_bytes,
+    causes: report.causes.map(cause => {
+      (cause.kind, cause.sites, cause.tasks.map(task => task.number - 1).sorted())
+    }),
   }
 }
 
@@ -207,6 +216,7 @@ fn Model.collect(edit self, policy: Policy) -> Findings {
     shared: @bytes_where(cell => holders[cell] > 1),
     live: @bytes_where(cell => live.has(cell)),
     garbage: @bytes_where(cell => not live.has(cell) and holders[cell] == 0),
+    causes: @causes(stuck),
   }
 
   for index, edit cell in @cells {
@@ -220,6 +230,37 @@ fn Model.collect(edit self, policy: Policy) -> Findings {
   }
 
   findings
+}
+
+fn Model.causes(self, stuck: [Int]) -> List<(CauseKind, List<Text>, List<Int>)> {
+  var found = Map<(CauseKind, List<Int>), List<Int>>()
+  for task in stuck {
+    if @owned_lock_awaited(task) is not none {
+      found.get_or_insert(@cause_of([task], stuck), []).push(task)
+    }
+  }
+
+  found.entry_list()
+    .sorted_by(entry => (-entry.value.size, Int(entry.key.0), entry.key.1[..]))
+    .map(entry => (entry.key.0, entry.key.1.map(site => site_name(site)), entry.value))
+}
+
+// The chain is the tasks that have been passed so far, each of which is stuck on an owned lock.
+fn Model.cause_of(self, chain: [Int], stuck: [Int]) -> (CauseKind, List<Int>) {
+  lock = @owned_lock_awaited(chain[chain.size - 1]) else panic("it's stuck on one")
+  holder = lock.holder else panic("nobody waits for a free lock")
+  if chain.find(holder) is some(start) {
+    return (:deadlock, Set.of(chain[start..].map(task => @tasks[task].site)).keys().sorted())
+  }
+
+  if not stuck.has(holder) { return (:abandoned_lock, [lock.taken_at]) }
+  if @owned_lock_awaited(holder) is none { return (:stuck_holder, [@tasks[holder].site]) }
+  @cause_of(chain + [holder], stuck)
+}
+
+fn Model.owned_lock_awaited(self, task: Int) -> Cell? {
+  wait = try @waits.first_where(wait => wait.task == task and @cells[wait.cell].kind == :owned_lock)
+  @cells[wait.cell]
 }
 
 // Starts over each time that another blocked task turns out to be live.
