@@ -2,7 +2,7 @@
 // collector that went over the blocked tasks repeatedly, or traced each group by itself, would need
 // hours for these. The argument is how many tasks or objects each heap has.
 import random
-import stuck { Case, Policy, Report, Runtime }
+import stuck { Case, CauseKind, Policy, Report, Runtime }
 
 fn check(holds: Bool, what: Str) {
   if not holds { panic("wrong: {what}") }
@@ -91,6 +91,79 @@ fn wide_select(count: Size) {
   check(runtime.resume()?.outcome == :closed(count - 1), "the select still wakes")
 }
 
+fn has_one_cause(report: Report, kind: CauseKind, tasks: Int) -> Bool {
+  report.causes is [cause] and cause.kind == kind and cause.tasks.size == tasks
+}
+
+// Each task takes a lock of its own, and waits for that of the one before. Main has the last.
+fn chain_of_holders(count: Size) {
+  var runtime = Runtime()
+  site = runtime.site("t:2")
+  main = runtime.start(slots: 2)
+  runtime.new_owned_lock(main, into: 0)
+  first = runtime.spawn(main, [0])
+  _ = runtime.lock(first, site, 0)
+  runtime.sleep(first, 1s)
+  for _ in 0..count {
+    runtime.assign(main, into: 1, from: 0)
+    runtime.new_owned_lock(main, into: 0)
+    task = runtime.spawn(main, [0, 1])
+    for slot in 0..2 { _ = runtime.lock(task, site, slot) }
+  }
+
+  runtime.clear(main, 1)
+  live = timed_collect(edit runtime, :keep_stuck, "a chain of holders, all live")
+  check(live.stuck_tasks() == 0 and live.causes.is_empty(), "a live chain isn't reported")
+
+  runtime.advance(1s)
+  check(runtime.resume()?.task == first, "the first task wakes")
+  _ = runtime.select(first, runtime.site("end:1"), [])
+  for (policy, title) in [
+    (Policy.keep_stuck, "all stuck"),
+    (:reclaim_stuck, "kept and reclaimed"),
+  ] {
+    report = timed_collect(edit runtime, policy, "a chain of holders, {title}")
+    check(report.stuck_tasks() == count + 1, "the whole chain is stuck")
+    check(has_one_cause(report, :stuck_holder, count), "the first task is the cause")
+    check(report.causes[0].sites == ["end:1"], "the cause names where it waits")
+  }
+}
+
+// Main has every lock, so marking comes to each before it knows that its holder is live. The chain
+// runs through the slots in a random order, and is then closed into a circle with a site for each.
+fn circle_of_holders(count: Size) {
+  var runtime = Runtime(), rng = random.new(1), slots = List.filled_by(count, slot => slot)
+  rng.shuffle(edit slots)
+  main = runtime.start(slots: count)
+  for slot in 0..count { runtime.new_owned_lock(main, into: slot) }
+  sites = List.filled_by(count, index => runtime.site("{index}"))
+  tasks = List.filled_by(count, at => runtime.spawn(main, [slots[at], slots[(at + 1) % count]]))
+  for task in tasks { _ = runtime.lock(task, sites[0], 0) }
+  for at in 1..count { _ = runtime.lock(tasks[at], sites[slots[at]], 1) }
+  live = timed_collect(edit runtime, :keep_stuck, "a shuffled chain of holders, all live")
+  check(live.stuck_tasks() == 0, "one running holder keeps them all live")
+
+  _ = runtime.lock(tasks[0], sites[slots[0]], 1)
+  report = timed_collect(edit runtime, :reclaim_stuck, "a circle of holders, with a site for each")
+  check(has_one_cause(report, :deadlock, count), "the circle is one deadlock")
+  check(report.causes[0].sites == List.filled_by(count, index => "{index}"), "sites are in order")
+}
+
+// Each task waits for itself, at a site of its own.
+fn many_deadlocks(count: Size) {
+  var runtime = Runtime()
+  sites = List.filled_by(count, index => runtime.site("{index}"))
+  for _, site in reverse sites {
+    task = runtime.start(slots: 1)
+    runtime.new_owned_lock(task, into: 0)
+    for _ in 0..2 { _ = runtime.lock(task, site, 0) }
+  }
+
+  report = timed_collect(edit runtime, :reclaim_stuck, "a deadlock for each task")
+  check(report.causes.size == count, "each is a cause")
+  for index, cause in report.causes { check(cause.sites == ["{index}"], "ties go by site") }
+}
+
 // Each object refers to two others, anywhere in the heap.
 fn random_graph(count: Size) {
   var runtime = Runtime(), rng = random.new(1)
@@ -136,6 +209,9 @@ fn main() -> u8 {
   chain(count)
   shared_list(count)
   wide_select(count)
+  chain_of_holders(count)
+  circle_of_holders(count)
+  many_deadlocks(count)
   random_graph(count)
   messages(count)
   0
