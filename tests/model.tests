@@ -95,6 +95,42 @@ test "it agrees as the groups outgrow a byte, all at once or one at a time" {
   compare_all(edit program, edit model, [:call(0, :finish), :collect(:reclaim_stuck)])
 }
 
+// Random programs seldom close a circle of several tasks. Here each task takes a lock of its own,
+// and has one other at random. Then they take turns to wait for that, or to do something else.
+test "it agrees on tangles of owned locks" (seed: u32) {
+  shape = Shape { slot_count: 12, sites: [0, 1, 2, 3] }
+  var rng = random.new(seed), program = Program(shape), model = Model { shape }
+  count = 1 + rng.below(shape.slot_count)
+  var steps: List<Step> = [:start]
+  for lock in 0..count { steps.push(:call(0, :new_owned_lock(lock, 8))) }
+  for lock in 0..count {
+    steps.extend([
+      :call(0, :spawn([lock, rng.below(count)])),
+      :call(lock + 1, :lock(rng.below(4), 0)),
+    ])
+  }
+
+  compare_all(edit program, edit model, steps)
+  for _ in 0..3 * count {
+    task = 1 + rng.below(count)
+    compare(edit program, edit model, match rng.below(16) {
+      0 => :call(task, :finish)
+      1 => :call(task, :select(rng.below(4), []))
+      2 => :call(task, :unlock(rng.below(2)))
+      3 => :resume
+      4..=5 => :call(task, :clear(0))
+      6..=7 => :call(0, :clear(task - 1))
+      else => :call(task, :lock(rng.below(4), 1))
+    })
+
+    compare(
+      edit program,
+      edit model,
+      :collect(if rng.chance(0.1) { :reclaim_stuck } else { :keep_stuck }),
+    )
+  }
+}
+
 // The load of test/server.stet, as small as the model needs it to be. The server has its cache in
 // slot 0, its lock in 1 and its workers' channels in 2.
 test "it agrees on a leaking server" {
