@@ -172,7 +172,6 @@ inline fn Runtime.reach_task(self, edit marking: Marking, row: Row) {
 
   if not marking.unreached.remove(row) { return }
   marking.bytes += @table.rows[row].bytes
-  marking.locks.note_live(row)
   @reach_all(edit marking, @table.near(row))
   @reach_all(edit marking, @table.far(row))
 }
@@ -203,7 +202,12 @@ inline fn Runtime.scan(self, edit marking: Marking, cell: Address) {
 
   if not @arena.is_bare(cell) { @reach_all(edit marking, @arena.references(cell)) }
   if @arena.has_flag(cell, arena.waiting_flags) {
-    if @arena.is_owned(cell) { marking.locks.add(cell) } else { @reach_queue(edit marking, cell) }
+    if @arena.is_owned(cell) {
+      hint.cold_path()
+      marking.locks.add(cell)
+    } else {
+      @reach_queue(edit marking, cell)
+    }
   }
 }
 
@@ -226,6 +230,7 @@ inline fn Runtime.reach_queue(self, edit marking: Marking, cell: Address) {
       }
     }
 
+    marking.locks.note_live(row)
     @reach_task(edit marking, row)
   }
 }

@@ -7,6 +7,7 @@
 
 pub module
 
+import hint
 import ./core/arena { Address, Arena, Kind, in_range, null }
 import ./core/calendar { Action, Calendar }
 import ./core/compaction { Kept }

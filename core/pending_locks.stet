@@ -17,7 +17,7 @@ pub fn PendingLocks.set_aside(edit self, lock: Address, holder: Row) {
   @by_holder.get_or_insert(holder, []).push(lock)
 }
 
-// Has to be told of each task that marking reaches.
+// Has to be told of each blocked task that marking reaches.
 pub inline fn PendingLocks.note_live(edit self, row: Row) {
   if not @by_holder.is_empty() { @bring_back(row) }
 }
