@@ -13,7 +13,11 @@ pub fn Runtime.new_lock(edit self, task: Task, into: Slot, bytes: u32 = 8) fails
 // unless its holder is live.
 pub fn Runtime.new_owned_lock(edit self, task: Task, into: Slot, bytes: u32 = 8) fails Refusal {
   claim succeeds == (old self).can_create(task, into, :lock, 1, bytes)
-  claim if succeeds { @is_owned(task, into) and not @is_shut(task, into) }
+
+  // It's owned, and free. Every arena begins with the null cell.
+  claim if succeeds and old @arena.words.size >= arena.bare_size {
+    @is_owned(task, into) and not @is_shut(task, into)
+  }
 
   @create(task, into, :lock, ownership.reference_count, bytes)
   @has_owned_locks = true
@@ -22,6 +26,12 @@ pub fn Runtime.new_owned_lock(edit self, task: Task, into: Slot, bytes: u32 = 8)
 // Takes a lock, or waits for it. A task that takes the same lock twice waits for itself.
 pub inline fn Runtime.lock(edit self, task: Task, site: Site, lock: Slot) -> Outcome fails Refusal {
   claim succeeds == ((old self).has_site(site) and (old self).can_use_as(task, lock, :lock))
+
+  // Whoever takes a free owned lock is its holder.
+  claim if succeeds and (old self).is_owned(task, lock) and not (old self).is_shut(task, lock) {
+    ownership.of(@arena, (old self).cell_in(task, lock))
+      == Ownership { holder: task, taken_at: site.index }
+  }
 
   row = @running_at(task, site)
   cell = @lock_in(row, lock)

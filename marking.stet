@@ -58,10 +58,12 @@ fn Runtime.mark_live(edit self, rows: Marks) -> Marking {
   @scan_exits(edit marking)
   @follow(edit marking)
   proof if is_ready {
-    three_parts_reach_all(links, begun, among_new, @settled, past_old, marking)
+    three_parts_leave_only_locks(links, begun, among_new, @settled, past_old, marking)
   }
 
   @follow_owned_locks(edit marking, rows)
+  proof if is_ready { all_is_reached(links, marking, rows) }
+
   if old_end < @fence.at {
     @settled = Settled.nothing()
     @fence.pull_back(old_end)
@@ -112,7 +114,8 @@ inline fn Runtime.scan_exits(self, edit marking: Marking) {
 fn Runtime.mark_roots(self, edit marking: Marking) {
   spec links = @links()
   spec is_ready = @is_sound(links.live()) and links.is_on_track(old marking) and every row: Row {
-    if (old marking.unreached).is_set(row) { @table.taken.is_set(row) }
+    (if (old marking.unreached).is_set(row) { @table.taken.is_set(row) })
+      and every lock: Address { not (old marking.locks).is_behind(row, lock) }
   }
 
   claim if is_ready {
@@ -164,7 +167,9 @@ inline fn Runtime.reach_all(self, edit marking: Marking, cells: [Address]) {
 
 inline fn Runtime.reach_task(self, edit marking: Marking, row: Row) {
   spec links = @links()
-  spec is_ready = links.is_on_track(old marking) and links.live().has_row(row)
+  spec is_ready = links.is_on_track(old marking)
+    and links.live().has_row(row)
+    and every lock: Address { not (old marking.locks).is_behind(row, lock) }
 
   claim if is_ready {
     links.has_advanced(old marking, marking) and not marking.unreached.is_set(row)
@@ -238,7 +243,15 @@ inline fn Runtime.reach_queue(self, edit marking: Marking, cell: Address) {
 // Follows the queue of each owned lock that's reached and whose holder is live. `rows` are the
 // tasks that weren't known to be stuck when marking began.
 fn Runtime.follow_owned_locks(self, edit marking: Marking, rows: Marks) {
+  spec links = @links()
+  spec is_ready = links.has_only_locks_left(old marking, rows)
+
+  claim if is_ready { links.has_only_locks_left(marking, rows) }
+  claim every lock: Address { not marking.locks.is_ready(lock) }
+
   while marking.locks.next() is some(lock) {
+    invariant if is_ready { links.has_only_locks_left(marking, rows) }
+
     holder = @table.find(ownership.read(@arena, lock).holder) else continue
     if marking.unreached.has(holder) {
       marking.locks.set_aside(lock, holder)

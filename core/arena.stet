@@ -193,8 +193,8 @@ pub inline fn Arena.start(self, cell: Address) -> Address {
 pub inline fn Arena.end(self, cell: Address) -> Address {
   count = @reference_count(cell)
   end = cell + bare_size + count
-  if @has_kind(cell, :object) { return end }
-  end + u32(trailer_size(if @has_kind(cell, :channel) { :channel } else { :lock }, count))
+  if @has_kind(cell, :channel) { return end + u32(trailer_size(:channel, count)) }
+  if @has_kind(cell, :lock) { end + u32(trailer_size(:lock, count)) } else { end }
 }
 
 // Like `start` and `end`, but they have a value at any address.

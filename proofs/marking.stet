@@ -10,7 +10,22 @@ spec fn Marking.has_seen_all(self, cells: [Address]) -> Bool {
 
 spec fn Links.is_scanned(self, marking: Marking, cell: Address) -> Bool {
   marking.has_seen_all(@arena.references_of(cell))
-    and every row in @waiters.rows_in(@arena, cell) { not marking.unreached.is_set(row) }
+    and (@has_reached_queue(marking, cell) or @is_put_off(marking, cell))
+}
+
+spec fn Links.has_reached_queue(self, marking: Marking, cell: Address) -> Bool {
+  every row in @waiters.rows_in(@arena, cell) { not marking.unreached.is_set(row) }
+}
+
+// It's an owned lock that marking will come back to, if its holder is live.
+spec fn Links.is_put_off(self, marking: Marking, cell: Address) -> Bool {
+  @is_held_up(cell, @live())
+    or marking.locks.is_ready(cell)
+    or (@holder_of(cell) is some(row) and marking.locks.is_behind(row, cell))
+}
+
+spec fn Links.is_live_owned_lock(self, cell: Address) -> Bool {
+  @live().has_cell(cell) and @arena.is_owned_lock(cell)
 }
 
 // All that's waiting to be scanned is live, and is on the right side of the fence.
@@ -20,8 +35,18 @@ spec fn Links.is_on_track(self, marking: Marking) -> Bool {
     and (every cell: Address {
       if marking.tracer.is_pending(cell) { @live().has_cell(cell) and cell >= marking.fence }
     })
-    and every cell: Address {
+    and (every cell: Address {
       if marking.entries.has(cell) { @live().has_cell(cell) and cell < marking.fence }
+    })
+    and (every lock: Address {
+      if marking.locks.is_ready(lock) { @is_live_owned_lock(lock) }
+    })
+    and every row: Row {
+      every lock: Address {
+        if marking.locks.is_behind(row, lock) {
+          @is_live_owned_lock(lock) and marking.unreached.is_set(row)
+        }
+      }
     }
 }
 
@@ -34,6 +59,18 @@ spec fn Links.has_advanced(self, before: Marking, after: Marking) -> Bool {
     })
     and (every cell: Address {
       if before.entries.has(cell) { after.entries.has(cell) }
+    })
+    and (every lock: Address {
+      if before.locks.is_ready(lock) { after.locks.is_ready(lock) }
+    })
+    and (every row: Row {
+      every lock: Address {
+        if before.locks.is_behind(row, lock) {
+          after.locks.is_behind(row, lock) or after.locks.is_ready(lock)
+        } else {
+          not after.locks.is_behind(row, lock)
+        }
+      }
     })
     and (every row: Row {
       if after.unreached.is_set(row) { before.unreached.is_set(row) }
@@ -164,7 +201,13 @@ spec fn Links.is_complete(self, marking: Marking) -> Bool {
   })
     and every from: Node {
       every to: Node {
-        if @has_reached(marking, from) and @leads_to(from, to) { @has_reached(marking, to) }
+        if @has_reached(marking, from)
+            and @leads_to(from, to)
+            and (if (from, to) is (:cell(lock), :task(_)) and @arena.is_owned_lock(lock) {
+              @holder_of(lock) is some(row) and @has_reached(marking, :task(row))
+            }) {
+          @has_reached(marking, to)
+        }
       }
     }
 }
@@ -198,9 +241,34 @@ spec fn has_reached_old(before: Tracer, after: Tracer, cells: [Address], end: Ad
   }
 }
 
+// All that's left to do is the queues of the owned locks that have been put off. `rows` are the
+// tasks that marking began with.
+spec fn Links.has_only_locks_left(self, marking: Marking, rows: Marks) -> Bool {
+  @is_on_track(marking)
+    and marking.fence == null
+    and marking.is_finished()
+    and (every row: Row {
+      if @is_root(:task(row)) { not marking.unreached.is_set(row) }
+    })
+    and (every channel: Address {
+      if @timers.will_close(channel) { marking.tracer.has(channel) }
+    })
+    and (every row: Row {
+      if marking.unreached.is_set(row) or @live().has_row(row) { rows.is_set(row) }
+    })
+    and (every row: Row {
+      if rows.is_set(row) and not marking.unreached.is_set(row) {
+        @live().has_row(row) and marking.has_seen_all(@table.references_of(row))
+      }
+    })
+    and every cell: Address {
+      if @live().has_cell(cell) and marking.tracer.has(cell) { @is_scanned(marking, cell) }
+    }
+}
+
 // The new cells that the roots lead to, the old ones, and what those lead on to are all that's
-// live.
-proof fn three_parts_reach_all(
+// live, apart from what owned locks lead to.
+proof fn three_parts_leave_only_locks(
   links: Links,
   begun: Marking,
   among_new: Marking,
@@ -230,16 +298,11 @@ proof fn three_parts_reach_all(
       == (among_new.unreached.is_set(row) and not settled.rows.is_set(row))
   }
 
-  require past_old.fence == null, links.has_advanced(past_old, marking), marking.is_finished()
+  require past_old.fence == null, identical(past_old.locks, among_new.locks)
+  require links.has_advanced(past_old, marking), marking.is_finished()
   require every cell in settled.exits { links.is_scanned(marking, cell) }
 
-  claim every row: Row {
-    marking.unreached.is_set(row) == (begun.unreached.is_set(row) and not live.has_row(row))
-  }
-
-  claim every cell: Address {
-    if live.has_cell(cell) { marking.tracer.has(cell) }
-  }
+  claim links.has_only_locks_left(marking, begun.unreached)
 
   prove every cell: Address { not marking.entries.has(cell) }
   prove every cell: Address {
@@ -257,6 +320,24 @@ proof fn three_parts_reach_all(
       marking.has_seen_all(links.table.references_of(row))
     }
   }
+}
+
+// A lock that's still set aside is behind a holder that wasn't reached, so it hides nothing live.
+proof fn all_is_reached(links: Links, marking: Marking, rows: Marks) {
+  spec live = links.live()
+
+  require links.has_only_locks_left(marking, rows)
+  require every lock: Address { not marking.locks.is_ready(lock) }
+
+  claim every row: Row {
+    marking.unreached.is_set(row) == (rows.is_set(row) and not live.has_row(row))
+  }
+
+  claim every cell: Address {
+    if live.has_cell(cell) { marking.tracer.has(cell) }
+  }
+
+  prove every cell: Address { not marking.entries.has(cell) }
 
   // So what has been reached has the roots, and no way out.
   prove links.is_complete(marking)
