@@ -16,6 +16,10 @@ type Chains { progress: List<Progress>, path: List<Int> = [], endings: Map<Endin
 // Returns the causes in a report's order. `newly_stuck` are the stuck tasks that aren't stranded
 // yet.
 fn Runtime.causes(self, newly_stuck: Marks) -> List<Cause> {
+  claim every task: Task {
+    times_explained(result, task) == Int(@stranded.lock_waits.has(task))
+  }
+
   waits = @stranded.lock_waits
   var chains = Chains { progress: List.filled(waits.size, Progress.unvisited) }
   numbers = List.filled_by(waits.size, first => {
@@ -28,10 +32,18 @@ fn Runtime.causes(self, newly_stuck: Marks) -> List<Cause> {
   ranks = ranking.ranks(endings.map(ending => ending.sites))
   var causes = List.filled(endings.size, Cause { kind: :deadlock, sites: [], tasks: [] })
   for number, Ending { kind, sites } in endings {
+    invariant every cause in causes { cause.tasks.is_empty() }
+
     causes[ranks[number]] = Cause { kind, sites: sites.map(site => @sites.key_at(site)), tasks: [] }
   }
 
-  for at, task in waits.keys() { causes[ranks[numbers[at]]].tasks.push(task) }
+  for at, task in waits.keys() {
+    invariant every other: Task {
+      times_explained(causes, other) == Int(waits.position(other) is some(done) and done < at)
+    }
+
+    causes[ranks[numbers[at]]].tasks.push(task)
+  }
 
   // These sorts are stable, and linear.
   causes.sort_by_int(cause => Int(cause.kind))

@@ -35,6 +35,14 @@ pub fn Runtime.collect(edit self, policy: Policy) -> Report {
     }
   }
 
+  // Each task that's stuck on an owned lock is under exactly one cause, and no other is under any.
+  claim if is_ready {
+    every task: Task {
+      times_explained(result.causes, task)
+        == Int(before.is_stuck(task) and before.waits_for_owned_lock(task))
+    }
+  }
+
   // A live task is still there afterward, in the same state.
   claim if is_ready {
     every row: Row {
@@ -63,6 +71,20 @@ pub fn Runtime.collect(edit self, policy: Policy) -> Report {
 
   if @has_owned_locks { @leave_owned_locks(unreached) }
   causes = @causes(unreached)
+  prove if is_ready {
+    every task: Task {
+      times_explained(causes, task)
+        == Int(before.is_stuck(task) and before.waits_for_owned_lock(task))
+    }
+  } by {
+    prove every task: Task {
+      times_explained(causes, task)
+        == Int(before.is_stuck(task) and before.waits_for_owned_lock(task))
+    } by {
+      stuck_is_old_or_new(before, task)
+    }
+  }
+
   @strand(unreached, tracer.kept.marks, first_dead, policy)
   prove if is_ready {
     every task: Task { @stranded.times_listed(task) == Int(before.is_stuck(task)) }
@@ -139,6 +161,7 @@ fn Runtime.report(edit self, policy: Policy, live_bytes: Int, take causes: List<
     }
   }
 
+  claim identical(result.causes, causes)
   claim result.live_bytes
       + result.garbage_bytes
       + result.shared_bytes

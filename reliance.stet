@@ -8,6 +8,7 @@ spec fn Runtime.is_sound(self, live: Live) -> Bool {
     and @links().is_summed_up_by(@settled, live)
     and @has_every_live_row(live)
     and @has_stranded_listed()
+    and @has_lock_waits_known()
 }
 
 // Nothing live refers outside the heap, and no live cell lies inside another or inside null.
@@ -93,6 +94,19 @@ spec fn Runtime.has_stranded_listed(self) -> Bool {
         @table.row_of(task) is some(row) and @stranded.rows.is_set(row)
       }
     }
+}
+
+// Only stranded tasks are noted as waiting for owned locks, and nobody waits for one before it's
+// made.
+spec fn Runtime.has_lock_waits_known(self) -> Bool {
+  (every task, _ in @stranded.lock_waits {
+    @table.row_of(task) is some(row) and @stranded.rows.is_set(row)
+  })
+    and (@has_owned_locks or every row in 0..in_range(@table.rows.size) {
+      if @is_undecided(row) and @table.rows[row].has_state(:blocked) {
+        not @awaits_owned_lock(u32(row))
+      }
+    })
 }
 
 spec fn Runtime.is_undecided(self, row: Int) -> Bool {

@@ -58,6 +58,10 @@ spec fn lists(groups: [Group], site: Text?, task: Task) -> Bool {
   any group in groups { site == group.site and group.tasks.has(task) }
 }
 
+spec fn times_explained(causes: [Cause], task: Task) -> Int {
+  causes.sum(cause => cause.tasks.count_of(task))
+}
+
 pub fn Report.stuck_tasks(self) -> Int { @groups.sum(group => group.tasks.size) }
 
 // The bytes that are only in the heap because of stuck tasks.

@@ -204,8 +204,22 @@ pub inline fn Waiters.site_of(self, table: TaskTable, row: Row) -> u32 {
   if table.rows[row].is_listed() { @listings[row].site } else { table.rows[row].site }
 }
 
+// Like `awaited_cell`, but it has a value at any row.
+pub spec fn Waiters.awaited_at(self, table: TaskTable, row: Row) -> Address {
+  record = table.rows.get(row) else return arena.null
+  if not record.is_listed() {
+    return record.slots.get(record.cases[0] & no_slot) else arena.null
+  }
+
+  id = @listings.get(row)?.first_waiter else nobody
+  waiter = @pool.get(id) else return arena.null
+  if id == nobody { arena.null } else { table.contents(waiter.wait.row, waiter.wait.slot) }
+}
+
 // Returns one of the cells that a blocked task waits for, or null if its select has no cases.
 pub fn Waiters.awaited_cell(self, table: TaskTable, row: Row) -> Address {
+  claim result == @awaited_at(table, row)
+
   record = table.rows[row]
   if not record.is_listed() { return record.slots[record.cases[0] & no_slot] }
   id = @listings[row].first_waiter
