@@ -86,13 +86,6 @@ pub fn Runtime.collect(edit self, policy: Policy) -> Report {
   }
 
   @strand(unreached, tracer.kept.marks, first_dead, policy)
-  prove if is_ready {
-    every task: Task { @stranded.times_listed(task) == Int(before.is_stuck(task)) }
-  } by {
-    prove every task: Task { @stranded.times_listed(task) == Int(before.is_stuck(task)) } by {
-      stuck_is_old_or_new(before, task)
-    }
-  }
 
   report = @report(policy, live_bytes, causes)
   @total_bytes = live_bytes

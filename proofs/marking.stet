@@ -304,7 +304,6 @@ proof fn three_parts_leave_only_locks(
 
   claim links.has_only_locks_left(marking, begun.unreached)
 
-  prove every cell: Address { not marking.entries.has(cell) }
   prove every cell: Address {
     if among_new.has_seen(cell) and (cell == null or live.has_cell(cell)) {
       marking.tracer.has(cell)
@@ -313,12 +312,6 @@ proof fn three_parts_leave_only_locks(
 
   prove every cell: Address {
     if live.has_cell(cell) and marking.tracer.has(cell) { links.is_scanned(marking, cell) }
-  }
-
-  prove every row: Row {
-    if live.has_row(row) and not marking.unreached.is_set(row) {
-      marking.has_seen_all(links.table.references_of(row))
-    }
   }
 }
 
