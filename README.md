@@ -1,5 +1,5 @@
 # stuck
-A simulated heap of tasks, channels, locks and objects, whose collector finds the tasks that are stuck forever. Marking starts from runnable tasks and pending timers, and adds a blocked task only when it reaches a channel or a lock that the task waits for. The tasks that are left over are grouped by where they began waiting, with the bytes that they hold, and can be reclaimed.
+A simulated heap of tasks, channels, locks and objects, whose collector finds the tasks that are stuck forever. Marking starts from runnable tasks and pending timers, and adds a blocked task only when it reaches a channel or a lock that the task waits for. The tasks that are left over are grouped by where they began waiting, with the bytes that they hold, and can be reclaimed. If a lock is *owned*, the tasks that pile up behind a stuck holder are found too, and the report names the line to mend.
 
 ## Using it
 Add the package with `stet add DIR me/stuck`, where DIR is this folder.
@@ -42,9 +42,9 @@ demo/main.stet is a larger example, with timeouts and a scheduler's loop. To run
 | Slots | `peek`, `assign`, `clear` |
 | Objects | `new_object`, `load`, `store` |
 | Channels | `new_channel`, `send`, `receive`, `select`, `try_select`, `close` |
-| Locks | `new_lock`, `lock`, `unlock` |
+| Locks | `new_lock`, `new_owned_lock`, `lock`, `unlock` |
 | Timers | `sleep`, `close_after`, `advance`, `until_next_timer`, `now` |
-| Waiting | `site` names a place where tasks wait, and `resume` returns the next task that has been woken |
+| Waiting | `site` names a place where tasks wait or take locks, and `resume` returns the next task that has been woken |
 | Collecting | `collect(:keep_stuck)` or `collect(:reclaim_stuck)`, and `bytes` |
 
 - A call that has to wait returns `:blocked`. After that or a `sleep`, the task can make no calls until `resume` has returned it.
@@ -52,10 +52,32 @@ demo/main.stet is a larger example, with timeouts and a scheduler's loop. To run
 - **Use a Task or a Site only with the Runtime that made it,** or with a copy made later. A copy from before it was made counts as another Runtime. Another Runtime can't tell it from its own. It takes a Task for its own task of the same number, if that's in the same row of its table, so `b.finish(a's first task)` ends b's first task. Otherwise the task counts as gone. It takes a Site for the one that it named in the same turn, and only refuses it if it has named too few.
 - Nothing is freed until you call `collect`. Either policy frees ordinary garbage.
 - A report counts each byte once: as live, as garbage, as one group's, or as shared between groups.
-- A task whose channel or lock is still reachable isn't reported, even if nobody will ever use it. So `clear` a slot when its variable goes out of scope.
+- A task whose channel or plain lock is still reachable isn't reported, even if nobody will ever use it. So `clear` a slot when its variable goes out of scope.
+
+### Owned locks and causes
+Anyone may unlock a plain lock, so its queue is live as long as the lock is reached. A lock from `new_owned_lock` can only be unlocked by its *holder*: the task that took it, or that an unlock handed it to. Anyone else is refused with `not_holder`. So a task that waits for it is only live if the lock is reached and its holder is live too. If the holder finishes or is reclaimed, it stays locked for good.
+
+In demo/pile_up.stet, a worker takes the cache's lock and then waits to send on a channel that the server drops. The server still has the lock, and 1,000 requests are waiting for it:
+
+```text
+1,001 tasks stuck with 2,050,144 bytes (2,056 live, 0 garbage)
+  cache:12: 1,000 tasks, 2,048,000 bytes
+  cache:20: 1 task, 2,144 bytes
+  cause: 1,000 tasks behind a holder stuck at cache:20
+```
+
+Each task that's stuck on an owned lock is under one of `report.causes`, which has a `kind`, `sites` and `tasks`. It's found by going from the lock to its holder, and on likewise while that holder is stuck on an owned lock.
+
+| `kind` | The chain ends | `sites` |
+|-|-|-|
+| `deadlock` | In a circle, perhaps of one task | Where the circle's tasks wait |
+| `stuck_holder` | At a holder that's stuck on anything else, and isn't one of `tasks` | Where that holder waits |
+| `abandoned_lock` | At a lock whose holder is gone, or is live although nothing live reaches the lock | Where the lock was taken |
+
+Causes with the most tasks come first. Each collection works them out afresh, so a kept task's cause can change.
 
 ## How it works
-Channels, locks and objects lie in one list of 32-bit words (core/arena.stet), and tasks in a table (core/task_table.stet). Each channel and lock has a queue of the tasks that wait for it, which marking follows like any other reference (marking.stet). What the stuck tasks hold is then traced, which scans no cell more than twice (core/retention.stet), and the live cells slide down over the gaps (core/compaction.stet).
+Channels, locks and objects lie in one list of 32-bit words (core/arena.stet), and tasks in a table (core/task_table.stet). Each channel and lock has a queue of the tasks that wait for it, which marking follows like any other reference (marking.stet). An owned lock's queue is put off until its holder has been reached (core/pending_locks.stet). What the stuck tasks hold is then traced, which scans no cell more than twice (core/retention.stet), and the live cells slide down over the gaps (core/compaction.stet). Finding the causes follows each link from a waiter to a holder once (causes.stet), and they're put in order by radix sorts (core/ranking.stet).
 
 These save work, and change no answer:
 - The old part of the heap isn't traced again until it loses a reference, one of its tasks wakes, or live code lets go of it (core/settled.stet).
@@ -66,7 +88,7 @@ These save work, and change no answer:
 
 test/server.stet serves five million requests beside a cache of a million objects, and then strands a million tasks. On one core of a shared machine, that takes 1 to 1.8 s and 101 MB, with about 5 ms for each collection while it serves. If the cache keeps changing, those collections take 30 to 40 ms.
 
-A first collection takes 15 to 150 ms for a million tasks, depending on the shape of the heap, and 0.5 to 4 s for twenty million. Blocking a task, waking it and resuming it takes about 20 ns. test/scale.stet prints these times.
+A first collection takes 15 to 150 ms for a million tasks, depending on the shape of the heap, and 0.5 to 4 s for twenty million. A chain of a million holders of owned locks takes about 140 ms, or up to 1 s if it's shuffled, is a circle with a site for each task, or is split into a million deadlocks. Ten million take 2 to 14 s. Blocking a task, waking it and resuming it takes about 20 ns. test/scale.stet prints these times.
 
 The cells can take up to 2^32 words, and so can the tasks, at two words each and one for each slot past the sixth. One task, object or channel holds up to 2^30 - 1 slots, fields or messages. Tasks are quickest with at most six slots. Sizes in bytes are simulated, take no real memory, and can add up to 2^63 - 1. Real memory that a collection frees is kept for reuse, and that of the cells and tasks is given back once they've stayed below a sixteenth of their peak from one collection to the next. The lists of waits and timers stay at their largest size. A task never moves, so the task table only shrinks as far as the last row that's in use, and each collection spends 50 to 100 microseconds on each million empty rows before it. Sites that have no stuck tasks cost a collection nothing.
 
@@ -76,18 +98,20 @@ A proof here covers the calls that return. Many of the package's own indexes and
 **Proved of every call:**
 - A refused call changes nothing.
 - A call is accepted exactly when its task is running, the slots that it names exist and hold the right kinds of thing, and the call's own conditions are met, such as a known site or room in the heap (permitted.stet). `peek` only needs the task and the slot to exist. Which `Refusal` a mistake gets is only tested, and so is the exact point at which the task table is full.
+- A new owned lock is owned and free. Taking a free one records the task as its holder, and the call's site. Its unlock is accepted only from the recorded holder. It's only tested that a hand-over records the right holder and site, and that nothing else changes them.
 
-**Proved of a collection that begins on a sound heap.** A task is *live* if a chain of references and wait queues leads to it from a task that can run or is asleep, or from a channel that a timer will close (live.stet).
+**Proved of a collection that begins on a sound heap.** A task is *live* if a chain of references and wait queues leads to it from a task that can run or is asleep, or from a channel that a timer will close. An owned lock only leads to its queue if its recorded holder is live already, so a circle of holders can't keep itself live (live.stet).
 - No live task is reported. One reached channel is enough for a task that's in several queues.
 - Every other blocked task is reported exactly once, under the site that's recorded for its wait.
+- Each stuck task that waits for an owned lock is under exactly one cause, and no other task is under any.
 - Every live task is still there afterward, in the same state, under either policy.
 - After a reclaim, every stuck task is gone.
 - The clock doesn't move, and the queue of woken tasks doesn't change.
 - Every live cell is marked.
 
-It's only tested that a wait records the site that its call was given, that stuck tasks are still there after `:keep_stuck`, that garbage is freed, and that live tasks find the same things in their slots afterward.
+It's only tested that a wait records the site that its call was given, that stuck tasks are still there after `:keep_stuck`, that garbage is freed, and that live tasks find the same things in their slots afterward. Which cause a task is under is only tested too, as are the causes' kinds, sites and order.
 
-**These proofs stop at what makes a heap sound,** which reliance.stet spells out. Live cells don't overlap or refer outside the heap. The settled heap's exits are its only ways out, and all of it is live if its anchors are. A stranded task has stayed stuck, and is listed once. It's only tested that every call keeps the heap sound, including `collect` itself. It's also only tested that a task stays in the queue of each thing that it waits for, and that only those can wake it.
+**These proofs stop at what makes a heap sound,** which reliance.stet spells out. Live cells don't overlap or refer outside the heap. The settled heap's exits are its only ways out, and all of it is live if its anchors are. A stranded task has stayed stuck, and is listed once. Only stranded tasks are noted as waiting for owned locks, and nobody waits for one until one has been made. It's only tested that every call keeps the heap sound, including `collect` itself. It's also only tested that a task stays in the queue of each thing that it waits for, and that only those can wake it. For a task that an earlier collection kept, the proof about causes goes by that collection's note of whether it waits for an owned lock, and that the note is still right is only tested.
 
 **Proved of the parts,** with the way that they fit together only tested:
 
@@ -108,9 +132,10 @@ It's only tested that a wait records the site that its call was given, that stuc
 | A task that live code could wake is never reported | After random programs, live tasks close and unlock all that they can find, and no reported task wakes (tests/harm.tests) |
 | Reclaiming changes nothing that the others can observe | Random programs get the same answers with and without collections (tests/harm.tests) |
 | Calls and reports do what SPEC.md says | Examples (tests/), and each call and report against a slow model, with up to 65,538 sites and 257 groups (tests/model.tests) |
+| Owned locks and causes do what's said above | Examples (tests/owned_locks.tests, tests/causes.tests), and that model, on random programs and on tangles of owned locks |
 | Shared bytes are counted once | That model, and random graphs (core/retention.tests) |
 | The ways of saving work change no answer | That model, on heaps that keep settling and on a small leaking server, examples (stuck.tests, tests/promises.tests), and the totals from before the package was tuned (test/server.stet) |
 | Timers fire in order | Random deadlines, against a sorted list (core/calendar.tests) |
-| A collection is linear, which isn't proved at all | Heaps of a million tasks, in shapes that would take a quadratic collector hours (test/scale.stet). Small heaps, after a million sites or a peak of a million tasks, objects or timers (test/shrinking.stet) |
+| A collection is linear, which isn't proved at all | Heaps of a million tasks, in shapes that would take a quadratic collector hours, with chains and circles of holders among them (test/scale.stet). Small heaps, after a million sites or a peak of a million tasks, objects or timers (test/shrinking.stet) |
 | The real memory of tasks and cells is given back after a peak | A second peak has to allocate as much as the first did (tests/memory.tests) |
 | A heap with the most bytes refuses more, and doesn't panic | Each step of random programs, at the limit (stuck.tests), and a leak that's kept until then (slow/most_bytes.stet, which the gate doesn't run) |

@@ -3,8 +3,8 @@
 //
 // It goes over the heap in three parts, so that it can pass over the old cells if they're settled
 // (core/settled.stet): the new cells that the roots lead to, then the old ones that those refer to,
-// and then whatever the old ones lead on to. The queues of owned locks are
-// left until last, since they're only followed if their holders are live too.
+// and then whatever the old ones lead on to. The queues of owned locks are left until last, since
+// they're only followed if their holders are live too.
 part of stuck
 
 type Marking {
