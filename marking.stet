@@ -288,11 +288,20 @@ fn Runtime.mark_old(self, edit tracer: Tracer, entries: [Address]) -> Settled {
     if tracer.kept.marks.has(entry) or not is_start.add(entry) { continue }
     tracer.reach(entry)
     @follow_old(edit tracer, edit settled, edit seen_rows)
+    spec followed = OldTrace { tracer, settled, starts }
+    prove if is_ready { links.has_settled(begun, followed) }
 
     // It loses its mark for now. If a later start marks it again, it needn't be an anchor.
     _ = tracer.kept.marks.remove(entry)
     settled.add_bytes(-Int(@arena.bytes_of(entry)))
     starts.push(entry)
+
+    // The entry still counts as seen, so what was true after following it still is.
+    prove if is_ready {
+      every cell: Address {
+        OldTrace { tracer, settled, starts }.has_seen(cell) == followed.has_seen(cell)
+      }
+    }
   }
 
   spec traced = OldTrace { tracer, settled, starts }
