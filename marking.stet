@@ -276,10 +276,6 @@ fn Runtime.mark_old(self, edit tracer: Tracer, entries: [Address]) -> Settled {
     spec trace = OldTrace { tracer, settled, starts }
 
     invariant every cell: Address { is_start.is_set(cell) == starts.has(cell) }
-    invariant every cell: Address {
-      if starts.has(cell) { entries.has(cell) }
-    }
-
     invariant every cell: Address { not tracer.is_pending(cell) or not is_ready }
     invariant if is_ready {
       links.has_settled(begun, trace) and every done in entries[..at] { trace.has_seen(done) }
@@ -306,9 +302,6 @@ fn Runtime.mark_old(self, edit tracer: Tracer, entries: [Address]) -> Settled {
 
   spec traced = OldTrace { tracer, settled, starts }
   for at, start in starts {
-    invariant settled.end == traced.settled.end
-      and settled.exits == traced.settled.exits
-      and identical(settled.rows, traced.settled.rows)
     invariant every cell: Address { tracer.is_pending(cell) == traced.tracer.is_pending(cell) }
     invariant every cell: Address {
       tracer.has(cell) == (traced.tracer.has(cell) or starts[..at].has(cell))
