@@ -13,6 +13,8 @@ None.
 7. A call that's refused changes nothing.
 8. Only its holder ever unlocks an owned lock.
 9. Every task that's stuck on an owned lock is listed under exactly one cause.
+10. Asking for the length of a lock's queue changes nothing, and takes no longer when the queue is long.
+11. A free lock's queue has length 0, and no length is ever negative.
 
 ## Other rules
 - Queues are first come, first served, and a select does its first case that's ready. Nothing is random, so a caller who wants Go's fairness shuffles the cases.
@@ -21,6 +23,8 @@ None.
 - A lock stays locked when the task that took it finishes or is reclaimed. Any task that reaches a plain lock may unlock it, but an owned one then stays locked for good.
 - An owned lock's holder is the task that took it, or that an unlock handed it to, even before that task is resumed. It was taken at the site of that task's call to `lock`.
 - A task that waits for an owned lock is live only if the lock is reached and its holder is live. Holding is no reference, in either direction.
+- The length of a lock's queue goes up by one when a call to take the lock blocks, and down by one when an unlock hands it over, even before that task is resumed. Nothing else changes it. So a task that's stuck on an owned lock still counts once it has been reported, and even once it has been reclaimed, as rule 4 requires.
+- Any running task that refers to a lock may ask for that length. It's refused as an unlock is if the task isn't running or has no lock in that slot.
 - `peek` shows an owned lock as `lock`, like a plain one.
 - A cause is where the chain from a stuck task's owned lock to its holder, and so on, ends: in a deadlock, at a holder that's stuck on anything else, or at an abandoned lock. Causes of the same kind with the same sites are one. Each collection works them out afresh.
 - Causes are listed by their tasks, most first, then in that order of kinds, and then by their lists of sites, in the order that the sites were named. A list comes before a longer one that begins with it.
