@@ -78,6 +78,14 @@ fn Runtime.hand_over(edit self, lock: Address, row: Row) {
   ownership.write(edit @arena, lock, Ownership { holder: @table.task_at(row), taken_at })
 }
 
+// Returns how many tasks wait for a lock, which this task needn't hold. One that has been handed
+// the lock doesn't count, even before it's resumed. It takes no longer when the queue is long.
+pub inline fn Runtime.queue_length(self, task: Task, lock: Slot) -> Size fails Refusal {
+  claim succeeds == @can_use_as(task, lock, :lock)
+
+  @waiters.length(@arena, @lock_in(@running(task), lock))
+}
+
 inline fn Runtime.lock_in(self, row: Row, slot: Slot) -> Address {
   @cell(row, slot, :lock) else fail Refusal.not_a_lock(slot)
 }

@@ -57,8 +57,9 @@ type WaiterId = u32
 
 const nobody: WaiterId = 0
 
-// Vacant waiters are chained by `sibling` too.
-type Waiter { wait: Wait, previous: WaiterId, next: WaiterId, sibling: WaiterId }
+// Vacant waiters are chained by `sibling` too. `turn` is one more than that of the waiter that was
+// last when this one joined. It wraps, since a queue may never be empty.
+type Waiter { wait: Wait, previous: WaiterId, next: WaiterId, sibling: WaiterId, turn: u32 = 0 }
 
 const vacant_waiter = Waiter {
   wait: Wait { row: 0, slot: 0 },
@@ -171,7 +172,7 @@ fn Waiters.link(edit self, edit heap: Arena, cell: Address, wait: Wait) {
   if heap.has_flag(cell, waiting_flags) {
     first = heap.queue(cell)
     last = @pool[first].previous
-    @pool[id] = Waiter { wait, previous: last, next: first, sibling }
+    @pool[id] = Waiter { wait, previous: last, next: first, sibling, turn: @pool[last].turn +% 1 }
     @pool[last].next = id
     @pool[first].previous = id
   } else {
@@ -249,6 +250,15 @@ fn Waiters.oldest_listed(self, first: WaiterId, is_send: Bool) -> Wait {
   @pool[id].wait
 }
 
+// Returns how many tasks are in a lock's queue. They only ever leave from its front, so their turns
+// have no gaps. That isn't so of a channel's, which a select can leave from the middle.
+pub inline fn Waiters.length(self, heap: Arena, lock: Address) -> Size {
+  if not heap.has_flag(lock, waiting_flags) { return 0 }
+  if heap.has_flag(lock, alone_flag) { return 1 }
+  first = @pool[heap.queue(lock)]
+  Int(@pool[first.previous].turn -% first.turn) + 1
+}
+
 // The rows in a cell's queue, oldest first. An object has none.
 pub spec fn Waiters.rows_in(self, heap: Arena, cell: Address) -> [Row] {
   if cell + 1 >= heap.words.size or not heap.has_flag(cell, waiting_flags) { return [] }
@@ -324,7 +334,7 @@ inline fn leave_alone(edit heap: Arena, table: TaskTable, row: Row) {
 fn Waiters.unlink(edit self, edit heap: Arena, table: TaskTable, row: Row) {
   var id = @listings[row].first_waiter
   while id != nobody {
-    Waiter { wait, previous, next, sibling } = @pool[id]
+    Waiter { wait, previous, next, sibling, turn: _ } = @pool[id]
     cell = cell_of(table, wait)
     @pool[previous].next = next
     @pool[next].previous = previous

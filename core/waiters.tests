@@ -54,3 +54,23 @@ test "queues agree with a plain list of waits" (steps: List<Step>) {
     expect max(waiters.pool.size, 1) == most_waits + 1
   }
 }
+
+// Setting the first turn stands for a queue that hasn't been empty in 2^32 hand-overs.
+test "a lock's queue keeps its length as its turns wrap" (joins: List<Bool>) {
+  var heap = Arena {}, table = TaskTable(), waiters = Waiters(), rows = List<Row>()
+  lock = heap.allocate(:lock, 0, 0) else panic("it's small")
+  for is_join in joins {
+    if is_join {
+      row = table.find(table.add(1, 0)) else panic("it was just added")
+      table.slot(row, 0) = lock
+      waiters.begin_listing(edit table, row, 0)
+      waiters.enqueue(edit heap, edit table, Wait { row, slot: 0 })
+      if rows.is_empty() { waiters.pool[heap.queue(lock)].turn = u32.max_value() - 1 }
+      rows.push(row)
+    } else if not rows.is_empty() {
+      waiters.withdraw(edit heap, table, rows.remove(0))
+    }
+
+    expect waiters.length(heap, lock) == rows.size
+  }
+}
