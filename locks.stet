@@ -79,11 +79,14 @@ fn Runtime.hand_over(edit self, lock: Address, row: Row) {
 }
 
 // Returns how many tasks wait for a lock, which this task needn't hold. One that has been handed
-// the lock doesn't count, even before it's resumed. It takes no longer when the queue is long.
+// the lock doesn't count, even before it's resumed. One that's stuck on it does, even after it's
+// reclaimed. This takes no longer when the queue is long.
 pub inline fn Runtime.queue_length(self, task: Task, lock: Slot) -> Size fails Refusal {
   claim succeeds == @can_use_as(task, lock, :lock)
 
-  @waiters.length(@arena, @lock_in(@running(task), lock))
+  cell = @lock_in(@running(task), lock)
+  queued = @waiters.length(@arena, cell)
+  if @arena.is_owned(cell) { queued + ownership.stuck_count(@arena, cell) } else { queued }
 }
 
 inline fn Runtime.lock_in(self, row: Row, slot: Slot) -> Address {

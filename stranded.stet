@@ -111,7 +111,12 @@ fn Runtime.leave_owned_locks(edit self, rows: Marks) {
     locks.push(lock)
   }
 
-  for lock in locks { waiters.drop_queue(edit @arena, lock) }
+  // A lock is here once for each task. They go on counting toward its queue's length, or a live
+  // task could tell that they'd been found.
+  for lock in locks {
+    ownership.count_stuck_task(edit @arena, lock)
+    waiters.drop_queue(edit @arena, lock)
+  }
 }
 
 // Adds the tasks that a collection has just found stuck, and the cells that have died in the hands
@@ -188,7 +193,8 @@ fn Runtime.strand(edit self, rows: Marks, live: Marks, first_dead: Address, poli
     })
 
     // No live task can notice this, since every queue that a stuck task is in belongs to a cell
-    // that marking didn't reach, or to an owned lock that nobody will ever unlock.
+    // that marking didn't reach, or to an owned lock that nobody will ever unlock, and that has
+    // counted it.
     @waiters.forget(@table, row)
     if is_last { @table.reclaim(row) }
   }

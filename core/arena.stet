@@ -7,6 +7,7 @@
 //     references     an object's fields, or a channel's buffer, which is a ring
 //     oldest, size   only after a buffer: where its messages start, and how many there are
 //     ownership      only in an owned lock: four words for who took it, and where
+//     stuck count    only in an owned lock: two words for how many tasks were found stuck on it
 //
 // So a plain lock, an unbuffered channel or an object with no fields is usually a bare cell of two
 // words. A header has no bit to spare, so an owned lock is told from a plain one by having a single
@@ -62,7 +63,7 @@ pub type Arena {
 }
 
 fn trailer_size(kind: Kind, count: Int) -> Int {
-  if count == 0 or kind == :object { 0 } else if kind == :channel { 2 } else { 4 }
+  if count == 0 or kind == :object { 0 } else if kind == :channel { 2 } else { 6 }
 }
 
 // The last cell of `after` reads back as it was asked for, and `before` had all of the others.
@@ -90,7 +91,7 @@ spec fn is_allocated(
 // Says whether there's room for such a cell, going by the layout at the top of this file.
 pub spec fn Arena.has_room(self, kind: Kind, count: Size, bytes: u32) -> Bool {
   prefix = if count >= 31 or bytes >= 1 << 21 { 2 } else { 0 }
-  trailer = if count == 0 or kind == :object { 0 } else if kind == :channel { 2 } else { 4 }
+  trailer = if count == 0 or kind == :object { 0 } else if kind == :channel { 2 } else { 6 }
   count < 1 << 30 and @words.size + prefix + 2 + count + trailer <= @max_words
 }
 
@@ -204,7 +205,7 @@ pub spec fn Arena.start_of(self, cell: Address) -> Int {
 
 pub spec fn Arena.end_of(self, cell: Address) -> Int {
   has_buffer = cell < @words.size and @has_kind(cell, :channel) and @count_of(cell) > 0
-  cell + 2 + @count_of(cell) + if has_buffer { 2 } else if @is_owned_lock(cell) { 4 } else { 0 }
+  cell + 2 + @count_of(cell) + if has_buffer { 2 } else if @is_owned_lock(cell) { 6 } else { 0 }
 }
 
 // Like `is_owned`, but it has a value at any address.

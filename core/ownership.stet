@@ -1,5 +1,5 @@
-// Who holds an owned lock. This is kept in the lock's last four words, which aren't references, so
-// neither the lock nor its holder keeps the other alive.
+// Who holds an owned lock, and how many tasks are stuck on it. These are kept in the lock's last
+// six words, which aren't references, so neither the lock nor its holder keeps the other alive.
 import ./arena { Address, Arena }
 import ./task_table { Task }
 
@@ -10,6 +10,7 @@ pub data Ownership { holder: Task, taken_at: u32 }
 pub const reference_count = 1
 
 const offset = arena.bare_size + reference_count
+const stuck_offset = offset + 4
 
 // Like `read`, but it has a value at any address.
 pub spec fn of(heap: Arena, lock: Address) -> Ownership {
@@ -40,4 +41,17 @@ pub fn write(edit heap: Arena, lock: Address, ownership: Ownership) {
   holder = ownership.holder.packed()
   edit words = heap.words[lock + offset..]
   (words[0], words[1], words[2], words[3]) = (holder[0], holder[1], holder[2], ownership.taken_at)
+}
+
+// Returns how many tasks collections have taken out of an owned lock's queue. It needs two words,
+// since any number of them can be reclaimed while the lock lives on.
+pub inline fn stuck_count(heap: Arena, lock: Address) -> Size {
+  words = heap.words[lock + stuck_offset..]
+  Int(words[0]) + Int(words[1]) * (1 << 32)
+}
+
+pub inline fn count_stuck_task(edit heap: Arena, lock: Address) {
+  count = stuck_count(heap, lock) + 1
+  edit words = heap.words[lock + stuck_offset..]
+  (words[0], words[1]) = (u32(count % (1 << 32)), u32(count / (1 << 32)))
 }

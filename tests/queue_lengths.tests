@@ -1,4 +1,4 @@
-import stuck { Runtime, Slot, Task }
+import stuck { Policy, Runtime, Slot, Task }
 
 type LockKind = plain | owned
 
@@ -113,4 +113,26 @@ test "a server can turn away each request that would be the 101st in line" {
   expect runtime.resume()?.task == worker
   runtime.unlock(worker, 0)
   expect runtime.queue_length(server, 0) == 99
+}
+
+// The first lock is garbage, so that the second moves. One of 2^21 bytes is laid out differently.
+test "tasks that are stuck on an owned lock still count, whether they're kept or reclaimed" {
+  var runtime = Runtime()
+  (server, site) = (runtime.start(slots: 1), runtime.site("take"))
+  for bytes in [8, each(u32(8), 1 << 21)] { runtime.new_owned_lock(server, into: 0, bytes) }
+  holder = runtime.spawn(server, [0])
+  expect runtime.lock(holder, site, 0) == :done(0)
+  if each(true, false) { runtime.finish(holder) } else { _ = runtime.select(holder, site, []) }
+
+  var length = 0
+  for newcomers in [each(1, 3), 0, 1, 2] {
+    for _ in 0..newcomers {
+      add_waiter(edit runtime, server, 0)
+      length += 1
+      expect runtime.queue_length(server, 0) == length
+    }
+
+    expect runtime.collect(each(Policy.all)).stuck_tasks() >= newcomers
+    expect runtime.queue_length(server, 0) == length
+  }
 }
