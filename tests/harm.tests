@@ -1,7 +1,7 @@
 // These don't know how marking works. They ask whether anyone was harmed by it.
 import random
 import stuck { Runtime, Task }
-import ./programs { Program, shapes }
+import ./programs { Program, Step, shapes, site_name }
 
 const step_count = 300
 
@@ -23,7 +23,28 @@ test "a program goes the same way with collections as without" (seed: u32) {
       for slot in 0..shape.slot_count {
         expect collected.runtime.peek(collected.tasks[index], slot)
           == untouched.runtime.peek(untouched.tasks[index], slot)
+        if collected.runtime.state(collected.tasks[index]) == :running {
+          question: Step = :call(index, :queue_length(slot))
+          expect collected.run(question) == untouched.run(question)
+        }
       }
+    }
+  }
+}
+
+test "nobody is told that there's a queue for a lock that they could take at once" (seed: u32) {
+  var rng = random.new(seed), program = Program(each(shapes))
+  site = program.runtime.site(site_name(0))
+  for _ in 0..step_count {
+    step = program.random_step(edit rng)
+    _ = program.run(step)
+    :call(index, _) = step else continue
+    task = program.tasks[index]
+    for slot in 0..program.shape.slot_count {
+      length = program.runtime.queue_length(task, slot) catch _ { continue }
+      if length == 0 { continue }
+      var tried = copy program.runtime
+      expect tried.lock(task, site, slot) == :blocked
     }
   }
 }

@@ -8,7 +8,8 @@ import ./programs { Answer, Call, Program, Shape, Step, shapes, site_name }
 type Kind = task | object(u32) | channel(Size) | lock | owned_lock
 
 // `references` are a task's slots, an object's fields or a channel's messages. `is_set` means
-// closed or locked. Only an owned lock that's locked has a holder.
+// closed or locked. Only an owned lock that's locked has a holder. A lock's `queue_length` is kept
+// as the rule words it, and not worked out from the waits.
 data Cell {
   kind: Kind,
   bytes: Int,
@@ -17,6 +18,7 @@ data Cell {
   is_freed: Bool = false,
   holder: Size? = none,
   taken_at: Int = 0,
+  queue_length: Int = 0,
 }
 
 data ModelTask { cell: Int, state: State = :running, site: Int = 0 }
@@ -209,7 +211,12 @@ fn compare(edit program: Program, edit model: Model, step: Step) {
     expect program.runtime.state(task) == model.tasks[index].state
     if model.tasks[index].state == :gone { continue }
     for slot in 0..program.shape.slot_count {
-      expect program.runtime.peek(task, slot) == model.peek(index, slot)
+      value = model.peek(index, slot)
+      expect program.runtime.peek(task, slot) == value
+      if value == :lock and model.tasks[index].state == :running {
+        expect program.runtime.queue_length(task, slot)
+          == model.cells[model.lock(index, slot)].queue_length
+      }
     }
   }
 }
@@ -394,6 +401,7 @@ fn Model.call(edit self, task: Size, call: Call) -> Answer {
         return :outcome(:done(0))
       }
 
+      @cells[cell].queue_length += 1
       return @block(task, site, [Wait { task, case: 0, cell, is_send: false, slot: none }])
     }
     :unlock(slot) => {
@@ -401,12 +409,14 @@ fn Model.call(edit self, task: Size, call: Call) -> Answer {
       if not @cells[cell].is_set { fail Refusal.not_locked }
       if @cells[cell].holder is some(holder) and holder != task { fail Refusal.not_holder }
       if @oldest(cell, false) is some(wait) {
+        @cells[cell].queue_length -= 1
         @give_lock(cell, wait.task, @tasks[wait.task].site)
         @wake(wait.task, :done(0))
       } else {
         @cells[cell] = Cell { ..@cells[cell], is_set: false, holder: none }
       }
     }
+    :queue_length(slot) => return :length(@cells[@lock(task, slot)].queue_length)
     :new_channel(into, capacity, bytes) => @create(task, into, :channel(capacity), bytes, [])
     :send(site, channel, from) => return @call(task, :select(site, [:send(channel, from)]))
     :receive(site, channel, into) => return @call(task, :select(site, [:receive(channel, into)]))

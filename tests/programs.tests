@@ -23,6 +23,7 @@ pub type Call =
   | new_owned_lock(Slot, u32)
   | lock(Int, Slot)
   | unlock(Slot)
+  | queue_length(Slot)
   | new_channel(Slot, Size, u32)
   | send(Int, Slot, Slot?)
   | receive(Int, Slot, Slot?)
@@ -35,7 +36,12 @@ pub type Call =
 // Tasks go by their position in the order that they started.
 pub type Step = start | call(Size, Call) | resume | advance(Duration) | collect(Policy)
 
-pub type Answer = nothing | outcome(Outcome) | resumed(Size, Outcome) | refused(Refusal)
+pub type Answer =
+  | nothing
+  | outcome(Outcome)
+  | length(Int)
+  | resumed(Size, Outcome)
+  | refused(Refusal)
 
 // Every task of a program has the same number of slots, and waits only at these sites, which are in
 // order. With few of either, tasks meet more often. A program with owned locks spends half of its
@@ -88,6 +94,7 @@ fn Program.call(edit self, task: Task, call: Call) -> Answer {
     :new_owned_lock(into, bytes) => runtime.new_owned_lock(task, into, bytes)
     :lock(site, lock) => return :outcome(runtime.lock(task, runtime.site(site_name(site)), lock))
     :unlock(lock) => runtime.unlock(task, lock)
+    :queue_length(lock) => return :length(runtime.queue_length(task, lock))
     :new_channel(into, capacity, bytes) => runtime.new_channel(task, into, capacity, bytes)
     :send(site, channel, from) =>
       return :outcome(runtime.send(task, runtime.site(site_name(site)), channel, from))
@@ -153,7 +160,7 @@ fn random_call(edit rng: Rng, values: [Value], sites: [Size]) -> Call {
   case_count = if rng.chance(0.03) { 0 } else { 1 + rng.below(3) }
   cases = List.filled_by(case_count, _ => random_case(edit rng, values))
 
-  match rng.below(44) {
+  match rng.below(45) {
     0..=6 => :spawn(rng.sample(arguments, values.size - rng.below(2)))
     7 => :finish
     8 => :clear(slot)
@@ -172,6 +179,7 @@ fn random_call(edit rng: Rng, values: [Value], sites: [Size]) -> Call {
     35..=36 => :try_select(cases)
     37 => if rng.chance(0.5) { :close(channel) } else { :close_after(channel, delay) }
     38..=39 => :sleep(delay)
+    40 => :queue_length(lock)
     else => match random_case(edit rng, values) {
       :send(to, message) => :send(site, to, message)
       :receive(from, message) => :receive(site, from, message)
