@@ -198,6 +198,36 @@ fn messages(count: Size) {
   Console.print("messages between two tasks: {(Clock.monotonic() - start).ms()} ms")
 }
 
+// Not a collection either: each task asks how long a lock's queue is, and then joins it. Walking
+// the queue to answer would take many minutes.
+fn long_queue(count: Size, is_owned: Bool) {
+  var runtime = Runtime()
+  site = runtime.site("cache")
+  main = runtime.start(slots: 1)
+  if is_owned { runtime.new_owned_lock(main, into: 0) } else { runtime.new_lock(main, into: 0) }
+  _ = runtime.lock(main, site, 0)
+
+  start = Clock.monotonic()
+  for ahead in 0..count {
+    task = runtime.spawn(main, [0])
+    check(runtime.queue_length(task, 0) == ahead, "each task is told how many are ahead of it")
+    _ = runtime.lock(task, site, 0)
+  }
+
+  check(runtime.queue_length(main, 0) == count, "every task is counted")
+  elapsed = Clock.monotonic() - start
+  kind = if is_owned { "an owned" } else { "a plain" }
+  Console.print("asking and then waiting for {kind} lock: {elapsed.ms()} ms")
+  check(elapsed < 1s + count * 4us, "asking doesn't slow down as the queue grows")
+
+  // Once main has finished, those that wait for an owned lock are stuck.
+  observer = runtime.spawn(main, [0])
+  runtime.finish(main)
+  stuck_tasks = runtime.collect(:reclaim_stuck).stuck_tasks()
+  check(stuck_tasks == if is_owned { count } else { 0 }, "an abandoned queue is reclaimed")
+  check(runtime.queue_length(observer, 0) == count, "a collection doesn't change the length")
+}
+
 fn main() -> u8 {
   count = if Env.args() is [argument] { argument.to_int() else 0 } else { 1_000_000 }
   if not 2 <= count < 1 << 30 {
@@ -214,5 +244,6 @@ fn main() -> u8 {
   many_deadlocks(count)
   random_graph(count)
   messages(count)
+  for is_owned in [false, true] { long_queue(count, is_owned) }
   0
 }
