@@ -5,6 +5,9 @@ part of stuck
 pub fn Runtime.new_lock(edit self, task: Task, into: Slot, bytes: u32 = 8) fails Refusal {
   claim succeeds == (old self).can_create(task, into, :lock, 0, bytes)
 
+  // Nobody waits for it. Every arena begins with the null cell.
+  claim if succeeds and old @arena.words.size >= arena.bare_size { @queue_length(task, into) == 0 }
+
   @create(task, into, :lock, 0, bytes)
 }
 
@@ -14,9 +17,9 @@ pub fn Runtime.new_lock(edit self, task: Task, into: Slot, bytes: u32 = 8) fails
 pub fn Runtime.new_owned_lock(edit self, task: Task, into: Slot, bytes: u32 = 8) fails Refusal {
   claim succeeds == (old self).can_create(task, into, :lock, 1, bytes)
 
-  // It's owned, and free. Every arena begins with the null cell.
+  // It's owned and free, and nobody waits for it. Every arena begins with the null cell.
   claim if succeeds and old @arena.words.size >= arena.bare_size {
-    @is_owned(task, into) and not @is_shut(task, into)
+    @is_owned(task, into) and not @is_shut(task, into) and @queue_length(task, into) == 0
   }
 
   @create(task, into, :lock, ownership.reference_count, bytes)

@@ -43,14 +43,25 @@ pub fn write(edit heap: Arena, lock: Address, ownership: Ownership) {
   (words[0], words[1], words[2], words[3]) = (holder[0], holder[1], holder[2], ownership.taken_at)
 }
 
+// Like `stuck_count`, but it has a value at any address.
+pub spec fn stuck_at(heap: Arena, lock: Address) -> Int {
+  Int(heap.words.get(lock + 7) else 0) + Int(heap.words.get(lock + 8) else 0) * (1 << 32)
+}
+
 // Returns how many tasks collections have taken out of an owned lock's queue. It needs two words,
 // since any number of them can be reclaimed while the lock lives on.
 pub inline fn stuck_count(heap: Arena, lock: Address) -> Size {
+  claim result == stuck_at(heap, lock)
+
   words = heap.words[lock + stuck_offset..]
   Int(words[0]) + Int(words[1]) * (1 << 32)
 }
 
 pub inline fn count_stuck_task(edit heap: Arena, lock: Address) {
+  claim stuck_at(heap, lock) == stuck_at(old heap, lock) + 1
+  claim heap.words.size == old heap.words.size
+    and every at, word in heap.words { word == old heap.words[at] or lock + 7 <= at <= lock + 8 }
+
   count = stuck_count(heap, lock) + 1
   edit words = heap.words[lock + stuck_offset..]
   (words[0], words[1]) = (u32(count % (1 << 32)), u32(count / (1 << 32)))
