@@ -42,7 +42,7 @@ demo/main.stet is a larger example, with timeouts and a scheduler's loop. To run
 | Slots | `peek`, `assign`, `clear` |
 | Objects | `new_object`, `load`, `store` |
 | Channels | `new_channel`, `send`, `receive`, `select`, `try_select`, `close` |
-| Locks | `new_lock`, `new_owned_lock`, `lock`, `unlock` |
+| Locks | `new_lock`, `new_owned_lock`, `lock`, `unlock`, `queue_length` |
 | Timers | `sleep`, `close_after`, `advance`, `until_next_timer`, `now` |
 | Waiting | `site` names a place where tasks wait or take locks, and `resume` returns the next task that has been woken |
 | Collecting | `collect(:keep_stuck)` or `collect(:reclaim_stuck)`, and `bytes` |
@@ -76,8 +76,23 @@ Each task that's stuck on an owned lock is under one of `report.causes`, which h
 
 Causes with the most tasks come first. Each collection works them out afresh, so a kept task's cause can change.
 
+### The length of a lock's queue
+`queue_length` tells a running task how many tasks wait for the lock in one of its slots, whether that's plain or owned. The task needn't hold the lock. Asking never blocks, changes nothing and takes no longer when the queue is long, so a server can shed load with it:
+
+```stet
+if runtime.queue_length(request, cache_lock) < 100 {
+  _ = runtime.lock(request, runtime.site("cache:12"), cache_lock)
+} else {
+  runtime.finish(request)
+}
+```
+
+- A task counts from when its `lock` blocks until an unlock hands it the lock, which is before it's resumed. A free lock's queue has length 0.
+- **A task that's stuck on an owned lock counts for good, even once it's reclaimed,** since live tasks can't observe a collection. So that server goes on turning requests away after 100 have stuck behind the lock.
+- It's refused as an unlock is if the task isn't running, has no such slot, or has anything but a lock there.
+
 ## How it works
-Channels, locks and objects lie in one list of 32-bit words (core/arena.stet), and tasks in a table (core/task_table.stet). Each channel and lock has a queue of the tasks that wait for it, which marking follows like any other reference (marking.stet). An owned lock's queue is put off until its holder has been reached (core/pending_locks.stet). What the stuck tasks hold is then traced, which scans no cell more than twice (core/retention.stet), and the live cells slide down over the gaps (core/compaction.stet). Finding the causes follows each link from a waiter to a holder once (causes.stet), and they're put in order by radix sorts (core/ranking.stet).
+Channels, locks and objects lie in one list of 32-bit words (core/arena.stet), and tasks in a table (core/task_table.stet). Each channel and lock has a queue of the tasks that wait for it, which marking follows like any other reference (marking.stet). An owned lock's queue is put off until its holder has been reached (core/pending_locks.stet). What the stuck tasks hold is then traced, which scans no cell more than twice (core/retention.stet), and the live cells slide down over the gaps (core/compaction.stet). Finding the causes follows each link from a waiter to a holder once (causes.stet), and they're put in order by radix sorts (core/ranking.stet). Waiters are numbered as they join a queue, so a lock's length comes from its first and its last (core/waiters.stet), and an owned lock adds its count of those that collections have taken out (core/ownership.stet).
 
 These save work, and change no answer:
 - The old part of the heap isn't traced again until it loses a reference, one of its tasks wakes, or live code lets go of it (core/settled.stet).
@@ -88,7 +103,7 @@ These save work, and change no answer:
 
 test/server.stet serves five million requests beside a cache of a million objects, and then strands a million tasks. On one core of a shared machine, that takes 1 to 1.8 s and 101 MB, with about 5 ms for each collection while it serves. If the cache keeps changing, those collections take 30 to 40 ms.
 
-A first collection takes 15 to 150 ms for a million tasks, depending on the shape of the heap, and 0.5 to 4 s for twenty million. A chain of a million holders of owned locks takes about 140 ms, or up to 1 s if it's shuffled, is a circle with a site for each task, or is split into a million deadlocks. Ten million take 2 to 14 s. Blocking a task, waking it and resuming it takes about 20 ns. test/scale.stet prints these times.
+A first collection takes 15 to 150 ms for a million tasks, depending on the shape of the heap, and 0.5 to 4 s for twenty million. A chain of a million holders of owned locks takes about 140 ms, or up to 1 s if it's shuffled, is a circle with a site for each task, or is split into a million deadlocks. Ten million take 2 to 14 s. Blocking a task, waking it and resuming it takes about 20 ns. A million tasks that each ask for the length of a lock's queue and then join it take about 35 ms. test/scale.stet prints these times.
 
 The cells can take up to 2^32 words, and so can the tasks, at two words each and one for each slot past the sixth. One task, object or channel holds up to 2^30 - 1 slots, fields or messages. Tasks are quickest with at most six slots. Sizes in bytes are simulated, take no real memory, and can add up to 2^63 - 1. Real memory that a collection frees is kept for reuse, and that of the cells and tasks is given back once they've stayed below a sixteenth of their peak from one collection to the next. The lists of waits and timers stay at their largest size. A task never moves, so the task table only shrinks as far as the last row that's in use, and each collection spends 50 to 100 microseconds on each million empty rows before it. Sites that have no stuck tasks cost a collection nothing.
 
@@ -99,6 +114,7 @@ A proof here covers the calls that return. Many of the package's own indexes and
 - A refused call changes nothing.
 - A call is accepted exactly when its task is running, the slots that it names exist and hold the right kinds of thing, and the call's own conditions are met, such as a known site or room in the heap (permitted.stet). `peek` only needs the task and the slot to exist. Which `Refusal` a mistake gets is only tested, and so is the exact point at which the task table is full.
 - A new owned lock is owned and free. Taking a free one records the task as its holder, and the call's site. Its unlock is accepted only from the recorded holder. It's only tested that a hand-over records the right holder and site, and that nothing else changes them.
+- Asking for the length of a queue changes nothing, since the call can only read the Runtime. A new lock's is 0. No answer is negative, since its type is `Size`. How the length goes up and down, and that it's 0 whenever the lock is free, are only tested.
 
 **Proved of a collection that begins on a sound heap.** A task is *live* if a chain of references and wait queues leads to it from a task that can run or is asleep, or from a channel that a timer will close. An owned lock only leads to its queue if its recorded holder is live already, so a circle of holders can't keep itself live (live.stet).
 - No live task is reported. One reached channel is enough for a task that's in several queues.
@@ -133,6 +149,8 @@ It's only tested that a wait records the site that its call was given, that stuc
 | Reclaiming changes nothing that the others can observe | Random programs get the same answers with and without collections (tests/harm.tests) |
 | Calls and reports do what SPEC.md says | Examples (tests/), and each call and report against a slow model, with up to 65,538 sites and 257 groups (tests/model.tests) |
 | Owned locks and causes do what's said above | Examples (tests/owned_locks.tests, tests/causes.tests), and that model, on random programs and on tangles of owned locks |
+| A lock's queue has the length that's said above | Examples (tests/queue_lengths.tests), and that model after every step. In random programs, collections change no length, and a lock with a queue can't be taken at once (tests/harm.tests). Counts that pass 2^32 (core/waiters.tests, core/ownership.tests) |
+| Asking takes no longer when the queue is long | A million tasks ask and then wait, with each kind of lock (test/scale.stet) |
 | Shared bytes are counted once | That model, and random graphs (core/retention.tests) |
 | The ways of saving work change no answer | That model, on heaps that keep settling and on a small leaking server, examples (stuck.tests, tests/promises.tests), and the totals from before the package was tuned (test/server.stet) |
 | Timers fire in order | Random deadlines, against a sorted list (core/calendar.tests) |
