@@ -108,37 +108,48 @@ A first collection takes 15 to 150 ms for a million tasks, depending on the shap
 The cells can take up to 2^32 words, and so can the tasks, at two words each and one for each slot past the sixth. One task, object or channel holds up to 2^30 - 1 slots, fields or messages. Tasks are quickest with at most six slots. Sizes in bytes are simulated, take no real memory, and can add up to 2^63 - 1. Real memory that a collection frees is kept for reuse, and that of the cells and tasks is given back once they've stayed below a sixteenth of their peak from one collection to the next. The lists of waits and timers stay at their largest size. A task never moves, so the task table only shrinks as far as the last row that's in use, and each collection spends 50 to 100 microseconds on each million empty rows before it. Sites that have no stuck tasks cost a collection nothing.
 
 ## What's proved, and what's only tested
-A proof here covers the calls that return. Many of the package's own indexes and sums are checked at run time, and not proved.
+A proof here covers the calls that return. Many of the package's own indexes and sums are checked at run time, and not proved. Below, a *cell* is a channel, a lock or an object.
 
 **Proved of every call:**
 - A refused call changes nothing.
 - A call is accepted exactly when its task is running, the slots that it names exist and hold the right kinds of thing, and the call's own conditions are met, such as a known site or room in the heap (permitted.stet). `peek` only needs the task and the slot to exist. Which `Refusal` a mistake gets is only tested, and so is the exact point at which the task table is full.
-- A new owned lock is owned and free. Taking a free one records the task as its holder, and the call's site. Its unlock is accepted only from the recorded holder. It's only tested that a hand-over records the right holder and site, and that nothing else changes them.
-- Asking for the length of a queue changes nothing, since the call can only read the Runtime. A new lock's is 0. No answer is negative, since its type is `Size`. How the length goes up and down, and that it's 0 whenever the lock is free, are only tested.
 
-**Proved of a collection that begins on a sound heap.** A task is *live* if a chain of references and wait queues leads to it from a task that can run or is asleep, or from a channel that a timer will close. An owned lock only leads to its queue if its recorded holder is live already, so a circle of holders can't keep itself live (live.stet).
-- No live task is reported. One reached channel is enough for a task that's in several queues.
-- Every other blocked task is reported exactly once, under the site that's recorded for its wait.
-- Each stuck task that waits for an owned lock is under exactly one cause, and no other task is under any.
-- Every live task is still there afterward, in the same state, under either policy.
-- After a reclaim, every stuck task is gone.
-- The clock doesn't move, and the queue of woken tasks doesn't change.
-- Every live cell is marked.
+**Proved of locks:**
+- A new owned lock is owned and free. Taking a free one records the task as its holder, and the call's site. Only the recorded holder can unlock it.
+- A new lock's queue has length 0. The types of `queue_length` show that asking changes nothing, and that no length is negative.
 
-It's only tested that a wait records the site that its call was given, that stuck tasks are still there after `:keep_stuck`, that garbage is freed, and that live tasks find the same things in their slots afterward. Which cause a task is under is only tested too, as are the causes' kinds, sites and order.
+The rest of what locks do is only tested: that a taken lock keeps others out, that an unlock hands it to the next in line and records that task and its site, and that nothing else changes the holder. So is how a queue's length goes up and down, and that it's 0 whenever the lock is free.
 
-**These proofs stop at what makes a heap sound,** which reliance.stet spells out. Live cells don't overlap or refer outside the heap. The settled heap's exits are its only ways out, and all of it is live if its anchors are. A stranded task has stayed stuck, and is listed once. Only stranded tasks are noted as waiting for owned locks, and nobody waits for one until one has been made. It's only tested that every call keeps the heap sound, including `collect` itself. It's also only tested that a task stays in the queue of each thing that it waits for, and that only those can wake it. For a task that an earlier collection kept, the proof about causes goes by that collection's note of whether it waits for an owned lock, and that the note is still right is only tested.
+**Proved of a collection, if it begins on a sound heap** (see below). A task or a cell is *live* if a chain of references and wait queues leads to it from a task that can run or is asleep, or from a channel that a timer will close. An owned lock only leads to its queue if its recorded holder is live already, so a circle of holders can't keep itself live (live.stet).
+
+| Proved | Only tested |
+|-|-|
+| No live task is reported. One reached channel is enough for a task that's in several queues | That a task stays in the queue of each thing that it waits for, and that only those can wake it |
+| Every other blocked task is reported exactly once, under the site that's recorded for its wait | That a wait records the site that its call was given |
+| Each stuck task that's recorded as waiting for an owned lock is under exactly one cause, and no other task is under any | Which cause that is, the causes' kinds, sites and order, and that a kept task's record stays right |
+| Every live task is still there afterward, in the same state, under either policy | That it finds the same things in its slots |
+| Marking finds every live cell | That those cells are then kept intact, and that garbage is freed |
+| After a reclaim, every stuck task is gone | That they're still there after `:keep_stuck` |
+| The clock doesn't move, and the queue of woken tasks doesn't change | That pending timers don't change |
+
+So the rule that reclaiming changes nothing that the others can observe is only proved of their states, the clock and the queue of woken tasks.
+
+**It's only tested that the heap stays sound,** after any call, including `collect`. A heap is *sound* if the package's own records are right (reliance.stet):
+- Live cells don't overlap or refer outside the heap.
+- The summary that lets marking skip the old part of the heap hides nothing that's live, and keeps no stuck task alive.
+- A stuck task that was kept has stayed stuck, and is listed once.
+- Only those tasks are noted as stuck on owned locks, and nobody waits for an owned lock before one has been made.
 
 **Proved of the parts,** with the way that they fit together only tested:
 
-| Part | What's proved | Where it stops |
+| Part | Proved | Only tested |
 |-|-|-|
-| Bytes | A collection adds to the stuck tasks' total just the sizes of the newly stuck tasks and of some cells, none of which is marked or is added twice. A report's figures add up to the heap's size | That no cell is missed or is counted again by a later collection, which group gets each, and the figures for live bytes and garbage |
-| Compaction | If the kept cells don't overlap, each kept word arrives at its new address, and references between cells follow | That whole cells are kept, and the updating of slots and timers |
-| Cells | A new cell, short or long, reads back as it was made, has fewer than 2^30 references, and leaves the others alone | A channel's buffer |
-| The late load | A slot gets what the field held when it was loaded, and keeps it through a store, a spawn, another load and the start of a collection | The other calls |
-| The lone waiter | Once it has blocked, marking finds it from each of its cells, and a waker finds the case that it waits with. It displaces nobody | Leaving a queue, and queues that are shared |
-| The settled heap | A store, a buffered message or a new wait makes an old cell an exit, or unsettles the heap. Losing a reference between old cells, or waking a settled task, unsettles it | That nothing else changes an old cell, or what's noted of it |
+| Counting bytes once | A collection adds to its own total of stuck bytes just the sizes of the newly stuck tasks and of some cells that marking didn't find, each once | That those are the right cells, that no later collection counts them again, and **every count of bytes in a report.** Those add up to the heap's size only because garbage is worked out as what's left |
+| Moving cells | If the kept cells don't overlap, each kept word arrives at its new address, and references between cells follow | That whole cells are kept, and the updating of slots and timers |
+| Making a cell | It reads back as it was made, has fewer than 2^30 references, and leaves the others alone | A channel's buffer |
+| A load from a large object | A slot gets what the field held when it was loaded, and keeps it through a store, a spawn, another load and the start of a collection | That it keeps it through the other calls |
+| A task that waits without a list | Once it has blocked, marking finds it from each cell that it waits for, and whoever wakes it finds the right case. It displaces nobody | Leaving a queue, and queues that are lists |
+| Skipping the old part of the heap | After a store, a buffered message or a new wait there, that cell is no longer skipped. Once that part loses a reference between its own cells, or one of its tasks wakes, all of it is traced again | That nothing else changes that part, or its summary |
 
 **Tested:**
 
