@@ -22,3 +22,23 @@ In a scratch copy I made four slips, and the claims of each function that I chan
 - A report doubles each group's bytes. Its figures still add up, since garbage is whatever is left.
 - A collection frees every cell after marking the live ones.
 - A collection that moves any cell drops every timer.
+
+## 2027-01-08, at c709aeb
+**No bug found.** This review looked where the one above didn't.
+
+### What I tried
+All of it went through a separate project that got the package by `stet add`.
+- **A heap filled to its 2^32 words,** with an owned lock's queue, a buffer, a timer and a stuck task's cells at the very top. It refused more, had room again after a collection, and gave the right bytes, slots and lengths before and after every cell moved. That took 18 GB, and up to 19 s a collection.
+- **Long-lived heaps, against a model in Python.** It agreed on every answer and report of 1,000 programs, with 70 million calls and 175,000 collections. They had up to 7,000 live cells and 3,000 tasks, and went from leaving the old part of the heap alone to changing it all the time. They also rolled back to copies of the Runtime, kept stuck tasks over many collections, and had up to 600 sites and sizes of 2^32 - 1 bytes.
+- **Two million timers, against a sorted list,** in eight spreads from a millisecond to 40 days, some nearly all ties, while collections moved their channels. All fired in order, within 3 s.
+- **Changing one argument, at half a million and two million:** 30 or 31 fields, 6 or 7 slots, a buffer of 0, 1 or 100,000 behind a long queue, holders in every row or every 64th or 1,024th, groups whose sizes tie, and tasks that hold every link of a list. The answers were right. Four times the size took 4 to 8 times as long, and 1.5 s at most.
+- **An importer's other builds.** A leak of 300,000 tasks gave the same report in a plain build, a test, a release and a Python wheel, and `stet prove deps` passed. JavaScript and Wasm libraries build, but I didn't run them.
+- Sites with odd names, such as empty ones or ones with a comma or a newline. Each is its own site, and is printed as it is.
+
+### For the owner to decide
+All are as README.md or NOTES.md says, but could hurt a user.
+1. **After a rollback, an old handle silently means something else.** Copy a Runtime, name the site "fetch.go:18" and start task A. Go back to the copy, name "cache.go:12" and start task B. A task that then sticks at the first site is reported at "cache.go:12", and `finish(A)` ends B. Should such handles be refused? Each would have to carry more than a number.
+2. **Two pile-ups that can never move aren't reported.** In each, the server still has a lock that a worker took, and 1,000 requests wait for it. Collections report "0 tasks stuck" and 2 MB live.
+   - The lock is plain, and the worker has finished. The server could unlock it, so SPEC.md requires this. An owned lock finds all 1,000.
+   - The lock is owned, and the worker runs on but has cleared its only slot for it. Nothing links it to the server, so it can never unlock it, yet it counts as a live holder. Is that good enough? Telling would need a trace from each holder.
+3. **The timer in question 2 above hides a stuck task even if Y is still open,** as long as only the timer refers to Y. Closing Y hands its buffer to nobody. So letting go of closed channels would mend only part of that.
