@@ -10,14 +10,19 @@ spec fn Runtime.links(self) -> Links {
 
 type Node = cell(Address) | task(Row)
 
-// A task that can run or is asleep, or a channel that a timer will close.
+// A task that can run or is asleep, or a channel that a timer will close and that isn't dormant.
 spec fn Links.is_root(self, node: Node) -> Bool {
   match node {
-    :cell(channel) => @timers.will_close(channel)
+    :cell(channel) => @timers.will_close(channel) and not @is_dormant(channel)
     :task(row) => @table.rows.get(row) is some(record)
       and not record.has_state(:blocked)
       and not record.has_state(:gone)
   }
+}
+
+// It has a message buffered, and no task waits on it. Closing it hands that message to nobody.
+spec fn Links.is_dormant(self, channel: Address) -> Bool {
+  @arena.buffered_in(channel) > 0 and @waiters.rows_in(@arena, channel).is_empty()
 }
 
 // A task or a cell leads to what it refers to, and a channel or a lock to each task in its queue.

@@ -11,9 +11,10 @@ spec fn Runtime.is_sound(self, live: Live) -> Bool {
     and @has_lock_waits_known()
 }
 
-// Nothing live refers outside the heap, and no live cell lies inside another or inside null.
+// No timer and nothing live refers outside the heap, and no live cell lies inside another or inside
+// null.
 spec fn Links.is_laid_out(self, live: Live) -> Bool {
-  @timers.closes_only(live.cells)
+  @timers.closes_only(@live_or_dormant(live))
     and (every row in 0..in_range(@table.rows.size) {
       if @is_root(:task(u32(row))) { live.has_row(row) }
     })
@@ -23,6 +24,11 @@ spec fn Links.is_laid_out(self, live: Live) -> Bool {
     and every cell in 0..in_range(live.cells.size) {
       if live.has_cell(cell) { @is_intact(u32(cell), live) }
     }
+}
+
+spec fn Links.live_or_dormant(self, live: Live) -> [Bool] {
+  range_list(0, in_range(live.cells.size))
+    .map(cell => live.has_cell(cell) or @is_dormant(u32(cell)))
 }
 
 spec fn Links.is_intact(self, cell: Address, live: Live) -> Bool {

@@ -169,7 +169,14 @@ fn Runtime.search(self) -> Live {
     rows: List.filled(@table.rows.size, false),
   }
 
-  var pending = @timers.channels().map(channel => Node.cell(channel))
+  var pending = List<Node>()
+  for channel in @timers.channels() {
+    var drained = copy @arena
+    if drained.pop_buffered(channel) is none or @arena.has_flag(channel, arena.waiting_flags) {
+      pending.push(:cell(channel))
+    }
+  }
+
   for row, record in @table.rows {
     if record.state() is :running | :woken | :asleep { pending.push(:task(u32(row))) }
   }

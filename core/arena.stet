@@ -225,6 +225,11 @@ pub inline fn Arena.place(self, cell: Address, index: Int) -> Address? {
   if 0 <= index < @reference_count(cell) { cell + bare_size + u32(index) } else { none }
 }
 
+// How many messages a channel has buffered. It has a value at any address.
+pub spec fn Arena.buffered_in(self, channel: Address) -> Int {
+  if @count_of(channel) == 0 { 0 } else { @words.get(channel + 2 + @count_of(channel) + 1) else 0 }
+}
+
 // Adds a message to a channel's buffer. Returns false if there's no room.
 pub fn Arena.push_buffered(edit self, channel: Address, message: Address) -> ignorable Bool {
   capacity = @reference_count(channel)

@@ -1,7 +1,7 @@
 // These don't know how marking works. They ask whether anyone was harmed by it.
 import random
-import stuck { Runtime, Task }
-import ./programs { Program, Step, shapes, site_name }
+import stuck { Case, Runtime, Task }
+import ./programs { Call, Program, Step, shapes, site_name }
 
 const step_count = 300
 
@@ -68,6 +68,39 @@ test "live code can't wake a reported task, however hard it tries" (seed: u32) {
     for group in report.groups {
       for task in group.tasks { expect attacked.state(task) == :blocked }
     }
+  }
+}
+
+// Two things are known to keep a task live although it can't be woken, so these programs have
+// neither: an owned lock whose live holder has lost it, and a slot that a receive will overwrite.
+test "a blocked task is only left out of a report if live code or a timer can wake it" (seed: u32) {
+  shape = each(shapes.filter(shape => not shape.has_owned_locks))
+  var rng = random.new(seed), program = Program(shape)
+  for number in 1..=step_count {
+    _ = program.run(match program.random_step(edit rng) {
+      :call(task, :new_object(into, _, _)) => :call(task, :new_object(into, 2, u32(number)))
+      :call(task, call) => :call(task, without_receiving_into(call))
+      step => step
+    })
+
+    if number % 25 != 0 { continue }
+    var attacked = copy program.runtime
+    wake_everything(edit attacked, program.tasks, shape.slot_count)
+    reported = program.runtime.collect(:keep_stuck).groups.flat_map(group => group.tasks)
+    for task in program.tasks {
+      expect reported.has(task) == (attacked.state(task) == :blocked)
+    }
+  }
+}
+
+// Makes a receive that may wait discard its message.
+fn without_receiving_into(call: Call) -> Call {
+  match call {
+    :receive(site, channel, _) => :receive(site, channel, none)
+    :select(site, cases) => :select(site, cases.map(case => {
+      if case is :receive(channel, _) { Case.receive(channel, none) } else { case }
+    }))
+    else => call
   }
 }
 

@@ -310,10 +310,13 @@ fn Model.owned_lock_awaited(self, task: Int) -> Cell? {
 fn Model.live_cells(self) -> Set<Int> {
   var roots = @tasks.filter(task => task.state is :running | :woken).map(task => task.cell)
   for (_, alarm) in @timers {
-    roots.push(match alarm {
-      :wake(task) => @tasks[task].cell
-      :close(channel) => channel
-    })
+    match alarm {
+      :wake(task) => roots.push(@tasks[task].cell)
+      :close(channel) => {
+        is_awaited = @waits.any(wait => wait.cell == channel)
+        if is_awaited or @cells[channel].references.is_empty() { roots.push(channel) }
+      }
+    }
   }
 
   loop {

@@ -45,8 +45,14 @@ pub type Answer =
 
 // Every task of a program has the same number of slots, and waits only at these sites, which are in
 // order. With few of either, tasks meet more often. A program with owned locks spends half of its
-// calls on locks, so that chains and circles of holders form.
-pub data Shape { slot_count: Size, sites: List<Size> = [0, 1, 2], has_owned_locks: Bool = false }
+// calls on locks, so that chains and circles of holders form. One with deadlines spends half of
+// them on filling small buffers, setting timers on those and dropping them.
+pub data Shape {
+  slot_count: Size,
+  sites: List<Size> = [0, 1, 2],
+  has_owned_locks: Bool = false,
+  has_deadlines: Bool = false,
+}
 
 // The third has sites on both sides of what one byte can count.
 pub const shapes: List<Shape> = [
@@ -55,6 +61,7 @@ pub const shapes: List<Shape> = [
   Shape { slot_count: 4, sites: [0, 1, 2, 100, 253, 254, 255, 256, 257] },
   Shape { slot_count: 3, has_owned_locks: true },
   Shape { slot_count: 7, sites: [0, 1, 2, 3, 4], has_owned_locks: true },
+  Shape { slot_count: 3, has_deadlines: true },
 ]
 
 pub data Program { shape: Shape, runtime: Runtime, tasks: List<Task> = [] }
@@ -130,7 +137,28 @@ pub fn Program.random_step(self, edit rng: Rng) -> Step {
     return :call(caller, random_lock_call(edit rng, values, @shape.sites))
   }
 
+  if @shape.has_deadlines and rng.chance(0.5) {
+    return :call(caller, random_deadline_call(edit rng, values, @shape.sites))
+  }
+
   :call(caller, random_call(edit rng, values, @shape.sites))
+}
+
+fn random_deadline_call(edit rng: Rng, values: [Value], sites: [Size]) -> Call {
+  slot = pick_slot(edit rng, values, _ => true)
+  channel = pick_slot(edit rng, values, value => value is :channel)
+  site = sites[rng.below(sites.size)]
+  if values.count(value => value is :channel) < 2 or rng.chance(0.15) {
+    return :new_channel(slot, rng.below(3), random_bytes(edit rng, 10_000))
+  }
+
+  match rng.below(10) {
+    0..=1 => :spawn(List.filled_by(values.size, index => index))
+    2..=4 => :close_after(channel, rng.below(30) * time_unit(edit rng))
+    5..=7 => :try_select([:send(channel, slot)])
+    8 => :receive(site, channel, none)
+    else => :clear(channel)
+  }
 }
 
 fn random_lock_call(edit rng: Rng, values: [Value], sites: [Size]) -> Call {
