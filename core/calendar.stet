@@ -3,6 +3,9 @@
 // Time is cut into ticks of about a millisecond, and a ring has a bucket for each tick to come.
 // Setting a timer appends it to its bucket, which is only sorted when its turn comes. A timer
 // that's due within the present tick, or beyond the ring, goes into a binary heap.
+//
+// A timer whose channel has been freed is disarmed. Only its deadline is kept, apart from the
+// others, so that it costs later collections nothing.
 import ./arena { Address }
 import ./marks { Marks, Moves }
 import ./task_table { Row }
@@ -34,6 +37,9 @@ fn entry_for(due: Int, action: Action) -> Entry {
 
 fn offset_of(entry: Entry) -> Int { Int(entry >> offset_shift) }
 
+// `same_tick` is any time in the entry's tick.
+fn due_of(entry: Entry, same_tick: Int) -> Int { (same_tick & ~tick_mask) + offset_of(entry) }
+
 fn action_of(entry: Entry) -> Action {
   if (entry & close_bit) == 0 { :wake(u32.wrap(entry)) } else { :close(u32.wrap(entry)) }
 }
@@ -45,6 +51,8 @@ type Bucket { entries: List<Entry> = [], first_due: Int = end_of_time }
 type Stray { due: Int, order: Size, action: Action, follows_ring: Bool }
 
 fn fires_before(a: Stray, b: Stray) -> Bool { (a.due, a.order) < (b.due, b.order) }
+
+fn is_earlier(a: Int, b: Int) -> Bool { a < b }
 
 pub type Calendar {
   ring: List<Bucket> = [],      // Its size is 0 or a power of two.
@@ -58,7 +66,8 @@ pub type Calendar {
   strays: Heap<Stray> = Heap(),
   stray_due: Int = end_of_time,  // The first deadline in `strays`.
   strays_set: Size = 0,
-  pending: Int = 0,
+  pending: Int = 0,  // It leaves out those that are disarmed.
+  disarmed: Heap<Int> = Heap(),
 }
   claim 0 <= @fired <= @opened.size and @ring.size <= max_ring_size
   claim every index, bucket in @ring { bucket.entries.is_empty() or @filled.is_set(index) }
@@ -67,7 +76,8 @@ pub fn Calendar.new() -> Calendar { Calendar {} }
 
 // Returns when the next timer is due, or none if none is pending.
 pub fn Calendar.next_due(self) -> Duration? {
-  if @pending == 0 { none } else { min(@ring_due, @stray_due) * 1us }
+  if @pending == 0 and @disarmed.is_empty() { return none }
+  min(min(@ring_due, @stray_due), @disarmed.peek() else end_of_time) * 1us
 }
 
 // Every timer that was due before `now` has to have fired.
@@ -116,23 +126,30 @@ fn Calendar.grow_ring(edit self, ticks_ahead: Int) -> Bool {
   true
 }
 
-// Removes the first timer, if it's due by `now`.
+// Removes the first timer that has something to do, if it's due by `now`. Once it returns none, the
+// disarmed ones that were due are gone too.
 pub inline fn Calendar.pop_due(edit self, now: Duration) -> Action? {
   if @stray_due <= now.micros() and @is_stray_first() { return @pop_stray() }
-  if @ring_due > now.micros() { return none }
+  if @ring_due > now.micros() {
+    while @disarmed.peek() is some(due) and due <= now.micros() { @disarmed.pop(is_earlier) }
+    return none
+  }
 
   if @fired == @opened.size { @open_bucket() }
   entry = @opened[@fired]
   @fired += 1
   @woken += Int((entry & close_bit) == 0)
   @pending -= 1
+  @update_ring_due()
+  action_of(entry)
+}
+
+inline fn Calendar.update_ring_due(edit self) {
   @ring_due = if @opened.get(@fired) is some(next) {
-    (@ring_due & ~tick_mask) + offset_of(next)
+    due_of(next, @ring_due)
   } else {
     @first_due_in_ring()
   }
-
-  action_of(entry)
 }
 
 fn Calendar.is_stray_first(self) -> Bool {
@@ -286,7 +303,43 @@ inline fn add_channels(entries: [Entry], edit channels: List<Address>) {
   }
 }
 
-// Follows a compaction.
+// Disarms each timer whose channel isn't among those that are kept.
+pub fn Calendar.disarm(edit self, kept: Marks) {
+  var dues = List<Int>()
+  @strays.retain(stray => stays_armed(stray.action, stray.due, kept, edit dues), fires_before)
+  @stray_due = @strays.peek()?.due else end_of_time
+
+  @opened.remove_range(0, replace(edit @fired, 0))
+  retain_armed(edit @opened, @ring_due, kept, edit dues)
+  filled = copy @filled
+  for index in filled.iter() {
+    edit bucket = @ring[index]
+    retain_armed(edit bucket.entries, bucket.first_due, kept, edit dues)
+    if bucket.entries.min_by(offset_of) is some(first) {
+      bucket.first_due = due_of(first, bucket.first_due)
+    } else {
+      bucket = Bucket {}
+      _ = @filled.remove(index)
+    }
+  }
+
+  @pending -= dues.size
+  @update_ring_due()
+  for due in dues { @disarmed.push(due, is_earlier) }
+}
+
+fn retain_armed(edit entries: List<Entry>, same_tick: Int, kept: Marks, edit dues: List<Int>) {
+  entries.retain(entry => stays_armed(action_of(entry), due_of(entry, same_tick), kept, edit dues))
+}
+
+// If it doesn't, its deadline is added to `dues`.
+inline fn stays_armed(action: Action, due: Int, kept: Marks, edit dues: List<Int>) -> Bool {
+  is_freed = action is :close(channel) and not kept.has(channel)
+  if is_freed { dues.push(due) }
+  not is_freed
+}
+
+// Follows a compaction, which has to keep the channel of each timer that's armed.
 pub fn Calendar.relocate(edit self, moves: Moves) {
   var strays = replace(edit @strays, Heap()).into_list()
   for edit stray in strays {
