@@ -124,7 +124,7 @@ fn Runtime.mark_roots(self, edit marking: Marking) {
         if links.is_root(:task(row)) { not marking.unreached.is_set(row) }
       })
       and every channel: Address {
-        if @timers.will_close(channel) { marking.has_seen(channel) }
+        if links.is_root(:cell(channel)) { marking.has_seen(channel) }
       }
   }
 
@@ -147,7 +147,16 @@ fn Runtime.mark_roots(self, edit marking: Marking) {
     if not @table.rows[row].has_state(:blocked) { @reach_task(edit marking, row) }
   }
 
-  @reach_all(edit marking, @timers.channels())
+  var channels = @timers.channels()
+  channels.retain(channel => not @is_dormant(channel))
+  @reach_all(edit marking, channels)
+}
+
+// A timer only wakes the tasks that wait on its channel, so it's no way to reach what's buffered.
+inline fn Runtime.is_dormant(self, channel: Address) -> Bool {
+  claim result == @links().is_dormant(channel)
+
+  @arena.has_buffered(channel) and @waiters.iter(@arena, channel).first() is none
 }
 
 inline fn Marking.reach(edit self, cell: Address) {

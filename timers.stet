@@ -12,7 +12,8 @@ pub inline fn Runtime.sleep(edit self, task: Task, delay: Duration) fails Refusa
 }
 
 // Sets a timer that closes a channel, unless something else has by then. For a timeout, add a case
-// that receives from that channel to a select.
+// that receives from that channel to a select. The timer keeps the channel alive, except while that
+// has a message buffered and no task waits on it.
 pub inline fn Runtime.close_after(edit self, task: Task, channel: Slot, delay: Duration)
     fails Refusal {
   claim succeeds == ((old self).can_use_as(task, channel, :channel) and delay >= 0s)

@@ -230,6 +230,13 @@ pub spec fn Arena.buffered_in(self, channel: Address) -> Int {
   if @count_of(channel) == 0 { 0 } else { @words.get(channel + 2 + @count_of(channel) + 1) else 0 }
 }
 
+pub inline fn Arena.has_buffered(self, channel: Address) -> Bool {
+  claim result == (@buffered_in(channel) > 0)
+
+  capacity = @reference_count(channel)
+  capacity > 0 and @words[channel + bare_size + capacity + 1] > 0
+}
+
 // Adds a message to a channel's buffer. Returns false if there's no room.
 pub fn Arena.push_buffered(edit self, channel: Address, message: Address) -> ignorable Bool {
   capacity = @reference_count(channel)

@@ -251,7 +251,7 @@ spec fn Links.has_only_locks_left(self, marking: Marking, rows: Marks) -> Bool {
       if @is_root(:task(row)) { not marking.unreached.is_set(row) }
     })
     and (every channel: Address {
-      if @timers.will_close(channel) { marking.tracer.has(channel) }
+      if @is_root(:cell(channel)) { marking.tracer.has(channel) }
     })
     and (every row: Row {
       if marking.unreached.is_set(row) or @live().has_row(row) { rows.is_set(row) }
@@ -289,7 +289,7 @@ proof fn three_parts_leave_only_locks(
   }
 
   require every channel: Address {
-    if links.timers.will_close(channel) { among_new.has_seen(channel) }
+    if links.is_root(:cell(channel)) { among_new.has_seen(channel) }
   }
 
   require links.has_covered(among_new.tracer, past_old.tracer, among_new.entries, settled)
