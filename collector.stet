@@ -172,7 +172,7 @@ fn Runtime.report(edit self, policy: Policy, live_bytes: Int, take causes: List<
 fn Runtime.keep_only(edit self, take kept: Kept, rows: Marks) {
   claim every row: Row { @table.is_empty_at(row) == (old @table).is_empty_at(row) }
 
-  @timers.disarm(kept.marks)
+  if @arena.has_timed_messages { @timers.disarm(kept.marks) }
   moves = compaction.slide(edit @arena, kept) else return
   @table.relocate(rows, moves)
   @timers.relocate(moves)

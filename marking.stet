@@ -148,7 +148,7 @@ fn Runtime.mark_roots(self, edit marking: Marking) {
   }
 
   var channels = @timers.channels()
-  channels.retain(channel => not @is_dormant(channel))
+  if @arena.has_timed_messages { channels.retain(channel => not @is_dormant(channel)) }
   @reach_all(edit marking, channels)
 }
 

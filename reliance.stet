@@ -9,6 +9,7 @@ spec fn Runtime.is_sound(self, live: Live) -> Bool {
     and @has_every_live_row(live)
     and @has_stranded_listed()
     and @has_lock_waits_known()
+    and (@arena.has_timed_messages or @timers.closes_only(live.cells))
 }
 
 // No timer and nothing live refers outside the heap, and no live cell lies inside another or inside

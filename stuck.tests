@@ -156,6 +156,16 @@ test "a new cell that only the settled heap holds can't keep that heap alive" {
   expect runtime.collect(:keep_stuck).live_bytes == 0
 }
 
+test "collections needn't look into timers' channels while only other channels buffer messages" {
+  var runtime = Runtime()
+  site = runtime.site("here")
+  main = runtime.start(slots: 2)
+  for slot in 0..2 { runtime.new_channel(main, into: slot, capacity: 1) }
+  runtime.close_after(main, channel: 0, delay: 1s)
+  expect runtime.send(main, site, 1) == :done(0) and not runtime.arena.has_timed_messages
+  expect runtime.send(main, site, 0) == :done(0) and runtime.arena.has_timed_messages
+}
+
 // The condition that the claims about a collection have, for tests/soundness.tests.
 pub spec fn is_sound_to_collect(runtime: Runtime) -> Bool {
   ready = runtime.prepared()

@@ -18,7 +18,9 @@ pub inline fn Runtime.close_after(edit self, task: Task, channel: Slot, delay: D
     fails Refusal {
   claim succeeds == ((old self).can_use_as(task, channel, :channel) and delay >= 0s)
 
-  @set_timer(delay, :close(@channel_in(@running(task), channel)))
+  cell = @channel_in(@running(task), channel)
+  @set_timer(delay, :close(cell))
+  @arena.note_timer(cell)
 }
 
 inline fn Runtime.set_timer(edit self, delay: Duration, action: Action) {

@@ -11,7 +11,8 @@
 //
 // So a plain lock, an unbuffered channel or an object with no fields is usually a bare cell of two
 // words. A header has no bit to spare, so an owned lock is told from a plain one by having a single
-// reference, which stays null.
+// reference, which stays null. A buffer's `oldest` has bits to spare, and one says that a timer has
+// been set on its channel.
 
 // The position of a word. A cell goes by the address of its header.
 pub type Address = u32
@@ -40,6 +41,8 @@ pub const waiting_flags = receivers_flag | senders_flag
 pub const alone_flag: u32 = 1 << 5  // The queue is a single task's row, and not a list.
 pub const all_flags = shut_flag | waiting_flags | alone_flag
 
+const timer_bit: u32 = 1 << 31
+
 const count_shift = 6
 const long_count: u32 = 31  // This count says that the cell is long.
 const bytes_shift = 11
@@ -60,6 +63,9 @@ fn count_in(header_word: u32) -> u32 { (header_word >> count_shift) & long_count
 pub type Arena {
   pub words: List<u32> = [kind_bits, 0],
   pub max_words: u32 = u32.max_value(),  // Tests lower this, since it takes 16 GiB to reach.
+  // Whether any channel has ever had a timer and a buffered message at once. Until one has, a
+  // collection needn't look into the channels of timers.
+  pub has_timed_messages: Bool = false,
 }
 
 fn trailer_size(kind: Kind, count: Int) -> Int {
@@ -237,13 +243,23 @@ pub inline fn Arena.has_buffered(self, channel: Address) -> Bool {
   capacity > 0 and @words[channel + bare_size + capacity + 1] > 0
 }
 
+// Has to be told of each channel that a timer is set on.
+pub inline fn Arena.note_timer(edit self, channel: Address) {
+  capacity = @reference_count(channel)
+  if capacity == 0 { return }
+  trailer = channel + bare_size + capacity
+  @words[trailer] |= timer_bit
+  if @words[trailer + 1] > 0 { @has_timed_messages = true }
+}
+
 // Adds a message to a channel's buffer. Returns false if there's no room.
 pub fn Arena.push_buffered(edit self, channel: Address, message: Address) -> ignorable Bool {
   capacity = @reference_count(channel)
   trailer = channel + bare_size + capacity
   if capacity == 0 or @words[trailer + 1] == capacity { return false }
 
-  end = @words[trailer] + @words[trailer + 1]
+  if (@words[trailer] & timer_bit) != 0 { @has_timed_messages = true }
+  end = (@words[trailer] & ~timer_bit) + @words[trailer + 1]
   @references(channel)[if end < capacity { end } else { end - capacity }] = message
   @words[trailer + 1] += 1
   true
@@ -255,8 +271,9 @@ pub fn Arena.pop_buffered(edit self, channel: Address) -> Address? {
   trailer = channel + bare_size + capacity
   if capacity == 0 or @words[trailer + 1] == 0 { return none }
 
-  oldest = @words[trailer]
-  @words[trailer] = if oldest + 1 == capacity { 0 } else { oldest + 1 }
+  oldest = @words[trailer] & ~timer_bit
+  next = if oldest + 1 == capacity { 0 } else { oldest + 1 }
+  @words[trailer] = (@words[trailer] & timer_bit) | next
   @words[trailer + 1] -= 1
 
   // The collector reads the whole ring, so a message that was left there would stay alive.

@@ -91,6 +91,32 @@ fn wide_select(count: Size) {
   check(runtime.resume()?.outcome == :closed(count - 1), "the select still wakes")
 }
 
+// Each request's reply channel is in an outbox that has a deadline, and that the server has
+// dropped. The deadlines run from half of `longest` up to all of it, in no order.
+fn dropped_connections(count: Size, longest: Duration) {
+  var runtime = Runtime(), rng = random.new(1)
+  site = runtime.site("rpc:11")
+  server = runtime.start(slots: 1)
+  for index in 0..count {
+    runtime.new_channel(server, into: 0, capacity: 16)
+    extra = if index == 0 { 0us } else { rng.below(longest.micros() / 2) * 1us }
+    runtime.close_after(server, 0, longest / 2 + extra)
+    request = runtime.spawn(server, [0], extra_slots: 2)
+    runtime.new_channel(request, into: 1)
+    runtime.new_object(request, into: 2, bytes: 50_000)
+    _ = runtime.send(request, site, 0, from: 1)
+    _ = runtime.receive(request, site, 1)
+  }
+
+  runtime.clear(server, 0)
+  report = timed_collect(edit runtime, :reclaim_stuck, "dropped outboxes, due within {longest}")
+  check(report.stuck_tasks() == count, "every request is stuck")
+  check(report.stuck_bytes() == 52_240 * count and runtime.bytes() == 2048, "its bytes are freed")
+  check(runtime.until_next_timer() == longest / 2, "the timers are still pending")
+  runtime.advance(longest)
+  check(runtime.resume() is none and runtime.until_next_timer() is none, "they wake nobody")
+}
+
 fn has_one_cause(report: Report, kind: CauseKind, tasks: Int) -> Bool {
   report.causes is [cause] and cause.kind == kind and cause.tasks.size == tasks
 }
@@ -239,6 +265,7 @@ fn main() -> u8 {
   chain(count)
   shared_list(count)
   wide_select(count)
+  for longest in [1m, 2h] { dropped_connections(count, longest) }
   chain_of_holders(count)
   circle_of_holders(count)
   many_deadlocks(count)

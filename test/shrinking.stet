@@ -19,6 +19,7 @@ type History =
   | stuck_tasks
   | finished_tasks
   | timers
+  | timers_of_freed_channels
   | straggler
 
 fn live_through(edit runtime: Runtime, main: Task, history: History) {
@@ -48,6 +49,11 @@ fn live_through(edit runtime: Runtime, main: Task, history: History) {
     :timers => for index in 0..peak {
       runtime.new_channel(main, into: 0)
       runtime.close_after(main, channel: 0, delay: index * 100us)
+    }
+    :timers_of_freed_channels => for index in 0..peak {
+      runtime.new_channel(main, into: 0, capacity: 1)
+      runtime.close_after(main, channel: 0, delay: 2h + index * 100us)  // These stay pending.
+      _ = runtime.send(main, runtime.site("outbox"), 0)
     }
   }
 

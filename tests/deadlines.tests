@@ -155,6 +155,35 @@ test "a timer keeps a channel alive if its buffer is empty" {
   expect totals(edit runtime) == (0, 0, 2048, 96)
 }
 
+test "a timer keeps a channel alive if it has no buffer, however many bytes it has" {
+  var runtime = Runtime()
+  server = runtime.start(slots: 1, bytes: 0)
+  runtime.new_channel(server, into: 0, bytes: u32.max_value())
+  runtime.close_after(server, 0, 24h)
+  runtime.clear(server, 0)
+  expect totals(edit runtime) == (0, 0, Int(u32.max_value()), 0)
+}
+
+test "it makes no difference when the timer is set, or how often the buffer has wrapped around" {
+  var runtime = Runtime()
+  site = runtime.site("server")
+  server = runtime.start(slots: 2)
+  runtime.new_channel(server, into: 0, capacity: 2)
+  timer_turn = each(0..=5)
+  for turn in 0..=5 {
+    if turn == timer_turn { runtime.close_after(server, 0, 24h) }
+    if turn == 5 { break }
+    runtime.new_object(server, into: 1, bytes: 0, tag: u32(turn))
+    expect runtime.send(server, site, 0, from: 1) == :done(0)
+    if turn == 0 { continue }
+    expect runtime.receive(server, site, 0, into: 1) == :done(0)
+    expect runtime.peek(server, 1) == :object(u32(turn - 1))
+  }
+
+  runtime.clear(server, 0)
+  expect totals(edit runtime) == (0, 0, 2048, 96)
+}
+
 test "a signal counts as a message, until it's received" {
   var runtime = Runtime()
   site = runtime.site("server")
