@@ -9,13 +9,13 @@ spec fn Runtime.is_sound(self, live: Live) -> Bool {
     and @has_every_live_row(live)
     and @has_stranded_listed()
     and @has_lock_waits_known()
-    and (@arena.has_timed_messages or @timers.closes_only(live.cells))
+    and (@arena.has_timed_messages or @timers.closes_only(channel => live.has_cell(channel)))
 }
 
 // No timer and nothing live refers outside the heap, and no live cell lies inside another or inside
 // null.
 spec fn Links.is_laid_out(self, live: Live) -> Bool {
-  @timers.closes_only(@live_or_dormant(live))
+  @timers.closes_only(channel => live.has_cell(channel) or @is_dormant(channel))
     and (every row in 0..in_range(@table.rows.size) {
       if @is_root(:task(u32(row))) { live.has_row(row) }
     })
@@ -25,11 +25,6 @@ spec fn Links.is_laid_out(self, live: Live) -> Bool {
     and every cell in 0..in_range(live.cells.size) {
       if live.has_cell(cell) { @is_intact(u32(cell), live) }
     }
-}
-
-spec fn Links.live_or_dormant(self, live: Live) -> [Bool] {
-  range_list(0, in_range(live.cells.size))
-    .map(cell => live.has_cell(cell) or @is_dormant(u32(cell)))
 }
 
 spec fn Links.is_intact(self, cell: Address, live: Live) -> Bool {

@@ -240,23 +240,23 @@ pub spec fn Calendar.will_close(self, channel: Address) -> Bool {
     or any bucket in @ring { closes(bucket.entries, channel) }
 }
 
-// Says whether each of those channels is true in `cells`, in a way that a test can work out.
-pub spec fn Calendar.closes_only(self, cells: [Bool]) -> Bool {
+// Says whether each of those channels is allowed, in a way that a test can work out.
+pub spec fn Calendar.closes_only(self, is_allowed: fn(Address) -> Bool) -> Bool {
   claim if result {
     every channel: Address {
-      if @will_close(channel) { cells.get(channel) == true }
+      if @will_close(channel) { is_allowed(channel) }
     }
   }
 
-  (every stray in @strays.items() { stray.action.closes_only(cells) })
-    and (every entry in @opened[@fired..] { action_of(entry).closes_only(cells) })
+  (every stray in @strays.items() { stray.action.closes_only(is_allowed) })
+    and (every entry in @opened[@fired..] { action_of(entry).closes_only(is_allowed) })
     and every bucket in @ring {
-      every entry in bucket.entries { action_of(entry).closes_only(cells) }
+      every entry in bucket.entries { action_of(entry).closes_only(is_allowed) }
     }
 }
 
-spec fn Action.closes_only(self, cells: [Bool]) -> Bool {
-  if self is :close(channel) { cells.get(channel) == true }
+spec fn Action.closes_only(self, is_allowed: fn(Address) -> Bool) -> Bool {
+  if self is :close(channel) { is_allowed(channel) }
 }
 
 spec fn closes(entries: [Entry], channel: Address) -> Bool {
