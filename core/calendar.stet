@@ -305,14 +305,31 @@ inline fn add_channels(entries: [Entry], edit channels: List<Address>) {
 
 // Disarms each timer whose channel isn't among those that are kept.
 pub fn Calendar.disarm(edit self, kept: Marks) {
+  // No timer is left to close a cell that takes a freed channel's place, and no other is lost.
+  claim every channel: Address {
+    @will_close(channel) == ((old self).will_close(channel) and kept.is_set(channel))
+  }
+
   var dues = List<Int>()
-  @strays.retain(stray => stays_armed(stray.action, stray.due, kept, edit dues), fires_before)
+  for stray in @strays.unordered() {
+    if stray.action.is_freed(kept) { dues.push(stray.due) }
+  }
+
+  @strays.retain(stray => not stray.action.is_freed(kept), fires_before)
   @stray_due = @strays.peek()?.due else end_of_time
 
   @opened.remove_range(0, replace(edit @fired, 0))
   retain_armed(edit @opened, @ring_due, kept, edit dues)
   filled = copy @filled
   for index in filled.iter() {
+    invariant @ring.size == old @ring.size and every at in 0..@ring.size {
+      every channel: Address {
+        closes(@ring[at].entries, channel)
+          == (closes(old @ring[at].entries, channel)
+            and (_rest.has_left(u32(at)) or kept.is_set(channel)))
+      }
+    }
+
     edit bucket = @ring[index]
     retain_armed(edit bucket.entries, bucket.first_due, kept, edit dues)
     if bucket.entries.min_by(offset_of) is some(first) {
@@ -328,16 +345,20 @@ pub fn Calendar.disarm(edit self, kept: Marks) {
   for due in dues { @disarmed.push(due, is_earlier) }
 }
 
+// Adds the deadlines of the others to `dues`.
 fn retain_armed(edit entries: List<Entry>, same_tick: Int, kept: Marks, edit dues: List<Int>) {
-  entries.retain(entry => stays_armed(action_of(entry), due_of(entry, same_tick), kept, edit dues))
+  claim every channel: Address {
+    closes(entries, channel) == (closes(old entries, channel) and kept.is_set(channel))
+  }
+
+  for entry in entries {
+    if action_of(entry).is_freed(kept) { dues.push(due_of(entry, same_tick)) }
+  }
+
+  entries.retain(entry => not action_of(entry).is_freed(kept))
 }
 
-// If it doesn't, its deadline is added to `dues`.
-inline fn stays_armed(action: Action, due: Int, kept: Marks, edit dues: List<Int>) -> Bool {
-  is_freed = action is :close(channel) and not kept.has(channel)
-  if is_freed { dues.push(due) }
-  not is_freed
-}
+fn Action.is_freed(self, kept: Marks) -> Bool { self is :close(channel) and not kept.has(channel) }
 
 // Follows a compaction, which has to keep the channel of each timer that's armed.
 pub fn Calendar.relocate(edit self, moves: Moves) {
