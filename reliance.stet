@@ -12,8 +12,8 @@ spec fn Runtime.is_sound(self, live: Live) -> Bool {
     and (@arena.has_timed_messages or @timers.closes_only(channel => live.has_cell(channel)))
 }
 
-// No timer and nothing live refers outside the heap, and no live cell lies inside another or inside
-// null.
+// Each timer's channel is live or dormant, nothing live refers outside the heap, and no live cell
+// lies inside another or inside null.
 spec fn Links.is_laid_out(self, live: Live) -> Bool {
   @timers.closes_only(channel => live.has_cell(channel) or @is_dormant(channel))
     and (every row in 0..in_range(@table.rows.size) {
