@@ -50,13 +50,13 @@ demo/main.stet is a larger example, with timeouts and a scheduler's loop. To run
 - A call that has to wait returns `:blocked`. After that or a `sleep`, the task can make no calls until `resume` has returned it.
 - A mistake, such as sending on a slot that holds a lock, fails with a `Refusal`.
 - **Use a Task or a Site only with the Runtime that made it,** or with a copy made later. A copy from before it was made counts as another Runtime. Another Runtime can't tell it from its own. It takes a Task for its own task of the same number, if that's in the same row of its table, so `b.finish(a's first task)` ends b's first task. Otherwise the task counts as gone. It takes a Site for the one that it named in the same turn, and only refuses it if it has named too few.
-- Nothing is freed until you call `collect`. Either policy frees ordinary garbage.
+- Nothing is freed until you call `collect`. Either policy frees ordinary garbage. A stuck task that's kept is reported again by each collection.
 - A report counts each byte once: as live, as garbage, as one group's, or as shared between groups.
 - A task whose channel or plain lock is still reachable isn't reported, even if nobody will ever use it. So `clear` a slot when its variable goes out of scope.
 - A timer keeps its channel alive, except while that has a message buffered and no task waits on it, since closing it would hand that message to nobody. So a deadline on a dropped outbox hides nothing. If the channel is freed, the timer stays pending until it's due, and then does nothing.
 
 ### Owned locks and causes
-Anyone may unlock a plain lock, so its queue is live as long as the lock is reached. A lock from `new_owned_lock` can only be unlocked by its *holder*: the task that took it, or that an unlock handed it to. Anyone else is refused with `not_holder`. So a task that waits for it is only live if the lock is reached and its holder is live too. If the holder finishes or is reclaimed, it stays locked for good.
+Anyone may unlock a plain lock, so its queue is live as long as the lock is reached. A lock from `new_owned_lock` can only be unlocked by its *holder*: the task that took it, or that an unlock handed it to. Anyone else is refused with `not_holder`. So a task that waits for it is only live if the lock is reached and its holder is live too. If the holder finishes or is reclaimed, it stays locked for good. `peek` shows either kind as `lock`.
 
 **A live holder counts as live even if it no longer refers to its lock.** It may never be able to unlock it, but while the lock is reached, its queue isn't reported until that holder finishes or is stuck.
 
