@@ -1,29 +1,14 @@
 import stuck { Cause, Policy, Runtime, Task }
-
-// Has a task take the lock in one of its slots, which has to be free.
-fn acquire(edit runtime: Runtime, task: Task, slot: Int, at: Str) {
-  expect runtime.lock(task, runtime.site(at), slot) == :done(0)
-}
-
-fn wait_for(edit runtime: Runtime, task: Task, slot: Int, at: Str) {
-  expect runtime.lock(task, runtime.site(at), slot) == :blocked
-}
+import ./helpers { LockKind, acquire, new_lock, start_server, wait_for }
 
 fn printed(edit runtime: Runtime, policy: Policy = :keep_stuck) -> List<Text> {
   "{runtime.collect(policy)}".lines().map(line => copy line)
 }
 
-// Returns a server that has this many owned locks in its first slots, and then an empty one.
-fn start_server(edit runtime: Runtime, locks: Size) -> Task {
-  server = runtime.start(slots: locks + 1)
-  for slot in 0..locks { runtime.new_owned_lock(server, into: slot) }
-  server
-}
-
 // A worker sticks while it holds the server's lock, and 1,000 requests queue behind it.
-fn pile_up(edit runtime: Runtime, is_owned: Bool) -> Task {
+fn pile_up(edit runtime: Runtime, kind: LockKind) -> Task {
   server = runtime.start(slots: 2)
-  if is_owned { runtime.new_owned_lock(server, into: 0) } else { runtime.new_lock(server, into: 0) }
+  new_lock(edit runtime, server, 0, kind)
   runtime.new_channel(server, into: 1)
   worker = runtime.spawn(server, [0, 1])
   acquire(edit runtime, worker, 0, "cache:10")
@@ -44,7 +29,7 @@ fn pile_up(edit runtime: Runtime, is_owned: Bool) -> Task {
 
 test "requests pile up behind a stuck holder, whose lock is abandoned once it's reclaimed" {
   var runtime = Runtime()
-  server = pile_up(edit runtime, is_owned: true)
+  server = pile_up(edit runtime, :owned)
   for policy in [Policy.keep_stuck, :reclaim_stuck] {
     expect printed(edit runtime, policy) == [
       "1,001 tasks stuck with 12,050,144 bytes (2,056 live, 0 garbage)",
@@ -66,7 +51,7 @@ test "requests pile up behind a stuck holder, whose lock is abandoned once it's 
 
 test "with a plain lock, only the holder is stuck, and there's no cause" {
   var runtime = Runtime()
-  _ = pile_up(edit runtime, is_owned: false)
+  _ = pile_up(edit runtime, :plain)
   expect printed(edit runtime) == [
     "1 task stuck with 2,144 bytes (12,050,056 live, 0 garbage)",
     "  cache:20: 1 task, 2,144 bytes",

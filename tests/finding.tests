@@ -1,8 +1,5 @@
 import stuck { Runtime, Task }
-
-fn stuck_tasks(edit runtime: Runtime) -> List<Task> {
-  runtime.collect(:keep_stuck).groups.flat_map(group => group.tasks).sorted_by(task => task.number)
-}
+import ./helpers { stuck_tasks }
 
 // Spawns a task with these of its parent's slots, which waits to receive from the first of them.
 fn spawn_receiver(edit runtime: Runtime, parent: Task, arguments: [Int], at: Str = "here") -> Task {

@@ -50,16 +50,10 @@ test "nobody is told that there's a queue for a lock that they could take at onc
 }
 
 test "live code can't wake a reported task, however hard it tries" (seed: u32) {
-  var rng = random.new(seed), program = Program(each(shapes)), objects = u32(0)
+  var rng = random.new(seed), program = Program(each(shapes))
   for number in 1..=step_count {
-    match program.random_step(edit rng) {
-      :collect(_) => {}
-      :call(task, :new_object(into, _, _)) => {
-        objects += 1  // Tags have to be unique, to tell which objects have been searched.
-        _ = program.run(:call(task, :new_object(into, 2, objects)))
-      }
-      step => _ = program.run(step)
-    }
+    step = with_unique_tag(program.random_step(edit rng), number)
+    if step is not :collect(_) { _ = program.run(step) }
 
     if number % 50 != 0 { continue }
     var inspected = copy program.runtime, attacked = copy program.runtime
@@ -77,8 +71,7 @@ test "a blocked task is only left out of a report if live code or a timer can wa
   shape = each(shapes.filter(shape => not shape.has_owned_locks))
   var rng = random.new(seed), program = Program(shape)
   for number in 1..=step_count {
-    _ = program.run(match program.random_step(edit rng) {
-      :call(task, :new_object(into, _, _)) => :call(task, :new_object(into, 2, u32(number)))
+    _ = program.run(match with_unique_tag(program.random_step(edit rng), number) {
       :call(task, call) => :call(task, without_receiving_into(call))
       step => step
     })
@@ -91,6 +84,13 @@ test "a blocked task is only left out of a report if live code or a timer can wa
       expect reported.has(task) == (attacked.state(task) == :blocked)
     }
   }
+}
+
+// Tags a new object with its step's number, so that `attack` can tell which it has searched, and
+// gives it just the two fields that `attack` looks in.
+fn with_unique_tag(step: Step, number: Int) -> Step {
+  :call(task, :new_object(into, _, _)) = step else return step
+  :call(task, :new_object(into, 2, u32(number)))
 }
 
 // Makes a receive that may wait discard its message.

@@ -1,11 +1,5 @@
-import stuck { Policy, Refusal, Runtime, Task, Wakeup }
-
-// Returns a server that has an owned lock in its first slot.
-fn start_server(edit runtime: Runtime) -> Task {
-  server = runtime.start(slots: 2)
-  runtime.new_owned_lock(server, into: 0)
-  server
-}
+import stuck { Policy, Refusal, Runtime, Wakeup }
+import ./helpers { start_server, stuck_tasks }
 
 test "only its holder may unlock an owned lock, from the moment that it's handed over" {
   var runtime = Runtime()
@@ -65,10 +59,6 @@ test "a holder doesn't keep its lock alive" {
   expect runtime.lock(server, runtime.site("here"), 0) == :done(0)
   runtime.clear(server, 0)
   expect runtime.collect(:keep_stuck).garbage_bytes == 8
-}
-
-fn stuck_tasks(edit runtime: Runtime, policy: Policy = :keep_stuck) -> List<Task> {
-  runtime.collect(policy).groups.flat_map(group => group.tasks).sorted_by(task => task.number)
 }
 
 // The collections before the server lets go settle the heap, and the holder with it.

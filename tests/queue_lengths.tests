@@ -1,20 +1,5 @@
 import stuck { Policy, Runtime, Slot, Task }
-
-type LockKind = plain | owned
-
-fn new_lock(edit runtime: Runtime, task: Task, into: Slot, kind: LockKind) {
-  match kind {
-    :plain => runtime.new_lock(task, into)
-    :owned => runtime.new_owned_lock(task, into)
-  }
-}
-
-// Spawns a task that waits for the lock in this slot of the server.
-fn add_waiter(edit runtime: Runtime, server: Task, lock: Slot) -> ignorable Task {
-  task = runtime.spawn(server, [lock])
-  expect runtime.lock(task, runtime.site("wait"), 0) == :blocked
-  task
-}
+import ./helpers { LockKind, add_waiter, new_lock }
 
 test "a queue grows as tasks block, and shrinks as soon as the lock is handed over" {
   var runtime = Runtime()
