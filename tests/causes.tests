@@ -1,5 +1,5 @@
-import stuck { Cause, Policy, Runtime, Task }
-import ./helpers { LockKind, acquire, new_lock, start_server, wait_for }
+import stuck { Cause, Policy, Runtime, Slot, Task }
+import ./helpers { LockKind, acquire, add_waiter, new_lock, start_server, wait_for }
 
 fn printed(edit runtime: Runtime, policy: Policy = :keep_stuck) -> List<Text> {
   "{runtime.collect(policy)}".lines().map(line => copy line)
@@ -182,4 +182,79 @@ test "deadlocks at the same sites are one, and ties go by the order that sites w
   deadlock(edit runtime, ["y", "x"])
   expect runtime.collect(:keep_stuck).causes.map(cause => (cause.tasks.size, cause.sites.join(" ")))
     == [(4, "y x"), (3, "z y"), (3, "z y x"), (3, "z x"), (3, "y")]
+}
+
+// Spawns a task with just the lock in this slot of the server, and has it take that.
+fn add_holder(edit runtime: Runtime, server: Task, lock: Slot, at: Str) -> Task {
+  task = runtime.spawn(server, [lock])
+  acquire(edit runtime, task, 0, at)
+  task
+}
+
+test "a live holder that has lost its lock keeps the queue live until it finishes" {
+  var runtime = Runtime()
+  server = start_server(edit runtime)
+  holder = add_holder(edit runtime, server, 0, "h:1")
+  runtime.clear(holder, 0)
+  add_waiter(edit runtime, server, 0, "w:1")
+  expect printed(edit runtime, :reclaim_stuck)
+    == ["0 tasks stuck with 0 bytes (6,152 live, 0 garbage)"]
+
+  runtime.finish(holder)
+  expect printed(edit runtime) == [
+    "1 task stuck with 2,048 bytes (2,056 live, 2,048 garbage)",
+    "  w:1: 1 task, 2,048 bytes",
+    "  cause: 1 task behind an abandoned lock taken at h:1",
+  ]
+}
+
+test "causes are listed by their tasks, and ties by their kinds" {
+  var runtime = Runtime()
+  (server, a, b, c) = (start_server(edit runtime, locks: 3), 0, 1, 2)
+  quitter = add_holder(edit runtime, server, a, "a:1")
+  runtime.finish(quitter)
+  add_waiter(edit runtime, server, a, "a:2")
+  stuck_holder = add_holder(edit runtime, server, b, "b:1")
+  expect runtime.select(stuck_holder, runtime.site("b:2"), []) == :blocked
+  add_waiter(edit runtime, server, b, "b:3")
+  repeater = add_holder(edit runtime, server, c, "c:1")
+  wait_for(edit runtime, repeater, 0, "c:2")
+  expect printed(edit runtime) == [
+    "4 tasks stuck with 8,192 bytes (2,072 live, 2,048 garbage)",
+    "  a:2: 1 task, 2,048 bytes",
+    "  b:2: 1 task, 2,048 bytes",
+    "  b:3: 1 task, 2,048 bytes",
+    "  c:2: 1 task, 2,048 bytes",
+    "  cause: 1 task in or behind a deadlock at c:2",
+    "  cause: 1 task behind a holder stuck at b:2",
+    "  cause: 1 task behind an abandoned lock taken at a:1",
+  ]
+
+  add_waiter(edit runtime, server, a, "a:2")
+  expect runtime.collect(:keep_stuck).causes.map(cause => "{cause}") == [
+    "2 tasks behind an abandoned lock taken at a:1",
+    "1 task in or behind a deadlock at c:2",
+    "1 task behind a holder stuck at b:2",
+  ]
+}
+
+test "holders that are stuck at one site are one cause, and leave two once they're reclaimed" {
+  var runtime = Runtime()
+  (server, a, b) = (start_server(edit runtime, locks: 2), 0, 1)
+  holders = [add_holder(edit runtime, server, a, "h:1"), add_holder(edit runtime, server, b, "h:2")]
+  for holder in holders {
+    expect runtime.select(holder, runtime.site("h:9"), []) == :blocked
+  }
+
+  for lock in [a, b] { add_waiter(edit runtime, server, lock, "w:1") }
+  report = runtime.collect(:reclaim_stuck)
+  expect report.stuck_tasks() == 4 and report.live_bytes == 2064
+  expect report.causes.map(cause => "{cause}") == ["2 tasks behind a holder stuck at h:9"]
+
+  for lock in [b, a] { add_waiter(edit runtime, server, lock, "w:1") }
+  expect runtime.collect(:keep_stuck).causes.map(cause => "{cause}") == [
+    "1 task behind an abandoned lock taken at h:1",
+    "1 task behind an abandoned lock taken at h:2",
+  ]
+  for lock in [a, b] { expect runtime.queue_length(server, lock) == 2 }
 }

@@ -117,6 +117,29 @@ test "a timer whose channel has been freed stays pending, and closes no other" {
   for slot in [x, y] { runtime.close(server, slot) }
 }
 
+test "the timers of a freed channel come due in turn with a sleeper's" {
+  var runtime = Runtime()
+  server = runtime.start(slots: 1)
+  runtime.new_channel(server, into: 0, capacity: 1)
+  expect runtime.send(server, runtime.site("server"), 0) == :done(0)
+  for delay in [1h, 3h] { runtime.close_after(server, 0, delay) }
+  runtime.clear(server, 0)
+  runtime.sleep(server, 2h)
+  expect totals(edit runtime) == (0, 0, 2048, 96)
+
+  for hour in 1..=3 {
+    expect runtime.until_next_timer() == 1h
+    runtime.advance(1h)
+    if hour == 2 {
+      expect runtime.resume() == Wakeup { task: server, outcome: :done(0) }
+    }
+
+    expect runtime.resume() is none
+  }
+
+  expect runtime.until_next_timer() is none
+}
+
 test "a buffer that only stuck tasks and a timer have is shared between those tasks" {
   var runtime = Runtime()
   server = runtime.start(slots: 2)

@@ -1,4 +1,4 @@
-import stuck { Runtime, Task }
+import stuck { Group, Runtime, Task }
 import ./helpers { stuck_tasks }
 
 // Spawns a task with these of its parent's slots, which waits to receive from the first of them.
@@ -71,6 +71,24 @@ test "a channel counts as reached while it's in a buffer, and not after it's rec
 
   expect runtime.receive(main, site, 0) == :done(0)
   expect stuck_tasks(edit runtime) == [worker]
+}
+
+test "a slot that a live task waits to receive into keeps its contents alive until then" {
+  var runtime = Runtime()
+  (server, x, y) = (runtime.start(slots: 2), 0, 1)
+  for slot in [x, y] { runtime.new_channel(server, into: slot) }
+  waiter = spawn_receiver(edit runtime, server, [x], at: "x:1")
+  receiver = runtime.spawn(server, [x, y])
+  expect runtime.receive(receiver, runtime.site("y:1"), y, into: x) == :blocked
+  runtime.clear(server, x)
+  before = runtime.collect(:reclaim_stuck)
+  expect before.stuck_tasks() == 0 and before.live_bytes == 6336
+
+  expect runtime.send(server, runtime.site("server"), y) == :done(0)
+  expect runtime.peek(receiver, x) == :empty
+  after = runtime.collect(:keep_stuck)
+  expect after.groups == [Group { site: "x:1", tasks: [waiter], bytes: 2144 }]
+  expect after.stuck_bytes() == 2144 and after.live_bytes == 4192
 }
 
 test "a pending timer keeps its channel's waiters alive" {

@@ -53,3 +53,18 @@ test "a sleep that's as good as forever is still a pending timer" {
   runtime.advance(1_000_000h)
   expect runtime.collect(:reclaim_stuck).groups == [] and runtime.state(main) == :asleep
 }
+
+test "a sleep of no time lasts until the clock is next advanced" {
+  var runtime = Runtime()
+  main = runtime.start(slots: 0)
+  runtime.sleep(main, 0s)
+  expect runtime.state(main) == :asleep and runtime.resume() is none
+  expect runtime.until_next_timer() == 0s
+  report = runtime.collect(:reclaim_stuck)
+  expect report.stuck_tasks() == 0 and report.live_bytes == 2048
+
+  runtime.advance(0s)
+  expect runtime.state(main) == :woken
+  expect runtime.resume() == Wakeup { task: main, outcome: :done(0) }
+  expect runtime.until_next_timer() is none
+}
