@@ -143,31 +143,6 @@ fn Runtime.prepared(self) -> Runtime {
   runtime
 }
 
-fn Runtime.report(edit self, policy: Policy, live_bytes: Int, take causes: List<Cause>) -> Report {
-  claim every task: Task {
-    times_listed(result.groups, task) == (old @stranded).times_listed(task)
-  }
-
-  claim every site: u32 {
-    every task: Task {
-      if (old @stranded).lists(site, task) { lists(result.groups, @name_of(site), task) }
-    }
-  }
-
-  claim identical(result.causes, causes)
-  claim result.live_bytes
-      + result.garbage_bytes
-      + result.shared_bytes
-      + result.groups.sum(group => group.bytes)
-    == @total_bytes
-
-  var groups = @groups(policy)
-  groups.sort_by_int(group => -group.bytes)  // This is a radix sort, so it's linear too.
-  shared_bytes = @stranded.ledger.shared_bytes()
-  garbage_bytes = @total_bytes - live_bytes - groups.sum(group => group.bytes) - shared_bytes
-  Report { groups, shared_bytes, live_bytes, garbage_bytes, causes }
-}
-
 // Frees the unmarked cells, and updates every address that's kept outside the arena.
 fn Runtime.keep_only(edit self, take kept: Kept, rows: Marks) {
   claim every row: Row { @table.is_empty_at(row) == (old @table).is_empty_at(row) }

@@ -70,55 +70,6 @@ spec fn Runtime.sizes_in(self, rows: Marks) -> [Int] {
 
 spec fn Runtime.site_of(self, task: Task) -> u32 { @waiters.site_at(@table, task.row_number()) }
 
-// Says whether the wait that's recorded for a blocked task is for an owned lock.
-spec fn Runtime.waits_for_owned_lock(self, task: Task) -> Bool {
-  row = task.row_number()
-  if @stranded.rows.is_set(row) { @stranded.lock_waits.has(task) } else { @awaits_owned_lock(row) }
-}
-
-// The same, of a task that isn't stranded.
-spec fn Runtime.awaits_owned_lock(self, row: Row) -> Bool {
-  @arena.is_owned_lock(@waiters.awaited_at(@table, row))
-}
-
-// Notes which of these stuck tasks wait for owned locks, and empties those locks' queues, since
-// such a lock may be live. All in a queue depend on the same holder, so none of them is live.
-fn Runtime.leave_owned_locks(edit self, rows: Marks) {
-  spec before = old self
-
-  claim every task: Task {
-    is_new = @table.row_of(task) is some(row) and rows.is_set(row) and before.awaits_owned_lock(row)
-    @stranded.lock_waits.has(task) == (before.stranded.lock_waits.has(task) or is_new)
-  }
-
-  var locks = List<Address>()
-  for row in rows.iter() {
-    invariant every other: Row {
-      if _rest.has_left(other) { rows.is_set(other) }
-    }
-
-    invariant every task: Task {
-      is_new = @table.row_of(task) is some(other)
-        and rows.is_set(other)
-        and not _rest.has_left(other)
-        and before.awaits_owned_lock(other)
-      @stranded.lock_waits.has(task) == (before.stranded.lock_waits.has(task) or is_new)
-    }
-
-    lock = @waiters.awaited_cell(@table, row)
-    if not @arena.is_owned(lock) { continue }
-    @stranded.lock_waits[@table.task_at(row)] = ownership.read(@arena, lock)
-    locks.push(lock)
-  }
-
-  // A lock is here once for each task. They go on counting toward its queue's length, or a live
-  // task could tell that they'd been found.
-  for lock in locks {
-    ownership.count_stuck_task(edit @arena, lock)
-    waiters.drop_queue(edit @arena, lock)
-  }
-}
-
 // Adds the tasks that a collection has just found stuck, and the cells that have died in the hands
 // of those that were found before.
 fn Runtime.strand(edit self, rows: Marks, live: Marks, first_dead: Address, policy: Policy) {
@@ -226,55 +177,6 @@ fn Runtime.write_down_slots(edit self, rows: Marks) {
     @stranded.values.push(@value_of(cell))
   }
 }
-
-// Returns the groups in the order that their sites were named. It takes their lists of tasks, and
-// doesn't copy them, if they're about to be reclaimed.
-fn Runtime.groups(edit self, policy: Policy) -> List<Group> {
-  spec before = old @stranded
-
-  claim every task: Task { times_listed(result, task) == before.times_listed(task) }
-  claim every site: u32 {
-    every task: Task {
-      if before.lists(site, task) { lists(result, @name_of(site), task) }
-    }
-  }
-
-  var found = List<(u32, Group)>()
-  for number, edit listed in @stranded.by_site {
-    invariant found.size == number and @stranded.by_site.size == before.by_site.size
-
-    invariant every done, (site, made) in found {
-      site == before.by_site[done].site
-        and made.tasks == before.by_site[done].tasks
-        and @name_of(site) == made.site
-    }
-
-    group = Group {
-      site: @sites.key_at(listed.site),
-      tasks: if policy == :reclaim_stuck { listed.tasks.take() } else { listed.tasks },
-      bytes: @stranded.ledger.bytes_of(u32(number)),
-    }
-
-    found.push((listed.site, group))
-  }
-
-  prove every task: Task {
-    found.sum(pair => pair.1.tasks.count_of(task)) == before.times_listed(task)
-  }
-
-  found.sort_by_int(pair => pair.0)
-  spec sorted = found
-  var groups = List<Group>()
-  for at, pair in take found {
-    invariant groups == sorted[..at].map(done => done.1)
-
-    groups.push(pair.1)
-  }
-
-  groups
-}
-
-spec fn Runtime.name_of(self, site: u32) -> Text? { @sites.entry_list().get(site)?.key }
 
 fn Runtime.reclaim_stranded(edit self) {
   claim every row: Row {

@@ -32,7 +32,9 @@ part timers
 part collector
 part marking
 part stranded
+part lock_waits
 part causes
+part reporting
 part report
 part permitted
 part live

@@ -1,0 +1,53 @@
+// The stuck tasks that wait for owned locks. Unlike other stuck tasks, they may be in the queue of
+// a cell that's live, so a collection has to take them out of it. causes.stet explains them from
+// the notes that are made here.
+part of stuck
+
+// Says whether the wait that's recorded for a blocked task is for an owned lock.
+spec fn Runtime.waits_for_owned_lock(self, task: Task) -> Bool {
+  row = task.row_number()
+  if @stranded.rows.is_set(row) { @stranded.lock_waits.has(task) } else { @awaits_owned_lock(row) }
+}
+
+// The same, of a task that isn't stranded.
+spec fn Runtime.awaits_owned_lock(self, row: Row) -> Bool {
+  @arena.is_owned_lock(@waiters.awaited_at(@table, row))
+}
+
+// Notes which of these stuck tasks wait for owned locks, and empties those locks' queues.
+// All in a queue depend on the same holder, so none of them is live.
+fn Runtime.leave_owned_locks(edit self, rows: Marks) {
+  spec before = old self
+
+  claim every task: Task {
+    is_new = @table.row_of(task) is some(row) and rows.is_set(row) and before.awaits_owned_lock(row)
+    @stranded.lock_waits.has(task) == (before.stranded.lock_waits.has(task) or is_new)
+  }
+
+  var locks = List<Address>()
+  for row in rows.iter() {
+    invariant every other: Row {
+      if _rest.has_left(other) { rows.is_set(other) }
+    }
+
+    invariant every task: Task {
+      is_new = @table.row_of(task) is some(other)
+        and rows.is_set(other)
+        and not _rest.has_left(other)
+        and before.awaits_owned_lock(other)
+      @stranded.lock_waits.has(task) == (before.stranded.lock_waits.has(task) or is_new)
+    }
+
+    lock = @waiters.awaited_cell(@table, row)
+    if not @arena.is_owned(lock) { continue }
+    @stranded.lock_waits[@table.task_at(row)] = ownership.read(@arena, lock)
+    locks.push(lock)
+  }
+
+  // A lock is here once for each task. They go on counting toward its queue's length, or a live
+  // task could tell that they'd been found.
+  for lock in locks {
+    ownership.count_stuck_task(edit @arena, lock)
+    waiters.drop_queue(edit @arena, lock)
+  }
+}
