@@ -1,8 +1,8 @@
-// The tasks that collections have found stuck, and kept.
+// The stranded tasks, which are those that collections have found stuck and not yet reclaimed.
 //
 // A stuck task stays stuck, so it's only traced once. All that can be asked of it afterward is its
-// report and a `peek`. So what those need is written down, and the cells that only it holds are
-// freed at once, though their simulated bytes still count.
+// report and, if it's kept, a `peek`. So what those need is written down, and the cells that only
+// it holds are freed at once, though their simulated bytes still count.
 part of stuck
 
 type Stranded {
@@ -51,13 +51,13 @@ inline fn Runtime.add_to_group(edit self, site: u32, task: Task) -> u32 {
 }
 
 // The tasks in these rows have each been added once, under their own sites, and no others have.
-spec fn Runtime.has_listed(self, before: Runtime, rows: Marks) -> Bool {
+spec fn Stranded.has_listed(self, before: Runtime, is_added: fn(Row) -> Bool) -> Bool {
   every task: Task {
-    is_new = before.table.row_of(task) is some(row) and rows.is_set(row)
-    @stranded.times_listed(task) == before.stranded.times_listed(task) + Int(is_new)
-      and (if is_new { @stranded.lists(before.site_of(task), task) })
+    is_new = before.table.row_of(task) is some(row) and is_added(row)
+    @times_listed(task) == before.stranded.times_listed(task) + Int(is_new)
+      and (if is_new { @lists(before.site_of(task), task) })
       and every site: u32 {
-        if before.stranded.lists(site, task) { @stranded.lists(site, task) }
+        if before.stranded.lists(site, task) { @lists(site, task) }
       }
   }
 }
@@ -76,7 +76,7 @@ fn Runtime.strand(edit self, rows: Marks, live: Marks, first_dead: Address, poli
   spec before = old self
   spec sizes = before.sizes_in(rows)
 
-  claim @has_listed(before, rows)
+  claim @stranded.has_listed(before, row => rows.is_set(row))
   claim every row: Row {
     if not rows.is_set(row) { @table.has_kept(before.table, row) }
   }
@@ -95,66 +95,56 @@ fn Runtime.strand(edit self, rows: Marks, live: Marks, first_dead: Address, poli
     live,
   )
 
-  is_last = policy == :reclaim_stuck
-  ledger = replace(edit @stranded.ledger, Ledger())
-  most_groups = min(@sites.size, @stranded.by_site.size + rows.count())
-  var survey = Survey(ledger, @arena, live, first_dead, most_groups, is_last)
+  // Each task is dealt with in one visit, since its record is seldom in the processor's cache.
+  var survey = @begin_survey(rows, live, first_dead, policy)
   spec var added: [Int] = sizes.map(_ => 0)
   for row in rows.iter() {
-    invariant every other: Row {
-      if _rest.has_left(other) { rows.is_set(other) }
-    }
-
-    invariant every other: Row {
-      if _rest.has_left(other) or not rows.is_set(other) {
-        @table.has_kept(before.table, other)
-          and @waiters.site_at(@table, other) == before.waiters.site_at(before.table, other)
-      }
-    }
-
-    invariant every other: Row {
-      if is_last and rows.is_set(other) and not _rest.has_left(other) { @table.is_empty_at(other) }
-    }
-
-    invariant survey.is_fair(live)
+    invariant @stranded.has_listed(before, other => is_visited(rows, _rest, other))
+    invariant @has_only_changed_visited(before, rows, _rest, policy)
+    invariant survey.is_fair(live) and are_visited_sizes(added, sizes, _rest)
     invariant survey.other_bytes(@arena) == before.stranded.ledger.total() + added.sum()
-    invariant added.size == sizes.size and every other in 0..sizes.size {
-      added[other] == if _rest.has_left(u32(other)) { 0 } else { sizes[other] }
-    }
-
-    invariant every task: Task {
-      is_new = before.table.row_of(task) is some(other)
-        and rows.is_set(other)
-        and not _rest.has_left(other)
-      @stranded.times_listed(task) == before.stranded.times_listed(task) + Int(is_new)
-        and (if is_new { @stranded.lists(before.site_of(task), task) })
-        and every site: u32 {
-          if before.stranded.lists(site, task) { @stranded.lists(site, task) }
-        }
-    }
 
     group = @add_to_group(@waiters.site_of(@table, row), @table.task_at(row))
-    survey.add_bytes(group, @table.rows[row].bytes)
+    @count_bytes(edit survey, live, group, row)
     spec added = added.with_item_at(row, sizes[row])
-    spec with_task = survey
-    @table.each_reference(row, cell => {
-      invariant survey.follows(with_task, @arena, live)
-
-      survey.add_root(@arena, live, group, cell)
-    })
 
     // No live task can notice this, since every queue that a stuck task is in belongs to a cell
     // that marking didn't reach, or to an owned lock that nobody will ever unlock, and that has
     // counted it.
     @waiters.forget(@table, row)
-    if is_last { @table.reclaim(row) }
+    if policy == :reclaim_stuck { @table.reclaim(row) }
   }
 
   prove added == sizes
   @stranded.ledger = survey.finish(@arena, live)
-  if not is_last { @write_down_slots(rows) }
+  if policy == :keep_stuck { @write_down_slots(rows) }
 }
 
+// The survey has the ledger until it's finished. A reclaim drops that, so its survey is the last.
+inline fn Runtime.begin_survey(
+  edit self,
+  rows: Marks,
+  live: Marks,
+  first_dead: Address,
+  policy: Policy,
+) -> Survey {
+  ledger = replace(edit @stranded.ledger, Ledger())
+  most_groups = min(@sites.size, @stranded.by_site.size + rows.count())
+  Survey(ledger, @arena, live, first_dead, most_groups, is_last: policy == :reclaim_stuck)
+}
+
+// Adds a stuck task's own bytes to its group, and all that its slots lead to.
+inline fn Runtime.count_bytes(self, edit survey: Survey, live: Marks, group: u32, row: Row) {
+  survey.add_bytes(group, @table.rows[row].bytes)
+  spec with_task = survey
+  @table.each_reference(row, cell => {
+    invariant survey.follows(with_task, @arena, live)
+
+    survey.add_root(@arena, live, group, cell)
+  })
+}
+
+// Keeps these tasks, with a note of what `peek` should say of each of their slots.
 fn Runtime.write_down_slots(edit self, rows: Marks) {
   claim every row: Row {
     if not rows.is_set(row) { @table.has_kept(old @table, row) }

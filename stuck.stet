@@ -12,7 +12,7 @@ import ./core/arena { Address, Arena, Kind, in_range, null }
 import ./core/calendar { Action, Calendar }
 import ./core/compaction { Kept }
 import ./core/high_water { HighWater }
-import ./core/marks { Marks }
+import ./core/marks { Marked, Marks }
 import ./core/ownership { Ownership }
 import ./core/pending_locks { PendingLocks }
 import ./core/promise { Promise }
@@ -40,6 +40,7 @@ part permitted
 part live
 part reliance
 part proofs/marking
+part proofs/stranded
 
 pub type Task = task_table.Task
 pub type State = task_table.State

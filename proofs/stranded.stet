@@ -1,0 +1,33 @@
+// The words and lemmas of the proof that a collection accounts for each stuck task once.
+part of stuck
+
+// Says whether a loop over `rows`, which has `rest` to go, has been to this row.
+spec fn is_visited(rows: Marks, rest: Marked, row: Row) -> Bool {
+  rows.is_set(row) and not rest.has_left(row)
+}
+
+// The rows that haven't been visited are as they were, and a reclaim has emptied the others.
+spec fn Runtime.has_only_changed_visited(
+  self,
+  before: Runtime,
+  rows: Marks,
+  rest: Marked,
+  policy: Policy,
+) -> Bool {
+  every row: Row {
+    (if rest.has_left(row) { rows.is_set(row) })
+      and if is_visited(rows, rest, row) {
+        if policy == :reclaim_stuck { @table.is_empty_at(row) }
+      } else {
+        @table.has_kept(before.table, row)
+          and @waiters.site_at(@table, row) == before.waiters.site_at(before.table, row)
+      }
+  }
+}
+
+// Says whether `added` is `sizes`, but with 0 for each row that's still to come.
+spec fn are_visited_sizes(added: [Int], sizes: [Int], rest: Marked) -> Bool {
+  added.size == sizes.size and every row in 0..in_range(sizes.size) {
+    added[row] == if rest.has_left(u32(row)) { 0 } else { sizes[row] }
+  }
+}
