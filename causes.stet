@@ -13,6 +13,11 @@ type Progress = unvisited | on_path | ends_in(Int)
 // A task goes by its position in `Stranded.lock_waits`.
 type Chains { progress: List<Progress>, path: List<Int> = [], endings: Map<Ending, Int> = Map() }
 
+// A task is under exactly one of these causes if it's stuck on an owned lock, and otherwise none.
+spec fn Runtime.is_explained_by(self, causes: [Cause], task: Task) -> Bool {
+  times_explained(causes, task) == Int(@is_stuck(task) and @waits_for_owned_lock(task))
+}
+
 // Returns the causes in a report's order. `newly_stuck` are the stuck tasks that aren't stranded
 // yet.
 fn Runtime.causes(self, newly_stuck: Marks) -> List<Cause> {

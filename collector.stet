@@ -37,10 +37,7 @@ pub fn Runtime.collect(edit self, policy: Policy) -> Report {
 
   // Each task that's stuck on an owned lock is under exactly one cause, and no other is under any.
   claim if is_ready {
-    every task: Task {
-      times_explained(result.causes, task)
-        == Int(before.is_stuck(task) and before.waits_for_owned_lock(task))
-    }
+    every task: Task { before.is_explained_by(result.causes, task) }
   }
 
   // A live task is still there afterward, in the same state.
@@ -71,18 +68,10 @@ pub fn Runtime.collect(edit self, policy: Policy) -> Report {
 
   if @has_owned_locks { @leave_owned_locks(unreached) }
   causes = @causes(unreached)
-  prove if is_ready {
-    every task: Task {
-      times_explained(causes, task)
-        == Int(before.is_stuck(task) and before.waits_for_owned_lock(task))
-    }
+  prove every task: Task {
+    if is_ready { before.is_explained_by(causes, task) }
   } by {
-    prove every task: Task {
-      times_explained(causes, task)
-        == Int(before.is_stuck(task) and before.waits_for_owned_lock(task))
-    } by {
-      stuck_is_old_or_new(before, task)
-    }
+    stuck_is_old_or_new(before, task)
   }
 
   @strand(unreached, tracer.kept.marks, first_dead, policy)

@@ -31,3 +31,14 @@ spec fn are_visited_sizes(added: [Int], sizes: [Int], rest: Marked) -> Bool {
     added[row] == if rest.has_left(u32(row)) { 0 } else { sizes[row] }
   }
 }
+
+// A stuck task is either listed already, or in a row that marking looks at and leaves over.
+proof fn stuck_is_old_or_new(runtime: Runtime, task: Task) {
+  spec live = runtime.links().live()
+  spec is_new =
+    runtime.table.row_of(task) is some(row) and runtime.is_undecided(row) and not live.has_row(row)
+
+  require runtime.is_sound(live)
+
+  claim Int(runtime.is_stuck(task)) == runtime.stranded.times_listed(task) + Int(is_new)
+}
