@@ -144,6 +144,9 @@ inline fn Runtime.count_bytes(self, edit survey: Survey, live: Marks, group: u32
   })
 }
 
+// A slot's cell is fetched this many slots before it's written down.
+const slot_lead = 24
+
 // Keeps these tasks, with a note of what `peek` should say of each of their slots.
 fn Runtime.write_down_slots(edit self, rows: Marks) {
   claim every row: Row {
@@ -163,7 +166,7 @@ fn Runtime.write_down_slots(edit self, rows: Marks) {
   }
 
   for index, cell in cells {
-    if cells.get(index + 24) is some(later) { @arena.words.prefetch(later) }
+    if cells.get(index + slot_lead) is some(later) { @arena.words.prefetch(later) }
     @stranded.values.push(@value_of(cell))
   }
 }

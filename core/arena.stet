@@ -29,6 +29,12 @@ pub type Kind = object | channel | lock
 pub const bare_size: u32 = 2
 pub const max_references = (1 << 30) - 1
 
+// How many words the parts after a cell's references take. The spec functions spell these out, so
+// that a slip here fails a proof.
+const buffer_trailer_size = 2
+pub const ownership_size = 4
+const stuck_count_size = 2
+
 const kind_bits: u32 = 3
 
 // A channel is closed, or a lock is locked.
@@ -69,7 +75,8 @@ pub type Arena {
 }
 
 fn trailer_size(kind: Kind, count: Int) -> Int {
-  if count == 0 or kind == :object { 0 } else if kind == :channel { 2 } else { 6 }
+  if count == 0 or kind == :object { return 0 }
+  if kind == :channel { buffer_trailer_size } else { ownership_size + stuck_count_size }
 }
 
 // The last cell of `after` reads back as it was asked for, and `before` had all of the others.

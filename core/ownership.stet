@@ -10,7 +10,7 @@ pub data Ownership { holder: Task, taken_at: u32 }
 pub const reference_count = 1
 
 const offset = arena.bare_size + reference_count
-const stuck_offset = offset + 4
+const stuck_offset = offset + arena.ownership_size
 
 // Like `read`, but it has a value at any address.
 pub spec fn of(heap: Arena, lock: Address) -> Ownership {

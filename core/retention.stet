@@ -76,6 +76,10 @@ type Transfer { cell: Address, from: Owner, to: Owner }
 // Transfers wait in a queue while their cells are fetched.
 const batch_size = 64
 
+// A wide structure makes that queue so long that the first prefetch has been forgotten. So a cell
+// is fetched again when it's this far from the front.
+const prefetch_distance = 16
+
 // One collection's additions to a ledger. Wait queues aren't followed, since each task in one
 // belongs to its own site's group.
 pub type Survey {
@@ -200,8 +204,7 @@ fn Survey.scan_all(edit self, heap: Arena, live: Marks) {
     @ledger.bytes[to] += bytes
     if heap.is_bare(cell) { continue }
 
-    // A wide structure makes the queue so long that the first prefetch has been forgotten.
-    if @transfers.get(16) is some(later) { heap.words.prefetch(later.cell) }
+    if @transfers.get(prefetch_distance) is some(later) { heap.words.prefetch(later.cell) }
     for reference in heap.references(cell) { @reach(heap, live, reference, to) }
   }
 }
