@@ -47,8 +47,6 @@ pub const waiting_flags = receivers_flag | senders_flag
 pub const alone_flag: u32 = 1 << 5  // The queue is a single task's row, and not a list.
 pub const all_flags = shut_flag | waiting_flags | alone_flag
 
-const timer_bit: u32 = 1 << 31
-
 const count_shift = 6
 const long_count: u32 = 31  // This count says that the cell is long.
 const bytes_shift = 11
@@ -238,6 +236,39 @@ pub inline fn Arena.place(self, cell: Address, index: Int) -> Address? {
   if 0 <= index < @reference_count(cell) { cell + bare_size + u32(index) } else { none }
 }
 
+// The state of a channel's buffer. Only `buffer` and `save_buffer` know how it's packed.
+type Buffer {
+  capacity: u32,
+  trailer: Size,  // Where the other fields are kept.
+  oldest: u32,
+  size: u32,
+  has_timer: Bool,  // Whether a timer has ever been set on the channel.
+}
+
+const timer_bit: u32 = 1 << 31
+
+// Returns none if the channel is unbuffered.
+inline fn Arena.buffer(self, channel: Address) -> Buffer? {
+  capacity = @reference_count(channel)
+  if capacity == 0 { return none }
+
+  trailer = Int(channel) + bare_size + capacity
+  (size, first) = (@words[trailer + 1], @words[trailer])
+  Buffer {
+    capacity,
+    trailer,
+    oldest: first & ~timer_bit,
+    size,
+    has_timer: (first & timer_bit) != 0,
+  }
+}
+
+inline fn Arena.save_buffer(edit self, buffer: Buffer) {
+  @words[buffer.trailer] = buffer.oldest | if buffer.has_timer { timer_bit } else { 0 }
+  @words[buffer.trailer + 1] = buffer.size
+  if buffer.has_timer and buffer.size > 0 { @has_timed_messages = true }
+}
+
 // How many messages a channel has buffered. It has a value at any address.
 pub spec fn Arena.buffered_in(self, channel: Address) -> Int {
   if @count_of(channel) == 0 { 0 } else { @words.get(channel + 2 + @count_of(channel) + 1) else 0 }
@@ -246,43 +277,37 @@ pub spec fn Arena.buffered_in(self, channel: Address) -> Int {
 pub inline fn Arena.has_buffered(self, channel: Address) -> Bool {
   claim result == (@buffered_in(channel) > 0)
 
-  capacity = @reference_count(channel)
-  capacity > 0 and @words[channel + bare_size + capacity + 1] > 0
+  @buffer(channel) is some(buffer) and buffer.size > 0
 }
 
 // Has to be told of each channel that a timer is set on.
 pub inline fn Arena.note_timer(edit self, channel: Address) {
-  capacity = @reference_count(channel)
-  if capacity == 0 { return }
-  trailer = channel + bare_size + capacity
-  @words[trailer] |= timer_bit
-  if @words[trailer + 1] > 0 { @has_timed_messages = true }
+  if @buffer(channel) is some(buffer) { @save_buffer(Buffer { ..buffer, has_timer: true }) }
 }
 
 // Adds a message to a channel's buffer. Returns false if there's no room.
 pub fn Arena.push_buffered(edit self, channel: Address, message: Address) -> ignorable Bool {
-  capacity = @reference_count(channel)
-  trailer = channel + bare_size + capacity
-  if capacity == 0 or @words[trailer + 1] == capacity { return false }
+  buffer = @buffer(channel) else return false
+  if buffer.size == buffer.capacity { return false }
 
-  if (@words[trailer] & timer_bit) != 0 { @has_timed_messages = true }
-  end = (@words[trailer] & ~timer_bit) + @words[trailer + 1]
-  @references(channel)[if end < capacity { end } else { end - capacity }] = message
-  @words[trailer + 1] += 1
+  @save_buffer(Buffer { ..buffer, size: buffer.size + 1 })
+  @words[Int(channel) + bare_size + buffer.position(buffer.size)] = message
   true
 }
 
 // Takes the oldest message from a channel's buffer.
 pub fn Arena.pop_buffered(edit self, channel: Address) -> Address? {
-  capacity = @reference_count(channel)
-  trailer = channel + bare_size + capacity
-  if capacity == 0 or @words[trailer + 1] == 0 { return none }
+  buffer = try @buffer(channel)
+  if buffer.size == 0 { return none }
 
-  oldest = @words[trailer] & ~timer_bit
-  next = if oldest + 1 == capacity { 0 } else { oldest + 1 }
-  @words[trailer] = (@words[trailer] & timer_bit) | next
-  @words[trailer + 1] -= 1
+  @save_buffer(Buffer { ..buffer, oldest: buffer.position(1), size: buffer.size - 1 })
 
   // The collector reads the whole ring, so a message that was left there would stay alive.
-  replace(edit @references(channel)[oldest], null)
+  replace(edit @words[Int(channel) + bare_size + buffer.oldest], null)
+}
+
+// Returns where in the ring a message goes that has this many before it.
+inline fn Buffer.position(self, index: u32) -> u32 {
+  at = @oldest + index
+  if at < @capacity { at } else { at - @capacity }
 }
