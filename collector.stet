@@ -132,10 +132,13 @@ fn Runtime.prepared(self) -> Runtime {
   runtime
 }
 
-// Frees the unmarked cells, and updates every address that's kept outside the arena.
+// Frees the unmarked cells, disarms the timers that would have closed them, and updates every
+// address that's kept outside the arena.
 fn Runtime.keep_only(edit self, take kept: Kept, rows: Marks) {
   claim every row: Row { @table.is_empty_at(row) == (old @table).is_empty_at(row) }
 
+  // A timer keeps its channel alive unless that has a message buffered. So until some channel has
+  // had both, there's nothing to disarm, and a pass over all of the timers can be saved.
   if @arena.has_timed_messages { @timers.disarm(kept.marks) }
   moves = compaction.slide(edit @arena, kept) else return
   @table.relocate(rows, moves)

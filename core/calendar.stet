@@ -4,8 +4,8 @@
 // Setting a timer appends it to its bucket, which is only sorted when its turn comes. A timer
 // that's due within the present tick, or beyond the ring, goes into a binary heap.
 //
-// A timer whose channel has been freed is disarmed. Only its deadline is kept, apart from the
-// others, so that it costs later collections nothing.
+// A timer whose channel has been freed is disarmed. It's still pending, but only its deadline is
+// kept, apart from the armed timers, so that it costs later collections nothing.
 import ./arena { Address }
 import ./marks { Marks, Moves }
 import ./task_table { Row }
@@ -66,8 +66,8 @@ pub type Calendar {
   strays: Heap<Stray> = Heap(),
   stray_due: Int = end_of_time,  // The first deadline in `strays`.
   strays_set: Size = 0,
-  pending: Int = 0,  // It leaves out those that are disarmed.
-  disarmed: Heap<Int> = Heap(),
+  armed_count: Int = 0,          // How many timers are left in `opened`, `ring` and `strays`.
+  disarmed: Heap<Int> = Heap(),  // The deadlines of the other pending timers.
 }
   claim 0 <= @fired <= @opened.size and @ring.size <= max_ring_size
   claim every index, bucket in @ring { bucket.entries.is_empty() or @filled.is_set(index) }
@@ -76,14 +76,14 @@ pub fn Calendar.new() -> Calendar { Calendar {} }
 
 // Returns when the next timer is due, or none if none is pending.
 pub fn Calendar.next_due(self) -> Duration? {
-  if @pending == 0 and @disarmed.is_empty() { return none }
+  if @armed_count == 0 and @disarmed.is_empty() { return none }
   min(min(@ring_due, @stray_due), @disarmed.peek() else end_of_time) * 1us
 }
 
 // Every timer that was due before `now` has to have fired.
 pub inline fn Calendar.set(edit self, now: Duration, due: Duration, action: Action) {
   ticks_ahead = (due.micros() >> tick_bits) - (now.micros() >> tick_bits)
-  @pending += 1
+  @armed_count += 1
   if 0 < ticks_ahead < @ring.size or @grow_ring(ticks_ahead) {
     @set_in_ring(due.micros(), action)
   } else {
@@ -112,7 +112,7 @@ fn Calendar.set_stray(edit self, due: Int, action: Action, follows_ring: Bool) {
 fn Calendar.grow_ring(edit self, ticks_ahead: Int) -> Bool {
   if not 0 < ticks_ahead < max_ring_size { return false }
   size = max(min_ring_size, 1 << ticks_ahead.bit_width())
-  if size > max(min_ring_size, @pending * buckets_per_timer) { return false }
+  if size > max(min_ring_size, @armed_count * buckets_per_timer) { return false }
 
   buckets = replace(edit @ring, List.filled(size, Bucket {}))
   @filled = Marks(size)
@@ -139,7 +139,7 @@ pub inline fn Calendar.pop_due(edit self, now: Duration) -> Action? {
   entry = @opened[@fired]
   @fired += 1
   @woken += Int((entry & close_bit) == 0)
-  @pending -= 1
+  @armed_count -= 1
   @update_ring_due()
   action_of(entry)
 }
@@ -159,7 +159,7 @@ fn Calendar.is_stray_first(self) -> Bool {
 fn Calendar.pop_stray(edit self) -> Action {
   stray = @strays.pop(fires_before) else panic("a stray timer is due")
   @stray_due = @strays.peek()?.due else end_of_time
-  @pending -= 1
+  @armed_count -= 1
   stray.action
 }
 
@@ -191,7 +191,7 @@ pub fn Calendar.sleepers_ahead(self) -> [Row] { @sleepers[@woken..] }
 
 // Searches once around the ring, from the bucket that was opened last.
 fn Calendar.first_due_in_ring(self) -> Int {
-  if @pending == @strays.size { return end_of_time }
+  if @armed_count == @strays.size { return end_of_time }
   index = @filled.first_from(@bucket_for(@ring_due)) else @filled.first_from(0)
   @ring[index else panic("the ring has a timer")].first_due
 }
@@ -235,9 +235,19 @@ inline fn sort_by_digit(
 // Says whether a pending timer will close this channel, wherever that timer is kept.
 pub spec fn Calendar.will_close(self, channel: Address) -> Bool {
   opaque
-  (any stray in @strays.items() { stray.action == :close(channel) })
-    or closes(@opened[@fired..], channel)
-    or any bucket in @ring { closes(bucket.entries, channel) }
+  @strays_close(channel) or @opened_closes(channel) or @ring_closes(channel)
+}
+
+spec fn Calendar.strays_close(self, channel: Address) -> Bool {
+  any stray in @strays.items() { stray.action == :close(channel) }
+}
+
+spec fn Calendar.opened_closes(self, channel: Address) -> Bool {
+  closes(@opened[@fired..], channel)
+}
+
+spec fn Calendar.ring_closes(self, channel: Address) -> Bool {
+  any bucket in @ring { closes(bucket.entries, channel) }
 }
 
 // Says whether each of those channels is allowed, in a way that a test can work out.
@@ -311,15 +321,42 @@ pub fn Calendar.disarm(edit self, kept: Marks) {
   }
 
   var dues = List<Int>()
+  @retain_armed_strays(kept, edit dues)
+  @retain_armed_in_opened(kept, edit dues)
+  @retain_armed_in_ring(kept, edit dues)
+  @armed_count -= dues.size
+  @update_ring_due()
+  for due in dues { @disarmed.push(due, is_earlier) }
+}
+
+// This and the next two drop the timers of freed channels, and add their deadlines to `dues`.
+fn Calendar.retain_armed_strays(edit self, kept: Marks, edit dues: List<Int>) {
+  claim every channel: Address {
+    @strays_close(channel) == ((old self).strays_close(channel) and kept.is_set(channel))
+  }
+
   for stray in @strays.unordered() {
     if stray.action.is_freed(kept) { dues.push(stray.due) }
   }
 
   @strays.retain(stray => not stray.action.is_freed(kept), fires_before)
   @stray_due = @strays.peek()?.due else end_of_time
+}
+
+fn Calendar.retain_armed_in_opened(edit self, kept: Marks, edit dues: List<Int>) {
+  claim every channel: Address {
+    @opened_closes(channel) == ((old self).opened_closes(channel) and kept.is_set(channel))
+  }
 
   @opened.remove_range(0, replace(edit @fired, 0))
   retain_armed(edit @opened, @ring_due, kept, edit dues)
+}
+
+fn Calendar.retain_armed_in_ring(edit self, kept: Marks, edit dues: List<Int>) {
+  claim every channel: Address {
+    @ring_closes(channel) == ((old self).ring_closes(channel) and kept.is_set(channel))
+  }
+
   filled = copy @filled
   for index in filled.iter() {
     invariant @ring.size == old @ring.size and every at in 0..@ring.size {
@@ -339,10 +376,6 @@ pub fn Calendar.disarm(edit self, kept: Marks) {
       _ = @filled.remove(index)
     }
   }
-
-  @pending -= dues.size
-  @update_ring_due()
-  for due in dues { @disarmed.push(due, is_earlier) }
 }
 
 // Adds the deadlines of the others to `dues`.
