@@ -30,7 +30,7 @@ spec fn Links.is_dormant(self, channel: Address) -> Bool {
 spec fn Links.leads_to(self, from: Node, to: Node) -> Bool {
   match (from, to) {
     (:task(row), :cell(cell)) => @table.references_of(row).has(cell)
-    (:cell(holder), :cell(cell)) => holder != null and @arena.references_of(holder).has(cell)
+    (:cell(holder), :cell(cell)) => holder != null and @arena.spec_references(holder).has(cell)
     (:cell(cell), :task(row)) => cell != null and @waiters.rows_in(@arena, cell).has(row)
     (:task(_), :task(_)) => false
   }
@@ -38,7 +38,7 @@ spec fn Links.leads_to(self, from: Node, to: Node) -> Bool {
 
 // The row of an owned lock's holder, unless that task is gone.
 spec fn Links.holder_of(self, lock: Address) -> Row? {
-  @table.row_of(ownership.of(@arena, lock).holder)
+  @table.row_of(ownership.spec_read(@arena, lock).holder)
 }
 
 // Says whether a node is live if these are. An owned lock only leads on to the tasks in its queue
@@ -46,7 +46,7 @@ spec fn Links.holder_of(self, lock: Address) -> Row? {
 spec fn Links.follows_from(self, earlier: [Node], node: Node) -> Bool {
   @is_root(node) or any from in earlier {
     @leads_to(from, node)
-      and if (from, node) is (:cell(lock), :task(_)) and @arena.is_owned_lock(lock) {
+      and if (from, node) is (:cell(lock), :task(_)) and @arena.spec_is_owned_lock(lock) {
         @holder_of(lock) is some(row) and earlier.has(:task(row))
       }
   }

@@ -3,15 +3,20 @@
 // the notes that are made here.
 part of stuck
 
-// Says whether the wait that's recorded for a blocked task is for an owned lock.
+// Says whether a blocked task waits for an owned lock. A stranded one has left its queue, so that
+// goes by its note.
 spec fn Runtime.waits_for_owned_lock(self, task: Task) -> Bool {
   row = task.row_number()
-  if @stranded.rows.is_set(row) { @stranded.lock_waits.has(task) } else { @awaits_owned_lock(row) }
+  if @stranded.rows.is_set(row) {
+    @stranded.lock_waits.has(task)
+  } else {
+    @is_queued_for_owned_lock(row)
+  }
 }
 
-// The same, of a task that isn't stranded.
-spec fn Runtime.awaits_owned_lock(self, row: Row) -> Bool {
-  @arena.is_owned_lock(@waiters.awaited_at(@table, row))
+// The task has to be blocked, and not stranded.
+spec fn Runtime.is_queued_for_owned_lock(self, row: Row) -> Bool {
+  @arena.spec_is_owned_lock(@waiters.spec_awaited_cell(@table, row))
 }
 
 // Notes which of these stuck tasks wait for owned locks, and empties those locks' queues.
@@ -20,7 +25,8 @@ fn Runtime.leave_owned_locks(edit self, rows: Marks) {
   spec before = old self
 
   claim every task: Task {
-    is_new = @table.row_of(task) is some(row) and rows.is_set(row) and before.awaits_owned_lock(row)
+    is_new =
+      @table.row_of(task) is some(row) and rows.is_set(row) and before.is_queued_for_owned_lock(row)
     @stranded.lock_waits.has(task) == (before.stranded.lock_waits.has(task) or is_new)
   }
 
@@ -34,12 +40,12 @@ fn Runtime.leave_owned_locks(edit self, rows: Marks) {
       is_new = @table.row_of(task) is some(other)
         and rows.is_set(other)
         and not _rest.has_left(other)
-        and before.awaits_owned_lock(other)
+        and before.is_queued_for_owned_lock(other)
       @stranded.lock_waits.has(task) == (before.stranded.lock_waits.has(task) or is_new)
     }
 
     lock = @waiters.awaited_cell(@table, row)
-    if not @arena.is_owned(lock) { continue }
+    if not @arena.is_owned_lock(lock) { continue }
     @stranded.lock_waits[@table.task_at(row)] = ownership.read(@arena, lock)
     locks.push(lock)
   }

@@ -32,7 +32,7 @@ pub inline fn Runtime.lock(edit self, task: Task, site: Site, lock: Slot) -> Out
 
   // Whoever takes a free owned lock is its holder.
   claim if succeeds and (old self).is_owned(task, lock) and not (old self).is_shut(task, lock) {
-    ownership.of(@arena, (old self).cell_in(task, lock))
+    ownership.spec_read(@arena, (old self).cell_in(task, lock))
       == Ownership { holder: task, taken_at: site.index }
   }
 
@@ -40,7 +40,7 @@ pub inline fn Runtime.lock(edit self, task: Task, site: Site, lock: Slot) -> Out
   cell = @lock_in(row, lock)
   if not @arena.has_flag(cell, arena.shut_flag) {
     @arena.set_flag(cell, arena.shut_flag)
-    if @arena.is_owned(cell) {
+    if @arena.is_owned_lock(cell) {
       ownership.write(edit @arena, cell, Ownership { holder: task, taken_at: site.index })
     }
 
@@ -64,7 +64,7 @@ pub inline fn Runtime.unlock(edit self, task: Task, lock: Slot) fails Refusal {
 
   cell = @lock_in(@running(task), lock)
   if not @arena.has_flag(cell, arena.shut_flag) { fail Refusal.not_locked }
-  is_owned = @arena.is_owned(cell)
+  is_owned = @arena.is_owned_lock(cell)
   if is_owned and ownership.read(@arena, cell).holder != task { fail Refusal.not_holder }
 
   if @oldest(cell, is_send: false) is some(next) {
@@ -89,7 +89,7 @@ pub inline fn Runtime.queue_length(self, task: Task, lock: Slot) -> Size fails R
 
   cell = @lock_in(@running(task), lock)
   queued = @waiters.length(@arena, cell)
-  if @arena.is_owned(cell) { queued + ownership.stuck_count(@arena, cell) } else { queued }
+  if @arena.is_owned_lock(cell) { queued + ownership.stuck_count(@arena, cell) } else { queued }
 }
 
 inline fn Runtime.lock_in(self, row: Row, slot: Slot) -> Address {

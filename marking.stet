@@ -216,7 +216,7 @@ inline fn Runtime.scan(self, edit marking: Marking, cell: Address) {
 
   if not @arena.is_bare(cell) { @reach_all(edit marking, @arena.references(cell)) }
   if @arena.has_flag(cell, arena.waiting_flags) {
-    if @arena.is_owned(cell) {
+    if @arena.is_owned_lock(cell) {
       hint.cold_path()
       marking.locks.add(cell)
     } else {

@@ -23,7 +23,8 @@ spec fn Runtime.can_use_as(self, task: Task, slot: Slot, kind: Kind) -> Bool {
 }
 
 spec fn Runtime.can_use_field(self, task: Task, object: Slot, field: Int) -> Bool {
-  @can_use_as(task, object, :object) and 0 <= field < @arena.count_of(@cell_in(task, object))
+  @can_use_as(task, object, :object)
+    and 0 <= field < @arena.spec_reference_count(@cell_in(task, object))
 }
 
 // Says whether a slot refers to a closed channel or a locked lock.
@@ -34,12 +35,12 @@ spec fn Runtime.is_shut(self, task: Task, slot: Slot) -> Bool {
 
 // Says whether a slot refers to an owned lock.
 spec fn Runtime.is_owned(self, task: Task, slot: Slot) -> Bool {
-  @arena.is_owned_lock(@cell_in(task, slot))
+  @arena.spec_is_owned_lock(@cell_in(task, slot))
 }
 
 // Says whether a task is the one that's recorded as holding the owned lock in this slot of it.
 spec fn Runtime.is_holder(self, task: Task, slot: Slot) -> Bool {
-  ownership.of(@arena, @cell_in(task, slot)).holder == task
+  ownership.spec_read(@arena, @cell_in(task, slot)).holder == task
 }
 
 spec fn Runtime.can_try(self, task: Task, case: Case) -> Bool {

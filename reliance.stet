@@ -28,18 +28,18 @@ spec fn Links.is_laid_out(self, live: Live) -> Bool {
 }
 
 spec fn Links.is_intact(self, cell: Address, live: Live) -> Bool {
-  @arena.start_of(cell) >= arena.bare_size
-    and live.has_all(@arena.references_of(cell))
+  @arena.spec_start(cell) >= arena.bare_size
+    and live.has_all(@arena.spec_references(cell))
     and (@is_held_up(cell, live)
       or every row in @waiters.rows_in(@arena, cell) { live.has_row(row) })
-    and every at in @arena.start_of(cell)..@arena.end_of(cell) {
+    and every at in @arena.spec_start(cell)..@arena.spec_end(cell) {
       at == cell or not live.has_cell(at)
     }
 }
 
 // Says whether a cell is an owned lock that has no live holder.
 spec fn Links.is_held_up(self, cell: Address, live: Live) -> Bool {
-  @arena.is_owned_lock(cell) and not (@holder_of(cell) is some(row) and live.has_row(row))
+  @arena.spec_is_owned_lock(cell) and not (@holder_of(cell) is some(row) and live.has_row(row))
 }
 
 // Marking may pass over the settled heap, so the only ways out of it have to be its exits. It may
@@ -62,7 +62,7 @@ spec fn Links.is_summed_up_by(self, settled: Settled, live: Live) -> Bool {
 }
 
 spec fn Links.stays_inside(self, cell: Address, settled: Settled) -> Bool {
-  (every reference in @arena.references_of(cell) { reference < settled.end })
+  (every reference in @arena.spec_references(cell) { reference < settled.end })
     and every row in @waiters.rows_in(@arena, cell) { settled.rows.is_set(row) }
 }
 
@@ -106,7 +106,7 @@ spec fn Runtime.has_lock_waits_known(self) -> Bool {
   })
     and (@has_owned_locks or every row in 0..in_range(@table.rows.size) {
       if @is_undecided(row) and @table.rows[row].has_state(:blocked) {
-        not @awaits_owned_lock(u32(row))
+        not @is_queued_for_owned_lock(u32(row))
       }
     })
 }

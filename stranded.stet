@@ -68,7 +68,9 @@ spec fn Runtime.sizes_in(self, rows: Marks) -> [Int] {
     .map(row => if rows.is_set(row) { Int(@table.rows[row].bytes) } else { 0 })
 }
 
-spec fn Runtime.site_of(self, task: Task) -> u32 { @waiters.site_at(@table, task.row_number()) }
+spec fn Runtime.site_of(self, task: Task) -> u32 {
+  @waiters.spec_site_of(@table, task.row_number())
+}
 
 // Adds the tasks that a collection has just found stuck, and the cells that have died in the hands
 // of those that were found before.

@@ -101,7 +101,7 @@ fn Runtime.search(self) -> Live {
     match node {
       :cell(cell) => if cell != null and not replace(edit live.cells[cell], true) {
         for reference in @arena.references(cell) { pending.push(:cell(reference)) }
-        if @arena.is_owned(cell) {
+        if @arena.is_owned_lock(cell) {
           owned.push(cell)
         } else {
           for row in @waiters.iter(@arena, cell) { pending.push(:task(row)) }

@@ -88,8 +88,8 @@ spec fn is_allocated(
 ) -> Bool {
   before.words.is_prefix_of(after.words)
     and after.max_words == before.max_words
-    and after.start_of(cell) == before.words.size
-    and after.end_of(cell) == after.words.size <= after.max_words
+    and after.spec_start(cell) == before.words.size
+    and after.spec_end(cell) == after.words.size <= after.max_words
     and after.start(cell) == before.words.size
     and after.end(cell) == after.words.size
     and after.has_kind(cell, kind)
@@ -164,19 +164,19 @@ pub inline fn Arena.is_blank(self, cell: Address) -> Bool {
 pub inline fn Arena.is_long(self, cell: Address) -> Bool { count_in(@words[cell]) == long_count }
 
 // Like `bytes_of`, but it has a value at any address.
-pub spec fn Arena.size_of(self, cell: Address) -> Int {
+pub spec fn Arena.spec_bytes_of(self, cell: Address) -> Int {
   word = @words.get(cell) else 0
   if count_in(word) == long_count { @words.get(cell - 1) else 0 } else { word >> bytes_shift }
 }
 
 pub inline fn Arena.bytes_of(self, cell: Address) -> u32 {
-  claim result == @size_of(cell)
+  claim result == @spec_bytes_of(cell)
 
   if @is_long(cell) { @words[Int(cell) - 1] } else { @words[cell] >> bytes_shift }
 }
 
 // How many references a cell has. Unlike `reference_count`, it has a value at any address.
-pub spec fn Arena.count_of(self, cell: Address) -> Int {
+pub spec fn Arena.spec_reference_count(self, cell: Address) -> Int {
   short = count_in(@words.get(cell) else 0)
   if short == long_count { @words.get(cell - 2) else 0 } else { short }
 }
@@ -191,8 +191,8 @@ pub inline fn Arena.references(self, cell: Address) -> edit [Address] {
 }
 
 // Like `references`, but it has a value at any address.
-pub spec fn Arena.references_of(self, cell: Address) -> [Address] {
-  end = cell + 2 + @count_of(cell)
+pub spec fn Arena.spec_references(self, cell: Address) -> [Address] {
+  end = cell + 2 + @spec_reference_count(cell)
   if end <= @words.size { @words[cell + 2..end] } else { [] }
 }
 
@@ -210,23 +210,26 @@ pub inline fn Arena.end(self, cell: Address) -> Address {
 }
 
 // Like `start` and `end`, but they have a value at any address.
-pub spec fn Arena.start_of(self, cell: Address) -> Int {
+pub spec fn Arena.spec_start(self, cell: Address) -> Int {
   if cell < @words.size and @is_long(cell) { cell - 2 } else { cell }
 }
 
-pub spec fn Arena.end_of(self, cell: Address) -> Int {
-  has_buffer = cell < @words.size and @has_kind(cell, :channel) and @count_of(cell) > 0
-  cell + 2 + @count_of(cell) + if has_buffer { 2 } else if @is_owned_lock(cell) { 6 } else { 0 }
+pub spec fn Arena.spec_end(self, cell: Address) -> Int {
+  has_buffer = cell < @words.size and @has_kind(cell, :channel) and @spec_reference_count(cell) > 0
+  cell
+    + 2
+    + @spec_reference_count(cell)
+    + if has_buffer { 2 } else if @spec_is_owned_lock(cell) { 6 } else { 0 }
 }
 
-// Like `is_owned`, but it has a value at any address.
-pub spec fn Arena.is_owned_lock(self, cell: Address) -> Bool {
-  cell < @words.size and @has_kind(cell, :lock) and @count_of(cell) > 0
+// Like `is_owned_lock`, but it has a value at any address.
+pub spec fn Arena.spec_is_owned_lock(self, cell: Address) -> Bool {
+  cell < @words.size and @has_kind(cell, :lock) and @spec_reference_count(cell) > 0
 }
 
 // Says whether a cell is an owned lock.
-pub inline fn Arena.is_owned(self, cell: Address) -> Bool {
-  claim result == @is_owned_lock(cell)
+pub inline fn Arena.is_owned_lock(self, cell: Address) -> Bool {
+  claim result == @spec_is_owned_lock(cell)
 
   not @is_bare(cell) and @has_kind(cell, :lock) and @reference_count(cell) > 0
 }
@@ -271,7 +274,11 @@ inline fn Arena.save_buffer(edit self, buffer: Buffer) {
 
 // How many messages a channel has buffered. It has a value at any address.
 pub spec fn Arena.buffered_in(self, channel: Address) -> Int {
-  if @count_of(channel) == 0 { 0 } else { @words.get(channel + 2 + @count_of(channel) + 1) else 0 }
+  if @spec_reference_count(channel) == 0 {
+    0
+  } else {
+    @words.get(channel + 2 + @spec_reference_count(channel) + 1) else 0
+  }
 }
 
 pub inline fn Arena.has_buffered(self, channel: Address) -> Bool {

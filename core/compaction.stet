@@ -24,7 +24,7 @@ pub inline fn Kept.add_body(edit self, heap: Arena, cell: Address) {
     if (old @marks).is_set(at) {
       @marks.is_set(at)
     } else {
-      if @marks.is_set(at) { heap.start_of(cell) <= at < heap.end_of(cell) }
+      if @marks.is_set(at) { heap.spec_start(cell) <= at < heap.spec_end(cell) }
     }
   }
 
@@ -38,7 +38,7 @@ pub fn Kept.first_gap(self) -> Address { u32(@marks.first_double_gap()) }
 
 // Says whether a word is one of this cell's references.
 spec fn is_reference_of(heap: Arena, cell: Address, at: Int) -> Bool {
-  cell + 2 <= at < cell + 2 + heap.count_of(cell)
+  cell + 2 <= at < cell + 2 + heap.spec_reference_count(cell)
 }
 
 spec fn Kept.has_reference_at(self, heap: Arena, at: Int) -> Bool {
@@ -48,7 +48,9 @@ spec fn Kept.has_reference_at(self, heap: Arena, at: Int) -> Bool {
 spec fn Kept.has_no_overlap(self, heap: Arena) -> Bool {
   every a: Address {
     every b: Address {
-      if a < b and @holders.is_set(a) and @holders.is_set(b) { heap.end_of(a) <= heap.start_of(b) }
+      if a < b and @holders.is_set(a) and @holders.is_set(b) {
+        heap.spec_end(a) <= heap.spec_start(b)
+      }
     }
   }
 }

@@ -13,7 +13,7 @@ const offset = arena.bare_size + reference_count
 const stuck_offset = offset + arena.ownership_size
 
 // Like `read`, but it has a value at any address.
-pub spec fn of(heap: Arena, lock: Address) -> Ownership {
+pub spec fn spec_read(heap: Arena, lock: Address) -> Ownership {
   words = heap.words
   Ownership {
     holder: Task.unpacked([
@@ -27,14 +27,14 @@ pub spec fn of(heap: Arena, lock: Address) -> Ownership {
 
 // The lock has to be owned, and locked.
 pub inline fn read(heap: Arena, lock: Address) -> Ownership {
-  claim result == of(heap, lock)
+  claim result == spec_read(heap, lock)
 
   words = heap.words[lock + offset..]
   Ownership { holder: Task.unpacked([words[0], words[1], words[2]]), taken_at: words[3] }
 }
 
 pub fn write(edit heap: Arena, lock: Address, ownership: Ownership) {
-  claim of(heap, lock) == ownership
+  claim spec_read(heap, lock) == ownership
   claim heap.words.size == old heap.words.size
     and every at, word in heap.words { word == old heap.words[at] or lock + 3 <= at <= lock + 6 }
 
@@ -44,21 +44,21 @@ pub fn write(edit heap: Arena, lock: Address, ownership: Ownership) {
 }
 
 // Like `stuck_count`, but it has a value at any address.
-pub spec fn stuck_at(heap: Arena, lock: Address) -> Int {
+pub spec fn spec_stuck_count(heap: Arena, lock: Address) -> Int {
   Int(heap.words.get(lock + 7) else 0) + Int(heap.words.get(lock + 8) else 0) * (1 << 32)
 }
 
 // Returns how many tasks collections have taken out of an owned lock's queue. It needs two words,
 // since any number of them can be reclaimed while the lock lives on.
 pub inline fn stuck_count(heap: Arena, lock: Address) -> Size {
-  claim result == stuck_at(heap, lock)
+  claim result == spec_stuck_count(heap, lock)
 
   words = heap.words[lock + stuck_offset..]
   Int(words[0]) + Int(words[1]) * (1 << 32)
 }
 
 pub inline fn count_stuck_task(edit heap: Arena, lock: Address) {
-  claim stuck_at(heap, lock) == stuck_at(old heap, lock) + 1
+  claim spec_stuck_count(heap, lock) == spec_stuck_count(old heap, lock) + 1
   claim heap.words.size == old heap.words.size
     and every at, word in heap.words { word == old heap.words[at] or lock + 7 <= at <= lock + 8 }
 

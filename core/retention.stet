@@ -101,7 +101,7 @@ pub spec fn Survey.is_fair(self, live: Marks) -> Bool {
 
 // What's in the ledger besides the cells that this survey has counted.
 pub spec fn Survey.other_bytes(self, heap: Arena) -> Int {
-  @ledger.total() - @counted.sum(cell => heap.size_of(cell))
+  @ledger.total() - @counted.sum(cell => heap.spec_bytes_of(cell))
 }
 
 pub spec fn Survey.follows(self, before: Survey, heap: Arena, live: Marks) -> Bool {
@@ -171,7 +171,7 @@ spec fn Cells.are_fair(self, live: Marks) -> Bool {
 // Says whether these are the bytes of some cells, of which none is live and none is there twice.
 pub spec fn is_fair_gain(bytes: Int, heap: Arena, live: Marks) -> Bool {
   any cells: Cells {
-    cells.are_fair(live) and cells.addresses.sum(cell => heap.size_of(cell)) == bytes
+    cells.are_fair(live) and cells.addresses.sum(cell => heap.spec_bytes_of(cell)) == bytes
   }
 }
 

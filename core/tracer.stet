@@ -49,7 +49,7 @@ pub inline fn Tracer.next(edit self, heap: Arena) -> Address? {
 
   claim every other: Address {
     if @has(other) and not (old self).has(other) {
-      result is some(cell) and heap.start_of(cell) <= other < heap.end_of(cell)
+      result is some(cell) and heap.spec_start(cell) <= other < heap.spec_end(cell)
     }
   }
 

@@ -106,7 +106,7 @@ pub inline fn try_block_alone(
       and (every case, wait in cases { wait.row == first.row and wait.case == case })
       and (cells.size == 1 or (cells[0] != cells[1] + 1 and cells[1] != cells[0] + 1)) {
     table.rows[first.row].has_state(:blocked)
-      and Waiters {}.site_at(table, first.row) == site
+      and Waiters {}.spec_site_of(table, first.row) == site
       and every case, wait in cases {
         Waiters {}.rows_in(heap, cells[case]) == [first.row]
           and Waiters {}.oldest(heap, table, cells[case], wait.is_send) == wait
@@ -194,19 +194,19 @@ fn Waiters.take_vacant(edit self) -> WaiterId {
 }
 
 // Where a blocked task began waiting.
-pub spec fn Waiters.site_at(self, table: TaskTable, row: Row) -> u32 {
+pub spec fn Waiters.spec_site_of(self, table: TaskTable, row: Row) -> u32 {
   record = table.rows.get(row) else return 0
   if record.is_listed() { @listings.get(row)?.site else 0 } else { record.site }
 }
 
 pub inline fn Waiters.site_of(self, table: TaskTable, row: Row) -> u32 {
-  claim result == @site_at(table, row)
+  claim result == @spec_site_of(table, row)
 
   if table.rows[row].is_listed() { @listings[row].site } else { table.rows[row].site }
 }
 
 // Like `awaited_cell`, but it has a value at any row.
-pub spec fn Waiters.awaited_at(self, table: TaskTable, row: Row) -> Address {
+pub spec fn Waiters.spec_awaited_cell(self, table: TaskTable, row: Row) -> Address {
   record = table.rows.get(row) else return arena.null
   if not record.is_listed() {
     return record.slots.get(record.cases[0] & no_slot) else arena.null
@@ -219,7 +219,7 @@ pub spec fn Waiters.awaited_at(self, table: TaskTable, row: Row) -> Address {
 
 // Returns one of the cells that a blocked task waits for, or null if its select has no cases.
 pub fn Waiters.awaited_cell(self, table: TaskTable, row: Row) -> Address {
-  claim result == @awaited_at(table, row)
+  claim result == @spec_awaited_cell(table, row)
 
   record = table.rows[row]
   if not record.is_listed() { return record.slots[record.cases[0] & no_slot] }

@@ -9,7 +9,7 @@ spec fn Marking.has_seen_all(self, cells: [Address]) -> Bool {
 }
 
 spec fn Links.is_scanned(self, marking: Marking, cell: Address) -> Bool {
-  marking.has_seen_all(@arena.references_of(cell))
+  marking.has_seen_all(@arena.spec_references(cell))
     and (@has_reached_queue(marking, cell) or @is_put_off(marking, cell))
 }
 
@@ -25,7 +25,7 @@ spec fn Links.is_put_off(self, marking: Marking, cell: Address) -> Bool {
 }
 
 spec fn Links.is_live_owned_lock(self, cell: Address) -> Bool {
-  @live().has_cell(cell) and @arena.is_owned_lock(cell)
+  @live().has_cell(cell) and @arena.spec_is_owned_lock(cell)
 }
 
 // All that's waiting to be scanned is live, and is on the right side of the fence.
@@ -98,7 +98,7 @@ spec fn OldTrace.has_seen_old(self, cells: [Address]) -> Bool {
 }
 
 spec fn Links.is_noted(self, trace: OldTrace, cell: Address) -> Bool {
-  trace.has_seen_old(@arena.references_of(cell))
+  trace.has_seen_old(@arena.spec_references(cell))
     and (trace.settled.exits.has(cell) or @stays_inside(cell, trace.settled))
 }
 
@@ -180,7 +180,7 @@ spec fn Links.has_covered(
           and after.has(cell)
           and not before.has(cell)
           and not settled.exits.has(cell) {
-        (every reference in @arena.references_of(cell) { after.has(reference) })
+        (every reference in @arena.spec_references(cell) { after.has(reference) })
           and every row in @waiters.rows_in(@arena, cell) { settled.rows.is_set(row) }
       }
     }
@@ -203,7 +203,7 @@ spec fn Links.is_complete(self, marking: Marking) -> Bool {
       every to: Node {
         if @has_reached(marking, from)
             and @leads_to(from, to)
-            and (if (from, to) is (:cell(lock), :task(_)) and @arena.is_owned_lock(lock) {
+            and (if (from, to) is (:cell(lock), :task(_)) and @arena.spec_is_owned_lock(lock) {
               @holder_of(lock) is some(row) and @has_reached(marking, :task(row))
             }) {
           @has_reached(marking, to)

@@ -20,7 +20,7 @@ spec fn Runtime.has_only_changed_visited(
         if policy == :reclaim_stuck { @table.is_empty_at(row) }
       } else {
         @table.has_kept(before.table, row)
-          and @waiters.site_at(@table, row) == before.waiters.site_at(before.table, row)
+          and @waiters.spec_site_of(@table, row) == before.waiters.spec_site_of(before.table, row)
       }
   }
 }
