@@ -38,7 +38,7 @@ spec fn Links.leads_to(self, from: Node, to: Node) -> Bool {
 
 // The row of an owned lock's holder, unless that task is gone.
 spec fn Links.holder_of(self, lock: Address) -> Row? {
-  @table.row_of(ownership.spec_read(@arena, lock).holder)
+  @table.spec_find(ownership.spec_read(@arena, lock).holder)
 }
 
 // Says whether a node is live if these are. An owned lock only leads on to the tasks in its queue
@@ -63,7 +63,7 @@ spec fn Links.is_live(self, node: Node) -> Bool {
 }
 
 spec fn Runtime.is_stuck(self, task: Task) -> Bool {
-  @table.row_of(task) is some(row)
+  @table.spec_find(task) is some(row)
     and @table.rows[row].has_state(:blocked)
     and not @links().is_live(:task(row))
 }

@@ -7,7 +7,7 @@ part of stuck
 // goes by its note.
 spec fn Runtime.waits_for_owned_lock(self, task: Task) -> Bool {
   row = task.row_number()
-  if @stranded.rows.is_set(row) {
+  if @stranded.rows.spec_has(row) {
     @stranded.lock_waits.has(task)
   } else {
     @is_queued_for_owned_lock(row)
@@ -25,20 +25,21 @@ fn Runtime.leave_owned_locks(edit self, rows: Marks) {
   spec before = old self
 
   claim every task: Task {
-    is_new =
-      @table.row_of(task) is some(row) and rows.is_set(row) and before.is_queued_for_owned_lock(row)
+    is_new = @table.spec_find(task) is some(row)
+      and rows.spec_has(row)
+      and before.is_queued_for_owned_lock(row)
     @stranded.lock_waits.has(task) == (before.stranded.lock_waits.has(task) or is_new)
   }
 
   var locks = List<Address>()
   for row in rows.iter() {
     invariant every other: Row {
-      if _rest.has_left(other) { rows.is_set(other) }
+      if _rest.has_left(other) { rows.spec_has(other) }
     }
 
     invariant every task: Task {
-      is_new = @table.row_of(task) is some(other)
-        and rows.is_set(other)
+      is_new = @table.spec_find(task) is some(other)
+        and rows.spec_has(other)
         and not _rest.has_left(other)
         and before.is_queued_for_owned_lock(other)
       @stranded.lock_waits.has(task) == (before.stranded.lock_waits.has(task) or is_new)

@@ -21,12 +21,12 @@ fn Runtime.mark_live(edit self, rows: Marks) -> Marking {
   spec links = (old self).links()
   spec live = links.live()
   spec is_ready = (old self).is_sound(live)
-    and every row: Row { rows.is_set(row) == (old self).is_undecided(row) }
+    and every row: Row { rows.spec_has(row) == (old self).is_undecided(row) }
 
   // Just the tasks that aren't live are left over, and every live cell is marked.
   claim if is_ready {
     every row: Row {
-      result.unreached.is_set(row) == (rows.is_set(row) and not live.has_row(row))
+      result.unreached.spec_has(row) == (rows.spec_has(row) and not live.has_row(row))
     }
   }
 
@@ -114,14 +114,14 @@ inline fn Runtime.scan_exits(self, edit marking: Marking) {
 fn Runtime.mark_roots(self, edit marking: Marking) {
   spec links = @links()
   spec is_ready = @is_sound(links.live()) and links.is_on_track(old marking) and every row: Row {
-    (if (old marking.unreached).is_set(row) { @table.taken.is_set(row) })
+    (if (old marking.unreached).spec_has(row) { @table.taken.spec_has(row) })
       and every lock: Address { not (old marking.locks).is_behind(row, lock) }
   }
 
   claim if is_ready {
     links.has_advanced(old marking, marking)
       and (every row: Row {
-        if links.is_root(:task(row)) { not marking.unreached.is_set(row) }
+        if links.is_root(:task(row)) { not marking.unreached.spec_has(row) }
       })
       and every channel: Address {
         if links.is_root(:cell(channel)) { marking.has_seen(channel) }
@@ -134,11 +134,11 @@ fn Runtime.mark_roots(self, edit marking: Marking) {
     invariant if is_ready {
       links.has_advanced(old marking, marking)
         and (every other: Row {
-          if _rest.has_left(other) { rows.is_set(other) }
+          if _rest.has_left(other) { rows.spec_has(other) }
         })
         and every other: Row {
           if links.is_root(:task(other)) and not _rest.has_left(other) {
-            not marking.unreached.is_set(other)
+            not marking.unreached.spec_has(other)
           }
         }
     }
@@ -181,7 +181,7 @@ inline fn Runtime.reach_task(self, edit marking: Marking, row: Row) {
     and every lock: Address { not (old marking.locks).is_behind(row, lock) }
 
   claim if is_ready {
-    links.has_advanced(old marking, marking) and not marking.unreached.is_set(row)
+    links.has_advanced(old marking, marking) and not marking.unreached.spec_has(row)
   }
 
   if not marking.unreached.remove(row) { return }
@@ -233,14 +233,14 @@ inline fn Runtime.reach_queue(self, edit marking: Marking, cell: Address) {
 
   claim if is_ready {
     links.has_advanced(old marking, marking)
-      and every row in queue { not marking.unreached.is_set(row) }
+      and every row in queue { not marking.unreached.spec_has(row) }
   }
 
   for row in @waiters.iter(@arena, cell) {
     invariant if is_ready { links.has_advanced(old marking, marking) }
     invariant if is_ready {
       every other in queue {
-        _rest.remaining().has(other) or not marking.unreached.is_set(other)
+        _rest.remaining().has(other) or not marking.unreached.spec_has(other)
       }
     }
 
@@ -284,7 +284,7 @@ fn Runtime.mark_old(self, edit tracer: Tracer, entries: [Address]) -> Settled {
   for at, entry in entries {
     spec trace = OldTrace { tracer, settled, starts }
 
-    invariant every cell: Address { is_start.is_set(cell) == starts.has(cell) }
+    invariant every cell: Address { is_start.spec_has(cell) == starts.has(cell) }
     invariant every cell: Address { not tracer.is_pending(cell) or not is_ready }
     invariant if is_ready {
       links.has_settled(begun, trace) and every done in entries[..at] { trace.has_seen(done) }
@@ -368,7 +368,7 @@ inline fn Runtime.scan_old(
 
       invariant is_exit
         or (not was_exit
-          and every other in queue { _rest.remaining().has(other) or settled.rows.is_set(other) })
+          and every other in queue { _rest.remaining().has(other) or settled.rows.spec_has(other) })
 
       // A wait for a lock is usually short, and its end would unsettle everything.
       if seen_rows.add(row) and @arena.has_kind(cell, :channel) {
@@ -392,7 +392,7 @@ inline fn Runtime.try_settle(self, edit tracer: Tracer, edit settled: Settled, r
   }
 
   claim every other: Row {
-    if before.settled.rows.is_set(other) { settled.rows.is_set(other) }
+    if before.settled.rows.spec_has(other) { settled.rows.spec_has(other) }
   }
 
   (near, far, end) = (@table.near(row), @table.far(row), settled.end)

@@ -2,18 +2,18 @@
 part of stuck
 
 spec fn Runtime.is_running(self, task: Task) -> Bool {
-  @table.row_of(task) is some(row) and @table.rows[row].has_state(:running)
+  @table.spec_find(task) is some(row) and @table.rows[row].has_state(:running)
 }
 
 // Says whether a task is running, and has this slot.
 spec fn Runtime.can_use(self, task: Task, slot: Slot) -> Bool {
-  @is_running(task) and @table.row_of(task) is some(row) and 0 <= slot < @table.slot_count(row)
+  @is_running(task) and @table.spec_find(task) is some(row) and 0 <= slot < @table.slot_count(row)
 }
 
 // What one of a task's slots refers to.
 spec fn Runtime.cell_in(self, task: Task, slot: Slot) -> Address {
-  row = @table.row_of(task) else return null
-  @promise.meaning(@arena, @table.contents(row, slot))
+  row = @table.spec_find(task) else return null
+  @promise.spec_read(@arena, @table.contents(row, slot))
 }
 
 // Says whether a task is running, and this slot of it refers to a cell of this kind.
@@ -75,5 +75,5 @@ spec fn Runtime.can_count(self, bytes: u32) -> Bool { @bytes() + bytes <= Int.ma
 
 // Says whether a task is running, and has just this many slots.
 spec fn Runtime.has_started(self, task: Task, slot_count: Int) -> Bool {
-  @is_running(task) and @table.row_of(task) is some(row) and @table.slot_count(row) == slot_count
+  @is_running(task) and @table.spec_find(task) is some(row) and @table.slot_count(row) == slot_count
 }

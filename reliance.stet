@@ -51,19 +51,19 @@ spec fn Links.is_summed_up_by(self, settled: Settled, live: Live) -> Bool {
     }
   })
     and (every row in 0..in_range(settled.rows.room()) {
-      if settled.rows.is_set(row) { @is_settled(u32(row), settled) }
+      if settled.rows.spec_has(row) { @is_settled(u32(row), settled) }
     })
     and if settled.is_anchored_in(live.cells) {
       (every cell in settled.exits { live.has_cell(cell) })
         and every row in 0..in_range(settled.rows.room()) {
-          if settled.rows.is_set(row) { live.has_row(row) }
+          if settled.rows.spec_has(row) { live.has_row(row) }
         }
     }
 }
 
 spec fn Links.stays_inside(self, cell: Address, settled: Settled) -> Bool {
   (every reference in @arena.spec_references(cell) { reference < settled.end })
-    and every row in @waiters.rows_in(@arena, cell) { settled.rows.is_set(row) }
+    and every row in @waiters.rows_in(@arena, cell) { settled.rows.spec_has(row) }
 }
 
 spec fn Links.is_settled(self, row: Row, settled: Settled) -> Bool {
@@ -76,7 +76,7 @@ spec fn Links.is_settled(self, row: Row, settled: Settled) -> Bool {
 // that are live: a task that was once found stuck has stayed stuck.
 spec fn Runtime.has_every_live_row(self, live: Live) -> Bool {
   every row in 0..in_range(max(max(@table.rows.size, @table.taken.room()), live.rows.size)) {
-    @table.taken.is_set(row)
+    @table.taken.spec_has(row)
         == (@table.rows.get(row) is some(record) and not record.has_state(:gone))
       and if live.has_row(row) { @is_undecided(row) }
   }
@@ -85,15 +85,15 @@ spec fn Runtime.has_every_live_row(self, live: Live) -> Bool {
 // The groups that are kept from earlier collections have each stranded task once, and no others.
 spec fn Runtime.has_stranded_listed(self) -> Bool {
   (every row in 0..in_range(@stranded.rows.room()) {
-    if @stranded.rows.is_set(row) {
-      @table.taken.is_set(row)
+    if @stranded.rows.spec_has(row) {
+      @table.taken.spec_has(row)
         and row < @table.rows.size
         and @stranded.times_listed(@table.task_at(u32(row))) == 1
     }
   })
     and every group in @stranded.by_site {
       every task in group.tasks {
-        @table.row_of(task) is some(row) and @stranded.rows.is_set(row)
+        @table.spec_find(task) is some(row) and @stranded.rows.spec_has(row)
       }
     }
 }
@@ -102,7 +102,7 @@ spec fn Runtime.has_stranded_listed(self) -> Bool {
 // made.
 spec fn Runtime.has_lock_waits_known(self) -> Bool {
   (every task, _ in @stranded.lock_waits {
-    @table.row_of(task) is some(row) and @stranded.rows.is_set(row)
+    @table.spec_find(task) is some(row) and @stranded.rows.spec_has(row)
   })
     and (@has_owned_locks or every row in 0..in_range(@table.rows.size) {
       if @is_undecided(row) and @table.rows[row].has_state(:blocked) {
@@ -112,5 +112,5 @@ spec fn Runtime.has_lock_waits_known(self) -> Bool {
 }
 
 spec fn Runtime.is_undecided(self, row: Int) -> Bool {
-  @table.taken.is_set(row) and not @stranded.rows.is_set(row)
+  @table.taken.spec_has(row) and not @stranded.rows.spec_has(row)
 }

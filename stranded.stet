@@ -53,7 +53,7 @@ inline fn Runtime.add_to_group(edit self, site: u32, task: Task) -> u32 {
 // The tasks in these rows have each been added once, under their own sites, and no others have.
 spec fn Stranded.has_listed(self, before: Runtime, is_added: fn(Row) -> Bool) -> Bool {
   every task: Task {
-    is_new = before.table.row_of(task) is some(row) and is_added(row)
+    is_new = before.table.spec_find(task) is some(row) and is_added(row)
     @times_listed(task) == before.stranded.times_listed(task) + Int(is_new)
       and (if is_new { @lists(before.site_of(task), task) })
       and every site: u32 {
@@ -65,7 +65,7 @@ spec fn Stranded.has_listed(self, before: Runtime, is_added: fn(Row) -> Bool) ->
 // The size of each row's task, or 0 if it's not one of these rows.
 spec fn Runtime.sizes_in(self, rows: Marks) -> [Int] {
   range_list(0, in_range(@table.rows.size))
-    .map(row => if rows.is_set(row) { Int(@table.rows[row].bytes) } else { 0 })
+    .map(row => if rows.spec_has(row) { Int(@table.rows[row].bytes) } else { 0 })
 }
 
 spec fn Runtime.site_of(self, task: Task) -> u32 {
@@ -78,14 +78,14 @@ fn Runtime.strand(edit self, rows: Marks, live: Marks, first_dead: Address, poli
   spec before = old self
   spec sizes = before.sizes_in(rows)
 
-  claim @stranded.has_listed(before, row => rows.is_set(row))
+  claim @stranded.has_listed(before, row => rows.spec_has(row))
   claim every row: Row {
-    if not rows.is_set(row) { @table.has_kept(before.table, row) }
+    if not rows.spec_has(row) { @table.has_kept(before.table, row) }
   }
 
   claim if policy == :reclaim_stuck {
     identical(@stranded.rows, before.stranded.rows) and every row: Row {
-      if rows.is_set(row) { @table.is_empty_at(row) }
+      if rows.spec_has(row) { @table.is_empty_at(row) }
     }
   }
 
@@ -152,14 +152,14 @@ const slot_lead = 24
 // Keeps these tasks, with a note of what `peek` should say of each of their slots.
 fn Runtime.write_down_slots(edit self, rows: Marks) {
   claim every row: Row {
-    if not rows.is_set(row) { @table.has_kept(old @table, row) }
+    if not rows.spec_has(row) { @table.has_kept(old @table, row) }
   }
 
   @stranded.rows.add_all(rows)
   var cells = List<Address>()
   for row in rows.iter() {
     invariant every other: Row {
-      if _rest.has_left(other) { rows.is_set(other) }
+      if _rest.has_left(other) { rows.spec_has(other) }
     }
 
     start = @stranded.values.size + cells.size
@@ -175,7 +175,7 @@ fn Runtime.write_down_slots(edit self, rows: Marks) {
 
 fn Runtime.reclaim_stranded(edit self) {
   claim every row: Row {
-    if (old @stranded.rows).is_set(row) {
+    if (old @stranded.rows).spec_has(row) {
       @table.is_empty_at(row)
     } else {
       @table.has_kept(old @table, row)
@@ -185,11 +185,11 @@ fn Runtime.reclaim_stranded(edit self) {
   rows = replace(edit @stranded, Stranded {}).rows
   for row in rows.iter() {
     invariant every other: Row {
-      if _rest.has_left(other) { rows.is_set(other) }
+      if _rest.has_left(other) { rows.spec_has(other) }
     }
 
     invariant every other: Row {
-      if rows.is_set(other) and not _rest.has_left(other) { @table.is_empty_at(other) }
+      if rows.spec_has(other) and not _rest.has_left(other) { @table.is_empty_at(other) }
     }
 
     @table.reclaim(row)

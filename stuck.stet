@@ -211,7 +211,7 @@ pub fn Runtime.state(self, task: Task) -> State {
 
 // Says what a slot refers to. This also works on a task that's waiting, to see what it holds.
 pub inline fn Runtime.peek(self, task: Task, slot: Slot) -> Value fails Refusal {
-  claim succeeds == (@table.row_of(task) is some(row) and 0 <= slot < @table.slot_count(row))
+  claim succeeds == (@table.spec_find(task) is some(row) and 0 <= slot < @table.slot_count(row))
 
   row = @table.find(task) else fail Refusal.not_running(:gone)
   @check_slot(row, slot)

@@ -76,7 +76,7 @@ inline fn Runtime.oldest(self, cell: Address, is_send: Bool) -> Wait? {
 // Ends a blocked task's wait, with its case for this channel or lock.
 inline fn Runtime.unblock(edit self, cell: Address, wait: Wait, is_closed: Bool = false) {
   // A task that can run isn't passed over as settled.
-  claim not (cell < @settled.end and @settled.rows.is_set(wait.row))
+  claim not (cell < @settled.end and @settled.rows.spec_has(wait.row))
 
   @settled.note_wake(cell, wait.row)
   @waiters.withdraw(edit @arena, @table, wait.row)

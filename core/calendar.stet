@@ -70,7 +70,7 @@ pub type Calendar {
   disarmed: Heap<Int> = Heap(),  // The deadlines of the other pending timers.
 }
   claim 0 <= @fired <= @opened.size and @ring.size <= max_ring_size
-  claim every index, bucket in @ring { bucket.entries.is_empty() or @filled.is_set(index) }
+  claim every index, bucket in @ring { bucket.entries.is_empty() or @filled.spec_has(index) }
 
 pub fn Calendar.new() -> Calendar { Calendar {} }
 
@@ -317,7 +317,7 @@ inline fn add_channels(entries: [Entry], edit channels: List<Address>) {
 pub fn Calendar.disarm(edit self, kept: Marks) {
   // No timer is left to close a cell that takes a freed channel's place, and no other is lost.
   claim every channel: Address {
-    @will_close(channel) == ((old self).will_close(channel) and kept.is_set(channel))
+    @will_close(channel) == ((old self).will_close(channel) and kept.spec_has(channel))
   }
 
   var dues = List<Int>()
@@ -332,7 +332,7 @@ pub fn Calendar.disarm(edit self, kept: Marks) {
 // This and the next two drop the timers of freed channels, and add their deadlines to `dues`.
 fn Calendar.retain_armed_strays(edit self, kept: Marks, edit dues: List<Int>) {
   claim every channel: Address {
-    @strays_close(channel) == ((old self).strays_close(channel) and kept.is_set(channel))
+    @strays_close(channel) == ((old self).strays_close(channel) and kept.spec_has(channel))
   }
 
   for stray in @strays.unordered() {
@@ -345,7 +345,7 @@ fn Calendar.retain_armed_strays(edit self, kept: Marks, edit dues: List<Int>) {
 
 fn Calendar.retain_armed_in_opened(edit self, kept: Marks, edit dues: List<Int>) {
   claim every channel: Address {
-    @opened_closes(channel) == ((old self).opened_closes(channel) and kept.is_set(channel))
+    @opened_closes(channel) == ((old self).opened_closes(channel) and kept.spec_has(channel))
   }
 
   @opened.remove_range(0, replace(edit @fired, 0))
@@ -354,7 +354,7 @@ fn Calendar.retain_armed_in_opened(edit self, kept: Marks, edit dues: List<Int>)
 
 fn Calendar.retain_armed_in_ring(edit self, kept: Marks, edit dues: List<Int>) {
   claim every channel: Address {
-    @ring_closes(channel) == ((old self).ring_closes(channel) and kept.is_set(channel))
+    @ring_closes(channel) == ((old self).ring_closes(channel) and kept.spec_has(channel))
   }
 
   filled = copy @filled
@@ -363,7 +363,7 @@ fn Calendar.retain_armed_in_ring(edit self, kept: Marks, edit dues: List<Int>) {
       every channel: Address {
         closes(@ring[at].entries, channel)
           == (closes(old @ring[at].entries, channel)
-            and (_rest.has_left(u32(at)) or kept.is_set(channel)))
+            and (_rest.has_left(u32(at)) or kept.spec_has(channel)))
       }
     }
 
@@ -381,7 +381,7 @@ fn Calendar.retain_armed_in_ring(edit self, kept: Marks, edit dues: List<Int>) {
 // Adds the deadlines of the others to `dues`.
 fn retain_armed(edit entries: List<Entry>, same_tick: Int, kept: Marks, edit dues: List<Int>) {
   claim every channel: Address {
-    closes(entries, channel) == (closes(old entries, channel) and kept.is_set(channel))
+    closes(entries, channel) == (closes(old entries, channel) and kept.spec_has(channel))
   }
 
   for entry in entries {

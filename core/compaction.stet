@@ -10,7 +10,7 @@ pub data Kept {
 }
 
 pub fn Kept.new(heap: Arena) -> Kept {
-  claim every at: Address { result.marks.is_set(at) == (at == null) }
+  claim every at: Address { result.marks.spec_has(at) == (at == null) }
 
   var kept = Kept { marks: Marks(heap.words.size), holders: Marks(heap.words.size) }
   kept.marks.add(null)
@@ -21,10 +21,10 @@ pub fn Kept.new(heap: Arena) -> Kept {
 pub inline fn Kept.add_body(edit self, heap: Arena, cell: Address) {
   // It marks nothing outside the cell.
   claim every at: Address {
-    if (old @marks).is_set(at) {
-      @marks.is_set(at)
+    if (old @marks).spec_has(at) {
+      @marks.spec_has(at)
     } else {
-      if @marks.is_set(at) { heap.spec_start(cell) <= at < heap.spec_end(cell) }
+      if @marks.spec_has(at) { heap.spec_start(cell) <= at < heap.spec_end(cell) }
     }
   }
 
@@ -42,13 +42,13 @@ spec fn is_reference_of(heap: Arena, cell: Address, at: Int) -> Bool {
 }
 
 spec fn Kept.has_reference_at(self, heap: Arena, at: Int) -> Bool {
-  any cell: Address { @holders.is_set(cell) and is_reference_of(heap, cell, at) }
+  any cell: Address { @holders.spec_has(cell) and is_reference_of(heap, cell, at) }
 }
 
 spec fn Kept.has_no_overlap(self, heap: Arena) -> Bool {
   every a: Address {
     every b: Address {
-      if a < b and @holders.is_set(a) and @holders.is_set(b) {
+      if a < b and @holders.spec_has(a) and @holders.spec_has(b) {
         heap.spec_end(a) <= heap.spec_start(b)
       }
     }
@@ -65,9 +65,9 @@ pub fn slide(edit heap: Arena, take kept: Kept) -> Moves? {
   claim if result is some(moves) and kept.has_no_overlap(before) {
     every at in 0..min(min(before.words.size, kept.marks.room()), 1 << 32) {
       word = before.words[at]
-      if kept.marks.is_set(at) or kept.marks.is_set(at - 1) {
-        heap.words.get(moves.place_of(at))
-          == if kept.has_reference_at(before, at) { moves.place_of(word) } else { word }
+      if kept.marks.spec_has(at) or kept.marks.spec_has(at - 1) {
+        heap.words.get(moves.spec_new_address(at))
+          == if kept.has_reference_at(before, at) { moves.spec_new_address(word) } else { word }
       }
     }
   }
@@ -81,18 +81,18 @@ pub fn slide(edit heap: Arena, take kept: Kept) -> Moves? {
 
   for cell in kept.holders.iter() {
     invariant every other: Address {
-      if _rest.has_left(other) { kept.holders.is_set(other) }
+      if _rest.has_left(other) { kept.holders.spec_has(other) }
     }
 
     invariant if is_ready {
       every at, word in before.words {
         is_done = any holder: Address {
-          kept.holders.is_set(holder)
+          kept.holders.spec_has(holder)
             and not _rest.has_left(holder)
             and is_reference_of(before, holder, at)
         }
 
-        heap.words[at] == if is_done { moves.place_of(word) } else { word }
+        heap.words[at] == if is_done { moves.spec_new_address(word) } else { word }
       }
     }
 

@@ -7,7 +7,7 @@ part proofs/marks
 pub type Marks { blocks: List<u64> }
 
 // Like `has`, but it's false past the end.
-pub spec fn Marks.is_set(self, address: Int) -> Bool {
+pub spec fn Marks.spec_has(self, address: Int) -> Bool {
   opaque
 
   claim if result { 0 <= address < @room() }
@@ -17,8 +17,8 @@ pub spec fn Marks.is_set(self, address: Int) -> Bool {
 
 // Returns marks, all clear, for this many words.
 pub fn Marks.new(word_count: Size) -> Marks {
-  claim result.tally() == 0
-  claim every address: Address { not result.is_set(address) }
+  claim result.spec_count() == 0
+  claim every address: Address { not result.spec_has(address) }
 
   Marks { blocks: List.filled(word_count.ceil_div(64), u64(0)) }
 }
@@ -30,32 +30,32 @@ pub fn Marks.room(self) -> Int { @blocks.size * 64 }
 fn bit(address: Address) -> u64 { u64(1) << (address & 63) }
 
 pub fn Marks.has(self, address: Address) -> Bool {
-  claim result == @is_set(address)
+  claim result == @spec_has(address)
 
   (@blocks[address >> 6] & bit(address)) != 0
 }
 
 // How many marks there are.
-pub spec fn Marks.tally(self) -> Int {
+pub spec fn Marks.spec_count(self) -> Int {
   claim if result == 0 {
-    every address: Address { not @is_set(address) }
+    every address: Address { not @spec_has(address) }
   }
 
   @blocks.sum(bits => bits.count_ones())
 }
 
 pub fn Marks.count(self) -> Int {
-  claim result == @tally()
+  claim result == @spec_count()
 
   @blocks.sum(bits => bits.count_ones())
 }
 
 // Returns true if the mark is new.
 pub fn Marks.add(edit self, address: Address) -> ignorable Bool {
-  claim @tally() == (old self).tally() + Int(result)
-  claim result != (old self).is_set(address)
+  claim @spec_count() == (old self).spec_count() + Int(result)
+  claim result != (old self).spec_has(address)
   claim every other: Address {
-    @is_set(other) == ((old self).is_set(other) or other == address)
+    @spec_has(other) == ((old self).spec_has(other) or other == address)
   }
 
   if @has(address) { return false }
@@ -65,10 +65,10 @@ pub fn Marks.add(edit self, address: Address) -> ignorable Bool {
 
 // Returns true if there was a mark to remove.
 pub fn Marks.remove(edit self, address: Address) -> Bool {
-  claim @tally() == (old self).tally() - Int(result)
-  claim result == (old self).is_set(address)
+  claim @spec_count() == (old self).spec_count() - Int(result)
+  claim result == (old self).spec_has(address)
   claim every other: Address {
-    @is_set(other) == ((old self).is_set(other) and other != address)
+    @spec_has(other) == ((old self).spec_has(other) and other != address)
   }
 
   if not @has(address) { return false }
@@ -79,7 +79,7 @@ pub fn Marks.remove(edit self, address: Address) -> Bool {
 // Grows to the size of `other`, if that's larger.
 pub fn Marks.add_all(edit self, other: Marks) {
   claim every address: Address {
-    @is_set(address) == ((old self).is_set(address) or other.is_set(address))
+    @spec_has(address) == ((old self).spec_has(address) or other.spec_has(address))
   }
 
   @blocks.grow_to(other.blocks.size, 0)
@@ -96,7 +96,7 @@ pub fn Marks.add_all(edit self, other: Marks) {
 // The two may have different sizes.
 pub fn Marks.remove_all(edit self, other: Marks) {
   claim every address: Address {
-    @is_set(address) == ((old self).is_set(address) and not other.is_set(address))
+    @spec_has(address) == ((old self).spec_has(address) and not other.spec_has(address))
   }
 
   for block in 0..min(@blocks.size, other.blocks.size) {
@@ -115,14 +115,14 @@ fn bits_before(address: Address) -> u64 { bit(address) - 1 }
 pub fn Marks.add_range(edit self, first: Address, last: Address) {
   require first <= last
   claim every address: Address {
-    @is_set(address) == ((old self).is_set(address) or first <= address <= last)
+    @spec_has(address) == ((old self).spec_has(address) or first <= address <= last)
   }
 
   var bits = ~bits_before(first)
   for block in (first >> 6)..(last >> 6) {
     invariant bits == if block == first >> 6 { ~bits_before(first) } else { u64.max_value() }
     invariant every address: Address {
-      @is_set(address) == ((old self).is_set(address) or first <= address < block * 64)
+      @spec_has(address) == ((old self).spec_has(address) or first <= address < block * 64)
     }
 
     @blocks[block] |= bits
@@ -159,7 +159,7 @@ pub fn Marks.first_gap_from(self, from: Address) -> Int {
 // Returns the address just past the last mark.
 pub fn Marks.end(self) -> Int {
   claim every address: Address {
-    if @is_set(address) { address < result }
+    if @spec_has(address) { address < result }
   }
 
   block = @blocks.find_last_where(bits => bits != 0) else return 0
@@ -167,8 +167,8 @@ pub fn Marks.end(self) -> Int {
 }
 
 pub fn Marks.grow_to(edit self, word_count: Size) {
-  claim @tally() == (old self).tally()
-  claim every address: Address { @is_set(address) == (old self).is_set(address) }
+  claim @spec_count() == (old self).spec_count()
+  claim every address: Address { @spec_has(address) == (old self).spec_has(address) }
 
   @blocks.grow_to(word_count.ceil_div(64), 0)
 }
@@ -180,7 +180,7 @@ pub fn Marks.shrink_to_fit(edit self) { @blocks.shrink_to_fit() }
 
 // Returns the marked addresses, in order.
 pub inline fn Marks.iter(self) -> Marked {
-  claim every address: Address { result.has_left(address) == @is_set(address) }
+  claim every address: Address { result.has_left(address) == @spec_has(address) }
 
   Marked { blocks: @blocks, next_block: 0, bits: 0 }
 }
@@ -238,7 +238,7 @@ pub fn Marks.first_double_gap(self) -> Int {
 // Marks the word after each one that's marked.
 pub fn Marks.add_successors(edit self) {
   claim every address in 0..@room() {
-    @is_set(address) == ((old self).is_set(address) or (old self).is_set(address - 1))
+    @spec_has(address) == ((old self).spec_has(address) or (old self).spec_has(address - 1))
   }
 
   claim @room() == (old self).room()
@@ -248,7 +248,7 @@ pub fn Marks.add_successors(edit self) {
     invariant carry == if block == 0 { 0 } else { old @blocks[block - 1] >> 63 }
     invariant every at in block..@blocks.size { @blocks[at] == old @blocks[at] }
     invariant every address in 0..block * 64 {
-      @is_set(address) == ((old self).is_set(address) or (old self).is_set(address - 1))
+      @spec_has(address) == ((old self).spec_has(address) or (old self).spec_has(address - 1))
     }
 
     bits |= (bits <<% 1) | replace(edit carry, bits >> 63)
@@ -281,7 +281,7 @@ pub spec fn Moves.keeps(self, address: Int) -> Bool {
 }
 
 // Like `new_address`, but it has a value at any address.
-pub spec fn Moves.place_of(self, address: Int) -> Int {
+pub spec fn Moves.spec_new_address(self, address: Int) -> Int {
   opaque
   block = @blocks.get(address / 64 - @first_block) else return address
   if address < 0 {
@@ -297,7 +297,7 @@ spec fn gaps_below(gaps: u64, bit: Int) -> Int {
 
 pub fn Marks.moves(self) -> Moves {
   claim every address: Address {
-    if @is_set(address) { result.keeps(address) }
+    if @spec_has(address) { result.keeps(address) }
   }
 
   first_block = min(@first_gap_from(0) / 64, @blocks.size - 1)
@@ -325,7 +325,7 @@ pub fn Marks.moves(self) -> Moves {
 }
 
 pub inline fn Moves.new_address(self, address: Address) -> Address {
-  claim result == @place_of(address)
+  claim result == @spec_new_address(address)
 
   offset = u32(max(address - @first_block * 64, 0))
   CountedBlock { gaps, gaps_before } = @blocks[offset >> 6]
@@ -334,7 +334,7 @@ pub inline fn Moves.new_address(self, address: Address) -> Address {
 
 pub inline fn Moves.rewrite(self, edit references: [Address]) {
   claim references.size == old references.size
-    and every at, reference in references { reference == @place_of(old references[at]) }
+    and every at, reference in references { reference == @spec_new_address(old references[at]) }
 
   for edit reference in references { reference = @new_address(reference) }
 }
@@ -343,7 +343,7 @@ pub inline fn Moves.rewrite(self, edit references: [Address]) {
 pub fn Moves.apply(self, edit words: List<u32>) {
   // Each word that's kept is now where `new_address` says.
   claim every address, word in old words {
-    if @keeps(address) { words.get(@place_of(address)) == word }
+    if @keeps(address) { words.get(@spec_new_address(address)) == word }
   }
 
   var to = @first_block * 64
@@ -373,7 +373,7 @@ pub fn Moves.apply(self, edit words: List<u32>) {
         one_more_bit(block.gaps, next)
       }
 
-      prove @place_of(from + next) == to
+      prove @spec_new_address(from + next) == to
       prove every address in from + done..from + next { not @keeps(address) }
       words[to] = words[from + bits.trailing_zeros()]
       to += 1

@@ -21,12 +21,12 @@ pub fn Promise.new() -> Promise {
 }
 
 // The reference that a slot's contents stand for.
-pub spec fn Promise.meaning(self, heap: Arena, contents: Address) -> Address {
+pub spec fn Promise.spec_read(self, heap: Arena, contents: Address) -> Address {
   if contents == promised { heap.words.get(@place) else null } else { contents }
 }
 
 pub inline fn Promise.read(self, heap: Arena, contents: Address) -> Address {
-  claim result == @meaning(heap, contents)
+  claim result == @spec_read(heap, contents)
 
   if contents == promised { heap.words[@place] } else { contents }
 }
@@ -41,7 +41,7 @@ pub spec fn Promise.reference_in(
 ) -> Address? {
   contents = table.contents(row, slot)
   is_known = @place != null and (@holder.is_at(row, slot) or @heir.is_at(row, slot))
-  reference = @meaning(heap, contents)
+  reference = @spec_read(heap, contents)
   if reference == promised or (contents == promised and not is_known) { none } else { reference }
 }
 

@@ -95,7 +95,7 @@ pub spec fn Survey.is_fair(self, live: Marks) -> Bool {
   every cell: Address {
     waiting =
       @transfers.contents().count(transfer => transfer.cell == cell and transfer.from == unowned)
-    @counted.count_of(cell) + waiting <= Int(@owners.is_owned(cell) and not live.is_set(cell))
+    @counted.count_of(cell) + waiting <= Int(@owners.is_owned(cell) and not live.spec_has(cell))
   }
 }
 
@@ -165,7 +165,7 @@ pub fn Survey.finish(take self, heap: Arena, live: Marks) -> Ledger {
 spec data Cells { addresses: [Address] }
 
 spec fn Cells.are_fair(self, live: Marks) -> Bool {
-  every cell: Address { @addresses.count_of(cell) <= Int(not live.is_set(cell)) }
+  every cell: Address { @addresses.count_of(cell) <= Int(not live.spec_has(cell)) }
 }
 
 // Says whether these are the bytes of some cells, of which none is live and none is there twice.

@@ -20,8 +20,8 @@ pub type Settled {
   pub readonly exits: List<Address>,
   is_exit: Marks,
 }
-  claim @anchor_count == @anchors.tally()
-  claim every cell: Address { @is_exit.is_set(cell) == @exits.has(cell) }
+  claim @anchor_count == @anchors.spec_count()
+  claim every cell: Address { @is_exit.spec_has(cell) == @exits.has(cell) }
 
 pub fn Settled.nothing() -> Settled { Settled(null, 0) }
 
@@ -55,12 +55,12 @@ pub fn Settled.add_exit(edit self, cell: Address) {
   if @is_exit.add(cell) { @exits.push(cell) }
 }
 
-pub spec fn Settled.is_anchor(self, cell: Address) -> Bool { @anchors.is_set(cell) }
+pub spec fn Settled.is_anchor(self, cell: Address) -> Bool { @anchors.spec_has(cell) }
 
 // Says whether something is settled, and each anchor is among the cells that are true here.
 pub spec fn Settled.is_anchored_in(self, cells: [Bool]) -> Bool {
   @end != null and every cell in 0..in_range(@anchors.room()) {
-    if @anchors.is_set(cell) { cells.get(cell) == true }
+    if @anchors.spec_has(cell) { cells.get(cell) == true }
   }
 }
 
@@ -74,9 +74,9 @@ pub fn Settled.is_reached_from(self, cells: [Address]) -> Bool {
 
   var missing = copy @anchors, count = @anchor_count
   for cell in cells {
-    invariant count == missing.tally()
+    invariant count == missing.spec_count()
     invariant every anchor: Address {
-      if @is_anchor(anchor) { missing.is_set(anchor) or cells.has(anchor) }
+      if @is_anchor(anchor) { missing.spec_has(anchor) or cells.has(anchor) }
     }
 
     if count == 0 { break }

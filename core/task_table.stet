@@ -196,7 +196,7 @@ pub fn TaskTable.shrink_side_lists(edit self) {
 // Drops the free rows at the end of the table.
 pub fn TaskTable.trim(edit self) {
   claim every row: Row {
-    if (old @taken).is_set(row) { @rows.get(row) == (old @rows).get(row) }
+    if (old @taken).spec_has(row) { @rows.get(row) == (old @rows).get(row) }
   }
 
   claim every row: Row {
@@ -214,7 +214,7 @@ pub inline fn TaskTable.task_at(self, row: Row) -> Task {
 }
 
 // The row whose record has this task's number, unless the task is gone.
-pub spec fn TaskTable.row_of(self, task: Task) -> Row? {
+pub spec fn TaskTable.spec_find(self, task: Task) -> Row? {
   if task.row < @rows.size and @rows[task.row].header >> number_shift == task.number {
     task.row
   } else {
@@ -242,7 +242,7 @@ pub spec fn TaskTable.contents(self, row: Row, slot: Int) -> Address {
 
 // Says whether a row has the same record as it had in `before`, and is taken if it was then.
 pub spec fn TaskTable.has_kept(self, before: TaskTable, row: Row) -> Bool {
-  @rows.get(row) == before.rows.get(row) and @taken.is_set(row) == before.taken.is_set(row)
+  @rows.get(row) == before.rows.get(row) and @taken.spec_has(row) == before.taken.spec_has(row)
 }
 
 // Says whether a row has no task.
@@ -252,7 +252,7 @@ pub spec fn TaskTable.is_empty_at(self, row: Row) -> Bool {
 
 // Returns none if the task is gone.
 pub inline fn TaskTable.find(self, task: Task) -> Row? {
-  claim result == @row_of(task)
+  claim result == @spec_find(task)
   claim if result is some(row) { @task_at(row) == task }
 
   if (try @rows.get(task.row)).number() == task.number { task.row } else { none }
@@ -261,7 +261,11 @@ pub inline fn TaskTable.find(self, task: Task) -> Row? {
 // Returns none unless the task is running.
 pub inline fn TaskTable.find_running(self, task: Task) -> Row? {
   claim result
-    == if @row_of(task) is some(row) and @rows[row].has_state(:running) { task.row } else { none }
+    == if @spec_find(task) is some(row) and @rows[row].has_state(:running) {
+      task.row
+    } else {
+      none
+    }
 
   header = (try @rows.get(task.row)).header
   if (header & ~slots_bits) == u64.wrap(task.number) <<% number_shift { task.row } else { none }

@@ -11,7 +11,7 @@ pub type Tracer {
   found: Queue<Address>,  // The cells that have been reached, and not yet scanned.
 }
 
-pub spec fn Tracer.has(self, cell: Address) -> Bool { @kept.marks.is_set(cell) }
+pub spec fn Tracer.has(self, cell: Address) -> Bool { @kept.marks.spec_has(cell) }
 
 pub spec fn Tracer.is_pending(self, cell: Address) -> Bool {
   opaque

@@ -14,7 +14,7 @@ spec fn Links.is_scanned(self, marking: Marking, cell: Address) -> Bool {
 }
 
 spec fn Links.has_reached_queue(self, marking: Marking, cell: Address) -> Bool {
-  every row in @waiters.rows_in(@arena, cell) { not marking.unreached.is_set(row) }
+  every row in @waiters.rows_in(@arena, cell) { not marking.unreached.spec_has(row) }
 }
 
 // It's an owned lock that marking will come back to, if its holder is live.
@@ -44,7 +44,7 @@ spec fn Links.is_on_track(self, marking: Marking) -> Bool {
     and every row: Row {
       every lock: Address {
         if marking.locks.is_behind(row, lock) {
-          @is_live_owned_lock(lock) and marking.unreached.is_set(row)
+          @is_live_owned_lock(lock) and marking.unreached.spec_has(row)
         }
       }
     }
@@ -73,10 +73,10 @@ spec fn Links.has_advanced(self, before: Marking, after: Marking) -> Bool {
       }
     })
     and (every row: Row {
-      if after.unreached.is_set(row) { before.unreached.is_set(row) }
+      if after.unreached.spec_has(row) { before.unreached.spec_has(row) }
     })
     and (every row: Row {
-      if before.unreached.is_set(row) and not after.unreached.is_set(row) {
+      if before.unreached.spec_has(row) and not after.unreached.spec_has(row) {
         @live().has_row(row) and after.has_seen_all(@table.references_of(row))
       }
     })
@@ -112,7 +112,7 @@ spec fn Links.is_old_on_track(self, trace: OldTrace) -> Bool {
       if trace.settled.exits.has(cell) { @live().has_cell(cell) }
     })
     and every row: Row {
-      if trace.settled.rows.is_set(row) { @live().has_row(row) }
+      if trace.settled.rows.spec_has(row) { @live().has_row(row) }
     }
 }
 
@@ -127,10 +127,10 @@ spec fn Links.has_settled(self, before: OldTrace, after: OldTrace) -> Bool {
       if before.settled.exits.has(cell) { after.settled.exits.has(cell) }
     })
     and (every row: Row {
-      if before.settled.rows.is_set(row) { after.settled.rows.is_set(row) }
+      if before.settled.rows.spec_has(row) { after.settled.rows.spec_has(row) }
     })
     and (every row: Row {
-      if after.settled.rows.is_set(row) and not before.settled.rows.is_set(row) {
+      if after.settled.rows.spec_has(row) and not before.settled.rows.spec_has(row) {
         every cell in @table.references_of(row) { after.has_seen(cell) }
       }
     })
@@ -168,7 +168,7 @@ spec fn Links.has_covered(
       if settled.exits.has(cell) { @live().has_cell(cell) }
     })
     and (every row: Row {
-      if settled.rows.is_set(row) {
+      if settled.rows.spec_has(row) {
         @live().has_row(row) and every cell in @table.references_of(row) { after.has(cell) }
       }
     })
@@ -181,7 +181,7 @@ spec fn Links.has_covered(
           and not before.has(cell)
           and not settled.exits.has(cell) {
         (every reference in @arena.spec_references(cell) { after.has(reference) })
-          and every row in @waiters.rows_in(@arena, cell) { settled.rows.is_set(row) }
+          and every row in @waiters.rows_in(@arena, cell) { settled.rows.spec_has(row) }
       }
     }
 }
@@ -190,7 +190,7 @@ spec fn Links.has_covered(
 spec fn Links.has_reached(self, marking: Marking, node: Node) -> Bool {
   match node {
     :cell(cell) => cell == null or (@live().has_cell(cell) and marking.tracer.has(cell))
-    :task(row) => @live().has_row(row) and not marking.unreached.is_set(row)
+    :task(row) => @live().has_row(row) and not marking.unreached.spec_has(row)
   }
 }
 
@@ -248,16 +248,16 @@ spec fn Links.has_only_locks_left(self, marking: Marking, rows: Marks) -> Bool {
     and marking.fence == null
     and marking.is_finished()
     and (every row: Row {
-      if @is_root(:task(row)) { not marking.unreached.is_set(row) }
+      if @is_root(:task(row)) { not marking.unreached.spec_has(row) }
     })
     and (every channel: Address {
       if @is_root(:cell(channel)) { marking.tracer.has(channel) }
     })
     and (every row: Row {
-      if marking.unreached.is_set(row) or @live().has_row(row) { rows.is_set(row) }
+      if marking.unreached.spec_has(row) or @live().has_row(row) { rows.spec_has(row) }
     })
     and (every row: Row {
-      if rows.is_set(row) and not marking.unreached.is_set(row) {
+      if rows.spec_has(row) and not marking.unreached.spec_has(row) {
         @live().has_row(row) and marking.has_seen_all(@table.references_of(row))
       }
     })
@@ -280,12 +280,12 @@ proof fn three_parts_leave_only_locks(
 
   require every cell: Address { begun.tracer.has(cell) == (cell == null) }
   require every row: Row {
-    if live.has_row(row) { begun.unreached.is_set(row) }
+    if live.has_row(row) { begun.unreached.spec_has(row) }
   }
 
   require links.has_advanced(begun, among_new), among_new.is_finished()
   require every row: Row {
-    if links.is_root(:task(row)) { not among_new.unreached.is_set(row) }
+    if links.is_root(:task(row)) { not among_new.unreached.spec_has(row) }
   }
 
   require every channel: Address {
@@ -294,8 +294,8 @@ proof fn three_parts_leave_only_locks(
 
   require links.has_covered(among_new.tracer, past_old.tracer, among_new.entries, settled)
   require every row: Row {
-    past_old.unreached.is_set(row)
-      == (among_new.unreached.is_set(row) and not settled.rows.is_set(row))
+    past_old.unreached.spec_has(row)
+      == (among_new.unreached.spec_has(row) and not settled.rows.spec_has(row))
   }
 
   require past_old.fence == null, identical(past_old.locks, among_new.locks)
@@ -323,7 +323,7 @@ proof fn all_is_reached(links: Links, marking: Marking, rows: Marks) {
   require every lock: Address { not marking.locks.is_ready(lock) }
 
   claim every row: Row {
-    marking.unreached.is_set(row) == (rows.is_set(row) and not live.has_row(row))
+    marking.unreached.spec_has(row) == (rows.spec_has(row) and not live.has_row(row))
   }
 
   claim every cell: Address {

@@ -3,7 +3,7 @@ part of stuck
 
 // Says whether a loop over `rows`, which has `rest` to go, has been to this row.
 spec fn is_visited(rows: Marks, rest: Marked, row: Row) -> Bool {
-  rows.is_set(row) and not rest.has_left(row)
+  rows.spec_has(row) and not rest.has_left(row)
 }
 
 // The rows that haven't been visited are as they were, and a reclaim has emptied the others.
@@ -15,7 +15,7 @@ spec fn Runtime.has_only_changed_visited(
   policy: Policy,
 ) -> Bool {
   every row: Row {
-    (if rest.has_left(row) { rows.is_set(row) })
+    (if rest.has_left(row) { rows.spec_has(row) })
       and if is_visited(rows, rest, row) {
         if policy == :reclaim_stuck { @table.is_empty_at(row) }
       } else {
@@ -35,8 +35,9 @@ spec fn are_visited_sizes(added: [Int], sizes: [Int], rest: Marked) -> Bool {
 // A stuck task is either listed already, or in a row that marking looks at and leaves over.
 proof fn stuck_is_old_or_new(runtime: Runtime, task: Task) {
   spec live = runtime.links().live()
-  spec is_new =
-    runtime.table.row_of(task) is some(row) and runtime.is_undecided(row) and not live.has_row(row)
+  spec is_new = runtime.table.spec_find(task) is some(row)
+    and runtime.is_undecided(row)
+    and not live.has_row(row)
 
   require runtime.is_sound(live)
 

@@ -8,7 +8,8 @@ spec fn Moves.has_moved(self, before: [u32], words: [u32], from: Int, to: Int) -
     and 0 <= to <= from
     and (every address in 0..min(from, before.size) {
       if @keeps(address) {
-        0 <= @place_of(address) < to and words.get(@place_of(address)) == before[address]
+        0 <= @spec_new_address(address) < to
+          and words.get(@spec_new_address(address)) == before[address]
       }
     })
     and every address in from..before.size { words[address] == before[address] }
