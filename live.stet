@@ -30,7 +30,7 @@ spec fn Links.is_dormant(self, channel: Address) -> Bool {
 spec fn Links.leads_to(self, from: Node, to: Node) -> Bool {
   match (from, to) {
     (:task(row), :cell(cell)) => @table.references_of(row).has(cell)
-    (:cell(holder), :cell(cell)) => holder != null and @arena.spec_references(holder).has(cell)
+    (:cell(source), :cell(cell)) => source != null and @arena.spec_references(source).has(cell)
     (:cell(cell), :task(row)) => cell != null and @waiters.rows_in(@arena, cell).has(row)
     (:task(_), :task(_)) => false
   }

@@ -70,9 +70,9 @@ pub inline fn Runtime.store(edit self, task: Task, object: Slot, field: Int, fro
   row = @running(task)
   target = @field(row, object, field)
   reference = @reference(row, from)
-  holder = @read(row, object)
+  referrer = @read(row, object)
   @promise.before_store(@arena, edit @table, target)
-  @settled.note_change(holder, replace(edit @arena.words[target], reference))
+  @settled.note_change(referrer, replace(edit @arena.words[target], reference))
 }
 
 inline fn Runtime.field(self, row: Row, object: Slot, field: Int) -> Address {

@@ -5,14 +5,16 @@ import ./marks { Marks, Moves }
 
 // The cells that are to be kept.
 pub data Kept {
-  marks: Marks,    // Each word of a cell but its last, so that a bare cell takes a single mark.
-  holders: Marks,  // The cells that aren't bare, which are the only ones that can hold references.
+  // Each word of a cell but its last, so that a bare cell takes a single mark.
+  marks: Marks,
+  // The cells that aren't bare, which are the only ones that can hold references.
+  referrers: Marks,
 }
 
 pub fn Kept.new(heap: Arena) -> Kept {
   claim every at: Address { result.marks.spec_has(at) == (at == null) }
 
-  var kept = Kept { marks: Marks(heap.words.size), holders: Marks(heap.words.size) }
+  var kept = Kept { marks: Marks(heap.words.size), referrers: Marks(heap.words.size) }
   kept.marks.add(null)
   kept
 }
@@ -30,7 +32,7 @@ pub inline fn Kept.add_body(edit self, heap: Arena, cell: Address) {
 
   if heap.is_bare(cell) { return }
   @marks.add_range(heap.start(cell), heap.end(cell) - 2)
-  @holders.add(cell)
+  @referrers.add(cell)
 }
 
 // Returns where the first cell that isn't kept starts, or else the end of the arena.
@@ -42,13 +44,15 @@ spec fn is_reference_of(heap: Arena, cell: Address, at: Int) -> Bool {
 }
 
 spec fn Kept.has_reference_at(self, heap: Arena, at: Int) -> Bool {
-  any cell: Address { @holders.spec_has(cell) and is_reference_of(heap, cell, at) }
+  any cell: Address {
+    @referrers.spec_has(cell) and is_reference_of(heap, cell, at)
+  }
 }
 
 spec fn Kept.has_no_overlap(self, heap: Arena) -> Bool {
   every a: Address {
     every b: Address {
-      if a < b and @holders.spec_has(a) and @holders.spec_has(b) {
+      if a < b and @referrers.spec_has(a) and @referrers.spec_has(b) {
         heap.spec_end(a) <= heap.spec_start(b)
       }
     }
@@ -79,17 +83,17 @@ pub fn slide(edit heap: Arena, take kept: Kept) -> Moves? {
   moves = kept.marks.moves()
   if moves.word_count == heap.words.size { return none }
 
-  for cell in kept.holders.iter() {
+  for cell in kept.referrers.iter() {
     invariant every other: Address {
-      if _rest.has_left(other) { kept.holders.spec_has(other) }
+      if _rest.has_left(other) { kept.referrers.spec_has(other) }
     }
 
     invariant if is_ready {
       every at, word in before.words {
-        is_done = any holder: Address {
-          kept.holders.spec_has(holder)
-            and not _rest.has_left(holder)
-            and is_reference_of(before, holder, at)
+        is_done = any referrer: Address {
+          kept.referrers.spec_has(referrer)
+            and not _rest.has_left(referrer)
+            and is_reference_of(before, referrer, at)
         }
 
         heap.words[at] == if is_done { moves.spec_new_address(word) } else { word }

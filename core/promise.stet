@@ -11,13 +11,18 @@ import ./task_table { Row, TaskTable, near_slots }
 // address.
 pub const promised: Address = 1
 
-type Holder { row: Row, slot: u8 }
+type Recipient { row: Row, slot: u8 }
 
-// `place` is null if there's no promise. `heir` is `holder` again until the promise is passed on.
-pub type Promise { place: Address, holder: Holder, heir: Holder }
+// `place` is null if there's no promise. `heir` is `recipient` again until the promise is passed
+// on.
+pub type Promise { place: Address, recipient: Recipient, heir: Recipient }
 
 pub fn Promise.new() -> Promise {
-  Promise { place: null, holder: Holder { row: 0, slot: 0 }, heir: Holder { row: 0, slot: 0 } }
+  Promise {
+    place: null,
+    recipient: Recipient { row: 0, slot: 0 },
+    heir: Recipient { row: 0, slot: 0 },
+  }
 }
 
 // The reference that a slot's contents stand for.
@@ -40,12 +45,12 @@ pub spec fn Promise.reference_in(
   slot: Size,
 ) -> Address? {
   contents = table.contents(row, slot)
-  is_known = @place != null and (@holder.is_at(row, slot) or @heir.is_at(row, slot))
+  is_known = @place != null and (@recipient.is_at(row, slot) or @heir.is_at(row, slot))
   reference = @spec_read(heap, contents)
   if reference == promised or (contents == promised and not is_known) { none } else { reference }
 }
 
-spec fn Holder.is_at(self, row: Row, slot: Size) -> Bool { @row == row and @slot == slot }
+spec fn Recipient.is_at(self, row: Row, slot: Size) -> Bool { @row == row and @slot == slot }
 
 // Copies a field into a slot, or promises to.
 pub inline fn Promise.load(
@@ -64,8 +69,8 @@ pub inline fn Promise.load(
   heap.words.prefetch(place)
   @keep(heap, edit table)
   table.slot(row, slot) = promised
-  holder = Holder { row, slot: u8(slot) }
-  self = Promise { place, holder, heir: holder }
+  recipient = Recipient { row, slot: u8(slot) }
+  self = Promise { place, recipient, heir: recipient }
 }
 
 // Fills a new task's slot with the contents of another's.
@@ -79,8 +84,8 @@ pub inline fn Promise.pass(
 ) {
   table.slot(row, slot) = contents
   if contents != promised { return }
-  if slot < near_slots and @heir == @holder {
-    @heir = Holder { row, slot: u8(slot) }
+  if slot < near_slots and @heir == @recipient {
+    @heir = Recipient { row, slot: u8(slot) }
   } else {
     table.slot(row, slot) = heap.words[@place]
   }
@@ -98,13 +103,13 @@ pub inline fn Promise.keep(edit self, heap: Arena, edit table: TaskTable) {
 
   if @place == null { return }
   reference = heap.words[replace(edit @place, null)]
-  keep_for(edit table, @holder, reference)
+  keep_for(edit table, @recipient, reference)
   keep_for(edit table, @heir, reference)
 }
 
 // The slot may have been given something else by now, or even belong to another task.
-inline fn keep_for(edit table: TaskTable, holder: Holder, reference: Address) {
-  edit contents = table.rows[holder.row].slots[holder.slot]
+inline fn keep_for(edit table: TaskTable, recipient: Recipient, reference: Address) {
+  edit contents = table.rows[recipient.row].slots[recipient.slot]
   if contents == promised { contents = reference }
 }
 

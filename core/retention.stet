@@ -1,25 +1,25 @@
 // Works out how many bytes each group of stuck tasks keeps from being freed.
 //
 // Tracing each group by itself would go over a shared structure once for every group. Here a cell
-// is owned by the first group that reaches it, and becomes shared if another one does too, so it's
-// scanned twice at most.
+// is retained by the first group that reaches it, and becomes shared if another one does too, so
+// it's scanned twice at most.
 //
-// Once live code has lost a cell, no task that gets stuck later can reach it, so its owner is
+// Once live code has lost a cell, no task that gets stuck later can reach it, so its retainer is
 // final. A ledger therefore keeps only totals, and the live cells that may still be added to them.
 import ./arena { Address, Arena, null }
 import ./marks { Marks, Moves }
 import ./queue { Queue }
 
 // A group's number plus `first_group`, or one of the other two.
-type Owner = u32
+type Retainer = u32
 
-const unowned: Owner = 0
-const shared: Owner = 1
-const first_group: Owner = 2
+const nobody: Retainer = 0
+const shared: Retainer = 1
+const first_group: Retainer = 2
 
-// A reference to a live cell, from a stuck task or from a cell that has this owner.
-type Hold { cell: Address, owner: Owner }
-  claim @owner != unowned
+// A reference to a live cell, from a stuck task or from a cell that has this retainer.
+type Hold { cell: Address, retainer: Retainer }
+  claim @retainer != nobody
 
 pub type Ledger { bytes: List<Int> = [0, 0], holds: List<Hold> = [] }
 
@@ -39,39 +39,39 @@ pub fn Ledger.relocate(edit self, moves: Moves) {
   for edit hold in @holds { hold.cell = moves.new_address(hold.cell) }
 }
 
-// Each cell's owner, by half of its address, since a cell has at least two words. Only one of the
-// lists is used, and the narrow one is a quarter of the size.
-type Owners { first: Address, narrow: List<u8>, wide: List<u32> }
+// Each cell's retainer, by half of its address, since a cell has at least two words. Only one of
+// the lists is used, and the narrow one is a quarter of the size.
+type Retainers { first: Address, narrow: List<u8>, wide: List<u32> }
 
-fn Owners.new(first: Address, end: Size, owner_count: Size) -> Owners {
+fn Retainers.new(first: Address, end: Size, retainer_count: Size) -> Retainers {
   size = (end - first).ceil_div(2)
-  if owner_count <= 256 {
-    Owners { first, narrow: List.filled(size, u8(0)), wide: [] }
+  if retainer_count <= 256 {
+    Retainers { first, narrow: List.filled(size, u8(0)), wide: [] }
   } else {
-    Owners { first, narrow: [], wide: List.filled(size, unowned) }
+    Retainers { first, narrow: [], wide: List.filled(size, nobody) }
   }
 }
 
-spec fn Owners.is_owned(self, cell: Address) -> Bool {
+spec fn Retainers.is_retained(self, cell: Address) -> Bool {
   index = (cell - @first) / 2
   cell >= @first
     and (if @wide.is_empty() { @narrow.get(index) else 0 } else { @wide.get(index) else 0 })
-      != unowned
+      != nobody
 }
 
-inline fn Owners.get(self, cell: Address) -> Owner {
+inline fn Retainers.get(self, cell: Address) -> Retainer {
   index = (cell - @first) / 2
   if @wide.is_empty() { @narrow[index] } else { @wide[index] }
 }
 
-inline fn Owners.set(edit self, cell: Address, owner: Owner) {
+inline fn Retainers.set(edit self, cell: Address, retainer: Retainer) {
   index = (cell - @first) / 2
-  if @wide.is_empty() { @narrow[index] = u8(owner) } else { @wide[index] = owner }
+  if @wide.is_empty() { @narrow[index] = u8(retainer) } else { @wide[index] = retainer }
 }
 
 // A cell that has changed hands, and has yet to be scanned.
-type Transfer { cell: Address, from: Owner, to: Owner }
-  claim @to != unowned
+type Transfer { cell: Address, from: Retainer, to: Retainer }
+  claim @to != nobody
 
 // Transfers wait in a queue while their cells are fetched.
 const batch_size = 64
@@ -84,7 +84,7 @@ const prefetch_distance = 16
 // belongs to its own site's group.
 pub type Survey {
   ledger: Ledger,
-  owners: Owners,
+  retainers: Retainers,
   transfers: Queue<Transfer>,
   is_last: Bool,
   counted: ProofOnly<List<Address>> = proof_only([]),  // The cells whose bytes it has added.
@@ -94,8 +94,9 @@ pub type Survey {
 pub spec fn Survey.is_fair(self, live: Marks) -> Bool {
   every cell: Address {
     waiting =
-      @transfers.contents().count(transfer => transfer.cell == cell and transfer.from == unowned)
-    @counted.count_of(cell) + waiting <= Int(@owners.is_owned(cell) and not live.spec_has(cell))
+      @transfers.contents().count(transfer => transfer.cell == cell and transfer.from == nobody)
+    @counted.count_of(cell) + waiting
+      <= Int(@retainers.is_retained(cell) and not live.spec_has(cell))
   }
 }
 
@@ -120,12 +121,12 @@ pub fn Survey.new(
   claim result.is_fair(live) and result.other_bytes(heap) == ledger.total()
 
   ledger.bytes.grow_to(group_count + first_group, 0)
-  owners = Owners(first_dead, heap.words.size, ledger.bytes.size)
+  retainers = Retainers(first_dead, heap.words.size, ledger.bytes.size)
   var holds = ledger.holds.take()
-  var survey = Survey { ledger, owners, transfers: Queue(), is_last }
+  var survey = Survey { ledger, retainers, transfers: Queue(), is_last }
   holds.retain(hold => {
     if survey.is_live(live, hold.cell) { return true }
-    survey.reach(heap, live, hold.cell, hold.owner)
+    survey.reach(heap, live, hold.cell, hold.retainer)
     false
   })
 
@@ -134,7 +135,7 @@ pub fn Survey.new(
 }
 
 inline fn Survey.is_live(self, live: Marks, cell: Address) -> Bool {
-  cell < @owners.first or live.has(cell)
+  cell < @retainers.first or live.has(cell)
 }
 
 // Adds a stuck task's own size to its group.
@@ -175,19 +176,19 @@ pub spec fn is_fair_gain(bytes: Int, heap: Arena, live: Marks) -> Bool {
   }
 }
 
-inline fn Survey.reach(edit self, heap: Arena, live: Marks, cell: Address, owner: Owner) {
-  proved require owner != unowned
+inline fn Survey.reach(edit self, heap: Arena, live: Marks, cell: Address, retainer: Retainer) {
+  proved require retainer != nobody
   claim @follows(old self, heap, live)
 
   if @is_live(live, cell) {
-    if not @is_last and cell != null { @ledger.holds.push(Hold { cell, owner }) }
+    if not @is_last and cell != null { @ledger.holds.push(Hold { cell, retainer }) }
     return
   }
 
-  from = @owners.get(cell)
-  if from == owner or from == shared { return }
-  to = if from == unowned { owner } else { shared }
-  @owners.set(cell, to)
+  from = @retainers.get(cell)
+  if from == retainer or from == shared { return }
+  to = if from == nobody { retainer } else { shared }
+  @retainers.set(cell, to)
   heap.words.prefetch(cell)
   @transfers.push(Transfer { cell, from, to })
 }
@@ -199,8 +200,8 @@ fn Survey.scan_all(edit self, heap: Arena, live: Marks) {
     invariant @follows(old self, heap, live)
 
     bytes = heap.bytes_of(cell)
-    if from != unowned { @ledger.bytes[from] -= bytes }
-    @counted = proof_only(if from == unowned { @counted + [cell] } else { @counted })
+    if from != nobody { @ledger.bytes[from] -= bytes }
+    @counted = proof_only(if from == nobody { @counted + [cell] } else { @counted })
     @ledger.bytes[to] += bytes
     if heap.is_bare(cell) { continue }
 

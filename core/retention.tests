@@ -24,7 +24,8 @@ test "it agrees with tracing each group by itself" (seed: u32) {
   }
 
   // Live code loses its roots one at a time, and tasks get stuck holding what was live until then.
-  // The last group's owner is 255 if there are 254, which is the most that a narrow list can hold.
+  // The last group's retainer is 255 if there are 254, which is the most that a narrow list can
+  // hold.
   group_count = each(5, 254, 255, 256, 300)
   var live_roots = rng.sample(cells, 3), reachable_before = cells
   var groups = List.filled(5, List<Address>()), ledger = Ledger()
@@ -46,10 +47,10 @@ test "it agrees with tracing each group by itself" (seed: u32) {
     held = groups.map(roots => reachable(heap, roots).difference(live))
     var by_group = List.filled(5, 0), shared_bytes = 0
     for cell in cells {
-      holders = held.count(group => group.has(cell))
-      if holders > 1 { shared_bytes += heap.bytes_of(cell) }
+      retainers = held.count(group => group.has(cell))
+      if retainers > 1 { shared_bytes += heap.bytes_of(cell) }
       for index, group in held {
-        if holders == 1 and group.has(cell) { by_group[index] += heap.bytes_of(cell) }
+        if retainers == 1 and group.has(cell) { by_group[index] += heap.bytes_of(cell) }
       }
     }
 

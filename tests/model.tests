@@ -75,8 +75,8 @@ test "it agrees when there are more sites than a task's record can name" {
   }
 }
 
-// Owners take a byte each until there are 255 groups. The tasks get stuck in the opposite order to
-// their sites. Each holds an object of its own, and one that it shares with a neighbor.
+// Retainers take a byte each until there are 255 groups. The tasks get stuck in the opposite order
+// to their sites. Each holds an object of its own, and one that it shares with a neighbor.
 test "it agrees as the groups outgrow a byte, all at once or one at a time" {
   shape = Shape { slot_count: 2, sites: List.filled_by(257, site => site) }
   var program = Program(shape), model = Model { shape }
@@ -245,25 +245,25 @@ fn Model.collect(edit self, policy: Policy) -> Findings {
 
   by_site = @shape.sites.map(site => stuck.filter(task => @tasks[task].site == site))
   held = by_site.map(group => @reachable(group.map(task => @tasks[task].cell)).difference(live))
-  holders = List.filled_by(@cells.size, cell => held.count(cells => cells.has(cell)))
+  retainers = List.filled_by(@cells.size, cell => held.count(cells => cells.has(cell)))
   groups = List.filled_by(by_site.size, group => {
     (
       site_name(@shape.sites[group]),
       by_site[group],
-      @bytes_where(cell => held[group].has(cell) and holders[cell] == 1),
+      @bytes_where(cell => held[group].has(cell) and retainers[cell] == 1),
     )
   })
 
   findings = Findings {
     groups: groups.filter(group => group.1.size > 0).sorted_by(group => -group.2),
-    shared: @bytes_where(cell => holders[cell] > 1),
+    shared: @bytes_where(cell => retainers[cell] > 1),
     live: @bytes_where(cell => live.has(cell)),
-    garbage: @bytes_where(cell => not live.has(cell) and holders[cell] == 0),
+    garbage: @bytes_where(cell => not live.has(cell) and retainers[cell] == 0),
     causes: @causes(stuck),
   }
 
   for index, edit cell in @cells {
-    if not live.has(index) and (holders[index] == 0 or policy == :reclaim_stuck) {
+    if not live.has(index) and (retainers[index] == 0 or policy == :reclaim_stuck) {
       cell.is_freed = true
     }
   }

@@ -39,8 +39,8 @@ test "a load gives what the field held at the time, to every task that it's pass
     else => {}
   }
 
-  for (task, holder) in [(main, slot), (main, 2), (child, last), (grandchild, 0)] {
-    expect runtime.peek(task, holder) == :object(1)
+  for (task, filled) in [(main, slot), (main, 2), (child, last), (grandchild, 0)] {
+    expect runtime.peek(task, filled) == :object(1)
   }
 }
 
