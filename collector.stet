@@ -23,7 +23,7 @@ pub fn Runtime.collect(edit self, policy: Policy) -> Report {
   claim if is_ready {
     every task: Task {
       if before.is_stuck(task) and before.is_undecided(task.row_number()) {
-        lists(result.groups, before.name_of(before.site_of(task)), task)
+        lists(result.groups, before.name_of(before.recorded_site(task)), task)
       }
     }
   }

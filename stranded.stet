@@ -55,7 +55,7 @@ spec fn Stranded.has_listed(self, before: Runtime, is_added: fn(Row) -> Bool) ->
   every task: Task {
     is_new = before.table.spec_find(task) is some(row) and is_added(row)
     @times_listed(task) == before.stranded.times_listed(task) + Int(is_new)
-      and (if is_new { @lists(before.site_of(task), task) })
+      and (if is_new { @lists(before.recorded_site(task), task) })
       and every site: u32 {
         if before.stranded.lists(site, task) { @lists(site, task) }
       }
@@ -68,7 +68,7 @@ spec fn Runtime.sizes_in(self, rows: Marks) -> [Int] {
     .map(row => if rows.spec_has(row) { Int(@table.rows[row].bytes) } else { 0 })
 }
 
-spec fn Runtime.site_of(self, task: Task) -> u32 {
+spec fn Runtime.recorded_site(self, task: Task) -> u32 {
   @waiters.spec_site_of(@table, task.row_number())
 }
 
